@@ -1,0 +1,21 @@
+# Notes
+
+## Open questions
+SPEC.md leaves these open. Each has the answer that the package gives today.
+- **What does a search ask?** It finds the documents that have every word of the query, in order of id. There's no ranking, and there are no phrases.
+- **Is the index saved?** No. It lives in memory, and reaches no file.
+- **Which version wins when two importers revise one document?** The one that's published last, whichever was written first.
+- **What is "similar size"?** The largest segment of a merge is at most three times the smallest. A merge takes four to ten segments. All three numbers are options.
+- **How is copying measured?** By the documents that aren't deleted: the bytes of each one's text, plus a fixed amount for its id and its place. The word index is taken to grow with the text.
+- **Does throttling ever become a stop?** Yes. Pauses alone can't keep segments few, so at a set backlog importers wait for a merge.
+
+## Rules that must always hold
+1. A search sees exactly one version of each document in its view: the last that was published before the view was taken.
+2. A document that I deleted or revised never comes back, even if its segment was being merged at the time.
+3. My view gives the same answers for as long as I hold it. None of its segments is changed or freed.
+4. No segment joins two merges.
+5. Of the merges that could start, the one with the least copying per segment removed goes first.
+6. Segments stay few. Importers slow down gradually as the backlog grows, and are never held up when there's nothing to merge.
+7. Publishing is brief: nobody waits while someone else indexes, merges or searches.
+
+## Other rules
