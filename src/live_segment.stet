@@ -1,0 +1,58 @@
+// A segment together with its deletions as they stood at one moment.
+import bitset { BitSet }
+import ./postings { Slot }
+import ./segment { Document, Segment }
+
+// An index never gives the same number to two segments.
+pub type SegmentNumber = Int
+
+// A copy shares the segment and the deletions by counted references. Deleting from one copy leaves
+// the others as they were, which is what keeps a view stable.
+pub type LiveSegment {
+  pub readonly number: SegmentNumber,
+  pub readonly segment: Frozen<Segment>,
+  pub readonly deleted: Frozen<BitSet>,
+  pub readonly live_count: Size,
+  pub readonly live_bytes: Size,
+}
+
+pub fn LiveSegment.new(number: SegmentNumber, take segment: Frozen<Segment>) -> LiveSegment {
+  LiveSegment {
+    number,
+    live_count: segment.document_count(),
+    live_bytes: segment.bytes(),
+    deleted: Frozen.of(BitSet.new()),
+    segment,
+  }
+}
+
+// Marks these documents as deleted. Some may be already.
+pub fn LiveSegment.delete(edit self, slots: [Slot]) {
+  // An edit copies the bits if a view shares them, so don't start one for nothing.
+  if slots.all(slot => @deleted.has(slot)) { return }
+
+  var deleted = replace(edit @deleted, Frozen.of(BitSet.new())).into_owned()
+  for slot in slots {
+    if deleted.add(slot) {
+      @live_count -= 1
+      @live_bytes -= @segment.bytes_of(slot)
+    }
+  }
+
+  @deleted = Frozen.of(deleted)
+}
+
+pub fn LiveSegment.get(self, id: Int) -> Str? {
+  [slot] = @segment.slots_of([id]) else return none
+  if @deleted.has(slot) { none } else { @segment.document(slot).text }
+}
+
+// Returns the slots of the live documents that have all of the words.
+pub fn LiveSegment.matching(self, words: [List<u8>]) -> List<Slot> {
+  @segment.postings.matching(words).into_filtered(slot => not @deleted.has(slot))
+}
+
+// Returns the live documents, in the order of their slots.
+pub fn LiveSegment.documents(self) -> List<Document> {
+  @deleted.complement(@segment.document_count()).iter().map(slot => @segment.document(slot))
+}

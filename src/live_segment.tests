@@ -1,0 +1,34 @@
+import ./segment { bytes_per_document }
+import ./words
+
+fn sample() -> LiveSegment {
+  documents = [
+    Document { id: Int.max_value(), text: "carbon tax" },
+    Document { id: Int.min_value(), text: "café tax" },
+    Document { id: 0, text: "" },
+  ]
+
+  LiveSegment.new(1, Frozen.of(Segment.of(documents)))
+}
+
+test "a document is found by its id, in whatever order it was added" {
+  live = sample()
+  expect live.get(Int.max_value()) == "carbon tax" and live.get(Int.min_value()) == "café tax"
+  expect live.get(0) == "" and live.get(1) is none
+}
+
+test "a deleted document isn't found, except in a copy from before" {
+  before = sample()
+  var live = copy before
+  live.delete([0])
+  expect live.get(Int.max_value()) is none and live.matching(words.split("tax")) == [1]
+  expect live.documents().map(document => document.id) == [Int.min_value(), 0]
+  expect before.matching(words.split("tax")) == [0, 1] and before.live_count == 3
+}
+
+test "a document that's deleted twice is only subtracted once" {
+  var live = sample()
+  live.delete([1, 1])
+  live.delete([1, 2])
+  expect live.live_count == 1 and live.live_bytes == "carbon tax".size + bytes_per_document
+}
