@@ -1,0 +1,32 @@
+// The changes that one importer collects before it publishes them.
+import ./segment { Document }
+
+// Only the last change to each id is kept. No text means that the document is deleted.
+pub type Batch { changes: Map<Int, Text?> = Map() }
+
+pub fn Batch.new() -> Batch { Batch {} }
+
+// Adds a document, or revises the one that has this id.
+pub fn Batch.put(edit self, id: Int, take text: Text) { @changes[id] = text }
+
+// Deletes a document. It's no error if there's none with this id.
+pub fn Batch.delete(edit self, id: Int) { @changes[id] = none }
+
+// Returns how many ids the batch changes.
+pub fn Batch.size(self) -> Size { @changes.size }
+
+pub fn documents(batch: Batch) -> List<Document> {
+  var found = List<Document>()
+  for id, change in batch.changes {
+    if change is some(text) { found.push(Document { id, text }) }
+  }
+
+  found
+}
+
+// Returns the ids that are put or deleted, in ascending order.
+pub fn changed_ids(batch: Batch) -> List<Int> {
+  var ids = batch.changes.keys()
+  ids.sort_by_int(id => id)
+  ids
+}

@@ -1,0 +1,54 @@
+// What a search reads: the whole index as it stood at one moment.
+import ./live_segment { LiveSegment }
+import ./segment { Document }
+import ./words
+
+// A counted reference to one set of segments. It's cheap to copy, any thread can read it without a
+// lock, and its segments stay in memory until the last copy is dropped.
+pub type View { segments: Frozen<List<LiveSegment>> }
+
+internal fn View.of(take segments: Frozen<List<LiveSegment>>) -> View { View { segments } }
+
+internal fn View.live_segments(self) -> [LiveSegment] { @segments.value }
+
+// Returns the documents that have every word of the query, in order of id. Case, accents and
+// punctuation are ignored, and a query with no words finds nothing.
+pub fn View.search(self, query: Str) -> List<Document> {
+  from self
+
+  wanted = words.split(query)
+  var found = List<Document>()
+  for live in @segments {
+    for slot in live.matching(wanted) { found.push(live.segment.document(slot)) }
+  }
+
+  found.sort_by_int(document => document.id)
+  found
+}
+
+// Returns how many documents `search` would find, without fetching them.
+pub fn View.count(self, query: Str) -> Int {
+  wanted = words.split(query)
+  @segments.sum(live => live.matching(wanted).size)
+}
+
+// Returns the text of the document with this id.
+pub fn View.get(self, id: Int) -> Str? {
+  for live in @segments {
+    if live.get(id) is some(text) { return text }
+  }
+
+  none
+}
+
+// Returns every document, in order of id.
+pub fn View.documents(self) -> List<Document> {
+  var found = List<Document>()
+  for live in @segments { found.append(live.documents()) }
+  found.sort_by_int(document => document.id)
+  found
+}
+
+pub fn View.document_count(self) -> Int { @segments.sum(live => live.live_count) }
+
+pub fn View.segment_count(self) -> Size { @segments.size }

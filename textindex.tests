@@ -1,0 +1,45 @@
+import ./tests/model { Changes, Model, batch_of, expect_same }
+
+locked port Evidence = Index
+
+fn put(id: Int, text: Str) {
+  var changes = Batch.new()
+  changes.put(id, text)
+  publish(Evidence, changes)
+}
+
+fn delete(id: Int) {
+  var changes = Batch.new()
+  changes.delete(id)
+  publish(Evidence, changes)
+}
+
+fn ids_found(query: Str) -> List<Int> { Evidence.view().search(query).map(found => found.id) }
+
+test "a search finds the documents that have all of its words" with Evidence = Index.new() {
+  put(7, "A carbon tax cuts emissions.")
+  put(-2, "The TAX hurts cafés; carbon leaks abroad.")
+  put(3, "Income tax")
+  expect ids_found("Carbon, tax?") == [-2, 7] and ids_found("cafes") == [-2]
+  expect ids_found("carbon dividend") == [] and ids_found("?!") == []
+}
+
+test "a segment goes once all of its documents are revised or deleted" with Evidence = Index.new() {
+  put(1, "first draft")
+  put(1, "second draft")
+  expect Evidence.view().segment_count() == 1 and ids_found("draft") == [1]
+  delete(1)
+  expect Evidence.view().segment_count() == 0 and ids_found("draft") == []
+}
+
+test "each view keeps what was published before it" (batches: List<Changes>)
+    with Evidence = Index.new() {
+  var model = Model.new(), held = List<(View, Model)>()
+  for version, changes in batches {
+    publish(Evidence, batch_of(changes, version))
+    model.apply(changes, version)
+    held.push((Evidence.view(), model))
+  }
+
+  for (earlier, expected) in held { expect_same(earlier, expected) }
+}
