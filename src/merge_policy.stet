@@ -1,0 +1,125 @@
+// Decides which segments to merge, from their sizes alone.
+
+// A merge takes from `min_segments` to `max_segments` segments, of which the largest is at most
+// `max_size_ratio` times the smallest. Fewer segments in a merge, or a higher ratio, means fewer to
+// search and more copying.
+pub data MergePolicy { min_segments: Size = 4, max_segments: Size = 10, max_size_ratio: Size = 3 }
+  where 2 <= min_segments <= max_segments and max_size_ratio >= 2
+
+// Some neighbors in a list of sizes, and the total of their sizes.
+pub data Group { start: Size, count: Size, bytes: Int } where count >= 2
+
+// Returns the merge that copies least for each segment that it removes, given the sizes of the idle
+// segments in ascending order. Of equally cheap ones, it returns the first.
+pub fn MergePolicy.cheapest(self, sizes: [Size]) -> Group? {
+  claim if result is some(best) {
+    best.start + best.count <= sizes.size
+      and @allows(sizes[best.start..best.start + best.count])
+      and best.bytes == sizes[best.start..best.start + best.count].sum()
+  }
+
+  claim every start in 0..sizes.size { @is_best_from(result, sizes, start, sizes.size) }
+
+  var best: Group? = none
+  for start in 0..sizes.size {
+    invariant every earlier in 0..start { @is_best_from(best, sizes, earlier, sizes.size) }
+
+    var bytes = 0
+    for last in start..min(sizes.size, start + @max_segments) {
+      invariant bytes == sizes[start..last].sum()
+      invariant every earlier in 0..start { @is_best_from(best, sizes, earlier, sizes.size) }
+      invariant @is_best_from(best, sizes, start, last)
+
+      bytes += sizes[last]
+      count = last + 1 - start
+      if count >= @min_segments and @are_similar(sizes[start], sizes[last]) {
+        best = cheaper(best, Group { start, count, bytes })
+      }
+    }
+  }
+
+  best
+}
+
+// Returns how many of the idle segments could join some merge, given their sizes in ascending
+// order.
+pub fn MergePolicy.count_mergeable(self, sizes: [Size]) -> Size {
+  var count = 0, counted_to = 0
+  for start in 0..sizes.size - @min_segments + 1 {
+    end = start + @min_segments
+    if @are_similar(sizes[start], sizes[end - 1]) {
+      count += end - max(start, counted_to)
+      counted_to = end
+    }
+  }
+
+  count
+}
+
+fn MergePolicy.are_similar(self, smallest: Size, largest: Size) -> Bool {
+  i128(largest) <= i128(smallest) * i128(@max_size_ratio)
+}
+
+// Merging n segments leaves one, and so removes n - 1.
+fn cheaper(best: Group?, rival: Group) -> Group {
+  claim costs_at_most(result, rival.bytes, rival.count)
+  claim every bytes: Int, count: Int {
+    if count >= 2 and costs_at_most(best, bytes, count) { costs_at_most(result, bytes, count) }
+  }
+
+  group = best else return rival
+  is_cheaper = i128(rival.bytes) * i128(group.count - 1) < i128(group.bytes) * i128(rival.count - 1)
+  if is_cheaper { rival } else { group }
+}
+
+// Whether segments of these sizes, in ascending order, may be merged.
+spec fn MergePolicy.allows(self, sizes: [Size]) -> Bool {
+  @min_segments <= sizes.size <= @max_segments
+    and sizes[sizes.size - 1] <= sizes[0] * @max_size_ratio
+}
+
+// Whether `best` copies no more per segment removed than a merge of `count` segments and `bytes`.
+spec fn costs_at_most(best: Group?, bytes: Int, count: Int) -> Bool {
+  best is some(group) and group.bytes * (count - 1) <= bytes * (group.count - 1)
+}
+
+// Whether `best` is as cheap as every merge of neighbors that begins at `start` and ends by
+// `limit`.
+spec fn MergePolicy.is_best_from(
+  self,
+  best: Group?,
+  sizes: [Size],
+  start: Int,
+  limit: Int,
+) -> Bool {
+  require 0 <= start <= limit <= sizes.size
+
+  every end in start..=limit {
+    if @allows(sizes[start..end]) { costs_at_most(best, sizes[start..end].sum(), end - start) }
+  }
+}
+
+// Trying only neighbors loses nothing. For any segments, the run of as many neighbors that begins
+// at the smallest of them is just as similar, and no larger.
+pub proof fn no_merge_is_cheaper(
+  policy: MergePolicy,
+  sizes: [Size],
+  picks: [Size],
+  picked: [Size],
+) {
+  require sizes.is_sorted(), picked.size == picks.size
+  require every i, at in picks { at < sizes.size and picked[i] == sizes[at] }
+  require every i in 1..picks.size { picks[i - 1] < picks[i] }
+  require policy.allows(picked)
+
+  claim costs_at_most(policy.cheapest(sizes), picked.sum(), picked.size)
+
+  prove every i in 0..picks.size { picks[0] + i <= picks[i] }
+  prove picks[0] + picks.size - 1 <= picks[picks.size - 1]
+
+  neighbors = sizes[picks[0]..picks[0] + picks.size]
+  prove every i in 0..picks.size { neighbors[i] <= picked[i] }
+  prove neighbors.sum() <= picked.sum()
+  prove policy.allows(neighbors)
+  prove costs_at_most(policy.cheapest(sizes), neighbors.sum(), picked.size)
+}
