@@ -28,6 +28,11 @@ pub fn LiveSegment.new(number: SegmentNumber, take segment: Frozen<Segment>) -> 
 
 // Marks these documents as deleted. Some may be already.
 pub fn LiveSegment.delete(edit self, slots: [Slot]) {
+  claim @number == old @number
+  claim every slot: Int {
+    @deleted.has(slot) == ((old @deleted).has(slot) or any named in slots { named == slot })
+  }
+
   // An edit copies the bits if a view shares them, so don't start one for nothing.
   if slots.all(slot => @deleted.has(slot)) { return }
 

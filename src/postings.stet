@@ -111,3 +111,65 @@ fn Builder.invert(self) -> Postings {
 
   postings
 }
+
+// In place of a new slot, this marks a document that a merge leaves out.
+pub const left_out: Slot = 0xffff_ffff
+
+// Joins word indexes without reading any text. `new_slots` has a list for each input, which says
+// where each of its documents goes. Apart from `left_out`, those slots must ascend throughout.
+pub fn Postings.merge(inputs: [read Postings], new_slots: [List<Slot>]) -> Postings {
+  var merged = Postings {}, cursors = List.filled(inputs.size, 0), holders = List<Int>()
+  merged.slots.items = List.filled(inputs.sum(input => input.slots.items.size), Slot(0))
+
+  var total = 0
+  loop {
+    find_least_word(inputs, cursors, edit holders)
+    first = holders.first() else break
+    (word_head, word_tail) = inputs[first].word(cursors[first])
+    start = total
+    for holder in holders {
+      row = inputs[holder].slots.row(cursors[holder])
+      total += renumber(row, new_slots[holder], edit merged.slots.items[total..total + row.size])
+      cursors[holder] += 1
+    }
+
+    // A word that only deleted documents had is dropped.
+    if total == start { continue }
+    merged.heads.push(word_head)
+    merged.tails.push(word_tail)
+    merged.slots.bounds.push(total)
+  }
+
+  merged.slots.items.truncate(total)
+  merged.slots.items.shrink_to_fit()
+  merged
+}
+
+// Sets `holders` to the inputs whose cursors are at the least word that's left.
+fn find_least_word(inputs: [read Postings], cursors: [Int], edit holders: List<Int>) {
+  holders.clear()
+  for at, input in inputs {
+    if cursors[at] == input.heads.size { continue }
+    if holders.first() is some(first) {
+      word = input.word(cursors[at])
+      least = inputs[first].word(cursors[first])
+      if least < word { continue }
+      if least != word { holders.clear() }
+    }
+
+    holders.push(at)
+  }
+}
+
+// Writes the new slots of a row's surviving documents to `out`, and returns how many there are.
+// It writes every slot and advances only past the survivors, since a branch would be mispredicted.
+fn renumber(row: [Slot], new_slots: [Slot], edit out: [Slot]) -> Int {
+  var count = 0
+  for slot in row {
+    new_slot = new_slots[slot]
+    out[count] = new_slot
+    count += Int(new_slot != left_out)
+  }
+
+  count
+}

@@ -38,3 +38,23 @@ test "each of many words finds its own document" {
     expect words.split(text).all(word => postings.matching([word]) == [Slot(slot)])
   }
 }
+
+data Card { words: List<Word>, is_deleted: Bool }
+
+test "merging gives the very index that the surviving texts would" (inputs: List<List<Card>>) {
+  var survivors = List<List<Word>>(), new_slots = List<List<Slot>>()
+  for cards in inputs {
+    var slots = List<Slot>()
+    for card in cards {
+      slots.push(if card.is_deleted { left_out } else { Slot(survivors.size) })
+      if not card.is_deleted { survivors.push(card.words) }
+    }
+
+    new_slots.push(slots)
+  }
+
+  parts = inputs.map(cards => indexed(cards.map(card => card.words)))
+  var borrowed = List<read Postings>()
+  for each_part in parts { borrowed.push(each_part) }
+  expect Postings.merge(borrowed, new_slots) == indexed(survivors)
+}
