@@ -15,6 +15,7 @@ pub module
 
 import ./src/batch
 import ./src/catalog { Catalog }
+import ./src/merge_policy { MergePolicy }
 import ./src/publication { Publication }
 import ./src/segment
 import ./src/view
@@ -27,7 +28,7 @@ pub type View = view.View
 pub port type Index { catalog: Catalog, current: View }
 
 pub fn Index.new() -> Index {
-  catalog = Catalog.new()
+  catalog = Catalog.new(MergePolicy {})
   Index { current: catalog.view(), catalog }
 }
 

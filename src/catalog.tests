@@ -1,0 +1,101 @@
+import ../tests/model { Changes, Model, batch_of, expect_same }
+
+// Importers and mergers take these steps, and others can act between any two. A number picks one of
+// the publications or merges that are under way.
+type Step =
+  | publish(Changes)
+  | prepare(Changes)
+  | look_ahead(u8)
+  | commit(u8)
+  | start_merge
+  | finish_merge(u8)
+
+type Pending { changes: Changes, version: Int, publication: Publication }
+
+type World {
+  catalog: Catalog = Catalog.new(MergePolicy { min_segments: 2, max_segments: 3 }),
+  model: Model = Model.new(),
+  pending: List<Pending> = [],
+  merges: List<Merged> = [],
+  ever_merged: Set<SegmentNumber> = Set(),
+}
+
+fn World.take_step(edit self, step: Step, version: Int) {
+  match step {
+    :publish(changes) => @commit(prepare(changes, version))
+    :prepare(changes) => @pending.push(prepare(changes, version))
+    :look_ahead(pick) => if not @pending.is_empty() {
+      @pending[Int(pick) % @pending.size].publication.look_ahead(@catalog.view())
+    }
+    :commit(pick) => if not @pending.is_empty() {
+      ready = @pending.remove(Int(pick) % @pending.size)
+      @commit(ready)
+    }
+    :start_merge => if @catalog.start_merge() is some(inputs) {
+      for input in inputs { expect @ever_merged.add(input.number) }
+      @merges.push(Merged.of(inputs))
+    } else {
+      expect @catalog.backlog() == @merges.sum(merged => merged.inputs.size)
+    }
+    :finish_merge(pick) => if not @merges.is_empty() {
+      @catalog.finish_merge(@merges.remove(Int(pick) % @merges.size))
+    }
+  }
+}
+
+fn prepare(changes: Changes, version: Int) -> Pending {
+  Pending { changes, version, publication: Publication.of(batch_of(changes, version)) }
+}
+
+fn World.commit(edit self, ready: Pending) {
+  @catalog.publish(ready.publication)
+  @model.apply(ready.changes, ready.version)
+}
+
+// Takes a view after each step, and checks them all at the end, so they have to be stable too.
+fn play(steps: [Step]) -> World {
+  var world = World {}, held = List<(View, Model)>()
+  for version, step in steps {
+    world.take_step(step, version)
+    held.push((world.catalog.view(), world.model))
+  }
+
+  for (earlier, expected) in held { expect_same(earlier, expected) }
+  world
+}
+
+// Publishes segments of two documents each, whose ids count up from 0.
+fn pairs(count: Size) -> List<Step> {
+  List.filled_by(count, n => :publish([:put(2 * n, [:tax]), :put(2 * n + 1, [:emissions])]))
+}
+
+test "in any order of steps, every view agrees with a plain map" (steps: List<Step>) {
+  _ = play(pairs(6) + [:start_merge] + steps + [:finish_merge(0), :finish_merge(0)])
+}
+
+test "what's deleted or revised during a merge doesn't come back" {
+  world = play(pairs(2) + [:start_merge, :publish([:delete(0), :put(2, [])]), :finish_merge(0)])
+  expect world.catalog.view().count("tax") == 0 and world.catalog.view().segment_count() == 2
+}
+
+test "a merge whose documents are all deleted meanwhile leaves nothing" {
+  everything: Changes = [:delete(0), :delete(1), :delete(2), :delete(3)]
+  world = play(pairs(2) + [:start_merge, :publish(everything), :finish_merge(0)])
+  expect world.catalog.view().segment_count() == 0
+}
+
+test "an importer finds an older version that a merge moved after it looked" {
+  revision: List<Step> = [:prepare([:put(0, [])]), :look_ahead(0)]
+  world = play(pairs(2) + revision + [:start_merge, :finish_merge(0), :commit(0)])
+  expect world.catalog.view().count("tax") == 1
+}
+
+test "two merges run side by side, and a third finds nothing to take" {
+  world = play(pairs(6) + [:start_merge, :start_merge, :start_merge])
+  expect world.merges.size == 2 and world.ever_merged.size == 6
+}
+
+test "deleted documents don't count as copying" {
+  world = play(pairs(6) + [:publish([:delete(3), :delete(7), :delete(11)]), :start_merge])
+  expect world.ever_merged == Set.of([1, 3, 5])
+}
