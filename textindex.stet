@@ -13,27 +13,36 @@
 
 pub module
 
+import cores
+import tasks { Notify }
 import ./src/batch
 import ./src/catalog { Catalog }
-import ./src/merge_policy { MergePolicy }
+import ./src/live_segment { LiveSegment }
+import ./src/merge { Merged }
+import ./src/merge_policy
 import ./src/publication { Publication }
 import ./src/segment
 import ./src/view
 
 pub type Batch = batch.Batch
 pub type Document = segment.Document
+pub type MergePolicy = merge_policy.MergePolicy
 pub type View = view.View
 
-// The state that threads share. Make a `locked port` from it.
-pub port type Index { catalog: Catalog, current: View }
+// The state that threads share. Make a `locked port` from it. Its methods hold the lock, and the
+// functions that take the port do their slow work between calls of them.
+pub port type Index { catalog: Catalog, current: View, changed: Notify }
 
-pub fn Index.new() -> Index {
-  catalog = Catalog.new(MergePolicy {})
-  Index { current: catalog.view(), catalog }
+pub fn Index.new(policy: MergePolicy = MergePolicy {}) -> Index uses tasks {
+  catalog = Catalog.new(policy)
+  Index { current: catalog.view(), catalog, changed: Notify.new() }
 }
 
 // Returns everything that has been published so far. It only raises a reference count.
 pub fn Index.view(self) -> View { @current }
+
+// Returns how many segments are being merged or could be.
+pub fn Index.backlog(self) -> Size { @catalog.backlog() }
 
 // Indexes the batch on this thread, and then makes all of its changes visible at once.
 pub fn publish(index: port Index, changes: Batch) {
@@ -44,7 +53,80 @@ pub fn publish(index: port Index, changes: Batch) {
   index.commit(publication)
 }
 
-internal fn Index.commit(edit self, publication: Publication) {
+// Does the cheapest merge that's due on this thread, or returns false if there's none. Don't call
+// it where a limit on memory or CPU time may stop it, as in a server's request, since its segments
+// would then stay in the backlog for good.
+pub fn merge_once(index: port Index) -> Bool {
+  inputs = index.start_merge() else return false
+  index.finish_merge(Merged.of(inputs))
+  true
+}
+
+// Makes this thread a merger until its task is canceled. A merge that has begun is finished first.
+pub fn keep_merging(index: port Index) uses tasks { merge_until(index, () => false) }
+
+// Runs `work(0)` to `work(workers - 1)` beside some mergers, each on a thread of its own. Returns
+// once the work has ended and no merge is due. The first failure cancels the others, and this fails
+// with it. As with `cores.each`, only main's own task can call it.
+pub fn with_mergers<E: Copy>(
+  index: port Index,
+  mergers: Size,
+  workers: Size,
+  work: concurrent fn(Int) fails E,
+) fails E uses tasks {
+  require mergers >= 1, mergers + workers <= 256
+
+  with Workers = Countdown { left: workers } {
+    cores.each(workers + mergers, thread => {
+      if thread < workers {
+        work(thread)
+        Workers.finish_one(index.change_signal())
+      } else {
+        merge_until(index, () => Workers.are_finished())
+      }
+    })
+  }
+}
+
+fn merge_until(index: port Index, is_done: nonblocking fn() -> Bool) {
+  changed = index.change_signal()
+  while tasks.may_wait() {
+    // This is read first, so that a last publish can't slip in between the two tests.
+    was_done = is_done()
+    if merge_once(index) { continue }
+    if was_done or not changed.wait_until(() => index.is_merge_due() or is_done()) { return }
+  }
+}
+
+locked port Workers = Countdown { finish_one, are_finished }
+
+type Countdown { left: Size }
+
+fn Countdown.finish_one(edit self, finished: Notify) {
+  @left -= 1
+  finished.wake_all()
+}
+
+fn Countdown.are_finished(self) -> Bool { @left == 0 }
+
+internal fn Index.commit(edit self, publication: Publication) uses tasks {
   @catalog.publish(publication)
+  @announce()
+}
+
+internal fn Index.is_merge_due(self) -> Bool { @catalog.count_mergeable() > 0 }
+
+internal fn Index.start_merge(edit self) -> List<LiveSegment>? { @catalog.start_merge() }
+
+// `merged` still holds the inputs, so they aren't freed under the lock.
+internal fn Index.finish_merge(edit self, merged: Merged) uses tasks {
+  @catalog.finish_merge(merged)
+  @announce()
+}
+
+internal fn Index.change_signal(self) -> Notify { @changed }
+
+fn Index.announce(edit self) {
   @current = @catalog.view()
+  @changed.wake_all()
 }

@@ -43,3 +43,31 @@ test "each view keeps what was published before it" (batches: List<Changes>)
 
   for (earlier, expected) in held { expect_same(earlier, expected) }
 }
+
+test "segments of similar size are merged once there are four" with Evidence = Index.new() {
+  for id in 0..3 { put(id, "card") }
+  expect not merge_once(Evidence) and Evidence.backlog() == 0
+  put(3, "card")
+  expect Evidence.backlog() == 4 and merge_once(Evidence)
+  expect Evidence.view().segment_count() == 1 and ids_found("card") == [0, 1, 2, 3]
+}
+
+// Segments here have 1 to 242 documents, which is five steps of the size ratio.
+test "merging leaves at most three segments for each step in size" with Evidence = Index.new() {
+  for id in 0..242 {
+    put(id, "card")
+    while merge_once(Evidence) {}
+    expect Evidence.view().segment_count() <= 15
+  }
+}
+
+test "a merger wakes for new segments, and stops when it's canceled" with Evidence = Index.new() {
+  _ = tasks.race(
+    () => for round in 0..2 {
+      for id in 0..4 { put(4 * round + id, "card") }
+      _ = tasks.sleep(1s)
+      expect Evidence.view().segment_count() == round + 1
+    },
+    () => keep_merging(Evidence),
+  )
+}

@@ -76,7 +76,9 @@ pub fn Catalog.finish_merge(edit self, merged: Merged) {
 }
 
 // Returns how many segments are being merged or could be.
-pub fn Catalog.backlog(self) -> Size { @merging.size + @policy.count_mergeable(sizes(@idle)) }
+pub fn Catalog.backlog(self) -> Size { @merging.size + @count_mergeable() }
+
+pub fn Catalog.count_mergeable(self) -> Size { @policy.count_mergeable(sizes(@idle)) }
 
 fn sizes(segments: [LiveSegment]) -> List<Size> { segments.map(live => live.live_bytes) }
 

@@ -7,11 +7,11 @@ pub data MergePolicy { min_segments: Size = 4, max_segments: Size = 10, max_size
   where 2 <= min_segments <= max_segments and max_size_ratio >= 2
 
 // Some neighbors in a list of sizes, and the total of their sizes.
-pub data Group { start: Size, count: Size, bytes: Int } where count >= 2
+internal data Group { start: Size, count: Size, bytes: Int } where count >= 2
 
 // Returns the merge that copies least for each segment that it removes, given the sizes of the idle
 // segments in ascending order. Of equally cheap ones, it returns the first.
-pub fn MergePolicy.cheapest(self, sizes: [Size]) -> Group? {
+internal fn MergePolicy.cheapest(self, sizes: [Size]) -> Group? {
   claim if result is some(best) {
     best.start + best.count <= sizes.size
       and @allows(sizes[best.start..best.start + best.count])
@@ -43,7 +43,7 @@ pub fn MergePolicy.cheapest(self, sizes: [Size]) -> Group? {
 
 // Returns how many of the idle segments could join some merge, given their sizes in ascending
 // order.
-pub fn MergePolicy.count_mergeable(self, sizes: [Size]) -> Size {
+internal fn MergePolicy.count_mergeable(self, sizes: [Size]) -> Size {
   var count = 0, counted_to = 0
   for start in 0..sizes.size - @min_segments + 1 {
     end = start + @min_segments

@@ -1,0 +1,71 @@
+// Importers, searchers and mergers at the same time, in many orders.
+import textindex { Batch, Index, MergePolicy, View }
+
+locked port Evidence = Index
+
+const importers = 3
+const rounds = 4
+const contested_ids = [1000, 1001]
+
+fn eager_index() -> Index { Index.new(MergePolicy { min_segments: 2, max_segments: 3 }) }
+
+// In each round an importer adds two cards, deletes one from its last round, and revises the two
+// cards that everyone revises.
+fn import_cards(importer: Int) {
+  for round in 0..rounds {
+    id = 100 * importer + 2 * round
+    var batch = Batch.new()
+    batch.put(id, "lasting by{importer}")
+    batch.put(id + 1, "draft by{importer}")
+    if round > 0 { batch.delete(id - 1) }
+    for contested in contested_ids { batch.put(contested, "contested {importer} {round}") }
+    textindex.publish(Evidence, batch)
+    expect Evidence.view().search("draft by{importer}").map(card => card.id) == [id + 1]
+  }
+}
+
+fn expect_whole_batches(view: View) {
+  if view.document_count() == 0 { return }
+  contested = view.search("contested")
+  expect contested.map(card => card.id) == contested_ids and contested[0].text == contested[1].text
+  for importer in 0..importers {
+    expect view.count("draft by{importer}") == min(view.count("lasting by{importer}"), 1)
+  }
+}
+
+fn search_repeatedly() {
+  var held = List<(View, Text)>()
+  for _ in 0..rounds {
+    view = Evidence.view()
+    expect_whole_batches(view)
+    held.push((view, contents(view)))
+  }
+
+  for (view, first_seen) in held { expect contents(view) == first_seen }
+}
+
+fn contents(view: View) -> Text {
+  view.documents().map(card => "{card.id} {card.text}").join(",")
+}
+
+test "searches see whole batches while threads import and merge" with Evidence = eager_index() {
+  simulate(() => textindex.with_mergers(Evidence, mergers: 2, workers: importers + 1, worker => {
+    if worker < importers { import_cards(worker) } else { search_repeatedly() }
+  }))
+
+  expect_whole_batches(Evidence.view())
+  expect Evidence.view().count("lasting") == importers * rounds and Evidence.backlog() == 0
+}
+
+data GaveUp {}
+
+test "a worker's failure stops the mergers, and leaves the index usable"
+    with Evidence = eager_index() {
+  expect simulate(() => textindex.with_mergers(Evidence, mergers: 2, workers: 1, worker => {
+    import_cards(worker)
+    fail GaveUp {}
+  })) fails GaveUp {}
+
+  textindex.with_mergers(Evidence, mergers: 1, workers: 1, _ => import_cards(1))
+  expect Evidence.view().count("lasting") == 2 * rounds and Evidence.backlog() == 0
+}
