@@ -22,20 +22,30 @@ import ./src/merge { Merged }
 import ./src/merge_policy
 import ./src/publication { Publication }
 import ./src/segment
+import ./src/throttle
 import ./src/view
 
 pub type Batch = batch.Batch
 pub type Document = segment.Document
 pub type MergePolicy = merge_policy.MergePolicy
+pub type Throttle = throttle.Throttle
 pub type View = view.View
+
+// An importer's task was canceled, or passed its deadline. None of its batch was published.
+pub data Canceled {}
+
+Canceled is Shown {
+  fn text(self) -> Text { "the import was canceled before its batch was published" }
+}
 
 // The state that threads share. Make a `locked port` from it. Its methods hold the lock, and the
 // functions that take the port do their slow work between calls of them.
-pub port type Index { catalog: Catalog, current: View, changed: Notify }
+pub port type Index { catalog: Catalog, current: View, throttle: Throttle, changed: Notify }
 
-pub fn Index.new(policy: MergePolicy = MergePolicy {}) -> Index uses tasks {
+pub fn Index.new(policy: MergePolicy = MergePolicy {}, throttle: Throttle = Throttle {}) -> Index
+    uses tasks {
   catalog = Catalog.new(policy)
-  Index { current: catalog.view(), catalog, changed: Notify.new() }
+  Index { current: catalog.view(), catalog, throttle, changed: Notify.new() }
 }
 
 // Returns everything that has been published so far. It only raises a reference count.
@@ -44,13 +54,26 @@ pub fn Index.view(self) -> View { @current }
 // Returns how many segments are being merged or could be.
 pub fn Index.backlog(self) -> Size { @catalog.backlog() }
 
-// Indexes the batch on this thread, and then makes all of its changes visible at once.
-pub fn publish(index: port Index, changes: Batch) {
-  var publication = Publication.of(changes)
+// Returns how long an importer would now pause before it publishes.
+pub fn Index.pause(self) -> Duration { @throttle.pause(@backlog()) }
 
-  // The second look covers the segments that appeared during the first.
-  for _ in 0..2 { publication.look_ahead(index.view()) }
-  index.commit(publication)
+// Indexes the batch on this thread, and then makes all of its changes visible at once. If merging
+// has fallen behind it pauses first, and at the throttle's `max_backlog` it waits for a merge, so
+// some other thread has to be merging by then. A batch that only deletes is never held up.
+pub fn publish(index: port Index, changes: Batch) fails Canceled uses tasks {
+  var publication = Publication.of(changes)
+  changed = index.change_signal()
+  if publication.segment is not none {
+    _ = changed.wait_until(index.pause(), () => index.pause() == 0s)
+  }
+
+  while tasks.may_wait() and changed.wait_until(() => index.has_room_for(publication)) {
+    // The second look covers the segments that appeared during the first.
+    for _ in 0..2 { publication.look_ahead(index.view()) }
+    if index.commit(publication) { return }
+  }
+
+  fail Canceled {}
 }
 
 // Does the cheapest merge that's due on this thread, or returns false if there's none. Don't call
@@ -109,9 +132,16 @@ fn Countdown.finish_one(edit self, finished: Notify) {
 
 fn Countdown.are_finished(self) -> Bool { @left == 0 }
 
-internal fn Index.commit(edit self, publication: Publication) uses tasks {
+internal fn Index.has_room_for(self, publication: Publication) -> Bool {
+  publication.segment is none or @backlog() < @throttle.max_backlog
+}
+
+// Returns false, and changes nothing, if other importers have taken the room.
+internal fn Index.commit(edit self, publication: Publication) -> Bool uses tasks {
+  if not @has_room_for(publication) { return false }
   @catalog.publish(publication)
   @announce()
+  true
 }
 
 internal fn Index.is_merge_due(self) -> Bool { @catalog.count_mergeable() > 0 }

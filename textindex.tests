@@ -64,7 +64,7 @@ test "merging leaves at most three segments for each step in size" with Evidence
 test "a merger wakes for new segments, and stops when it's canceled" with Evidence = Index.new() {
   _ = tasks.race(
     () => for round in 0..2 {
-      for id in 0..4 { put(4 * round + id, "card") }
+      for id in 0..4 { expect put(4 * round + id, "card") succeeds }
       _ = tasks.sleep(1s)
       expect Evidence.view().segment_count() == round + 1
     },
