@@ -13,7 +13,6 @@
 
 pub module
 
-import cores
 import tasks { Notify }
 import ./src/batch
 import ./src/catalog { Catalog }
@@ -40,7 +39,13 @@ Canceled is Shown {
 
 // The state that threads share. Make a `locked port` from it. Its methods hold the lock, and the
 // functions that take the port do their slow work between calls of them.
-pub port type Index { catalog: Catalog, current: View, throttle: Throttle, changed: Notify }
+pub port type Index {
+  catalog: Catalog,
+  current: View,
+  throttle: Throttle,
+  changed: Notify,
+  importers_left: Size = 0,
+}
 
 pub fn Index.new(policy: MergePolicy = MergePolicy {}, throttle: Throttle = Throttle {}) -> Index
     uses tasks {
@@ -56,6 +61,21 @@ pub fn Index.backlog(self) -> Size { @catalog.backlog() }
 
 // Returns how long an importer would now pause before it publishes.
 pub fn Index.pause(self) -> Duration { @throttle.pause(@backlog()) }
+
+// Sets how many importers `merge_while_importing` waits for. Call it before you start the threads.
+pub fn Index.expect_importers(edit self, count: Size) uses tasks {
+  @importers_left = count
+  @changed.wake_all()
+}
+
+// Each expected importer calls this once, after its last publish.
+pub fn Index.importer_finished(edit self) uses tasks {
+  require @is_importing()
+
+  @expect_importers(@importers_left - 1)
+}
+
+pub fn Index.is_importing(self) -> Bool { @importers_left > 0 }
 
 // Indexes the batch on this thread, and then makes all of its changes visible at once. If merging
 // has fallen behind it pauses first, and at the throttle's `max_backlog` it waits for a merge, so
@@ -88,27 +108,10 @@ pub fn merge_once(index: port Index) -> Bool {
 // Makes this thread a merger until its task is canceled. A merge that has begun is finished first.
 pub fn keep_merging(index: port Index) uses tasks { merge_until(index, () => false) }
 
-// Runs `work(0)` to `work(workers - 1)` beside some mergers, each on a thread of its own. Returns
-// once the work has ended and no merge is due. The first failure cancels the others, and this fails
-// with it. As with `cores.each`, only main's own task can call it.
-pub fn with_mergers<E: Copy>(
-  index: port Index,
-  mergers: Size,
-  workers: Size,
-  work: concurrent fn(Int) fails E,
-) fails E uses tasks {
-  require mergers >= 1, mergers + workers <= 256
-
-  with Workers = Countdown { left: workers } {
-    cores.each(workers + mergers, thread => {
-      if thread < workers {
-        work(thread)
-        Workers.finish_one(index.change_signal())
-      } else {
-        merge_until(index, () => Workers.are_finished())
-      }
-    })
-  }
+// Like `keep_merging`, but also returns once the expected importers have finished and no merge is
+// due.
+pub fn merge_while_importing(index: port Index) uses tasks {
+  merge_until(index, () => not index.is_importing())
 }
 
 fn merge_until(index: port Index, is_done: nonblocking fn() -> Bool) {
@@ -120,17 +123,6 @@ fn merge_until(index: port Index, is_done: nonblocking fn() -> Bool) {
     if was_done or not changed.wait_until(() => index.is_merge_due() or is_done()) { return }
   }
 }
-
-locked port Workers = Countdown { finish_one, are_finished }
-
-type Countdown { left: Size }
-
-fn Countdown.finish_one(edit self, finished: Notify) {
-  @left -= 1
-  finished.wake_all()
-}
-
-fn Countdown.are_finished(self) -> Bool { @left == 0 }
 
 internal fn Index.has_room_for(self, publication: Publication) -> Bool {
   publication.segment is none or @backlog() < @throttle.max_backlog

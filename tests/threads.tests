@@ -1,4 +1,5 @@
 // Importers, searchers and mergers at the same time, in many orders.
+import cores
 import textindex { Batch, Index, MergePolicy, View }
 
 locked port Evidence = Index
@@ -49,8 +50,16 @@ fn contents(view: View) -> Text {
 }
 
 test "searches see whole batches while threads import and merge" with Evidence = eager_index() {
-  simulate(() => textindex.with_mergers(Evidence, mergers: 2, workers: importers + 1, worker => {
-    if worker < importers { import_cards(worker) } else { search_repeatedly() }
+  Evidence.expect_importers(importers)
+  simulate(() => cores.each(importers + 3, thread => {
+    if thread < importers {
+      import_cards(thread)
+      Evidence.importer_finished()
+    } else if thread == importers {
+      search_repeatedly()
+    } else {
+      textindex.merge_while_importing(Evidence)
+    }
   }))
 
   expect_whole_batches(Evidence.view())
@@ -59,13 +68,19 @@ test "searches see whole batches while threads import and merge" with Evidence =
 
 data GaveUp {}
 
-test "a worker's failure stops the mergers, and leaves the index usable"
-    with Evidence = eager_index() {
-  expect simulate(() => textindex.with_mergers(Evidence, mergers: 2, workers: 1, worker => {
-    import_cards(worker)
-    fail GaveUp {}
-  })) fails GaveUp {}
+fn import_beside_mergers(importer: Int, gives_up: Bool) {
+  Evidence.expect_importers(1)
+  cores.each(3, thread => {
+    if thread > 0 { return textindex.merge_while_importing(Evidence) }
+    import_cards(importer)
+    if gives_up { fail GaveUp {} }
+    Evidence.importer_finished()
+  })
+}
 
-  textindex.with_mergers(Evidence, mergers: 1, workers: 1, _ => import_cards(1))
+test "an importer's failure stops the mergers, and leaves the index usable"
+    with Evidence = eager_index() {
+  expect simulate(() => import_beside_mergers(0, gives_up: true)) fails GaveUp {}
+  import_beside_mergers(1, gives_up: false)
   expect Evidence.view().count("lasting") == 2 * rounds and Evidence.backlog() == 0
 }

@@ -71,8 +71,11 @@ test "only one of several importers gets the last room" {
 test "importers that keep filling the backlog all get through" {
   tight = Throttle { free_backlog: 0, max_backlog: 1 }
   with Evidence = Index.new(textindex.MergePolicy { min_segments: 2 }, tight) {
-    simulate(() => textindex.with_mergers(Evidence, mergers: 1, workers: 3, importer => {
-      for card in 0..4 { put(10 * importer + card) }
+    Evidence.expect_importers(3)
+    simulate(() => cores.each(4, thread => {
+      if thread == 3 { return textindex.merge_while_importing(Evidence) }
+      for card in 0..4 { put(10 * thread + card) }
+      Evidence.importer_finished()
     }))
 
     expect Evidence.view().count("card") == 12
