@@ -1,7 +1,7 @@
 // Copies the live documents of several segments into one. That takes no lock, so documents may be
 // deleted from the inputs meanwhile, and those deletions are carried into the result afterward.
 import ./live_segment { LiveSegment, SegmentNumber }
-import ./postings { Postings, Slot, left_out }
+import ./postings { Postings, Slot, no_slot }
 import ./segment { Document, Segment }
 
 pub type Merged {
@@ -14,10 +14,10 @@ pub fn Merged.of(take inputs: List<LiveSegment>) -> Merged {
   var survivors = List<Document>(), new_slots = List<List<Slot>>(), indexes = List<read Postings>()
   survivors.reserve_exact(inputs.sum(input => input.live_count))
   for input in inputs {
-    var slots = List.filled(input.segment.document_count(), left_out)
+    var slots = List.filled(input.segment.document_count(), no_slot)
     for slot in 0..slots.size {
       if input.deleted.has(slot) { continue }
-      if survivors.size == left_out { panic("a segment holds fewer than 2^32 documents") }
+      if survivors.size == no_slot { panic("a segment holds fewer than 2^32 documents") }
       slots[slot] = Slot(survivors.size)
       survivors.push(input.segment.document(slot))
     }

@@ -6,16 +6,18 @@ import ./words { Splitter }
 // A document's position in its segment.
 pub type Slot = u32
 
+pub const no_slot: Slot = 0xffff_ffff
+
 // A word is kept as its head, which is its first eight bytes as a number, and its tail, which is
 // the rest. Words are ordered by head and then by tail, so most comparisons are of two numbers.
 pub type Postings {
-  heads: List<u64> = [],
+  heads: List<Int> = [],
   tails: Rows<u8> = Rows {},
   slots: Rows<Slot> = Rows {},  // Each row ascends.
 }
 
 // No word has a zero byte, so padding with zeros can't make two words alike.
-fn head(word: [u8]) -> u64 { word.first_items(8).load_le64_padded() }
+fn head(word: [u8]) -> Int { Int.wrap(word.first_items(8).load_le64_padded()) }
 
 fn tail(word: [u8]) -> [u8] { word[min(word.size, 8)..] }
 
@@ -53,13 +55,13 @@ fn Postings.find(self, word: [u8]) -> Int? {
   if low < @heads.size and @word(low) == wanted { low } else { none }
 }
 
-fn Postings.word(self, at: Int) -> (u64, [u8]) { (@heads[at], @tails.row(at)) }
+fn Postings.word(self, at: Int) -> (Int, [u8]) { (@heads[at], @tails.row(at)) }
 
 // Indexes the texts, each of which gets its position as its slot.
 pub fn Postings.of(texts: [Str]) -> Postings {
   var splitter = Splitter.new(), builder = Builder {}
-  for text in texts {
-    splitter.each_word(text, word => builder.add_word(word))
+  for slot, text in texts {
+    splitter.each_word(text, word => builder.add_word(word, Slot(slot)))
     builder.end_document()
   }
 
@@ -67,35 +69,41 @@ pub fn Postings.of(texts: [Str]) -> Postings {
 }
 
 // Numbers each word as it's first met, and lists each document's distinct words by those numbers.
-type Builder { vocabulary: Map<List<u8>, Usage> = Map(), documents: Rows<u32> = Rows {} }
+// Most words are short enough to be looked up by their heads, which is much quicker than by bytes.
+type Builder {
+  short_words: Map<Int, Usage> = Map(),
+  long_words: Map<List<u8>, Usage> = Map(),
+  documents: Rows<u32> = Rows {},
+}
 
-type Usage { document_count: Int = 0, last_document: Int = -1 }
+type Usage { number: u32, last_document: Slot = no_slot }
 
-fn Builder.add_word(edit self, word: [u8]) {
-  document = @documents.bounds.size - 1
-  number = @vocabulary.position_or_insert(word, Usage {})
-  edit usage = @vocabulary.value_at(number)
+fn Builder.word_count(self) -> Int { @short_words.size + @long_words.size }
+
+inline fn Builder.add_word(edit self, word: [u8], document: Slot) {
+  unseen = Usage { number: u32(@word_count()) }
+  edit usage = if word.size <= 8 {
+    @short_words.get_or_insert(head(word), unseen)
+  } else {
+    @long_words.get_or_insert(word, unseen)
+  }
+
   if usage.last_document == document { return }
   usage.last_document = document
-  usage.document_count += 1
-  @documents.items.push(u32(number))
+  @documents.items.push(usage.number)
 }
 
 fn Builder.end_document(edit self) { @documents.bounds.push(@documents.items.size) }
 
 // Turns the words of each document into the documents of each word, by a counting sort.
 fn Builder.invert(self) -> Postings {
-  in_order = List
-    .filled_by(@vocabulary.size, number => {
-      word = @vocabulary.key_at(number)
-      (head(word), tail(word), number)
-    })
-    .sorted()
+  var counts = List.filled(@word_count(), 0)
+  for number in @documents.items { counts[number] += 1 }
 
-  var postings = Postings {}, next_free = List.filled(@vocabulary.size, 0), total = 0
-  for (word_head, word_tail, number) in in_order {
+  var postings = Postings {}, next_free = List.filled(counts.size, 0), total = 0
+  for (word_head, word_tail, number) in @words_in_order() {
     next_free[number] = total
-    total += @vocabulary.value_at(number).document_count
+    total += counts[number]
     postings.heads.push(word_head)
     postings.tails.push(word_tail)
     postings.slots.bounds.push(total)
@@ -112,11 +120,22 @@ fn Builder.invert(self) -> Postings {
   postings
 }
 
-// In place of a new slot, this marks a document that a merge leaves out.
-pub const left_out: Slot = 0xffff_ffff
+// Returns each word's head, tail and number.
+fn Builder.words_in_order(self) -> List<(Int, [u8], u32)> {
+  var all = List<(Int, [u8], u32)>()
+  all.reserve_exact(@word_count())
+  for word_head, usage in @short_words { all.push((word_head, "".bytes, usage.number)) }
+  for word, usage in @long_words { all.push((head(word), tail(word), usage.number)) }
+
+  // The radix sort does nearly all of the work, and leaves the other only ties to settle.
+  all.sort_by_int(((word_head, _, _)) => word_head)
+  all.sort()
+  all
+}
 
 // Joins word indexes without reading any text. `new_slots` has a list for each input, which says
-// where each of its documents goes. Apart from `left_out`, those slots must ascend throughout.
+// where each of its documents goes, or has `no_slot` to leave it out. The slots must ascend
+// throughout.
 pub fn Postings.merge(inputs: [read Postings], new_slots: [List<Slot>]) -> Postings {
   var merged = Postings {}, cursors = List.filled(inputs.size, 0), holders = List<Int>()
   merged.slots.items = List.filled(inputs.sum(input => input.slots.items.size), Slot(0))
@@ -168,7 +187,7 @@ fn renumber(row: [Slot], new_slots: [Slot], edit out: [Slot]) -> Int {
   for slot in row {
     new_slot = new_slots[slot]
     out[count] = new_slot
-    count += Int(new_slot != left_out)
+    count += Int(new_slot != no_slot)
   }
 
   count

@@ -46,7 +46,7 @@ test "merging gives the very index that the surviving texts would" (inputs: List
   for cards in inputs {
     var slots = List<Slot>()
     for card in cards {
-      slots.push(if card.is_deleted { left_out } else { Slot(survivors.size) })
+      slots.push(if card.is_deleted { no_slot } else { Slot(survivors.size) })
       if not card.is_deleted { survivors.push(card.words) }
     }
 

@@ -1,5 +1,6 @@
 // Splits text into the words that are indexed and searched for. A word is a run of letters, digits
 // and combining marks, in lower case and without accents.
+import masks
 import text_search
 import unicode
 
@@ -9,23 +10,41 @@ pub type Splitter { lowered: List<u8> = [] }
 pub fn Splitter.new() -> Splitter { Splitter {} }
 
 // Calls `visit` with each word of `text`, in order.
-pub fn Splitter.each_word(edit self, text: Str, visit: fn([u8])) {
+pub simd fn Splitter.each_word(edit self, text: Str, visit: fn([u8])) {
   @lowered.clear()
   @lowered.extend(text)
+  @lowered.grow_to((text.size + 1).round_up(64), 0)  // At least one zero follows the last word.
   for edit byte in @lowered { byte = byte.lower_ascii() }
 
-  var at = 0
-  while at < @lowered.size {
-    start = at
-    while at < @lowered.size and may_be_in_word(@lowered[at]) { at += 1 }
-    run = @lowered[start..at]
-    at += 1
-    if not run.is_ascii() {
-      for word in unicode_words(text[start..start + run.size]) { visit(word) }
-    } else if not run.is_empty() {
-      visit(run)
+  // Words are found from a mask of 64 bytes at a time. A loop over bytes would mispredict the end
+  // of each word.
+  is_all_ascii = text.is_ascii()
+  var carry: u64 = 0, start = 0
+  for base in 0..@lowered.size by 64 {
+    block = @lowered[base..base + 64]
+    inside = masks.bitmask_x64(lane => may_be_in_word(block[lane]))
+    after_inside = (inside <<% 1) | carry
+    var starts = inside & ~after_inside, ends = after_inside & ~inside, is_open = carry == 1
+    while ends != 0 {
+      if not is_open { start = base + take_first(edit starts) }
+      is_open = false
+      end = base + take_first(edit ends)
+      if is_all_ascii or @lowered[start..end].is_ascii() {
+        visit(@lowered[start..end])
+      } else {
+        for word in unicode_words(text[start..end]) { visit(word) }
+      }
     }
+
+    if starts != 0 { start = base + take_first(edit starts) }
+    carry = inside >> 63
   }
+}
+
+inline fn take_first(edit mask: u64) -> Int {
+  position = masks.first_set_bit(mask)
+  mask = masks.clear_first_set_bit(mask)
+  position
 }
 
 // Returns the words of `text`, in order.

@@ -18,6 +18,16 @@ test "the shortcut for ASCII finds the same words as the rule for any text" (
   expect joined(text) == unicode_words(text).join("|")
 }
 
+test "a word may begin and end anywhere in a block" {
+  for gap in [0, 1, 62, 63, 64, 65] {
+    for size in [1, 2, 63, 64, 65, 128] {
+      word = "x".repeat(size)
+      expect joined(" ".repeat(gap) + word) == word
+      expect joined(" ".repeat(gap) + word + "É b") == word + "e|b"
+    }
+  }
+}
+
 test "each ASCII character is a letter, a digit or a gap" {
   for code in 0..128 {
     text = "a{Char(u8(code))}b"
