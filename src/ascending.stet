@@ -1,4 +1,7 @@
 // Searches in lists of numbers that ascend, and have none twice.
+import masks
+
+const block_size = 16
 
 // Calls `found` with the position in `a` and in `b` of each number that's in both, in order. The
 // time depends mostly on the shorter list.
@@ -15,6 +18,39 @@ pub fn each_shared<T: Ordered + Plain>(a: [T], b: [T], found: fn(Int, Int)) {
       in_b += 1
     }
   }
+}
+
+// Keeps only the numbers that are also in `others`, which should be the longer list. Each is
+// compared with a whole block at once, and no branch depends on whether it was found.
+pub simd fn retain_shared(edit numbers: List<u32>, others: [u32]) {
+  var kept = 0, start = 0
+  for at in 0..numbers.size {
+    number = numbers[at]
+    if start + block_size <= others.size and others[start + block_size - 1] < number {
+      start = seek_block(others, start + block_size, number)
+    }
+
+    numbers[kept] = number
+    if start + block_size <= others.size {
+      block = others[start..start + block_size]
+      kept += Int(masks.bitmask_x16(lane => block[lane] == number) != 0)
+    } else {
+      kept += Int(others[start..].has(number))
+    }
+  }
+
+  numbers.truncate(kept)
+}
+
+// Like `seek`, but it may stop up to a block short.
+inline fn seek_block(numbers: [u32], start: Int, wanted: u32) -> Int {
+  var at = start
+  for _ in 0..8 {
+    if at + block_size > numbers.size or numbers[at + block_size - 1] >= wanted { return at }
+    at += block_size
+  }
+
+  seek(numbers, at, wanted)
 }
 
 // Returns the first position from `start` on whose number is at least `wanted`, or the list's size.

@@ -54,7 +54,18 @@ pub fn LiveSegment.get(self, id: Int) -> Str? {
 
 // Returns the slots of the live documents that have all of the words.
 pub fn LiveSegment.matching(self, words: [List<u8>]) -> List<Slot> {
-  @segment.postings.matching(words).into_filtered(slot => not @deleted.has(slot))
+  var slots = @segment.postings.matching(words), kept = 0
+  deleted = @deleted.value
+
+  // `retain` would mispredict a branch at each deleted document.
+  for at in 0..slots.size {
+    slot = slots[at]
+    slots[kept] = slot
+    kept += Int(not deleted.has(slot))
+  }
+
+  slots.truncate(kept)
+  slots
 }
 
 // Returns the live documents, in the order of their slots.

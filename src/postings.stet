@@ -29,12 +29,7 @@ pub fn Postings.matching(self, words: [List<u8>]) -> List<Slot> {
   lists.sort_by(list => list.size)
 
   var matches = copy (lists.first() else return [])
-  for list in lists[1..] {
-    var kept = List<Slot>()
-    ascending.each_shared(matches, list, (at, _) => kept.push(matches[at]))
-    matches = kept
-  }
-
+  for list in lists[1..] { ascending.retain_shared(edit matches, list) }
   matches
 }
 
