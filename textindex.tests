@@ -24,6 +24,25 @@ test "a search finds the documents that have all of its words" with Evidence = I
   expect ids_found("carbon dividend") == [] and ids_found("?!") == []
 }
 
+test "pages of one view miss nothing, whatever happens between them" with Evidence = Index.new() {
+  ids = [5, Int.max_value(), 9, 0, 7, 8, 3, 2, Int.min_value(), 1]
+  for id in ids { put(id, "card") }
+  held = Evidence.view()
+  expect held.search("card", limit: 0).is_empty()
+
+  limit = each(1, 3, 10, 1 << 56)
+  var seen = List<Int>()
+  for _ in 0..=ids.size {
+    page = held.search("card", limit, after: seen.last()).map(found => found.id)
+    expect page.size == min(limit, ids.size - seen.size)
+    for id in page { delete(id) }
+    _ = merge_once(Evidence)
+    seen.append(page)
+  }
+
+  expect seen == ids.sorted()
+}
+
 test "a segment goes once all of its documents are revised or deleted" with Evidence = Index.new() {
   put(1, "first draft")
   put(1, "second draft")

@@ -8,6 +8,7 @@ import ./corpus { Corpus }
 
 const importers = 2
 const mergers = 2
+const page_size = 20
 const words_per_card = 100
 
 locked port Evidence = Index
@@ -39,33 +40,36 @@ fn import_cards(load: Load, importer: Int) {
 
 fn search_while_importing(load: Load) {
   var view_times = List<Duration>(), search_times = List<Duration>()
-  var hits = 0, most_segments = 0, largest_backlog = 0, view = Evidence.view()
+  var hits = 0, most_segments = 0, largest_backlog = 0
   while Evidence.is_importing() {
     query = load.queries[search_times.size % load.queries.size]
     start = Clock.monotonic()
-    latest = Evidence.view()
-    view_times.push(Clock.monotonic() - start)
-    view = latest
-    search_times.push(timed(() => { hits += view.search(query).size }))
+    view = Evidence.view()
+    waited = Clock.monotonic() - start
+    if view.segment_count() == 0 { continue }
+    view_times.push(waited)
+    search_times.push(timed(() => { hits += view.search(query, page_size).size }))
     most_segments = max(most_segments, view.segment_count())
     largest_backlog = max(largest_backlog, Evidence.backlog())
   }
 
   report("take a view", view_times)
-  report("search while importing", search_times)
+  report("first page while importing", search_times)
   Console.print("{hits} hits, at most {most_segments} segments and a backlog of {largest_backlog}")
 }
 
 fn search_at_rest(load: Load) {
   view = Evidence.view()
-  var hits = 0, counted = 0
-  report("search at rest", load.queries.map(query => timed(() => {
-    hits += view.search(query).size
+  var hits = 0
+  report("first page", load.queries.map(query => timed(() => {
+    hits += view.search(query, page_size).size
   })))
 
-  report("count at rest", load.queries.map(query => timed(() => { counted += view.count(query) })))
-  Console.print("{hits} found and {counted} counted by {load.queries.size} queries")
-  Console.print("{view.document_count()} cards in {view.segment_count()} segments")
+  report("every hit", load.queries.map(query => timed(() => { hits += view.search(query).size })))
+  report("count", load.queries.map(query => timed(() => { hits += view.count(query) })))
+  Console.print(
+    "{hits} hits, from {view.document_count()} cards in {view.segment_count()} segments"
+  )
 }
 
 fn timed<E>(work: fn() fails E) -> Duration fails E {

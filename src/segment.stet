@@ -42,6 +42,8 @@ pub fn Segment.with_postings(documents: [Document], take postings: Postings) -> 
 
 pub fn Segment.document_count(self) -> Size { @ids.size }
 
+pub fn Segment.id(self, slot: Int) -> Int { @ids[slot] }
+
 pub fn Segment.document(self, slot: Int) -> Document {
   Document { id: @ids[slot], text: @texts[@text_bounds[slot]..@text_bounds[slot + 1]] }
 }

@@ -50,6 +50,8 @@ pub fn expect_same(view: View, model: Model) {
   for query in ["card", "emissions", "tax emissionless"] {
     expected = model.search(query)
     expect view.search(query).map(found => (found.id, Text(found.text))) == expected
+    page = view.search(query, limit: 2, after: 3).map(found => (found.id, Text(found.text)))
+    expect page == expected.filter(((id, _)) => id > 3).first_items(2)
     expect view.count(query) == expected.size
   }
 }
