@@ -1,0 +1,106 @@
+// Checks the rules on real threads, and that memory goes back once the last view lets go of it.
+import cores
+import random
+import runtime
+import tasks
+import textindex { Batch, Index, Throttle, View }
+
+const importers = 3
+const searchers = 2
+const mergers = 2
+const rounds = 3000
+const contested_count = 5000
+const throttle = Throttle { free_backlog: 6, max_backlog: 12, longest_pause: 1ms }
+
+// Sizes here span fewer than 12 steps of the size ratio, and each step can have 3 settled segments.
+const most_segments = 12 + 3 * 12
+
+locked port Evidence = Index
+
+fn check(holds: Bool, rule: Str) {
+  if not holds { panic("broken: {rule}") }
+}
+
+// Each round revises cards that everyone revises, and replaces this importer's draft with another.
+fn import_cards(importer: Int) {
+  var rng = random.new(u64(importer))
+  for round in 0..rounds {
+    var batch = Batch.new()
+    for _ in 0..30 {
+      batch.put(rng.below(contested_count), "contested {importer} {round}")
+    }
+
+    draft = contested_count + importer * rounds + round
+    batch.put(draft, "draft by{importer}")
+    if round > 0 { batch.delete(draft - 1) }
+    textindex.publish(Evidence, batch)
+    drafts = Evidence.view().search("draft by{importer}").map(card => card.id)
+    check(drafts == [draft], "a deleted draft never comes back")
+  }
+
+  Evidence.importer_finished()
+}
+
+fn search_while_importing() {
+  var earlier = Evidence.view(), earlier_contents = contents(earlier)
+  while Evidence.is_importing() {
+    view = Evidence.view()
+    ids = view.search("contested").map(card => card.id)
+    check(ids == List.filled_by(contested_count, id => id), "one version of each card")
+    check(view.segment_count() <= most_segments, "segments stay few")
+    check(contents(earlier) == earlier_contents, "a view never changes")
+    earlier_contents = contents(view)
+    earlier = view
+  }
+}
+
+fn contents(view: View) -> Text {
+  view.documents().map(card => "{card.id} {card.text}").join(",")
+}
+
+fn put_contested_cards(text: Str) {
+  var batch = Batch.new()
+  for id in 0..contested_count { batch.put(id, text) }
+  textindex.publish(Evidence, batch)
+}
+
+fn check_threads() {
+  put_contested_cards("contested")
+  Evidence.expect_importers(importers)
+  cores.each(importers + searchers + mergers, thread => {
+    if thread < importers {
+      import_cards(thread)
+    } else if thread < importers + searchers {
+      search_while_importing()
+    } else {
+      textindex.merge_while_importing(Evidence)
+    }
+  })
+
+  check(Evidence.backlog() == 0, "the mergers catch up")
+  check(Evidence.view().document_count() == contested_count + importers, "no card is lost")
+}
+
+fn megabytes_in_use() -> Int {
+  _ = tasks.sleep(100ms)  // The runtime only samples this now and then.
+  (runtime.read(:memory) else panic("the runtime reports its memory")) / 1_000_000
+}
+
+fn check_freeing() {
+  put_contested_cards("bulky".pad_end(20_000))
+  var view = Evidence.view()
+  put_contested_cards("slim")
+  while_held = megabytes_in_use()
+  check(view.count("bulky") == contested_count, "a view keeps its segments")
+
+  view = Evidence.view()
+  check(megabytes_in_use() < while_held - 90, "100 MB of revised text goes with its last view")
+  check(view.count("slim") == contested_count, "a new view has the revisions")
+}
+
+fn main() {
+  with Evidence = Index.new(throttle: throttle) {
+    check_threads()
+    check_freeing()
+  }
+}
