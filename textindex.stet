@@ -101,7 +101,11 @@ pub fn publish(index: port Index, changes: Batch) fails Canceled uses tasks {
 // would then stay in the backlog for good.
 pub fn merge_once(index: port Index) -> Bool {
   inputs = index.start_merge() else return false
-  index.finish_merge(Merged.of(inputs))
+  var merged = Merged.of(inputs)
+
+  // A long merge misses many deletions. This leaves only the last few to be carried under the lock.
+  merged.carry_deletions(index.segments_being_merged())
+  index.finish_merge(edit merged)
   true
 }
 
@@ -140,9 +144,11 @@ internal fn Index.is_merge_due(self) -> Bool { @catalog.count_mergeable() > 0 }
 
 internal fn Index.start_merge(edit self) -> List<LiveSegment>? { @catalog.start_merge() }
 
+internal fn Index.segments_being_merged(self) -> List<LiveSegment> { @catalog.merging }
+
 // `merged` still holds the inputs, so they aren't freed under the lock.
-internal fn Index.finish_merge(edit self, merged: Merged) uses tasks {
-  @catalog.finish_merge(merged)
+internal fn Index.finish_merge(edit self, edit merged: Merged) uses tasks {
+  @catalog.finish_merge(edit merged)
   @announce()
 }
 

@@ -11,7 +11,7 @@ import ./view { View }
 pub type Catalog {
   policy: MergePolicy,
   idle: List<LiveSegment> = [],
-  merging: List<LiveSegment> = [],
+  pub readonly merging: List<LiveSegment> = [],
   next_number: SegmentNumber = 0,
 }
   // No segment is listed twice, and the numbers that haven't been given out aren't in use.
@@ -68,8 +68,23 @@ pub fn Catalog.start_merge(edit self) -> List<LiveSegment>? {
 }
 
 // Replaces a merge's inputs with its result.
-pub fn Catalog.finish_merge(edit self, merged: Merged) {
-  @idle.push(merged.carry_deletions(@next_number, @merging))
+pub fn Catalog.finish_merge(edit self, edit merged: Merged) {
+  // The result has the deletions of its inputs as they stand now, and not as the merger last saw
+  // them.
+  claim every input in merged.inputs {
+    any now in old @merging { identical(input, now) }
+  }
+
+  claim every live in @idle {
+    if live.number == old @next_number { identical(live.deleted, merged.output.deleted) }
+  }
+
+  prove every live in @idle {
+    times_listed(@idle, live.number) > 0 and live.number < @next_number
+  }
+
+  merged.carry_deletions(@merging)
+  @idle.push(merged.output.with_number(@next_number))
   @next_number += 1
   @merging.retain(live => not merged.inputs.any(input => input.number == live.number))
   drop_empty_and_sort(edit @idle)
@@ -92,6 +107,10 @@ fn delete_older_versions(edit segments: List<LiveSegment>, publication: Publicat
 
 fn drop_empty_and_sort(edit segments: List<LiveSegment>) {
   claim segments.is_sorted_by(live => live.live_bytes)
+  claim every live in segments {
+    any before in old segments { identical(live, before) }
+  }
+
   claim every number: SegmentNumber {
     times_listed(segments, number) <= times_listed(old segments, number)
   }

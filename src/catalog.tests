@@ -8,6 +8,7 @@ type Step =
   | look_ahead(u8)
   | commit(u8)
   | start_merge
+  | carry_deletions(u8)
   | finish_merge(u8)
 
 type Pending { changes: Changes, version: Int, publication: Publication }
@@ -37,8 +38,12 @@ fn World.take_step(edit self, step: Step, version: Int) {
     } else {
       expect @catalog.backlog() == @merges.sum(merged => merged.inputs.size)
     }
+    :carry_deletions(pick) => if not @merges.is_empty() {
+      @merges[Int(pick) % @merges.size].carry_deletions(@catalog.merging)
+    }
     :finish_merge(pick) => if not @merges.is_empty() {
-      @catalog.finish_merge(@merges.remove(Int(pick) % @merges.size))
+      var merged = @merges.remove(Int(pick) % @merges.size)
+      @catalog.finish_merge(edit merged)
     }
   }
 }
@@ -76,6 +81,12 @@ test "in any order of steps, every view agrees with a plain map" (steps: List<St
 test "what's deleted or revised during a merge doesn't come back" {
   world = play(pairs(2) + [:start_merge, :publish([:delete(0), :put(2, [])]), :finish_merge(0)])
   expect world.catalog.view().count("tax") == 0 and world.catalog.view().segment_count() == 2
+}
+
+test "a deletion that comes after the merger's last look is carried too" {
+  deletions: List<Step> = [:publish([:delete(0)]), :carry_deletions(0), :publish([:delete(2)])]
+  world = play(pairs(2) + [:start_merge] + deletions + [:finish_merge(0)])
+  expect world.catalog.view().count("tax") == 0
 }
 
 test "a merge whose documents are all deleted meanwhile leaves nothing" {

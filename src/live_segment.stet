@@ -26,6 +26,10 @@ pub fn LiveSegment.new(number: SegmentNumber, take segment: Frozen<Segment>) -> 
   }
 }
 
+pub fn LiveSegment.with_number(self, number: SegmentNumber) -> LiveSegment {
+  LiveSegment { ..self, number }
+}
+
 // Marks these documents as deleted. Some may be already.
 pub fn LiveSegment.delete(edit self, slots: [Slot]) {
   claim @number == old @number

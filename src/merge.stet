@@ -4,57 +4,62 @@ import ./live_segment { LiveSegment, SegmentNumber }
 import ./postings { Postings, Slot, no_slot }
 import ./segment { Document, Segment }
 
+// The catalog numbers the output when it takes it in.
+const unnumbered: SegmentNumber = -1
+
 pub type Merged {
-  pub readonly inputs: List<LiveSegment>,  // As they were when the merge began.
+  pub readonly inputs: List<LiveSegment>,  // As they were when deletions were last carried.
   new_slots: List<List<Slot>>,             // For each input, where each of its documents went.
-  segment: Frozen<Segment>,
+  pub readonly output: LiveSegment,
 }
+  claim @new_slots.size == @inputs.size
+    and every at, input in @inputs { stays_deleted(input, @new_slots[at], @output) }
 
 pub fn Merged.of(take inputs: List<LiveSegment>) -> Merged {
   var survivors = List<Document>(), new_slots = List<List<Slot>>(), indexes = List<read Postings>()
   survivors.reserve_exact(inputs.sum(input => input.live_count))
   for input in inputs {
-    var slots = List.filled(input.segment.document_count(), no_slot)
-    for slot in 0..slots.size {
-      if input.deleted.has(slot) { continue }
-      if survivors.size == no_slot { panic("a segment holds fewer than 2^32 documents") }
-      slots[slot] = Slot(survivors.size)
-      survivors.push(input.segment.document(slot))
-    }
-
-    new_slots.push(slots)
+    new_slots.push(number_survivors(input, first: survivors.size))
+    survivors.append(input.documents())
     indexes.push(input.segment.postings)
   }
 
+  if survivors.size > no_slot { panic("a segment holds fewer than 2^32 documents") }
   segment = Frozen.of(Segment.with_postings(survivors, Postings.merge(indexes, new_slots)))
-  Merged { inputs, new_slots, segment }
+  Merged { inputs, new_slots, output: LiveSegment.new(unnumbered, segment) }
 }
 
-// Returns the merged segment, with each deletion that was made in an input since the merge began.
-// `current` is the index's segments as they are now, which must still include every input.
-pub fn Merged.carry_deletions(self, number: SegmentNumber, current: [LiveSegment]) -> LiveSegment {
-  claim result.number == number
-  claim every at in 0..@inputs.size {
-    any now in current {
-      now.number == @inputs[at].number and @has_carried(at, now, result)
-    }
+// Returns the new slot of each of the input's documents, or `no_slot` if it's deleted.
+fn number_survivors(input: LiveSegment, first: Size) -> List<Slot> {
+  claim result.size == input.segment.document_count()
+  claim every slot, new_slot in result {
+    if input.deleted.has(slot) { new_slot == no_slot }
   }
 
-  var output = LiveSegment.new(number, @segment)
-  for at, input in @inputs {
-    invariant output.number == number
-    invariant every done in 0..at {
-      any now in current {
-        now.number == @inputs[done].number and @has_carried(done, now, output)
-      }
-    }
+  var new_slots = List.filled(input.segment.document_count(), no_slot), next = first
+  for slot in 0..new_slots.size {
+    if input.deleted.has(slot) { continue }
+    new_slots[slot] = Slot(next)
+    next += 1
+  }
 
-    now = current.first_where(live => live.number == input.number)
+  new_slots
+}
+
+// Deletes from the output each document that has since been deleted from an input. `current` is the
+// index's segments as they are now, which must still include every input.
+pub fn Merged.carry_deletions(edit self, current: [LiveSegment]) {
+  claim @inputs.size == old @inputs.size and @new_slots == old @new_slots
+  claim every at, input in @inputs {
+    input.number == (old @inputs)[at].number and any now in current { identical(input, now) }
+  }
+
+  for at in 0..@inputs.size {
+    now = current.first_where(live => live.number == @inputs[at].number)
       else panic("a segment stays in the catalog until its merge ends")
-    output.delete(deleted_since(input, now).map(slot => @new_slots[at][slot]))
+    @output.delete(deleted_since(@inputs[at], now).map(slot => @new_slots[at][slot]))
+    @inputs[at] = now
   }
-
-  output
 }
 
 fn deleted_since(before: LiveSegment, now: LiveSegment) -> List<Size> {
@@ -67,12 +72,10 @@ fn deleted_since(before: LiveSegment, now: LiveSegment) -> List<Size> {
   deleted.list()
 }
 
-// Whether each document that's now deleted in an input was either left out, or deleted in `output`.
-spec fn Merged.has_carried(self, at: Int, now: LiveSegment, output: LiveSegment) -> Bool {
-  @inputs.get(at) is some(before)
-    and if @new_slots.get(at) is some(new_slots) {
-      every slot, new_slot in new_slots {
-        if now.deleted.has(slot) { before.deleted.has(slot) or output.deleted.has(new_slot) }
-      }
-    }
+// Whether each document that's deleted in the input was left out of the output, or is deleted
+// there.
+spec fn stays_deleted(input: LiveSegment, new_slots: [Slot], output: LiveSegment) -> Bool {
+  every slot, new_slot in new_slots {
+    if input.deleted.has(slot) { new_slot == no_slot or output.deleted.has(new_slot) }
+  }
 }

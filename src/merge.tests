@@ -18,9 +18,10 @@ fn expect_only_the_kept_survive(plan: [List<Fate>]) {
     first_id += fates.size
   }
 
-  merged = Merged.of(segments)
+  var merged = Merged.of(segments)
   for number, fates in plan { segments[number].delete(slots_with(fates, :deleted_during)) }
-  output = merged.carry_deletions(plan.size, segments.reversed())
+  merged.carry_deletions(segments.reversed())
+  output = merged.output
 
   expect output.documents().map(document => document.id) == kept
   expect output.live_count == kept.size and output.matching(words.split("card")).size == kept.size
