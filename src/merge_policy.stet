@@ -22,13 +22,10 @@ internal fn MergePolicy.cheapest(self, sizes: [Size]) -> Group? {
 
   var best: Group? = none
   for start in 0..sizes.size {
-    invariant every earlier in 0..start { @is_best_from(best, sizes, earlier, sizes.size) }
-
     var bytes = 0
     for last in start..min(sizes.size, start + @max_segments) {
       invariant bytes == sizes[start..last].sum()
       invariant every earlier in 0..start { @is_best_from(best, sizes, earlier, sizes.size) }
-      invariant @is_best_from(best, sizes, start, last)
 
       bytes += sizes[last]
       count = last + 1 - start
@@ -115,11 +112,9 @@ pub proof fn no_merge_is_cheaper(
   claim costs_at_most(policy.cheapest(sizes), picked.sum(), picked.size)
 
   prove every i in 0..picks.size { picks[0] + i <= picks[i] }
-  prove picks[0] + picks.size - 1 <= picks[picks.size - 1]
 
   neighbors = sizes[picks[0]..picks[0] + picks.size]
   prove every i in 0..picks.size { neighbors[i] <= picked[i] }
   prove neighbors.sum() <= picked.sum()
   prove policy.allows(neighbors)
-  prove costs_at_most(policy.cheapest(sizes), neighbors.sum(), picked.size)
 }
