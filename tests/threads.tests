@@ -84,3 +84,22 @@ test "an importer's failure stops the mergers, and leaves the index usable"
   import_beside_mergers(1, gives_up: false)
   expect Evidence.view().count("lasting") == 2 * rounds and Evidence.backlog() == 0
 }
+
+fn put(id: Int) {
+  var batch = Batch.new()
+  batch.put(id, "card")
+  textindex.publish(Evidence, batch)
+}
+
+test "a merge that the very last batch makes due isn't left undone" with Evidence = eager_index() {
+  put(1)
+  Evidence.expect_importers(1)
+  merger = each(0, 1)
+  simulate(() => cores.each(2, thread => {
+    if thread == merger { return textindex.merge_while_importing(Evidence) }
+    put(2)
+    Evidence.importer_finished()
+  }))
+
+  expect Evidence.view().segment_count() == 1
+}
