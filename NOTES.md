@@ -16,6 +16,14 @@ SPEC.md leaves these open. Each has the answer that the package gives today.
 4. No segment joins two merges.
 5. Of the merges that could start, the one with the least copying per segment removed goes first.
 6. Segments stay few. Importers slow down gradually as the backlog grows, and are never held up when there's nothing to merge.
-7. Publishing is brief: nobody waits while someone else indexes, merges or searches.
+7. Publishing is brief: the lock is never held while someone indexes text, copies segments or searches.
 
 ## Other rules
+- A word is a run of letters, digits and combining marks. So "isn't" is two words, and a script without spaces is only split at its punctuation.
+- A query with no words finds nothing.
+- Within a batch, the last change to an id wins. Deleting an id that isn't there does nothing.
+- A batch that only deletes is never throttled, since it adds no segment.
+- A pause ends early if the backlog falls to where importers run freely. Importers that wait for room don't go in any set order.
+- A deleted document's memory is freed once its segment has been merged or emptied, and no view holds it.
+- Calling `importer_finished` more often than `expect_importers` said is a panic.
+- A segment holds fewer than 2^32 documents, and building a larger one is a panic.
