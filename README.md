@@ -64,7 +64,7 @@ demo/main.stet also revises and deletes. To run it: `stet build demo/main.stet -
 | Step | Median | Worst |
 |-|-|-|
 | Index and publish 1,000 cards | 11 ms | 40 ms |
-| Take a view during the import | under 1 µs | 1 ms |
+| Take a view during the import | under 1 µs | 2 ms |
 | Count two words' matches, or get the first 20 | 0.4 ms | 10 ms |
 | Get every match, of which there may be over 600,000 | 0.5 ms | 180 ms |
 
