@@ -1,75 +1,124 @@
-// Times the index while two threads import, one searches and two merge.
+// Times a season's import under search: two threads import, two merge and one searches. Then it
+// searches and reads the settled index, and prints a checksum of the answers, which is the same in
+// every run.
 //
-//     bench [CHANGES [BATCH_SIZE]]
+//     bench [CHANGES]
 import cores
-import random
-import textindex { Batch, Index }
+import random { Rng }
+import tasks
+import textindex { Batch, Index, View }
 import ./corpus { Corpus }
 
 const importers = 2
 const mergers = 2
+const searches = 20_000
+const reads = 100_000
 const page_size = 20
-const words_per_card = 100
 
 locked port Evidence = Index
+locked port Progress = Counter { add, total }
 
-data Load { changes: Int, batch_size: Int, texts: List<Text>, queries: List<Text> }
+type Counter { changes: Int = 0 }
+
+fn Counter.add(edit self, changes: Int) { @changes += changes }
+fn Counter.total(self) -> Int { @changes }
+
+type Request = first_page | page_after(Int) | count
+data Search { query: Text, request: Request }
+data Load { changes: Int, corpus: Corpus, searches: List<Search> }
+
+fn Load.new(changes: Int) -> Load {
+  corpus = Corpus.new()
+  var rng = random.new(2)
+  planned = List.filled_by(2 * searches, _ => Search {
+    query: corpus.query(edit rng),
+    request: match rng.below(10) {
+      0 => :page_after(any_id(edit rng, changes))
+      1 | 2 => :count
+      else => :first_page
+    },
+  })
+
+  Load { changes, corpus, searches: planned }
+}
+
+fn any_id(edit rng: Rng, changes: Int) -> Int { rng.below(changes * 7 / 10 + 1) }
 
 // Of every ten changes, seven add a card, two revise an earlier one and one deletes an earlier one.
+// Each importer has its own ids, so the index ends the same however the threads take turns.
 fn import_cards(load: Load, importer: Int) {
   var rng = random.new(u64(importer)), times = List<Duration>()
-  share = load.changes / importers
-  for start in 0..share by load.batch_size {
+  var left = load.changes / importers, added = 0
+  while left > 0 {
+    size = min(left, if importer == 0 { 1000 } else { 1 + rng.below(50) })
     var batch = Batch.new()
-    for change in start..min(start + load.batch_size, share) {
-      new_id = change * importers + importer
-      text = load.texts[rng.below(load.texts.size)]
+    for _ in 0..size {
+      earlier = rng.below(max(added, 1)) * importers + importer
       match rng.below(10) {
-        0 => batch.delete(rng.below(new_id + 1))
-        1 | 2 => batch.put(rng.below(new_id + 1), text)
-        else => batch.put(new_id, text)
+        0 => batch.delete(earlier)
+        1 | 2 => batch.put(earlier, load.corpus.card(edit rng))
+        else => {
+          batch.put(added * importers + importer, load.corpus.card(edit rng))
+          added += 1
+        }
       }
     }
 
     times.push(timed(() => textindex.publish(Evidence, batch)))
+    Progress.add(size)
+    left -= size
   }
 
   Evidence.importer_finished()
-  if importer == 0 { report("index and publish a batch", times) }
+  report(if importer == 0 { "publish 1,000" } else { "publish 1 to 50" }, times)
+}
+
+// Returns a checksum of the answer.
+fn answer(view: View, search: Search) -> Int {
+  page = match search.request {
+    :count => return view.count(search.query)
+    :first_page => view.search(search.query, page_size)
+    :page_after(id) => view.search(search.query, page_size, after: id)
+  }
+
+  page.sum(card => card.id + card.text.size)
 }
 
 fn search_while_importing(load: Load) {
-  var view_times = List<Duration>(), search_times = List<Duration>()
-  var hits = 0, most_segments = 0, largest_backlog = 0
-  while Evidence.is_importing() {
-    query = load.queries[search_times.size % load.queries.size]
-    start = Clock.monotonic()
-    view = Evidence.view()
-    waited = Clock.monotonic() - start
-    if view.segment_count() == 0 { continue }
-    view_times.push(waited)
-    search_times.push(timed(() => { hits += view.search(query, page_size).size }))
-    most_segments = max(most_segments, view.segment_count())
-    largest_backlog = max(largest_backlog, Evidence.backlog())
+  var times = List<Duration>(), checksum = 0, most_segments = 0
+  for number, search in load.searches[..searches] {
+    while Progress.total() < load.changes * number / searches and Evidence.is_importing() {
+      if tasks.sleep(1ms) is not :woke { return }
+    }
+
+    times.push(timed(() => {
+      view = Evidence.view()
+      checksum += answer(view, search)
+      most_segments = max(most_segments, view.segment_count())
+    }))
   }
 
-  report("take a view", view_times)
-  report("first page while importing", search_times)
-  Console.print("{hits} hits, at most {most_segments} segments and a backlog of {largest_backlog}")
+  report("search while importing (sum {checksum}, at most {most_segments} segments)", times)
 }
 
-fn search_at_rest(load: Load) {
-  view = Evidence.view()
-  var hits = 0
-  report("first page", load.queries.map(query => timed(() => {
-    hits += view.search(query, page_size).size
-  })))
+fn read_at_rest(load: Load) {
+  var checksum = 0, pages = List<Duration>(), counts = List<Duration>(), rng = random.new(3)
+  for search in load.searches[searches..] {
+    time = timed(() => { checksum += answer(Evidence.view(), search) })
+    if search.request is :count { counts.push(time) } else { pages.push(time) }
+  }
 
-  report("every hit", load.queries.map(query => timed(() => { hits += view.search(query).size })))
-  report("count", load.queries.map(query => timed(() => { hits += view.count(query) })))
-  Console.print(
-    "{hits} hits, from {view.document_count()} cards in {view.segment_count()} segments"
+  view = Evidence.view()
+  reading = timed(
+    () => for _ in 0..reads {
+      if view.get(any_id(edit rng, load.changes)) is some(text) { checksum += text.size }
+    }
   )
+
+  report("page at rest", pages)
+  report("count at rest", counts)
+  Console.print("read by id: {reading} in all")
+  Console.print("checksum {checksum}, of {view.document_count()} cards")
 }
 
 fn timed<E>(work: fn() fails E) -> Duration fails E {
@@ -81,35 +130,24 @@ fn timed<E>(work: fn() fails E) -> Duration fails E {
 fn report(label: Str, take times: List<Duration>) {
   times.sort()
   worst = times.last() else return
-  Console.print(
-    "{label}: median {times[times.size / 2]}, p99 {times[times.size * 99 / 100]}, worst {worst}"
-  )
-}
-
-fn number_argument(at: Int, otherwise: Int) -> Int? {
-  arguments = Env.args()
-  number = try (arguments.get(at) else return otherwise).to_int()
-  if number >= 1 { number } else { none }
+  total = times.sum(time => time.micros()) / 1000
+  Console.print("{label}: {total}ms in all, median {times[times.size / 2]}, worst {worst}")
 }
 
 fn main() -> u8 {
-  (some(changes), some(batch_size)) = (
-    number_argument(0, 1_000_000),
-    number_argument(1, 1000),
-  ) else {
-    Log.line("usage: bench [CHANGES [BATCH_SIZE]]")
-    return 2
+  changes = match Env.args() {
+    [] => 1_000_000
+    [number] if number.to_int() is some(count) and count >= 1 => count
+    else => {
+      Log.line("usage: bench [CHANGES]")
+      return 2
+    }
   }
 
-  source = Corpus.new()
-  var rng = random.new(2)
-  texts = List.filled_by(50_000, _ => source.text(edit rng, words_per_card))
-  queries = List.filled_by(2000, _ => source.text(edit rng, 2))
-  load = Load { changes, batch_size, texts, queries }
-
-  with Evidence = Index.new() {
+  load = Load.new(changes)
+  with Evidence = Index.new(), Progress = Counter {} {
     Evidence.expect_importers(importers)
-    elapsed = timed(() => cores.each(importers + mergers + 1, thread => {
+    importing = timed(() => cores.each(importers + mergers + 1, thread => {
       if thread < importers {
         import_cards(load, thread)
       } else if thread < importers + mergers {
@@ -119,8 +157,11 @@ fn main() -> u8 {
       }
     }))
 
-    Console.print("{changes} changes in batches of {batch_size}, and all merges, took {elapsed}")
-    search_at_rest(load)
+    resting = timed(() => read_at_rest(load))
+    segments = Evidence.view().segment_count()
+    Console.print(
+      "import {importing} + at rest {resting} = {importing + resting}, {segments} segments"
+    )
   }
 
   0
