@@ -1,13 +1,16 @@
 // The changes that one importer collects before it publishes them.
-import ./segment { Document }
+import ./segment { StoredDocument }
 
 // Only the last change to each id is kept. No text means that the document is deleted.
-pub type Batch { changes: Map<Int, Text?> = Map() }
+pub type Batch { changes: Map<Int, Frozen<Text>?> = Map() }
 
 pub fn Batch.new() -> Batch { Batch {} }
 
 // Adds a document, or revises the one that has this id.
-pub fn Batch.put(edit self, id: Int, take text: Text) { @changes[id] = text }
+pub fn Batch.put(edit self, id: Int, take text: Text) {
+  text.shrink_to_fit()  // The index keeps this very allocation.
+  @changes[id] = Frozen.of(text)
+}
 
 // Deletes a document. It's no error if there's none with this id.
 pub fn Batch.delete(edit self, id: Int) { @changes[id] = none }
@@ -15,10 +18,10 @@ pub fn Batch.delete(edit self, id: Int) { @changes[id] = none }
 // Returns how many ids the batch changes.
 pub fn Batch.size(self) -> Size { @changes.size }
 
-pub fn documents(batch: Batch) -> List<Document> {
-  var found = List<Document>()
+pub fn documents(batch: Batch) -> List<StoredDocument> {
+  var found = List<StoredDocument>()
   for id, change in batch.changes {
-    if change is some(text) { found.push(Document { id, text }) }
+    if change is some(text) { found.push(StoredDocument { id, text }) }
   }
 
   found

@@ -20,7 +20,7 @@ pub fn LiveSegment.new(number: SegmentNumber, take segment: Frozen<Segment>) -> 
   LiveSegment {
     number,
     live_count: segment.document_count(),
-    live_bytes: segment.bytes(),
+    live_bytes: segment.bytes,
     deleted: Frozen.of(BitSet.new()),
     segment,
   }

@@ -1,11 +1,11 @@
-import ./segment { bytes_per_document }
+import ./segment { StoredDocument, bytes_per_document }
 import ./words
 
 fn sample() -> LiveSegment {
-  documents = [
-    Document { id: Int.max_value(), text: "carbon tax" },
-    Document { id: Int.min_value(), text: "café tax" },
-    Document { id: 0, text: "" },
+  documents: List<StoredDocument> = [
+    StoredDocument { id: Int.max_value(), text: Frozen.of("carbon tax") },
+    StoredDocument { id: Int.min_value(), text: Frozen.of("café tax") },
+    StoredDocument { id: 0, text: Frozen.of("") },
   ]
 
   LiveSegment.new(1, Frozen.of(Segment.of(documents)))

@@ -2,7 +2,7 @@
 // deleted from the inputs meanwhile, and those deletions are carried into the result afterward.
 import ./live_segment { LiveSegment, SegmentNumber }
 import ./postings { Postings, Slot, no_slot }
-import ./segment { Document, Segment }
+import ./segment { Segment, StoredDocument }
 
 // The catalog numbers the output when it takes it in.
 const unnumbered: SegmentNumber = -1
@@ -16,11 +16,16 @@ pub type Merged {
     and every at, input in @inputs { stays_deleted(input, @new_slots[at], @output) }
 
 pub fn Merged.of(take inputs: List<LiveSegment>) -> Merged {
-  var survivors = List<Document>(), new_slots = List<List<Slot>>(), indexes = List<read Postings>()
+  var survivors = List<StoredDocument>()
+  var new_slots = List<List<Slot>>()
+  var indexes = List<read Postings>()
   survivors.reserve_exact(inputs.sum(input => input.live_count))
   for input in inputs {
     new_slots.push(number_survivors(input, first: survivors.size))
-    survivors.append(input.documents())
+    for slot in 0..input.segment.document_count() {
+      if not input.deleted.has(slot) { survivors.push(input.segment.stored(slot)) }
+    }
+
     indexes.push(input.segment.postings)
   }
 

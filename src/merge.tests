@@ -9,9 +9,11 @@ fn slots_with(fates: [Fate], fate: Fate) -> List<Slot> {
 fn expect_only_the_kept_survive(plan: [List<Fate>]) {
   var segments = List<LiveSegment>(), kept = List<Int>(), first_id = 0
   for number, fates in plan {
-    texts = List.filled_by(fates.size, slot => "card {first_id + slot}")
-    documents =
-      List.filled_by(fates.size, slot => Document { id: first_id + slot, text: texts[slot] })
+    documents = List.filled_by(fates.size, slot => StoredDocument {
+      id: first_id + slot,
+      text: Frozen.of("card {first_id + slot}"),
+    })
+
     segments.push(LiveSegment.new(number, Frozen.of(Segment.of(documents))))
     segments[number].delete(slots_with(fates, :deleted_before))
     kept.append(slots_with(fates, :kept).map(slot => first_id + slot))
