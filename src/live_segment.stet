@@ -57,7 +57,7 @@ pub fn LiveSegment.get(self, id: Int) -> Str? {
 }
 
 // Returns the slots of the live documents that have all of the words.
-pub fn LiveSegment.matching(self, words: [List<u8>]) -> List<Slot> {
+pub fn LiveSegment.matching(self, words: [Text]) -> List<Slot> {
   var slots = @segment.postings.matching(words), kept = 0
   deleted = @deleted.value
 

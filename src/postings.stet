@@ -1,29 +1,28 @@
 // A segment's word index: its words in order, each with the documents that have it.
 import ./ascending
+import ./keys { Key, Splitter }
 import ./rows { Rows }
-import ./words { Splitter }
 
 // A document's position in its segment.
 pub type Slot = u32
 
 pub const no_slot: Slot = 0xffff_ffff
 
-// A word is kept as its head, which is its first eight bytes as a number, and its tail, which is
-// the rest. Words are ordered by head and then by tail, so most comparisons are of two numbers.
+// A short word is kept as a head, which is its key. A long one has a head of zero, and its spelling
+// as a tail. Words are ordered by head and then by tail.
 pub type Postings {
   heads: List<Int> = [],
   tails: Rows<u8> = Rows {},
   slots: Rows<Slot> = Rows {},  // Each row ascends.
 }
 
-// No word has a zero byte, so padding with zeros can't make two words alike.
-fn head(word: [u8]) -> Int { Int.wrap(word.first_items(8).load_le64_padded()) }
-
-fn tail(word: [u8]) -> [u8] { word[min(word.size, 8)..] }
+fn head_and_tail(word: [u8]) -> (Int, [u8]) {
+  if keys.short_key(word) is some(key) { (Int.wrap(key), "".bytes) } else { (0, word) }
+}
 
 // Returns the slots of the documents that have all of the words, in ascending order. No words match
 // no documents.
-pub fn Postings.matching(self, words: [List<u8>]) -> List<Slot> {
+pub fn Postings.matching(self, words: [Text]) -> List<Slot> {
   var lists = List<[Slot]>()
   for word in words { lists.push(@slots.row(@find(word) else return [])) }
   lists.sort_by(list => list.size)
@@ -34,7 +33,7 @@ pub fn Postings.matching(self, words: [List<u8>]) -> List<Slot> {
 }
 
 fn Postings.find(self, word: [u8]) -> Int? {
-  wanted = (head(word), tail(word))
+  wanted = head_and_tail(word)
   var low = 0, high = @heads.size
   while low < high {
     middle = (low + high) / 2
@@ -56,7 +55,14 @@ fn Postings.word(self, at: Int) -> (Int, [u8]) { (@heads[at], @tails.row(at)) }
 pub fn Postings.of(texts: [Str]) -> Postings {
   var splitter = Splitter.new(), builder = Builder {}
   for slot, text in texts {
-    splitter.each_word(text, word => builder.add_word(word, Slot(slot)))
+    var long = List<List<u8>>()
+    splitter.each_word(
+      text,
+      short => for key in short { builder.add_word(key, "", Slot(slot)) },
+      word => long.push(copy word),
+    )
+
+    for word in long { builder.add_word(0, word, Slot(slot)) }
     builder.end_document()
   }
 
@@ -75,10 +81,10 @@ type Usage { number: u32, last_document: Slot = no_slot }
 
 fn Builder.word_count(self) -> Int { @short_words.size + @long_words.size }
 
-inline fn Builder.add_word(edit self, word: [u8], document: Slot) {
+inline fn Builder.add_word(edit self, key: Key, word: [u8], document: Slot) {
   unseen = Usage { number: u32(@word_count()) }
-  edit usage = if word.size <= 8 {
-    @short_words.get_or_insert(head(word), unseen)
+  edit usage = if key != 0 {
+    @short_words.get_or_insert(Int.wrap(key), unseen)
   } else {
     @long_words.get_or_insert(word, unseen)
   }
@@ -120,7 +126,7 @@ fn Builder.words_in_order(self) -> List<(Int, [u8], u32)> {
   var all = List<(Int, [u8], u32)>()
   all.reserve_exact(@word_count())
   for word_head, usage in @short_words { all.push((word_head, "".bytes, usage.number)) }
-  for word, usage in @long_words { all.push((head(word), tail(word), usage.number)) }
+  for word, usage in @long_words { all.push((0, word[..], usage.number)) }
 
   // The radix sort does nearly all of the work, and leaves the other only ties to settle.
   all.sort_by_int(((word_head, _, _)) => word_head)

@@ -1,0 +1,221 @@
+// Finds the words of a text as 64-bit keys, which is many times faster than handling their bytes.
+// A word is *short* if it's up to 8 ASCII letters and digits, or up to 12 letters, and then no
+// other word has its key. The rest are *long*, and have to be kept with their spelling.
+import masks
+import text_search
+import ./words
+
+// Keys are spread evenly over this range, and none is zero.
+pub type Key = u64
+
+// An odd factor, so multiplying by it loses nothing.
+const golden_ratio: u64 = 0x9e37_79b9_7f4a_7c15
+
+const block_size = 64
+const group_size = 256
+const room = group_size + block_size
+
+// A character's code is 1 to 26 for a letter of either case, its ASCII for a digit, or one of
+// these.
+const gap: u8 = 0
+const beyond_ascii: u8 = 0x80
+
+// The code of each Latin letter and common mark of punctuation, or `beyond_ascii` if it needs the
+// full rule.
+const latin_codes: List<u8> = List.filled_by(0x250, point => code_by_rule(point))
+const punctuation_codes: List<u8> = List.filled_by(0x70, point => code_by_rule(0x2000 + point))
+
+// Keeps its buffers from one text to the next.
+pub type Splitter {
+  codes: List<u8> = [],
+  // Where each word of the current group starts, and the 16 codes from there.
+  starts: [Int; room] = [0; room],
+  heads: [u64; room] = [0; room],
+  tails: [u64; room] = [0; room],
+  keys: [Key; room] = [0; room],
+  spelling: List<u8> = [],
+}
+
+pub fn Splitter.new() -> Splitter { Splitter {} }
+
+// Passes on the words that `words.split` would find, in no set order: the short ones a group at a
+// time, and the long ones singly.
+pub inline fn Splitter.each_word(edit self, text: Str, short: fn([Key]), long: fn([u8])) {
+  if @encode(text) {
+    for word in @encode_beyond_ascii(text) {
+      if short_key(word) is some(key) { short([key]) } else { long(word) }
+    }
+  }
+
+  var at = 0
+  while at < text.size {
+    (found, next) = @find_group(at, text.size)
+    var count = found, index = 0
+    while find_zero(@keys[..count], index) is some(position) {
+      @spell(@starts[position])
+      long(@spelling)
+      count -= 1
+      (@keys[position], @starts[position], index) = (@keys[count], @starts[count], position)
+    }
+
+    short(@keys[..count])
+    at = next
+  }
+}
+
+// Fills `codes`, and returns whether any is `beyond_ascii`.
+simd fn Splitter.encode(edit self, text: Str) -> Bool {
+  size = text.size.round_up(block_size) + 16
+  @codes.grow_to(size + block_size, gap)
+  @codes[..text.size].copy_from(text)
+  @codes[text.size..text.size + block_size + 16].fill(gap)
+
+  var seen: u8 = 0
+  for at in 0..text.size by block_size {
+    for edit byte in @codes[at..at + block_size] {
+      seen |= byte
+      byte = code(byte)
+    }
+  }
+
+  seen >= beyond_ascii
+}
+
+inline fn code(byte: u8) -> u8 {
+  if (byte | 0x20) -% 'a' < 26 {
+    byte & 0x1f
+  } else if byte -% '0' < 10 {
+    byte
+  } else {
+    byte & beyond_ascii
+  }
+}
+
+// Replaces each `beyond_ascii` in `codes`. A run of characters that the tables don't cover becomes
+// a gap, and its words are returned.
+simd fn Splitter.encode_beyond_ascii(edit self, text: Str) -> List<Text> {
+  var others = List<Text>()
+  for base in 0..text.size by block_size {
+    loop {
+      block = @codes[base..base + block_size]
+      left = masks.bitmask_x64(lane => block[lane] >= beyond_ascii)
+      if left == 0 { break }
+      at = base + masks.first_set_bit(left)
+      if replace_character(edit @codes, text, at) { continue }
+
+      var start = at, end = at
+      while start > 0 and code(text[start - 1]) != gap { start -= 1 }
+      while end < text.size and code(text[end]) != gap { end += 1 }
+      @codes[start..end].fill(gap)
+      others.append(words.split(text[start..end]))
+    }
+  }
+
+  others
+}
+
+// Returns false if the character at `at` isn't in the tables, or is deep inside a long word.
+fn replace_character(edit codes: [u8], text: Str, at: Int) -> Bool {
+  (character, size) = text.bytes.decode_char(at) else panic("characters are replaced whole")
+  point = Int(character)
+  replacement = latin_codes.get(point) else punctuation_codes.get(point - 0x2000) else beyond_ascii
+  if replacement == beyond_ascii { return false }
+  if replacement == gap {
+    for offset in 0..size { codes[at + offset] = gap }
+    return true
+  }
+
+  // One code takes the place of several bytes, so the start of the word moves up to meet it.
+  var from = at, to = at + size - 1
+  codes[to] = replacement
+  while from > 0 and codes[from - 1] != gap {
+    if at - from > 32 { return false }
+    (from, to) = (from - 1, to - 1)
+    codes[to] = codes[from]
+  }
+
+  for stale in from..to { codes[stale] = gap }
+  true
+}
+
+fn code_by_rule(point: Int) -> u8 {
+  character = Char.of(u32(point)) else return beyond_ascii
+  if not words.is_in_word(character) { return gap }
+  folded = text_search.fold("{character}")
+  if folded.size == 1 and folded[0].is_letter() { code(folded[0]) } else { beyond_ascii }
+}
+
+// Sets `keys` for the next group of words, with zero for a long one. Returns how many there are,
+// and where the next group begins.
+simd fn Splitter.find_group(edit self, start: Int, end: Int) -> (Int, Int) {
+  var count = 0, base = start, carry = u64(start > 0 and @codes[start - 1] != gap)
+  while base < end and count < group_size {
+    block = @codes[base..base + block_size + 16]
+    inside = masks.bitmask_x64(lane => block[lane] != gap)
+    var starts = inside & ~((inside <<% 1) | carry), next = count
+    count += starts.count_ones()
+    carry = inside >> 63
+
+    // Taking 12 words at a time, even if there are fewer, avoids a branch that's hard to predict.
+    while next < count {
+      for lane in 0..12 {
+        offset = masks.first_set_bit(starts)
+        starts = masks.clear_first_set_bit(starts)
+        @starts[next + lane] = base + offset
+        @heads[next + lane] = block.load_le64(offset)
+        @tails[next + lane] = block.load_le64(offset + 8)
+      }
+
+      next += 12
+    }
+
+    base += block_size
+  }
+
+  for first in 0..count by 8 {
+    for lane in 0..8 {
+      @keys[first + lane] = key_of(@heads[first + lane], @tails[first + lane])
+    }
+  }
+
+  (count, base)
+}
+
+// Takes the 16 codes from the start of a word, and returns its key, or zero if it's long. A letter
+// needs only five bits, so four more fit in the spare bits of the first eight.
+inline fn key_of(first: u64, second: u64) -> Key {
+  head = first & before_gap(first)
+  tail = if gaps(first) == 0 { second & before_gap(second) } else { 0 }
+  spread = ((tail & 0x0707_0707) <<% 5) | ((tail & 0x1818_1818) <<% 34) | (1 << 63)
+  misfits = (tail & ~0x1f1f_1f1f) | (head & 0x2020_2020_2020_2020)
+  packed = if tail == 0 { head } else if misfits == 0 { head | spread } else { 0 }
+  packed *% golden_ratio
+}
+
+// The lowest bit that's set is the top bit of the first gap.
+inline fn gaps(codes: u64) -> u64 { (codes -% 0x0101_0101_0101_0101) & 0x8080_8080_8080_8080 }
+
+inline fn before_gap(codes: u64) -> u64 { gaps(codes) ^ (gaps(codes) -% 1) }
+
+simd fn find_zero(keys: [Key], start: Int) -> Int? { start + try keys[start..].find(0) }
+
+fn Splitter.spell(edit self, start: Int) {
+  word = @codes[start..start + @codes[start..].find_or_end(gap)]
+  @spelling.clear()
+  for code in word {
+    @spelling.push(if code <= 26 { code | 0x60 } else { code })
+  }
+}
+
+// Returns the key of a word that's already folded, or none if it's long.
+pub fn short_key(word: [u8]) -> Key? {
+  if word.size > 12 { return none }
+  var codes = [gap; 16]
+  for at, byte in word {
+    if byte is not 'a'..='z' | '0'..='9' { return none }
+    codes[at] = code(byte)
+  }
+
+  key = key_of(codes.load_le64(0), codes.load_le64(8))
+  if key == 0 { none } else { key }
+}
