@@ -22,7 +22,7 @@ pub fn each_shared<T: Ordered + Plain>(a: [T], b: [T], found: fn(Int, Int)) {
 
 // Keeps only the numbers that are also in `others`, which should be the longer list. Each is
 // compared with a whole block at once, and no branch depends on whether it was found.
-pub simd fn retain_shared(edit numbers: List<u32>, others: [u32]) {
+pub simd fn retain_shared(edit numbers: List<u16>, others: [u16]) {
   var kept = 0, start = 0
   for at in 0..numbers.size {
     number = numbers[at]
@@ -43,7 +43,7 @@ pub simd fn retain_shared(edit numbers: List<u32>, others: [u32]) {
 }
 
 // Like `seek`, but it may stop up to a block short.
-inline fn seek_block(numbers: [u32], start: Int, wanted: u32) -> Int {
+inline fn seek_block(numbers: [u16], start: Int, wanted: u16) -> Int {
   var at = start
   for _ in 0..8 {
     if at + block_size > numbers.size or numbers[at + block_size - 1] >= wanted { return at }

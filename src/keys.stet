@@ -9,7 +9,7 @@ import ./words
 pub type Key = u64
 
 // An odd factor, so multiplying by it loses nothing.
-const golden_ratio: u64 = 0x9e37_79b9_7f4a_7c15
+pub const golden_ratio: u64 = 0x9e37_79b9_7f4a_7c15
 
 const block_size = 64
 const group_size = 256

@@ -1,6 +1,6 @@
 import ./words
 
-// Several of these share a head, or are the start of one another.
+// Several of these are the start of one another, and the last two have the same hash.
 table Word        | text: Str {
   a               | "a"
   tax             | "tax"
@@ -10,7 +10,11 @@ table Word        | text: Str {
   sixteen         | "internationalize"
   seventeen       | "internationalized"
   other_seventeen | "internationalizes"
+  twin            | "collidebrnxjkxt"
+  other_twin      | "collidedndnosoq"
 }
+
+expect long_words.hash(Word.twin.text) == long_words.hash(Word.other_twin.text)
 
 fn text_of(document: [Word]) -> Text { document.map(word => word.text).join(" ") }
 
@@ -54,7 +58,30 @@ test "merging gives the very index that the surviving texts would" (inputs: List
   }
 
   parts = inputs.map(cards => indexed(cards.map(card => card.words)))
+  expect merged(parts, new_slots) == indexed(survivors)
+}
+
+fn merged(inputs: [Postings], new_slots: [List<Slot>]) -> Postings {
   var borrowed = List<read Postings>()
-  for each_part in parts { borrowed.push(each_part) }
-  expect Postings.merge(borrowed, new_slots) == indexed(survivors)
+  for input in inputs { borrowed.push(input) }
+  Postings.merge(borrowed, new_slots)
+}
+
+test "a merge may cut one part in two, or end just at a part's end" {
+  set_time_limit(120s)
+
+  // Every seventh document is left out, and the second input has two parts itself.
+  kept = each(most_documents, most_documents + 1000)
+  texts = List.filled_by(7, n => "all mod{n} longwordofmod{n}")
+  sizes = [2100, kept * 7 / 6 - 2100]
+  inputs = sizes.map(size => Postings.of(List.filled_by(size, n => texts[n % 7][..])))
+  new_slots = List.filled_by(2, at => List.filled_by(sizes[at], n => {
+    if n % 7 == 6 { no_slot } else { Slot(1800 * at + n - n / 7) }
+  }))
+
+  result = merged(inputs, new_slots)
+  expect result.matching(["all"]) == List.filled_by(kept, n => Slot(n))
+  expect result.matching(["mod2", "longwordofmod2"])
+    == List.filled_by((kept - 2).ceil_div(6), n => Slot(6 * n + 2))
+  expect result.matching(["mod6"]).is_empty() and result.parts.size == kept.ceil_div(most_documents)
 }
