@@ -1,13 +1,12 @@
 // A segment's word index. It's in parts of 65,536 documents, so that a list needs only two bytes
 // for each.
 import ./ascending
-import ./keyed { Keyed }
-import ./keys { Splitter }
+import ./inversion
+import ./keys
 import ./lexicon { Lexicon, Place, most_documents }
 import ./lexicon_merge { Source }
 import ./long_words { LongWords }
 import ./renumbering { Renumbering }
-import ./rows { Rows }
 
 // A document's position in its segment.
 pub type Slot = u32
@@ -50,28 +49,20 @@ fn Part.list(self, word: [u8]) -> [Place]? {
 
 // Indexes the texts, each of which gets its position as its slot.
 pub fn Postings.of(texts: [Str]) -> Postings {
-  Postings { parts: texts.chunks(most_documents).map(chunk => Part.of(chunk)) }
-}
-
-fn Part.of(texts: [Str]) -> Part {
-  var splitter = Splitter.new(), mentions = List<Keyed>()
-  var spellings = Rows<u8> {}, places = List<Int>()
-  for place, text in texts {
-    splitter.each_word(
-      text,
-      short => for key in short { mentions.push(Keyed { key, value: place }) },
-      word => spellings.push(word),
-    )
-
-    places.grow_to(spellings.bounds.size - 1, place)
+  var groups = List<Postings>(), slots = List<List<Slot>>(), start = 0
+  while start < texts.size {
+    size = inversion.next_group_size(texts[start..])
+    (short, long) = inversion.invert(texts[start..start + size])
+    group = Postings { parts: [Part { size, short, long }] }
+    if size == texts.size { return group }
+    groups.push(group)
+    slots.push(List.filled_by(size, at => Slot(start + at)))
+    start += size
   }
 
-  keyed.sort(edit mentions)
-  Part {
-    size: texts.size,
-    short: Lexicon.of_mentions(mentions),
-    long: LongWords.of(spellings, places),
-  }
+  var inputs = List<read Postings>()
+  for group in groups { inputs.push(group) }
+  Postings.merge(inputs, slots)
 }
 
 // Joins word indexes without reading any text. `new_slots` has a list for each input, which says
