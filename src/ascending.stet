@@ -3,23 +3,6 @@ import masks
 
 const block_size = 16
 
-// Calls `found` with the position in `a` and in `b` of each number that's in both, in order. The
-// time depends mostly on the shorter list.
-pub fn each_shared<T: Ordered + Plain>(a: [T], b: [T], found: fn(Int, Int)) {
-  var in_a = 0, in_b = 0
-  while in_a < a.size and in_b < b.size {
-    if a[in_a] < b[in_b] {
-      in_a = seek(a, in_a + 1, b[in_b])
-    } else if b[in_b] < a[in_a] {
-      in_b = seek(b, in_b + 1, a[in_a])
-    } else {
-      found(in_a, in_b)
-      in_a += 1
-      in_b += 1
-    }
-  }
-}
-
 // Keeps only the numbers that are also in `others`, which should be the longer list. Each is
 // compared with a whole block at once, and no branch depends on whether it was found.
 pub simd fn retain_shared(edit numbers: List<u16>, others: [u16]) {

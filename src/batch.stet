@@ -1,5 +1,4 @@
 // The changes that one importer collects before it publishes them.
-import ./segment { StoredDocument }
 
 // Only the last change to each id is kept. No text means that the document is deleted.
 pub type Batch { changes: Map<Int, Frozen<Text>?> = Map() }
@@ -18,13 +17,18 @@ pub fn Batch.delete(edit self, id: Int) { @changes[id] = none }
 // Returns how many ids the batch changes.
 pub fn Batch.size(self) -> Size { @changes.size }
 
-pub fn documents(batch: Batch) -> List<StoredDocument> {
-  var found = List<StoredDocument>()
+// Returns the ids and the texts of the documents that are put.
+pub fn documents(batch: Batch) -> (List<Int>, List<Frozen<Text>>) {
+  var ids = List<Int>(), texts = List<Frozen<Text>>()
+  ids.reserve_exact(batch.size())
+  texts.reserve_exact(batch.size())
   for id, change in batch.changes {
-    if change is some(text) { found.push(StoredDocument { id, text }) }
+    text = change else continue
+    ids.push(id)
+    texts.push(text)
   }
 
-  found
+  (ids, texts)
 }
 
 // Returns the ids that are put or deleted, in ascending order.

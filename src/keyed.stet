@@ -2,8 +2,12 @@
 
 pub data Keyed { key: u64 = 0, value: Int = 0 }
 
+// These convert between an Int and a key, and keep their order.
+pub inline fn key_of(number: Int) -> u64 { u64.wrap(number) ^ (1 << 63) }
+pub inline fn number_of(key: u64) -> Int { Int.wrap(key ^ (1 << 63)) }
+
 // Keeps the order of items whose keys are equal.
-pub fn sort(edit items: [Keyed]) { items.sort_by_int(item => Int.wrap(item.key ^ (1 << 63))) }
+pub fn sort(edit items: [Keyed]) { items.sort_by_int(item => number_of(item.key)) }
 
 // Like `sort`, for items that are already in sorted runs. `bounds` has where each run starts, and
 // then where the last ends. It's used up, and `spare` is only scratch space.

@@ -51,9 +51,9 @@ pub fn LiveSegment.delete(edit self, slots: [Slot]) {
   @deleted = Frozen.of(deleted)
 }
 
-pub fn LiveSegment.get(self, id: Int) -> Str? {
-  [slot] = @segment.slots_of([id]) else return none
-  if @deleted.has(slot) { none } else { @segment.document(slot).text }
+pub inline fn LiveSegment.get(self, id: Int) -> Str? {
+  slot = try @segment.ids.slot_of(id)
+  if @deleted.has(slot) { none } else { @segment.text(slot) }
 }
 
 // Returns the slots of the live documents that have all of the words.

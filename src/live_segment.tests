@@ -1,14 +1,9 @@
-import ./segment { StoredDocument, bytes_per_document }
+import ./segment { bytes_per_document }
 import ./words
 
 fn sample() -> LiveSegment {
-  documents: List<StoredDocument> = [
-    StoredDocument { id: Int.max_value(), text: Frozen.of("carbon tax") },
-    StoredDocument { id: Int.min_value(), text: Frozen.of("café tax") },
-    StoredDocument { id: 0, text: Frozen.of("") },
-  ]
-
-  LiveSegment.new(1, Frozen.of(Segment.of(documents)))
+  texts = ["carbon tax", "café tax", ""].map(text => Frozen.of(Text(text)))
+  LiveSegment.new(1, Frozen.of(Segment.of([Int.max_value(), Int.min_value(), 0], texts)))
 }
 
 test "a document is found by its id, in whatever order it was added" {

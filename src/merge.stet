@@ -1,8 +1,8 @@
 // Copies the live documents of several segments into one. That takes no lock, so documents may be
 // deleted from the inputs meanwhile, and those deletions are carried into the result afterward.
 import ./live_segment { LiveSegment, SegmentNumber }
-import ./postings { Postings, Slot, no_slot }
-import ./segment { Segment, StoredDocument }
+import ./postings { Slot, no_slot }
+import ./segment { Segment }
 
 // The catalog numbers the output when it takes it in.
 const unnumbered: SegmentNumber = -1
@@ -16,21 +16,14 @@ pub type Merged {
     and every at, input in @inputs { stays_deleted(input, @new_slots[at], @output) }
 
 pub fn Merged.of(take inputs: List<LiveSegment>) -> Merged {
-  var survivors = List<StoredDocument>()
-  var new_slots = List<List<Slot>>()
-  var indexes = List<read Postings>()
-  survivors.reserve_exact(inputs.sum(input => input.live_count))
+  var segments = List<read Segment>(), new_slots = List<List<Slot>>(), size = 0
   for input in inputs {
-    new_slots.push(number_survivors(input, first: survivors.size))
-    for slot in 0..input.segment.document_count() {
-      if not input.deleted.has(slot) { survivors.push(input.segment.stored(slot)) }
-    }
-
-    indexes.push(input.segment.postings)
+    new_slots.push(number_survivors(input, first: size))
+    segments.push(input.segment.value)
+    size += input.live_count
   }
 
-  if survivors.size > no_slot { panic("a segment holds fewer than 2^32 documents") }
-  segment = Frozen.of(Segment.with_postings(survivors, Postings.merge(indexes, new_slots)))
+  segment = Frozen.of(Segment.merge(segments, new_slots, size))
   Merged { inputs, new_slots, output: LiveSegment.new(unnumbered, segment) }
 }
 

@@ -9,12 +9,9 @@ fn slots_with(fates: [Fate], fate: Fate) -> List<Slot> {
 fn expect_only_the_kept_survive(plan: [List<Fate>]) {
   var segments = List<LiveSegment>(), kept = List<Int>(), first_id = 0
   for number, fates in plan {
-    documents = List.filled_by(fates.size, slot => StoredDocument {
-      id: first_id + slot,
-      text: Frozen.of("card {first_id + slot}"),
-    })
-
-    segments.push(LiveSegment.new(number, Frozen.of(Segment.of(documents))))
+    ids = List.filled_by(fates.size, slot => first_id + slot)
+    segment = Segment.of(ids, ids.map(id => Frozen.of("card {id}")))
+    segments.push(LiveSegment.new(number, Frozen.of(segment)))
     segments[number].delete(slots_with(fates, :deleted_before))
     kept.append(slots_with(fates, :kept).map(slot => first_id + slot))
     first_id += fates.size

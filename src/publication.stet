@@ -9,35 +9,46 @@ import ./view { View }
 pub type Publication {
   pub readonly segment: Frozen<Segment>?,  // There's none if the batch only deletes.
   changed_ids: List<Int>,
-  older_versions: Map<SegmentNumber, OlderVersions> = Map(),
+  older_versions: List<OlderVersions> = [],
+  // Numbers only go up, so any segment below this that's still in the index has been looked at.
+  first_unseen: SegmentNumber = 0,
+  // This is held so that a segment that publishing empties is freed after the lock is let go.
+  last_view: View? = none,
 }
 
 // Where one segment has the changed ids. That can't go out of date, since it ignores deletions.
-// The segment is held so that if publishing empties it, it's freed after the lock is let go.
-type OlderVersions { segment: Frozen<Segment>, slots: List<Slot> }
+type OlderVersions { number: SegmentNumber, slots: List<Slot> }
 
 pub fn Publication.of(changes: Batch) -> Publication {
-  documents = batch.documents(changes)
+  (ids, texts) = batch.documents(changes)
   Publication {
-    segment: if documents.is_empty() { none } else { Frozen.of(Segment.of(documents)) },
+    segment: if ids.is_empty() { none } else { Frozen.of(Segment.of(ids, texts)) },
     changed_ids: batch.changed_ids(changes),
   }
 }
 
 // Looks up the changed ids in each of the view's segments that it hasn't seen before. This only
 // saves time for `delete_older_versions`, which is right whichever views it was given.
-pub fn Publication.look_ahead(edit self, view: View) {
+pub fn Publication.look_ahead(edit self, take view: View) {
+  first_unseen = @first_unseen
   for live in view.live_segments() {
-    if @older_versions.has(live.number) { continue }
-    slots = live.segment.slots_of(@changed_ids)
-    @older_versions[live.number] = OlderVersions { segment: live.segment, slots }
+    if live.number < first_unseen { continue }
+    slots = live.segment.ids.slots_of(@changed_ids)
+    if not slots.is_empty() {
+      @older_versions.push(OlderVersions { number: live.number, slots })
+    }
+
+    @first_unseen = max(@first_unseen, live.number + 1)
   }
+
+  @last_view = view
 }
 
 // Deletes from a segment each document that the batch revises or deletes.
 pub fn Publication.delete_older_versions(self, edit live: LiveSegment) {
-  match @older_versions.get(live.number) {
-    some(older) => live.delete(older.slots)
-    none => live.delete(live.segment.slots_of(@changed_ids))
+  if live.number >= @first_unseen {
+    live.delete(live.segment.ids.slots_of(@changed_ids))
+  } else if @older_versions.first_where(older => older.number == live.number) is some(older) {
+    live.delete(older.slots)
   }
 }

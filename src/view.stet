@@ -22,7 +22,7 @@ pub fn View.search(self, query: Str, limit: Size? = none, after: Int? = none) ->
   var page = Page { limit: limit else @document_count() }
   for live in @segments {
     for slot in live.matching(wanted) {
-      id = live.segment.id(slot)
+      id = live.segment.ids.id(slot)
       if after is some(last) and id <= last { continue }
       page.offer(Hit { id, segment: live.segment.value, slot })
     }
@@ -39,7 +39,8 @@ pub fn View.count(self, query: Str) -> Int {
 }
 
 // Returns the text of the document with this id.
-pub fn View.get(self, id: Int) -> Str? {
+pub simd fn View.get(self, id: Int) -> Str? {
+  for live in @segments { live.segment.ids.prefetch(id) }
   for live in @segments {
     if live.get(id) is some(text) { return text }
   }
