@@ -50,7 +50,7 @@ pub fn invert(texts: [Str]) -> (Lexicon, LongWords) {
   }
 
   short = if table.is_crowded { invert_by_sorting(texts) } else { table.into_lexicon(ends) }
-  (short, LongWords.of(spellings, places))
+  (short, LongWords.of(texts.size, spellings, places))
 }
 
 // This is several times slower than the table, but no choice of words can make it worse.
@@ -65,7 +65,7 @@ fn invert_by_sorting(texts: [Str]) -> Lexicon {
   }
 
   keyed.sort(edit mentions)
-  Lexicon.of_mentions(mentions)
+  Lexicon.of_mentions(texts.size, mentions)
 }
 
 fn Table.new(bytes: Size) -> Table {
@@ -143,7 +143,7 @@ simd fn Table.into_lexicon(take self, ends: [Int]) -> Lexicon {
     start = end
   }
 
-  Lexicon { words, places }
+  Lexicon { size: ends.size, words, places }
 }
 
 // Each word's value is its cell.

@@ -7,18 +7,31 @@ pub type Place = u16
 
 pub const most_documents = 1 << 16
 
-// The words are in order of key, and so are their lists in `places`. Each list ascends.
-pub data Lexicon { words: List<Keyed> = [], places: List<Place> = [] }
+// The words are in order of key. Most have a list in `places`, which ascends, and the lists are in
+// the same order. A common word may have a bitmap instead.
+pub data Lexicon {
+  size: Size,
+  words: List<Keyed> = [],
+  places: List<Place> = [],
+  bitmaps: List<u64> = [],
+}
 
-// A word's value is the *extent* of its list: where that starts, and its size.
+// The documents that have a word. Just one of `list` and `bitmap` isn't empty.
+pub data Row { count: Int, list: [Place], bitmap: [u64] }
+
+// A word's value is the *extent* of its row: where that starts, and its size. The size is how many
+// documents it has, plus `bitmap_flag` if it's a bitmap.
 const size_bits = 18
+pub const bitmap_flag = 1 << 17
 
 pub inline fn extent(start: Int, size: Int) -> Int { (start <<% size_bits) | size }
 pub inline fn start_of(extent: Int) -> Int { extent >> size_bits }
 pub inline fn size_of(extent: Int) -> Int { extent & ((1 << size_bits) - 1) }
+pub inline fn count_of(extent: Int) -> Int { extent & (bitmap_flag - 1) }
+pub inline fn is_bitmap(extent: Int) -> Bool { (extent & bitmap_flag) != 0 }
 
 // Takes each use of a word, with its place as the value, in order of key and then of place.
-pub fn Lexicon.of_mentions(mentions: [Keyed]) -> Lexicon {
+pub fn Lexicon.of_mentions(size: Size, mentions: [Keyed]) -> Lexicon {
   var words = List<Keyed>(), places = List<Place>(), last = Keyed {}
   for mention in mentions {
     if mention == last { continue }
@@ -31,7 +44,7 @@ pub fn Lexicon.of_mentions(mentions: [Keyed]) -> Lexicon {
     last = mention
   }
 
-  Lexicon { words, places }
+  Lexicon { size, words, places }
 }
 
 pub fn Lexicon.find(self, key: Key) -> Int? {
@@ -39,7 +52,11 @@ pub fn Lexicon.find(self, key: Key) -> Int? {
   if at < @words.size and @words[at].key == key { at } else { none }
 }
 
-pub fn Lexicon.list(self, word: Int) -> [Place] {
-  start = start_of(@words[word].value)
-  @places[start..start + size_of(@words[word].value)]
+pub inline fn Lexicon.row(self, extent: Int) -> Row {
+  (start, count) = (start_of(extent), count_of(extent))
+  if is_bitmap(extent) {
+    Row { count, list: @places[..0], bitmap: @bitmaps[start..start + @size.ceil_div(64)] }
+  } else {
+    Row { count, list: @places[start..start + count], bitmap: @bitmaps[..0] }
+  }
 }

@@ -21,13 +21,13 @@ pub fn hash(word: [u8]) -> Key {
 }
 
 // Takes each use of a word, in order of place.
-pub fn LongWords.of(spellings: Rows<u8>, places: [Int]) -> LongWords {
+pub fn LongWords.of(size: Size, spellings: Rows<u8>, places: [Int]) -> LongWords {
   var mentions =
     List.filled_by(places.size, at => Keyed { key: hash(spellings.row(at)), value: at })
   keyed.sort(edit mentions)
   finish_keys(edit mentions, at => spellings.row(at))
   placed = mentions.map(mention => Keyed { key: mention.key, value: places[mention.value] })
-  LongWords.spelled(Lexicon.of_mentions(placed), mentions, at => spellings.row(at))
+  LongWords.spelled(Lexicon.of_mentions(size, placed), mentions, at => spellings.row(at))
 }
 
 pub fn LongWords.find(self, word: [u8], word_hash: Key) -> Int? {

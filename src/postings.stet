@@ -1,9 +1,10 @@
 // A segment's word index. It's in parts of 65,536 documents, so that a list needs only two bytes
 // for each.
 import ./ascending
+import ./bitmaps
 import ./inversion
 import ./keys
-import ./lexicon { Lexicon, Place, most_documents }
+import ./lexicon { Lexicon, Place, Row, most_documents }
 import ./lexicon_merge { Source }
 import ./long_words { LongWords }
 import ./renumbering { Renumbering }
@@ -15,7 +16,7 @@ pub const no_slot: Slot = 0xffff_ffff
 
 pub type Postings { parts: List<Part> }
 
-type Part { size: Size, short: Lexicon, long: LongWords }
+type Part { short: Lexicon, long: LongWords }
 
 // Returns the slots of the documents that have all of the words, in ascending order. No words match
 // no documents.
@@ -29,21 +30,31 @@ pub fn Postings.matching(self, words: [Text]) -> List<Slot> {
 }
 
 fn Part.matching(self, words: [Text]) -> List<Place> {
-  var lists = List<[Place]>()
-  for word in words { lists.push(@list(word) else return []) }
-  lists.sort_by(list => list.size)
+  var rows = List<Row>()
+  for word in words { rows.push(@row(word) else return []) }
+  rows.sort_by(row => row.count)
 
-  var matches = copy (lists.first() else return [])
-  for list in lists[1..] { ascending.retain_shared(edit matches, list) }
+  rarest = rows.first() else return []
+  var matches = copy rarest.list
+  bitmaps.each_place(rarest.bitmap, place => matches.push(place))
+  for row in rows[1..] {
+    if row.bitmap.is_empty() {
+      ascending.retain_shared(edit matches, row.list)
+    } else {
+      matches.retain(place => bitmaps.has(row.bitmap, place))
+    }
+  }
+
   matches
 }
 
-fn Part.list(self, word: [u8]) -> [Place]? {
+fn Part.row(self, word: [u8]) -> Row? {
   from self
 
   match keys.short_key(word) {
-    some(key) => @short.list(try @short.find(key))
-    none => @long.lexicon.list(try @long.find(word, long_words.hash(word)))
+    some(key) => @short.row(@short.words[try @short.find(key)].value)
+    none =>
+      @long.lexicon.row(@long.lexicon.words[try @long.find(word, long_words.hash(word))].value)
   }
 }
 
@@ -53,7 +64,7 @@ pub fn Postings.of(texts: [Str]) -> Postings {
   while start < texts.size {
     size = inversion.next_group_size(texts[start..])
     (short, long) = inversion.invert(texts[start..start + size])
-    group = Postings { parts: [Part { size, short, long }] }
+    group = Postings { parts: [Part { short, long }] }
     if size == texts.size { return group }
     groups.push(group)
     slots.push(List.filled_by(size, at => Slot(start + at)))
@@ -102,9 +113,5 @@ fn Part.merge(pieces: [Piece]) -> Part {
     long.push((piece.source.long, piece.renumbering))
   }
 
-  Part {
-    size: pieces.sum(piece => piece.renumbering.kept_count),
-    short: lexicon_merge.merge(short),
-    long: LongWords.merge(long),
-  }
+  Part { short: lexicon_merge.merge(short), long: LongWords.merge(long) }
 }

@@ -1,3 +1,4 @@
+import random
 import ./words
 
 // Several of these are the start of one another, and the last two have the same hash.
@@ -58,7 +59,24 @@ test "merging gives the very index that the surviving texts would" (inputs: List
   }
 
   parts = inputs.map(cards => indexed(cards.map(card => card.words)))
-  expect merged(parts, new_slots) == indexed(survivors)
+  (result, expected) = (merged(parts, new_slots), indexed(survivors))
+  expect contents(result) == contents(expected)
+  expect Word.all.all(word => result.matching([word.text]) == expected.matching([word.text]))
+}
+
+// Each lexicon's size, and its keys with their documents, whether they're in a list or a bitmap.
+fn contents(postings: Postings) -> List<(Int, List<(u64, List<Place>)>)> {
+  postings.parts.flat_map(each_part => [each_part.short, each_part.long.lexicon].map(lexicon => {
+    rows = lexicon.words.map(word => {
+      row = lexicon.row(word.value)
+      var places = copy row.list
+      bitmaps.each_place(row.bitmap, place => places.push(place))
+      expect places.size == row.count
+      (word.key, places)
+    })
+
+    (Int(lexicon.size), rows)
+  }))
 }
 
 fn merged(inputs: [Postings], new_slots: [List<Slot>]) -> Postings {
@@ -84,4 +102,33 @@ test "a merge may cut one part in two, or end just at a part's end" {
   expect result.matching(["mod2", "longwordofmod2"])
     == List.filled_by((kept - 2).ceil_div(6), n => Slot(6 * n + 2))
   expect result.matching(["mod6"]).is_empty() and result.parts.size == kept.ceil_div(most_documents)
+}
+
+test "words keep their documents as they become common and then rare" (seed: u64) {
+  var rng = random.new(seed), texts = List<Text>(), index = Postings.of([])
+  names = ["one", "half", "some", "few", "averyverylongword"]
+  for _ in 0..4 {
+    shares = names.map(_ => rng.choice([1, 2, 20, 200]) else 1)
+    added = List.filled_by(rng.below(400), _ => {
+      List
+        .filled_by(names.size, at => if rng.below(shares[at]) == 0 { names[at] } else { "" })
+        .join(" ")
+    })
+
+    doomed = names[rng.below(names.size)]
+    losses = rng.choice([0, 3, 97, 100]) else 0
+    var survivors = List<Text>()
+    new_slots = [texts, added].map(input => input.map(text => {
+      if text.contains(doomed) and rng.below(100) < losses { return no_slot }
+      survivors.push(text)
+      Slot(survivors.size - 1)
+    }))
+
+    index = merged([index, Postings.of(added.map(text => text[..]))], new_slots)
+    texts = survivors
+    for name in names {
+      expected = List.filled_by(texts.size, n => Slot(n)).filter(slot => texts[slot].contains(name))
+      expect index.matching([name]) == expected
+    }
+  }
 }
