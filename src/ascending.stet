@@ -38,7 +38,7 @@ inline fn seek_block(numbers: [u16], start: Int, wanted: u16) -> Int {
 
 // Returns the first position from `start` on whose number is at least `wanted`, or the list's size.
 // Its strides double, so a number that's near is found sooner than by a binary search.
-fn seek<T: Ordered + Plain>(numbers: [T], start: Int, wanted: T) -> Int {
+pub fn seek<T: Ordered + Plain>(numbers: [T], start: Int, wanted: T) -> Int {
   var low = start, high = start, stride = 1
   while high < numbers.size and numbers[high] < wanted {
     low = high + 1
@@ -47,4 +47,18 @@ fn seek<T: Ordered + Plain>(numbers: [T], start: Int, wanted: T) -> Int {
   }
 
   low + numbers[low..min(high, numbers.size)].partition_point(number => number < wanted)
+}
+
+// A binary search that has no branch on the numbers, so several calls overlap.
+pub inline fn has(numbers: [u16], wanted: u16) -> Bool {
+  require not numbers.is_empty()
+
+  var low = 0, size = numbers.size
+  while size > 1 {
+    half = size / 2
+    low += half * Int(numbers[low + half] <= wanted)
+    size -= half
+  }
+
+  numbers[low] == wanted
 }

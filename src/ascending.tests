@@ -13,5 +13,6 @@ test "comparing by blocks finds a number at any distance" {
     var numbers: List<u16> = [u16(number)]
     retain_shared(edit numbers, evens)
     expect numbers == evens.filter(even => even == number)
+    expect has(evens, u16(number)) == (numbers.size == 1)
   }
 }

@@ -112,6 +112,15 @@ pub fn Ids.size(self) -> Size { @sorted.size }
 
 pub fn Ids.id(self, slot: Int) -> Int { @sorted[slot.round_down(most_documents) + @ranks[slot]] }
 
+// One part's documents. `ids` and `places` are by rank, and `ranks` is by place.
+pub data Order { ids: [Int], places: [Place], ranks: [Place] }
+
+// `base` is the part's first slot.
+pub fn Ids.order(self, base: Int) -> Order {
+  end = min(base + most_documents, @sorted.size)
+  Order { ids: @sorted[base..end], places: @places[base..end], ranks: @ranks[base..end] }
+}
+
 // Starts loading what `slot_of` will read first.
 pub inline fn Ids.prefetch(self, id: Int) { @tags.prefetch(@bucket_and_tag(id).0 * bucket_size) }
 

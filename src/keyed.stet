@@ -67,21 +67,34 @@ fn merge_two(items: [Keyed], middle: Size, edit out: [Keyed]) {
 // quickest if the keys are spread evenly, and is a binary search at worst.
 pub fn position(items: [Keyed], key: u64) -> Int {
   if items.is_empty() { return 0 }
-  var at = Int(key.mul_high(u64(items.size)))
-  for _ in 0..2 { at = better_guess(items, key, at) }
-  position_near(items, key, at)
+  position_near(items, key, guess(items, key))
 }
 
-// Moves a guess by as many places as evenly spread keys would put between the two.
-inline fn better_guess(items: [Keyed], key: u64, at: Int) -> Int {
+// Starts loading what `position` will read. It has no branch that waits for memory, so several
+// calls overlap.
+pub inline fn prefetch(items: [Keyed], key: u64) {
+  if items.is_empty() { return }
+  at = guess(items, key)
+  items.prefetch(at - 3)
+  items.prefetch(at + 3)
+}
+
+// Each step moves by as many places as evenly spread keys would put between the two.
+inline fn guess(items: [Keyed], key: u64) -> Int {
   size = u64(items.size)
-  (at + Int(key.mul_high(size)) - Int(items[at].key.mul_high(size))).clamp(0, items.size - 1)
+  even = Int(key.mul_high(size))
+  var at = even
+  for _ in 0..2 {
+    at = (at + even - Int(items[at].key.mul_high(size))).clamp(0, items.size - 1)
+  }
+
+  at
 }
 
-fn position_near(items: [Keyed], key: u64, guess: Int) -> Int {
+fn position_near(items: [Keyed], key: u64, start: Int) -> Int {
   var reach = 4
   loop {
-    (low, high) = (max(guess - reach, 0), min(guess + reach, items.size))
+    (low, high) = (max(start - reach, 0), min(start + reach, items.size))
     if (low == 0 or items[low].key < key) and (high == items.size or items[high - 1].key >= key) {
       return low + items[low..high].partition_point(item => item.key < key)
     }

@@ -56,22 +56,6 @@ pub inline fn LiveSegment.get(self, id: Int) -> Str? {
   if @deleted.has(slot) { none } else { @segment.text(slot) }
 }
 
-// Returns the slots of the live documents that have all of the words.
-pub fn LiveSegment.matching(self, words: [Text]) -> List<Slot> {
-  var slots = @segment.postings.matching(words), kept = 0
-  deleted = @deleted.value
-
-  // `retain` would mispredict a branch at each deleted document.
-  for at in 0..slots.size {
-    slot = slots[at]
-    slots[kept] = slot
-    kept += Int(not deleted.has(slot))
-  }
-
-  slots.truncate(kept)
-  slots
-}
-
 // Returns the live documents, in the order of their slots.
 pub fn LiveSegment.documents(self) -> List<Document> {
   @deleted.complement(@segment.document_count()).iter().map(slot => @segment.document(slot))

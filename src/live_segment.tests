@@ -1,5 +1,9 @@
 import ./segment { bytes_per_document }
-import ./words
+import ./view { View }
+
+fn ids_with_tax(live: LiveSegment) -> List<Int> {
+  View.of(Frozen.of([live])).search("tax").map(document => document.id)
+}
 
 fn sample() -> LiveSegment {
   texts = ["carbon tax", "café tax", ""].map(text => Frozen.of(Text(text)))
@@ -16,9 +20,9 @@ test "a deleted document isn't found, except in a copy from before" {
   before = sample()
   var live = copy before
   live.delete([0])
-  expect live.get(Int.max_value()) is none and live.matching(words.split("tax")) == [1]
+  expect live.get(Int.max_value()) is none and ids_with_tax(live) == [Int.min_value()]
   expect live.documents().map(document => document.id) == [Int.min_value(), 0]
-  expect before.matching(words.split("tax")) == [0, 1] and before.live_count == 3
+  expect ids_with_tax(before) == [Int.min_value(), Int.max_value()] and before.live_count == 3
 }
 
 test "a document that's deleted twice is only subtracted once" {

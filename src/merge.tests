@@ -1,4 +1,4 @@
-import ./words
+import ./view { View }
 
 type Fate = kept | deleted_before | deleted_during
 
@@ -23,7 +23,7 @@ fn expect_only_the_kept_survive(plan: [List<Fate>]) {
   output = merged.output
 
   expect output.documents().map(document => document.id) == kept
-  expect output.live_count == kept.size and output.matching(words.split("card")).size == kept.size
+  expect output.live_count == kept.size and View.of(Frozen.of([output])).count("card") == kept.size
   expect output.live_bytes == segments.sum(live => live.live_bytes)
   expect kept.all(id => output.get(id) == "card {id}")
   expect output.segment.document_count() == plan.flatten().count(fate => fate != :deleted_before)

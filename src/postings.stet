@@ -1,12 +1,11 @@
 // A segment's word index. It's in parts of 65,536 documents, so that a list needs only two bytes
 // for each.
-import ./ascending
-import ./bitmaps
 import ./inversion
-import ./keys
+import ./keyed
 import ./lexicon { Lexicon, Place, Row, most_documents }
 import ./lexicon_merge { Source }
 import ./long_words { LongWords }
+import ./query { Term }
 import ./renumbering { Renumbering }
 
 // A document's position in its segment.
@@ -14,47 +13,25 @@ pub type Slot = u32
 
 pub const no_slot: Slot = 0xffff_ffff
 
-pub type Postings { parts: List<Part> }
+pub type Postings { pub readonly parts: List<Part> }
 
-type Part { short: Lexicon, long: LongWords }
+pub type Part { short: Lexicon, long: LongWords }
 
-// Returns the slots of the documents that have all of the words, in ascending order. No words match
-// no documents.
-pub fn Postings.matching(self, words: [Text]) -> List<Slot> {
-  var slots = List<Slot>()
-  for number, each_part in @parts {
-    for place in each_part.matching(words) { slots.push(Slot(number * most_documents + place)) }
-  }
-
-  slots
-}
-
-fn Part.matching(self, words: [Text]) -> List<Place> {
-  var rows = List<Row>()
-  for word in words { rows.push(@row(word) else return []) }
-  rows.sort_by(row => row.count)
-
-  rarest = rows.first() else return []
-  var matches = copy rarest.list
-  bitmaps.each_place(rarest.bitmap, place => matches.push(place))
-  for row in rows[1..] {
-    if row.bitmap.is_empty() {
-      ascending.retain_shared(edit matches, row.list)
-    } else {
-      matches.retain(place => bitmaps.has(row.bitmap, place))
-    }
-  }
-
-  matches
-}
-
-fn Part.row(self, word: [u8]) -> Row? {
+// Returns none if no document has the word.
+pub inline fn Part.row(self, term: Term) -> Row? {
   from self
 
-  match keys.short_key(word) {
-    some(key) => @short.row(@short.words[try @short.find(key)].value)
-    none =>
-      @long.lexicon.row(@long.lexicon.words[try @long.find(word, long_words.hash(word))].value)
+  match term {
+    :short(key) => @short.row(@short.words[try @short.find(key)].value)
+    :long(hash, word) => @long.lexicon.row(@long.lexicon.words[try @long.find(word, hash)].value)
+  }
+}
+
+// Starts loading what `row` will read.
+pub inline fn Part.prefetch(self, term: Term) {
+  match term {
+    :short(key) => keyed.prefetch(@short.words, key)
+    :long(hash, _) => keyed.prefetch(@long.lexicon.words, hash)
   }
 }
 

@@ -1,4 +1,7 @@
 import random
+import ./bitmaps
+import ./intersection
+import ./query
 import ./words
 
 // Several of these are the start of one another, and the last two have the same hash.
@@ -17,6 +20,21 @@ table Word        | text: Str {
 
 expect long_words.hash(Word.twin.text) == long_words.hash(Word.other_twin.text)
 
+// Returns the slots of the documents that have all of the words.
+fn Postings.matching(self, wanted: [Text]) -> List<Slot> {
+  terms = query.terms(wanted.join(" "))
+  var slots = List<Slot>(), places = List<Place>()
+  for number, each_part in @parts {
+    var rows = terms.filter_map(term => each_part.row(term))
+    if terms.is_empty() or rows.size < terms.size { continue }
+    intersection.sort(edit rows)
+    intersection.find_all(rows, edit places)
+    for place in places { slots.push(Slot(number * most_documents + place)) }
+  }
+
+  slots
+}
+
 fn text_of(document: [Word]) -> Text { document.map(word => word.text).join(" ") }
 
 fn indexed(documents: [List<Word>]) -> Postings {
@@ -26,14 +44,16 @@ fn indexed(documents: [List<Word>]) -> Postings {
 
 test "a query matches the documents that have all of its words" (
   documents: List<List<Word>>,
-  query: List<Word>,
+  wanted: List<Word>,
 ) {
   var expected = List<Slot>()
   for slot, document in documents {
-    if not query.is_empty() and query.all(word => document.has(word)) { expected.push(Slot(slot)) }
+    if not wanted.is_empty() and wanted.all(word => document.has(word)) {
+      expected.push(Slot(slot))
+    }
   }
 
-  expect indexed(documents).matching(words.split(text_of(query))) == expected
+  expect indexed(documents).matching(words.split(text_of(wanted))) == expected
 }
 
 test "each of many words finds its own document" {
