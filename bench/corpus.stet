@@ -16,12 +16,27 @@ pub fn Corpus.new() -> Corpus {
   Corpus { vocabulary, plain, typeset }
 }
 
+// Where an importer has read to in each of the texts, in words.
+pub data Bookmark { plain: Int, typeset: Int }
+
+pub fn Corpus.any_bookmark(self, edit rng: Rng) -> Bookmark {
+  Bookmark { plain: rng.below(@plain.word_starts.size), typeset: rng.below(@typeset.word_starts.size) }
+}
+
 // Returns 30 to 300 words, about 100 on average. A third of the cards aren't all ASCII.
-pub fn Corpus.card(self, edit rng: Rng) -> Str {
-  prose = if rng.below(3) == 0 { @typeset } else { @plain }
+pub fn Corpus.next_card(self, edit bookmark: Bookmark, edit rng: Rng) -> Str {
+  from self
+
   size = 30 + min(rng.below(271), min(rng.below(271), rng.below(271)))
-  first = rng.below(prose.word_starts.size - size)
-  prose.text[prose.word_starts[first]..prose.word_starts[first + size]]
+  if rng.below(3) == 0 { @typeset.read_on(edit bookmark.typeset, size) } else { @plain.read_on(edit bookmark.plain, size) }
+}
+
+fn Prose.read_on(self, edit at: Int, size: Int) -> Str {
+  from self
+
+  if at + size >= @word_starts.size { at = 0 }
+  at += size
+  @text[@word_starts[at - size]..@word_starts[at]]
 }
 
 // Returns one to four words, common and rare.

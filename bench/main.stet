@@ -48,7 +48,7 @@ fn any_id(edit rng: Rng, changes: Int) -> Int { rng.below(changes * 7 / 10 + 1) 
 // Each importer has its own ids, so the index ends the same however the threads take turns.
 fn import_cards(load: Load, importer: Int) {
   var rng = random.new(u64(importer)), times = List<Duration>()
-  var left = load.changes / importers, added = 0
+  var left = load.changes / importers, added = 0, bookmark = load.corpus.any_bookmark(edit rng)
   while left > 0 {
     size = min(left, if importer == 0 { 1000 } else { 1 + rng.below(50) })
     var batch = Batch.new()
@@ -56,9 +56,9 @@ fn import_cards(load: Load, importer: Int) {
       earlier = rng.below(max(added, 1)) * importers + importer
       match rng.below(10) {
         0 => batch.delete(earlier)
-        1 | 2 => batch.put(earlier, load.corpus.card(edit rng))
+        1 | 2 => batch.put(earlier, load.corpus.next_card(edit bookmark, edit rng))
         else => {
-          batch.put(added * importers + importer, load.corpus.card(edit rng))
+          batch.put(added * importers + importer, load.corpus.next_card(edit bookmark, edit rng))
           added += 1
         }
       }
