@@ -20,7 +20,10 @@ pub fn Corpus.new() -> Corpus {
 pub data Bookmark { plain: Int, typeset: Int }
 
 pub fn Corpus.any_bookmark(self, edit rng: Rng) -> Bookmark {
-  Bookmark { plain: rng.below(@plain.word_starts.size), typeset: rng.below(@typeset.word_starts.size) }
+  Bookmark {
+    plain: rng.below(@plain.word_starts.size),
+    typeset: rng.below(@typeset.word_starts.size),
+  }
 }
 
 // Returns 30 to 300 words, about 100 on average. A third of the cards aren't all ASCII.
@@ -28,7 +31,11 @@ pub fn Corpus.next_card(self, edit bookmark: Bookmark, edit rng: Rng) -> Str {
   from self
 
   size = 30 + min(rng.below(271), min(rng.below(271), rng.below(271)))
-  if rng.below(3) == 0 { @typeset.read_on(edit bookmark.typeset, size) } else { @plain.read_on(edit bookmark.plain, size) }
+  if rng.below(3) == 0 {
+    @typeset.read_on(edit bookmark.typeset, size)
+  } else {
+    @plain.read_on(edit bookmark.plain, size)
+  }
 }
 
 fn Prose.read_on(self, edit at: Int, size: Int) -> Str {

@@ -9,19 +9,23 @@ pub fn sort(edit rows: [Row]) {
   rows.sort_by(row => row.count + (Int(row.list.is_empty()) << 32))
 }
 
-// Sets `places` to the documents, in ascending order.
-pub simd fn find_all(rows: [Row], edit places: List<Place>) {
+// Sets `places` to the documents that are also wanted, in ascending order. `is_wanted` is asked
+// before any bitmap is probed, since each probe is likely to miss the cache.
+pub inline fn find_all(rows: [Row], edit places: List<Place>, is_wanted: fn(Place) -> Bool) {
   places.clear()
   if rows[0].list.is_empty() {
     bitmaps.each_place(shared_bits(rows), place => places.push(place))
+    retain(edit places, is_wanted)
     return
   }
 
   places.extend(rows[0].list)
-  retain_in_bitmaps(edit places, rows)
   for row in rows[1..] {
     if not row.list.is_empty() { ascending.retain_shared(edit places, row.list) }
   }
+
+  retain(edit places, is_wanted)
+  retain_in_bitmaps(edit places, rows)
 }
 
 // Keeps the places that are in every row. It suits a few places, which may be in any order.
@@ -41,7 +45,7 @@ pub simd fn count(rows: [Row], deleted: [u64], edit scratch: List<Place>) -> Int
     return bitmaps.count(bits)
   }
 
-  find_all(rows, edit scratch)
+  find_all(rows, edit scratch, _ => true)
   covered = scratch[..scratch.partition_point(place => place < 64 * deleted.size)]
   scratch.size - covered.sum(place => Int(bitmaps.has(deleted, place)))
 }

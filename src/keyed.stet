@@ -64,35 +64,21 @@ fn merge_two(items: [Keyed], middle: Size, edit out: [Keyed]) {
 }
 
 // Returns the position of the first item whose key is at least `key`, or the list's size. It's
-// quickest if the keys are spread evenly, and is a binary search at worst.
-pub fn position(items: [Keyed], key: u64) -> Int {
-  if items.is_empty() { return 0 }
-  position_near(items, key, guess(items, key))
-}
-
-// Starts loading what `position` will read. It has no branch that waits for memory, so several
-// calls overlap.
-pub inline fn prefetch(items: [Keyed], key: u64) {
-  if items.is_empty() { return }
-  at = guess(items, key)
-  items.prefetch(at - 3)
-  items.prefetch(at + 3)
-}
-
-// Each step moves by as many places as evenly spread keys would put between the two.
-inline fn guess(items: [Keyed], key: u64) -> Int {
-  size = u64(items.size)
-  even = Int(key.mul_high(size))
-  var at = even
-  for _ in 0..2 {
-    at = (at + even - Int(items[at].key.mul_high(size))).clamp(0, items.size - 1)
+// quickest if that's near `guess`, and is about a binary search at worst.
+pub inline fn position(items: [Keyed], key: u64, guess: Int) -> Int {
+  low = (guess - 4).clamp(0, max(items.size - 8, 0))
+  if low + 8 <= items.size {
+    window = items[low..low + 8]
+    var below = 0
+    for at in 0..8 { below += Int(window[at].key < key) }
+    if 0 < below < 8 { return low + below }
   }
 
-  at
+  position_far(items, key, low)
 }
 
-fn position_near(items: [Keyed], key: u64, start: Int) -> Int {
-  var reach = 4
+fn position_far(items: [Keyed], key: u64, start: Int) -> Int {
+  var reach = 16
   loop {
     (low, high) = (max(start - reach, 0), min(start + reach, items.size))
     if (low == 0 or items[low].key < key) and (high == items.size or items[high - 1].key >= key) {
@@ -101,4 +87,40 @@ fn position_near(items: [Keyed], key: u64, start: Int) -> Int {
 
     reach *= 4
   }
+}
+
+// Guesses where a key is in a list whose keys are spread evenly. It's a small fraction of the
+// list's size, so it stays in the cache when the list doesn't.
+pub type Guide {
+  // At even steps through the keys, how far the list is from where an even spread would put it.
+  drifts: List<i16> = [],
+}
+
+const items_per_step = 16
+
+// Below this size, a list gets no drifts, since it's replaced before they've paid for themselves.
+const least_guided = 30_000
+
+pub fn Guide.of(items: [Keyed]) -> Guide {
+  if items.size < least_guided { return Guide {} }
+  var drifts = List.filled(items.size / items_per_step + 2, i16(0))
+  for at, item in items {
+    step = Int(item.key.mul_high(u64(items.size))) / items_per_step + 1
+    drifts[step] = i16.wrap(at + 1 - step * items_per_step)  // A wrong guess only costs time.
+  }
+
+  Guide { drifts }
+}
+
+// It has no branch that waits for memory, so several calls overlap.
+pub inline fn Guide.guess(self, items: [Keyed], key: u64) -> Int {
+  size = u64(items.size)
+  even = Int(key.mul_high(size))
+  if items.is_empty() { return 0 }
+  if @drifts.is_empty() { return even + even - Int(items[even].key.mul_high(size)) }
+
+  (step, past) = (even / items_per_step, even % items_per_step)
+  even
+    + (Int(@drifts[step]) * (items_per_step - past) + Int(@drifts[step + 1]) * past)
+      / items_per_step
 }

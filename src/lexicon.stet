@@ -1,5 +1,5 @@
 // The words of up to 65,536 documents, by key, each with the documents that have it.
-import ./keyed { Keyed }
+import ./keyed { Guide, Keyed }
 import ./keys { Key }
 
 // A document's position among those of its lexicon.
@@ -12,6 +12,7 @@ pub const most_documents = 1 << 16
 pub data Lexicon {
   size: Size,
   words: List<Keyed> = [],
+  guide: Guide = Guide.of([]),
   places: List<Place> = [],
   bitmaps: List<u64> = [],
 }
@@ -47,8 +48,19 @@ pub fn Lexicon.of_mentions(size: Size, mentions: [Keyed]) -> Lexicon {
   Lexicon { size, words, places }
 }
 
-pub fn Lexicon.find(self, key: Key) -> Int? {
-  at = keyed.position(@words, key)
+// Returns the position of the first word whose key is at least `key`.
+pub inline fn Lexicon.position(self, key: Key) -> Int {
+  keyed.position(@words, key, @guide.guess(@words, key))
+}
+
+// Starts loading what `position` will read.
+pub inline fn Lexicon.prefetch(self, key: Key) {
+  guess = @guide.guess(@words, key)
+  for offset in [-4, 0, 3] { @words.prefetch(guess + offset) }
+}
+
+pub inline fn Lexicon.find(self, key: Key) -> Int? {
+  at = @position(key)
   if at < @words.size and @words[at].key == key { at } else { none }
 }
 

@@ -1,7 +1,7 @@
 // Joins lexicons without reading any text. It takes a narrow range of keys at a time, so that its
 // scratch space stays in the processor's cache, and has few branches that depend on a word.
 import ./bitmaps
-import ./keyed { Keyed }
+import ./keyed { Guide, Keyed }
 import ./lexicon { Lexicon, Place, bitmap_flag, count_of, extent, is_bitmap, size_of, start_of }
 import ./renumbering { Renumbering }
 
@@ -52,7 +52,8 @@ pub fn merge(sources: [Source]) -> Lexicon {
       end = if number == range_count {
         source.words.size
       } else {
-        keyed.position(source.words, u64.max_value() / u64(range_count) * u64(number))
+        guess = cursors[at] + source.words.size / range_count
+        keyed.position(source.words, u64.max_value() / u64(range_count) * u64(number), guess)
       }
 
       range.add(source.words[cursors[at]..end], source, at)
@@ -64,6 +65,7 @@ pub fn merge(sources: [Source]) -> Lexicon {
     range.join_into(edit merged, sources)
   }
 
+  merged.guide = Guide.of(merged.words)
   merged.words.shrink_to_fit()
   merged.places.shrink_to_fit()
   merged.bitmaps.shrink_to_fit()

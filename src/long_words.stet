@@ -32,7 +32,7 @@ pub fn LongWords.of(size: Size, spellings: Rows<u8>, places: [Int]) -> LongWords
 
 pub fn LongWords.find(self, word: [u8], word_hash: Key) -> Int? {
   words = @lexicon.words
-  first = keyed.position(words, word_hash)
+  first = @lexicon.position(word_hash)
   for at in first..words.size {
     if (words[at].key & hash_bits) != word_hash { break }
     if @spellings.row(at) == word { return at }

@@ -1,7 +1,6 @@
 // A segment's word index. It's in parts of 65,536 documents, so that a list needs only two bytes
 // for each.
 import ./inversion
-import ./keyed
 import ./lexicon { Lexicon, Place, Row, most_documents }
 import ./lexicon_merge { Source }
 import ./long_words { LongWords }
@@ -30,8 +29,8 @@ pub inline fn Part.row(self, term: Term) -> Row? {
 // Starts loading what `row` will read.
 pub inline fn Part.prefetch(self, term: Term) {
   match term {
-    :short(key) => keyed.prefetch(@short.words, key)
-    :long(hash, _) => keyed.prefetch(@long.lexicon.words, hash)
+    :short(key) => @short.prefetch(key)
+    :long(hash, _) => @long.lexicon.prefetch(hash)
   }
 }
 

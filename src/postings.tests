@@ -28,7 +28,7 @@ fn Postings.matching(self, wanted: [Text]) -> List<Slot> {
     var rows = terms.filter_map(term => each_part.row(term))
     if terms.is_empty() or rows.size < terms.size { continue }
     intersection.sort(edit rows)
-    intersection.find_all(rows, edit places)
+    intersection.find_all(rows, edit places, _ => true)
     for place in places { slots.push(Slot(number * most_documents + place)) }
   }
 

@@ -12,7 +12,7 @@ import ./segment { Document }
 type Plan { scopes: List<Scope> = [], rows: List<Row> = [], width: Int }
 type Scope { segment: Int, base: Int, first_row: Int }
 
-fn Plan.new(segments: [LiveSegment], terms: [Term]) -> Plan {
+simd fn Plan.new(segments: [LiveSegment], terms: [Term]) -> Plan {
   from segments
 
   var plan = Plan { width: terms.size }, part_count = 0
@@ -38,7 +38,10 @@ fn Plan.new(segments: [LiveSegment], terms: [Term]) -> Plan {
       }
 
       intersection.sort(edit plan.rows[first_row..])
-      plan.rows[first_row].list.prefetch(0)
+      for row in plan.rows[first_row..] {
+        for at in 0..min(row.list.size + 31, 256) by 32 { row.list.prefetch(at) }
+      }
+
       plan.scopes.push(Scope { segment, base: number * most_documents, first_row })
     }
   }
@@ -122,12 +125,15 @@ simd fn Hits.add_part(
       intersection.retain_found(edit @numbers, rows)
       budget -= steps
     } else {
-      intersection.find_all(rows, edit @numbers)
+      intersection.find_all(
+        rows,
+        edit @numbers,
+        place => (next <= order.ranks[place]) & (order.ranks[place] < stop),
+      )
     }
 
+    retain(edit @numbers, place => not live.deleted.has(scope.base + place))
     for edit number in @numbers { number = order.ranks[number] }
-    retain(edit @numbers, rank => (next <= rank) & (rank < stop))
-    retain(edit @numbers, rank => not live.deleted.has(scope.base + order.places[rank]))
     drop_highest(edit @numbers, wanted, next, stop)
     for rank in @numbers {
       value = (scope.segment << 32) + scope.base + order.places[rank]
