@@ -17,23 +17,23 @@ pub fn Batch.delete(edit self, id: Int) { @changes[id] = none }
 // Returns how many ids the batch changes.
 pub fn Batch.size(self) -> Size { @changes.size }
 
-// Returns the ids and the texts of the documents that are put.
-pub fn documents(batch: Batch) -> (List<Int>, List<Frozen<Text>>) {
-  var ids = List<Int>(), texts = List<Frozen<Text>>()
-  ids.reserve_exact(batch.size())
-  texts.reserve_exact(batch.size())
-  for id, change in batch.changes {
+// What a batch comes to, in ascending order of id.
+pub data Contents { changed_ids: List<Int>, put_ids: List<Int>, texts: List<Frozen<Text>> }
+
+pub fn contents(batch: Batch) -> Contents {
+  var changes = List<(Int, read Frozen<Text>?)>()
+  changes.reserve_exact(batch.size())
+  for id, change in batch.changes { changes.push((id, change)) }
+  changes.sort_by_int(((id, _)) => id)
+
+  var found = Contents { changed_ids: changes.map(((id, _)) => id), put_ids: [], texts: [] }
+  found.put_ids.reserve_exact(changes.size)
+  found.texts.reserve_exact(changes.size)
+  for (id, change) in changes {
     text = change else continue
-    ids.push(id)
-    texts.push(text)
+    found.put_ids.push(id)
+    found.texts.push(text)
   }
 
-  (ids, texts)
-}
-
-// Returns the ids that are put or deleted, in ascending order.
-pub fn changed_ids(batch: Batch) -> List<Int> {
-  var ids = batch.changes.keys()
-  ids.sort_by_int(id => id)
-  ids
+  found
 }

@@ -22,30 +22,3 @@ pub inline fn each_place(bitmap: [u64], visit: fn(Place)) {
     }
   }
 }
-
-// Packs some of a number's bits together at its low end, in six steps that each move bits twice as
-// far as the one before. This is "compress" from Hacker's Delight.
-pub type Packer { pub readonly kept: u64, steps: [u64; 6] }
-
-pub fn Packer.new(kept: u64) -> Packer {
-  var steps = [u64(0); 6], left = kept, gaps = ~kept <<% 1
-  for step in 0..6 {
-    var odd = gaps  // Whether each bit has an odd number of gaps below it.
-    for power in 0..6 { odd ^= odd <<% (1 << power) }
-    steps[step] = odd & left
-    left = (left ^ steps[step]) | (steps[step] >> (1 << step))
-    gaps &= ~odd
-  }
-
-  Packer { kept, steps }
-}
-
-pub inline fn Packer.pack(self, bits: u64) -> u64 {
-  var packed = bits & @kept
-  for step in 0..6 {
-    moving = packed & @steps[step]
-    packed = (packed ^ moving) | (moving >> (1 << step))
-  }
-
-  packed
-}

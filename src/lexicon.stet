@@ -7,8 +7,9 @@ pub type Place = u16
 
 pub const most_documents = 1 << 16
 
-// The words are in order of key. Most have a list in `places`, which ascends, and the lists are in
-// the same order. A common word may have a bitmap instead.
+// The words are in order of key. Most have a list in `places`, and the lists are in the same order.
+// A common word may have a bitmap instead. A list's own order is whatever a merge left it in, since
+// sorting it would cost more than it saves.
 pub data Lexicon {
   size: Size,
   words: List<Keyed> = [],

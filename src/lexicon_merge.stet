@@ -33,8 +33,7 @@ type Range {
   kept_before: List<Int> = [],
 }
 
-// The sources must be in the order of their new places. A word that only left-out documents had is
-// dropped.
+// A word that only left-out documents had is dropped.
 pub fn merge(sources: [Source]) -> Lexicon {
   var merged = Lexicon { size: sources.sum(source => source.renumbering.kept_count) }
   var range = Range {}, cursors = List.filled(sources.size, 0)
@@ -102,8 +101,7 @@ simd fn Range.add_lists(edit self, words: [Keyed], source: Source) {
   base = @place_count
 
   if source.renumbering.keeps_all() {
-    shift = Place(source.renumbering.first)
-    for at, place in places { new_places[at] = place +% shift }
+    source.renumbering.map(places, edit new_places)
     moved = extent(base - offset, 0)
     for at, word in words {
       new_words[at] = Keyed { key: word.key, value: word.value +% moved }
@@ -240,7 +238,7 @@ inline fn Range.join_long(
 // Returns how many documents the new bitmap has.
 simd fn Range.append_bitmap(self, rows: [Keyed], sources: [Source], edit merged: Lexicon) -> Int {
   offset = merged.bitmaps.size
-  merged.bitmaps.grow_by(merged.size.ceil_div(64) + 2, 0)
+  merged.bitmaps.grow_by(merged.size.ceil_div(64), 0)
   for row in rows {
     start = start_of(row.value)
     if is_bitmap(row.value) {
@@ -252,6 +250,5 @@ simd fn Range.append_bitmap(self, rows: [Keyed], sources: [Source], edit merged:
     }
   }
 
-  merged.bitmaps.truncate(merged.bitmaps.size - 2)
   bitmaps.count(merged.bitmaps[offset..])
 }

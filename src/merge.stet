@@ -1,5 +1,6 @@
 // Copies the live documents of several segments into one. That takes no lock, so documents may be
 // deleted from the inputs meanwhile, and those deletions are carried into the result afterward.
+import ./ids
 import ./live_segment { LiveSegment, SegmentNumber }
 import ./postings { Slot, no_slot }
 import ./segment { Segment }
@@ -16,28 +17,38 @@ pub type Merged {
     and every at, input in @inputs { stays_deleted(input, @new_slots[at], @output) }
 
 pub fn Merged.of(take inputs: List<LiveSegment>) -> Merged {
-  var segments = List<read Segment>(), new_slots = List<List<Slot>>(), size = 0
+  var segments = List<read Segment>(), survivors = List<Int>()
+  survivors.reserve_exact(inputs.sum(input => input.live_count))
   for input in inputs {
-    new_slots.push(number_survivors(input, first: size))
     segments.push(input.segment.value)
-    size += input.live_count
+    for slot, id in input.segment.ids.by_slot {
+      if not input.deleted.has(slot) { survivors.push(id) }
+    }
   }
 
-  segment = Frozen.of(Segment.merge(segments, new_slots, size))
+  (arranged, slots) = ids.arrange(survivors)
+  var new_slots = List<List<Slot>>(), first = 0
+  for input in inputs {
+    new_slots.push(number_survivors(input, slots[first..first + input.live_count]))
+    first += input.live_count
+  }
+
+  segment = Frozen.of(Segment.merge(segments, new_slots, arranged))
   Merged { inputs, new_slots, output: LiveSegment.new(unnumbered, segment) }
 }
 
-// Returns the new slot of each of the input's documents, or `no_slot` if it's deleted.
-fn number_survivors(input: LiveSegment, first: Size) -> List<Slot> {
+// Returns the new slot of each of the input's documents, or `no_slot` if it's deleted, given those
+// of the survivors.
+fn number_survivors(input: LiveSegment, slots: [Slot]) -> List<Slot> {
   claim result.size == input.segment.document_count()
   claim every slot, new_slot in result {
     if input.deleted.has(slot) { new_slot == no_slot }
   }
 
-  var new_slots = List.filled(input.segment.document_count(), no_slot), next = first
+  var new_slots = List.filled(input.segment.document_count(), no_slot), next = 0
   for slot in 0..new_slots.size {
     if input.deleted.has(slot) { continue }
-    new_slots[slot] = Slot(next)
+    new_slots[slot] = slots[next]
     next += 1
   }
 

@@ -53,30 +53,40 @@ pub fn Postings.of(texts: [Str]) -> Postings {
 }
 
 // Joins word indexes without reading any text. `new_slots` has a list for each input, which says
-// where each of its documents goes, or has `no_slot` to leave it out. The slots must count up from
-// zero throughout.
+// where each of its documents goes, or has `no_slot` to leave it out. No slot may be left empty.
 pub fn Postings.merge(inputs: [read Postings], new_slots: [List<Slot>]) -> Postings {
-  var parts = List<Part>(), pieces = List<Piece>()
+  var pieces = List<List<Piece>>()
   for at, input in inputs {
     for number, source in input.parts {
-      slots = new_slots[at].chunk_up_to(number, most_documents)
-      last = slots.last_where(slot => slot != no_slot) else continue
-
       // The documents may finish one part of the result and begin the next.
-      loop {
-        base = parts.size * most_documents
-        first = pieces.sum(piece => piece.renumbering.kept_count)
-        end = min(base + most_documents, last + 1)
-        renumbering = Renumbering.new(slots.size, first, place => base <= slots[place] < end)
-        pieces.push(Piece { source, renumbering })
-        if end == base + most_documents { parts.push(Part.merge(pieces.take())) }
-        if last < end { break }
+      slots = new_slots[at].chunk_up_to(number, most_documents)
+      for target in parts_reached(slots) {
+        renumbering = Renumbering.new(slots.size, place => {
+          slot = slots[place]
+          if (slot != no_slot) & (slot / most_documents == target) {
+            Place.wrap(slot)
+          } else {
+            none
+          }
+        })
+
+        while pieces.size <= target { pieces.push([]) }
+        pieces[target].push(Piece { source, renumbering })
       }
     }
   }
 
-  if not pieces.is_empty() { parts.push(Part.merge(pieces)) }
-  Postings { parts }
+  Postings { parts: pieces.map(each_part => Part.merge(each_part)) }
+}
+
+simd fn parts_reached(slots: [Slot]) -> List<Int> {
+  var lowest = no_slot, past_highest: Slot = 0
+  for slot in slots {
+    (lowest, past_highest) = (min(lowest, slot), max(past_highest, slot +% 1))
+  }
+
+  first = Int(lowest) / most_documents
+  List.filled_by(max(Int(past_highest).ceil_div(most_documents) - first, 0), step => first + step)
 }
 
 type Piece { source: read Part, renumbering: Renumbering }

@@ -23,13 +23,13 @@ expect long_words.hash(Word.twin.text) == long_words.hash(Word.other_twin.text)
 // Returns the slots of the documents that have all of the words.
 fn Postings.matching(self, wanted: [Text]) -> List<Slot> {
   terms = query.terms(wanted.join(" "))
-  var slots = List<Slot>(), places = List<Place>()
+  var slots = List<Slot>(), finder = intersection.Finder.new()
   for number, each_part in @parts {
     var rows = terms.filter_map(term => each_part.row(term))
     if terms.is_empty() or rows.size < terms.size { continue }
     intersection.sort(edit rows)
-    intersection.find_all(rows, edit places, _ => true)
-    for place in places { slots.push(Slot(number * most_documents + place)) }
+    finder.find(rows, 0, each_part.short.size, each_part.short.size)
+    for place in finder.places.sorted() { slots.push(Slot(number * most_documents + place)) }
   }
 
   slots

@@ -1,6 +1,6 @@
 // A batch that's ready to be published. Preparing one is the slow part of publishing, and takes no
 // lock.
-import ./batch { Batch }
+import ./batch { Batch, Contents }
 import ./live_segment { LiveSegment, SegmentNumber }
 import ./postings { Slot }
 import ./segment { Segment }
@@ -20,10 +20,10 @@ pub type Publication {
 type OlderVersions { number: SegmentNumber, slots: List<Slot> }
 
 pub fn Publication.of(changes: Batch) -> Publication {
-  (ids, texts) = batch.documents(changes)
+  Contents { changed_ids, put_ids, texts } = batch.contents(changes)
   Publication {
-    segment: if ids.is_empty() { none } else { Frozen.of(Segment.of(ids, texts)) },
-    changed_ids: batch.changed_ids(changes),
+    segment: if put_ids.is_empty() { none } else { Frozen.of(Segment.of(put_ids, texts)) },
+    changed_ids,
   }
 }
 

@@ -1,7 +1,5 @@
 // Answers a query from the parts of some segments.
-import ./ascending
-import ./ids { Order }
-import ./intersection { retain }
+import ./intersection { Finder, retain }
 import ./keyed { Keyed }
 import ./lexicon { Place, Row, most_documents }
 import ./live_segment { LiveSegment }
@@ -10,7 +8,7 @@ import ./segment { Document }
 
 // The parts that have every word. Each has `width` of the rows, from its `first_row`.
 type Plan { scopes: List<Scope> = [], rows: List<Row> = [], width: Int }
-type Scope { segment: Int, base: Int, first_row: Int }
+type Scope { segment: Int, base: Int, ids: [Int], first_row: Int }
 
 simd fn Plan.new(segments: [LiveSegment], terms: [Term]) -> Plan {
   from segments
@@ -42,7 +40,8 @@ simd fn Plan.new(segments: [LiveSegment], terms: [Term]) -> Plan {
         for at in 0..min(row.list.size + 31, 256) by 32 { row.list.prefetch(at) }
       }
 
-      plan.scopes.push(Scope { segment, base: number * most_documents, first_row })
+      base = number * most_documents
+      plan.scopes.push(Scope { segment, base, ids: live.segment.ids.of_part(base), first_row })
     }
   }
 
@@ -53,11 +52,11 @@ fn Plan.rows_of(self, scope: Scope) -> [Row] { @rows[scope.first_row..scope.firs
 
 pub fn count(segments: [LiveSegment], terms: [Term]) -> Int {
   plan = Plan.new(segments, terms)
-  var scratch = List<Place>()
+  var finder = Finder.new()
   plan.scopes.sum(scope => {
     deleted = segments[scope.segment].deleted.key()
     own = deleted[min(scope.base / 64, deleted.size)..].first_items(most_documents / 64)
-    intersection.count(plan.rows_of(scope), own, edit scratch)
+    finder.count(plan.rows_of(scope), own, scope.ids.size)
   })
 }
 
@@ -67,20 +66,23 @@ pub fn page(segments: [LiveSegment], terms: [Term], limit: Size, after: Int?) ->
 
   if limit == 0 { return [] }
   plan = Plan.new(segments, terms)
-  orders = plan.scopes.map(scope => {
-    order = segments[scope.segment].segment.ids.order(scope.base)
-    (order, if after is some(last) { order.ids.partition_point(id => id <= last) } else { 0 })
+  starts = plan.scopes.map(scope => if after is some(last) {
+    scope.ids.partition_point(id => id <= last)
+  } else {
+    0
   })
 
   // Once the page is full, a part needs only its ids below the page's last. So the part that has
   // the most low ids goes first.
-  var hits = Hits { limit }
-  best = orders.find_min_by(((order, start)) => order.ids.get(start + 256) else Int.max_value())
-    else return []
-  for turn in 0..orders.size {
+  var best = 0, best_id = Int.max_value(), hits = Hits { limit }
+  for at, scope in plan.scopes {
+    if scope.ids.get(starts[at] + 256) is some(id) and id < best_id { (best, best_id) = (at, id) }
+  }
+
+  for turn in 0..starts.size {
     at = if turn == 0 { best } else if turn == best { 0 } else { turn }
     scope = plan.scopes[at]
-    hits.add_part(segments[scope.segment], scope, plan.rows_of(scope), orders[at].0, orders[at].1)
+    hits.add_part(segments[scope.segment], scope, plan.rows_of(scope), starts[at])
   }
 
   hits.trim()
@@ -96,79 +98,62 @@ type Hits {
   limit: Size,
   found: List<Keyed> = [],
   highest_wanted: Int? = none,
-  numbers: List<u16> = [],  // One part's places, and then their ranks.
+  finder: Finder = Finder.new(),
 }
 
-// `start` is the first rank that's wanted.
-simd fn Hits.add_part(
-  edit self,
-  live: LiveSegment,
-  scope: Scope,
-  rows: [Row],
-  order: Order,
-  start: Int,
-) {
-  end = match @highest_wanted {
-    some(highest) => ascending.seek(order.ids, start, highest)
-    none => order.ids.size
-  }
-
-  // Common words are best found by trying documents in order of id, for as long as that pays.
-  var next = start, wanted = @limit, budget = steps_worth_trying(rows, order.ids.size)
+// `start` is the first place that's wanted.
+simd fn Hits.add_part(edit self, live: LiveSegment, scope: Scope, rows: [Row], start: Int) {
+  size = scope.ids.size
+  end = if @highest_wanted is some(highest) { seek(scope.ids, start, highest) } else { size }
+  var next = start, wanted = @limit, width = 0
   while next < end and wanted > 0 {
-    steps = min(end - next, steps_expected(rows, order.ids.size, wanted))
-    is_walking = steps <= budget
-    stop = if is_walking { next + steps } else { end }
-    if is_walking {
-      @numbers.clear()
-      @numbers.extend(order.places[next..stop])
-      intersection.retain_found(edit @numbers, rows)
-      budget -= steps
-    } else {
-      intersection.find_all(
-        rows,
-        edit @numbers,
-        place => (next <= order.ranks[place]) & (order.ranks[place] < stop),
-      )
+    width = max(4 * width, width_expected(rows, size, wanted))
+    stop = min(next + width, end)
+    @finder.find(rows, next, stop, size)
+    edit places = @finder.places
+    retain(edit places, place => not live.deleted.has(scope.base + place))
+    drop_highest(edit places, wanted, next, stop)
+    for place in places {
+      value = (scope.segment << 32) + scope.base + place
+      @found.push(Keyed { key: keyed.key_of(scope.ids[place]), value })
     }
 
-    retain(edit @numbers, place => not live.deleted.has(scope.base + place))
-    for edit number in @numbers { number = order.ranks[number] }
-    drop_highest(edit @numbers, wanted, next, stop)
-    for rank in @numbers {
-      value = (scope.segment << 32) + scope.base + order.places[rank]
-      @found.push(Keyed { key: keyed.key_of(order.ids[rank]), value })
-    }
-
-    (next, wanted) = (stop, max(wanted - @numbers.size, 0))
+    (next, wanted) = (stop, max(wanted - places.size, 0))
   }
 
   if @found.size >= @limit + (if @highest_wanted is none { 0 } else { @limit }) { @trim() }
 }
 
-// Returns how many documents can be tried one by one in about the time that it takes to find every
-// match.
-fn steps_worth_trying(rows: [Row], size: Int) -> Int {
-  if rows[0].list.is_empty() { size / 16 } else { rows[0].count / 24 }
+// Returns the first position from `start` on whose id is at least `wanted`, or the list's size. Its
+// strides double, so an id that's near is found sooner than by a binary search.
+fn seek(ids: [Int], start: Int, wanted: Int) -> Int {
+  var low = start, high = start, stride = 1
+  while high < ids.size and ids[high] < wanted {
+    low = high + 1
+    high += stride
+    stride *= 2
+  }
+
+  low + ids[low..min(high, ids.size)].partition_point(id => id < wanted)
 }
 
 // Returns how many documents should have `wanted` matches, with some to spare.
-fn steps_expected(rows: [Row], size: Int, wanted: Int) -> Int {
-  var steps = 1.5 * F64(wanted + 2)
-  for row in rows { steps *= F64(size) / F64(row.count) }
-  steps.to_int_clamped(1, size)
+fn width_expected(rows: [Row], size: Int, wanted: Int) -> Int {
+  var width = 1.5 * F64(wanted + 2)
+  for row in rows { width *= F64(size) / F64(row.count) }
+  width.to_int_clamped(1, size)
 }
 
-// Keeps the lowest `wanted` of some different ranks in `start..end`, and not many more.
-inline fn drop_highest(edit ranks: List<u16>, wanted: Int, start: Int, end: Int) {
-  var low = start, high = end, count = ranks.size
+// Keeps the lowest `wanted` of some different places in `start..end`, and not many more.
+inline fn drop_highest(edit places: List<Place>, wanted: Int, start: Int, end: Int) {
+  var low = start, high = end, count = places.size
   while count > wanted + wanted / 4 {
     middle = u16((low + high) / 2)
-    below = ranks.count(rank => rank < middle)
+    below = places.count(place => place < middle)
     if below >= wanted { (high, count) = (middle, below) } else { low = middle }
   }
 
-  if count < ranks.size { retain(edit ranks, rank => rank < high) }
+  if count < places.size { retain(edit places, place => place < high) }
 }
 
 fn Hits.trim(edit self) {

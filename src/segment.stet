@@ -15,43 +15,43 @@ pub type Segment {
   pub readonly postings: Postings,
 }
 
-// The ids must all be different.
-pub fn Segment.of(ids: [Int], take texts: List<Frozen<Text>>) -> Segment {
-  require ids.size == texts.size
+// The ids must ascend. Each gets its position as its slot.
+pub fn Segment.of(take sorted_ids: List<Int>, take texts: List<Frozen<Text>>) -> Segment {
+  require sorted_ids.size == texts.size, sorted_ids.is_sorted()
 
   postings = Postings.of(texts.map(text => text.value[..]))
-  Segment { ids: Ids.of(ids), bytes: bytes_of_all(texts), texts, postings }
+  bytes = texts.sum(text => text.size + bytes_per_document)
+  Segment { ids: Ids.of(sorted_ids), bytes, texts, postings }
 }
 
-// `new_slots` is as for `Postings.merge`, and `size` is how many documents it keeps.
-pub fn Segment.merge(inputs: [read Segment], new_slots: [List<Slot>], size: Size) -> Segment {
-  var texts = List<Frozen<Text>>(), ids = List<read Ids>(), indexes = List<read Postings>()
-  texts.reserve_exact(size)
+// `new_slots` is as for `Postings.merge`, and has to agree with `ids`.
+pub fn Segment.merge(inputs: [read Segment], new_slots: [List<Slot>], take ids: Ids) -> Segment {
+  var origins = List.filled(ids.by_slot.size, 0), indexes = List<read Postings>()
   for at, input in inputs {
-    for slot, text in input.texts {
-      if new_slots[at][slot] != no_slot { texts.push(text) }
+    for slot, new_slot in new_slots[at] {
+      if new_slot != no_slot { origins[new_slot] = (at << 32) + slot }
     }
 
-    ids.push(input.ids)
     indexes.push(input.postings)
   }
 
-  Segment {
-    bytes: bytes_of_all(texts),
-    texts,
-    ids: Ids.merge(ids, new_slots, size),
-    postings: Postings.merge(indexes, new_slots),
+  // Raising a count waits for memory, while these reads overlap and bring the counts near.
+  var texts = List<Frozen<Text>>(), bytes = 0
+  texts.reserve_exact(origins.size)
+  for group in origins.chunks(256) {
+    for origin in group { bytes += inputs[origin >> 32].bytes_of(origin & 0xffff_ffff) }
+    for origin in group { texts.push(inputs[origin >> 32].texts[origin & 0xffff_ffff]) }
   }
-}
 
-fn bytes_of_all(texts: [Frozen<Text>]) -> Size { texts.sum(text => text.size + bytes_per_document) }
+  Segment { ids, texts, bytes, postings: Postings.merge(indexes, new_slots) }
+}
 
 pub fn Segment.document_count(self) -> Size { @texts.size }
 
 pub fn Segment.text(self, slot: Int) -> Str { @texts[slot].value }
 
 pub fn Segment.document(self, slot: Int) -> Document {
-  Document { id: @ids.id(slot), text: @text(slot) }
+  Document { id: @ids.by_slot[slot], text: @text(slot) }
 }
 
 // One document's share of `bytes`. The word index is taken to grow with the text.
