@@ -98,11 +98,10 @@ pub type Guide {
 
 const items_per_step = 16
 
-// Below this size, a list gets no drifts, since it's replaced before they've paid for themselves.
-const least_guided = 30_000
+// This one needs no work to make, but reads the list once more for each guess.
+pub fn Guide.rough() -> Guide { Guide {} }
 
 pub fn Guide.of(items: [Keyed]) -> Guide {
-  if items.size < least_guided { return Guide {} }
   var drifts = List.filled(items.size / items_per_step + 2, i16(0))
   for at, item in items {
     step = Int(item.key.mul_high(u64(items.size))) / items_per_step + 1

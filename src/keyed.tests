@@ -17,7 +17,13 @@ test "merging runs is a stable sort" (runs: List<List<u8>>, spare_size: u8) {
 fn expect_every_position(keys: [u64]) {
   items = keys.sorted().map(key => Keyed { key })
   for key in keys.flat_map(key => [key -% 1, key, key +% 1]) + [0, u64.max_value()] {
-    for guess in [Guide.of(items).guess(items, key), -9, 0, items.size + 9] {
+    for guess in [
+      Guide.of(items).guess(items, key),
+      Guide.rough().guess(items, key),
+      -9,
+      0,
+      items.size + 9,
+    ] {
       expect position(items, key, guess) == items.count(item => item.key < key)
     }
   }
@@ -32,7 +38,7 @@ test "a key's position is found however unevenly the keys are spread" {
 
 test "a guide's guesses are close" {
   var rng = random.new(1)
-  var items = List.filled_by(least_guided, _ => Keyed { key: u64(rng.below(1 << 32)) << 32 })
+  var items = List.filled_by(30_000, _ => Keyed { key: u64(rng.below(1 << 32)) << 32 })
   sort(edit items)
   guide = Guide.of(items)
   var misses = 0

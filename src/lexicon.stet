@@ -13,7 +13,7 @@ pub const most_documents = 1 << 16
 pub data Lexicon {
   size: Size,
   words: List<Keyed> = [],
-  guide: Guide = Guide.of([]),
+  guide: Guide = Guide.rough(),
   places: List<Place> = [],
   bitmaps: List<u64> = [],
 }
@@ -27,7 +27,7 @@ const size_bits = 18
 pub const bitmap_flag = 1 << 17
 
 pub inline fn extent(start: Int, size: Int) -> Int { (start <<% size_bits) | size }
-pub inline fn start_of(extent: Int) -> Int { extent >> size_bits }
+pub inline fn start_of(extent: Int) -> Int { Int(u64.wrap(extent) >> size_bits) }
 pub inline fn size_of(extent: Int) -> Int { extent & ((1 << size_bits) - 1) }
 pub inline fn count_of(extent: Int) -> Int { extent & (bitmap_flag - 1) }
 pub inline fn is_bitmap(extent: Int) -> Bool { (extent & bitmap_flag) != 0 }

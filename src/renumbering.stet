@@ -1,28 +1,40 @@
 // Where a merge puts the documents of one lexicon.
 import hint
-import ./bitmaps
-import ./lexicon { Place }
+import masks
+import ./lexicon { Place, most_documents }
 
 pub type Renumbering {
   pub readonly kept_count: Int,
-  moves: List<u32>,  // Each is a new place, plus `kept` if the document is kept.
+  pub readonly keeps_all: Bool,
+  moves: List<Move>,  // This is padded to whole blocks of 64.
 }
 
-const kept = 1 << 16
+// A new place, or `left_out`.
+type Move = u32 where it <= most_documents
+
+const left_out: Move = most_documents
 
 pub inline fn Renumbering.new(size: Size, new_place: fn(Int) -> Place?) -> Renumbering {
-  moves =
-    List.filled_by(size, place => if new_place(place) is some(to) { kept + u32(to) } else { 0 })
-  Renumbering { kept_count: moves.count(move => move != 0), moves }
-}
+  var moves = List.filled(size.round_up(64), left_out)
+  for place in 0..size {
+    moves[place] = if new_place(place) is some(to) { to } else { left_out }
+  }
 
-pub fn Renumbering.keeps_all(self) -> Bool { @kept_count == @moves.size }
+  kept_count = moves.count(move => move != left_out)
+  Renumbering { kept_count, keeps_all: kept_count == size, moves }
+}
 
 // Writes the new places to `out`, if all are kept.
 pub simd fn Renumbering.map(self, places: [Place], edit out: [Place]) {
   require out.size == places.size
 
-  for at, place in places { out[at] = Place.wrap(@moves[place]) }
+  var at = 0
+  while at + 8 <= places.size {
+    for lane in 0..8 { out[at + lane] = Place.wrap(@moves[places[at + lane]]) }
+    at += 8
+  }
+
+  for last in at..places.size { out[last] = Place.wrap(@moves[places[last]]) }
 }
 
 // Writes the new places of the documents that are kept to `out`. For each position in `places`, and
@@ -38,16 +50,30 @@ pub fn Renumbering.filter(self, places: [Place], edit out: [Place], edit kept_be
     move = @moves[place]
     kept_before[at] = count
     out[count] = Place.wrap(move)
-    count += Int(move >= kept)
+    count += Int(move < left_out)
   }
 
   kept_before[places.size] = count
 }
 
-// Sets the bit at each kept document's new place.
-pub simd fn Renumbering.add_bitmap(self, bitmap: [u64], edit out: [u64]) {
-  bitmaps.each_place(bitmap, place => {
-    move = @moves[place]
-    out[Place.wrap(move) >> 6] |= u64(move >> 16) <<% (move & 63)
-  })
+// Sets the mark at each document's new place. The last mark is for those that are left out.
+pub simd fn Renumbering.mark(self, bitmap: [u64], edit marks: [u8]) {
+  require marks.size == most_documents + 1
+
+  hint.no_inline()
+
+  for at, bits in bitmap {
+    if bits == 0 { continue }
+    moves = @moves.chunk(at, 64)
+
+    // Eight are marked at a time, with the last one over again, so the branch is easy to predict.
+    last = u64(1) << (bits.bit_width() - 1)
+    var left = bits
+    while left != 0 {
+      for _ in 0..8 {
+        marks[moves[masks.first_set_bit(left | last)]] = 1
+        left = masks.clear_first_set_bit(left)
+      }
+    }
+  }
 }
