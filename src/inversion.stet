@@ -1,6 +1,8 @@
 // Turns the words of each document into the documents of each word. A hash table counts each word's
 // documents, and since a key's top bits pick its cell, the table also very nearly sorts the words.
 import hint
+import masks
+import ./bitmaps
 import ./keyed { Keyed }
 import ./keys { Key, Splitter }
 import ./lexicon { Lexicon, Place, extent }
@@ -15,10 +17,12 @@ const most_cell_bits = 16
 // A word that's further than this from its own cell means that the table is too crowded.
 const longest_probe = 48
 
+type Shift = Int where 64 - most_cell_bits <= it < 64
+
 type Table {
-  shift: Int,
+  shift: Shift,
   keys: List<Key>,  // Zero in an empty cell.
-  // How many documents have the word, above one more than the last one's place.
+  // One more than the last document's place, above how many documents have the word.
   tallies: List<u32>,
   cells: List<u32>,  // The cell of each distinct word of each document.
   cell_count: Int = 0,
@@ -87,7 +91,7 @@ simd fn Table.add(edit self, words: [Key], place: Place) {
   edit cells = @cells[@cell_count..@cell_count + words.size]
   edit keys = @keys[..]
   edit tallies = @tallies[..keys.size]
-  (shift, mark) = (@shift & 63, u32(place) + 1)
+  (shift, mark) = (@shift, (u32(place) + 1) << 16)
 
   // A new word and a repeated one take the same path, since neither can be predicted.
   var count = 0
@@ -103,8 +107,8 @@ simd fn Table.add(edit self, words: [Key], place: Place) {
 
     keys[cell] = key
     tally = tallies[cell]
-    is_first_here = (tally & 0xffff) != mark
-    tallies[cell] = if is_first_here { (tally | 0xffff) +% 1 +% mark } else { tally }
+    is_first_here = tally < mark
+    tallies[cell] = (tally & 0xffff) +% mark +% u32(is_first_here)
     cells[count] = u32.wrap(cell)
     count += Int(is_first_here)
   }
@@ -126,7 +130,7 @@ simd fn Table.into_lexicon(take self, ends: [Int]) -> Lexicon {
   var next_free = take @tallies
   for edit word in words {
     cell = word.value
-    count = Int(next_free[cell] >> 16)
+    count = Int(next_free[cell] & 0xffff)
     next_free[cell] = u32(total)
     word.value = extent(total, count)
     total += count
@@ -148,10 +152,27 @@ simd fn Table.into_lexicon(take self, ends: [Int]) -> Lexicon {
 
 // Each word's value is its cell.
 simd fn Table.words_in_order(self) -> List<Keyed> {
-  var words = List.filled(@keys.count(key => key != 0) + 1, Keyed {}), count = 0
-  for cell, key in @keys {
-    words[count] = Keyed { key, value: cell }
-    count += Int(key != 0)
+  occupied = List.filled_by(@keys.size / 64, at => {
+    block = @keys.chunk(at, 64)
+    masks.bitmask_x64(lane => block[lane] != 0)
+  })
+
+  // Taking eight words at a time, even if there are fewer, avoids a branch that's hard to predict.
+  var words = List.filled(bitmaps.count(occupied) + 8, Keyed {}), count = 0
+  for at, bits in occupied {
+    block = @keys.chunk(at, 64)
+    var left = bits, next = count
+    while left != 0 {
+      for edit word in words[next..next + 8] {
+        offset = masks.first_set_bit(left | (1 << 63))
+        word = Keyed { key: block[offset], value: 64 * at + offset }
+        left = masks.clear_first_set_bit(left)
+      }
+
+      next += 8
+    }
+
+    count += bits.count_ones()
   }
 
   words.truncate(count)

@@ -33,6 +33,7 @@ pub type Splitter {
   heads: [u64; room] = [0; room],
   tails: [u64; room] = [0; room],
   keys: [Key; room] = [0; room],
+  long_words: [u64; room / 64] = [0; room / 64],  // A bit for each word, which has no key.
   spelling: List<u8> = [],
 }
 
@@ -50,12 +51,17 @@ pub inline fn Splitter.each_word(edit self, text: Str, short: fn([Key]), long: f
   var at = 0
   while at < text.size {
     (found, next) = @find_group(at, text.size)
-    var count = found, index = 0
-    while find_zero(@keys[..count], index) is some(position) {
-      @spell(@starts[position])
-      long(@spelling)
-      count -= 1
-      (@keys[position], @starts[position], index) = (@keys[count], @starts[count], position)
+    var count = found
+    for base in reverse 0..found.ceil_div(64) {
+      var left = @long_words[base]
+      while left != 0 {
+        position = 64 * base + left.bit_width() - 1
+        left ^= u64(1) << (position % 64)
+        @spell(@starts[position])
+        long(@spelling)
+        count -= 1
+        @keys[position] = @keys[count]
+      }
     }
 
     short(@keys[..count])
@@ -173,9 +179,17 @@ simd fn Splitter.find_group(edit self, start: Int, end: Int) -> (Int, Int) {
   }
 
   for first in 0..count by 8 {
+    var row = [u64(0); 8]
     for lane in 0..8 {
-      @keys[first + lane] = key_of(@heads[first + lane], @tails[first + lane])
+      row[lane] = key_of(@heads[first + lane], @tails[first + lane])
     }
+
+    for lane in 0..8 { @keys[first + lane] = row[lane] }
+  }
+
+  for first in 0..count by 64 {
+    zeros = masks.bitmask_x64(lane => @keys[first + lane] == 0)
+    @long_words[first / 64] = zeros & (u64.max_value() >> max(first + 64 - count, 0))
   }
 
   (count, base)
@@ -197,13 +211,23 @@ inline fn gaps(codes: u64) -> u64 { (codes -% 0x0101_0101_0101_0101) & 0x8080_80
 
 inline fn before_gap(codes: u64) -> u64 { gaps(codes) ^ (gaps(codes) -% 1) }
 
-simd fn find_zero(keys: [Key], start: Int) -> Int? { start + try keys[start..].find(0) }
-
-fn Splitter.spell(edit self, start: Int) {
-  word = @codes[start..start + @codes[start..].find_or_end(gap)]
+simd fn Splitter.spell(edit self, start: Int) {
   @spelling.clear()
-  for code in word {
-    @spelling.push(if code <= 26 { code | 0x60 } else { code })
+  var at = start
+  loop {
+    var letters = [gap; 16]
+    block = @codes[at..at + 16]
+    for lane in 0..16 {
+      letters[lane] = if block[lane] <= 26 { block[lane] | 0x60 } else { block[lane] }
+    }
+
+    @spelling.extend(letters)
+    gaps = masks.bitmask_x16(lane => block[lane] == gap)
+    if gaps != 0 {
+      return @spelling.truncate(at - start + gaps.trailing_zeros())
+    }
+
+    at += 16
   }
 }
 
