@@ -43,21 +43,31 @@ pub port type Index {
   catalog: Catalog,
   current: View,
   throttle: Throttle,
-  changed: Notify,
+  // These two are the catalog's answers as of its last change.
+  known_backlog: Size = 0,
+  has_merge_due: Bool = false,
+  work_signal: Notify,  // Mergers wait on this.
+  room_signal: Notify,  // Importers wait on this.
   importers_left: Size = 0,
 }
 
 pub fn Index.new(policy: MergePolicy = MergePolicy {}, throttle: Throttle = Throttle {}) -> Index
     uses tasks {
   catalog = Catalog.new(policy)
-  Index { current: catalog.view(), catalog, throttle, changed: Notify.new() }
+  Index {
+    current: catalog.view(),
+    catalog,
+    throttle,
+    work_signal: Notify.new(),
+    room_signal: Notify.new(),
+  }
 }
 
 // Returns everything that has been published so far. It only raises a reference count.
 pub fn Index.view(self) -> View { @current }
 
 // Returns how many segments are being merged or could be.
-pub fn Index.backlog(self) -> Size { @catalog.backlog() }
+pub fn Index.backlog(self) -> Size { @known_backlog }
 
 // Returns how long an importer would now pause before it publishes.
 pub fn Index.pause(self) -> Duration { @throttle.pause(@backlog()) }
@@ -65,7 +75,7 @@ pub fn Index.pause(self) -> Duration { @throttle.pause(@backlog()) }
 // Sets how many importers `merge_while_importing` waits for. Call it before you start the threads.
 pub fn Index.expect_importers(edit self, count: Size) uses tasks {
   @importers_left = count
-  @changed.wake_all()
+  @work_signal.wake_all()
 }
 
 // Each expected importer calls this once, after its last publish.
@@ -82,12 +92,12 @@ pub fn Index.is_importing(self) -> Bool { @importers_left > 0 }
 // some other thread has to be merging by then. A batch that only deletes is never held up.
 pub fn publish(index: port Index, changes: Batch) fails Canceled uses tasks {
   var publication = Publication.of(changes)
-  changed = index.change_signal()
-  if publication.segment is not none {
-    _ = changed.wait_until(index.pause(), () => index.pause() == 0s)
+  (room, pause) = index.room_and_pause()
+  if pause > 0s and publication.segment is not none {
+    _ = room.wait_until(pause, () => index.pause() == 0s)
   }
 
-  while tasks.may_wait() and changed.wait_until(() => index.has_room_for(publication)) {
+  while tasks.may_wait() and room.wait_until(() => index.has_room_for(publication)) {
     // The second look covers the segments that appeared during the first.
     for _ in 0..2 { publication.look_ahead(index.view()) }
     if index.commit(publication) { return }
@@ -119,12 +129,12 @@ pub fn merge_while_importing(index: port Index) uses tasks {
 }
 
 fn merge_until(index: port Index, is_done: nonblocking fn() -> Bool) {
-  changed = index.change_signal()
+  work = index.signal_of_work()
   while tasks.may_wait() {
     // This is read first, so that a last publish can't slip in between the two tests.
     was_done = is_done()
     if merge_once(index) { continue }
-    if was_done or not changed.wait_until(() => index.is_merge_due() or is_done()) { return }
+    if was_done or not work.wait_until(() => index.is_merge_due() or is_done()) { return }
   }
 }
 
@@ -140,9 +150,13 @@ internal fn Index.commit(edit self, publication: Publication) -> Bool uses tasks
   true
 }
 
-internal fn Index.is_merge_due(self) -> Bool { @catalog.count_mergeable() > 0 }
+internal fn Index.is_merge_due(self) -> Bool { @has_merge_due }
 
-internal fn Index.start_merge(edit self) -> List<LiveSegment>? { @catalog.start_merge() }
+internal fn Index.start_merge(edit self) -> List<LiveSegment>? uses tasks {
+  inputs = try @catalog.start_merge()
+  @recount()
+  inputs
+}
 
 internal fn Index.segments_being_merged(self) -> List<LiveSegment> { @catalog.merging }
 
@@ -152,9 +166,20 @@ internal fn Index.finish_merge(edit self, edit merged: Merged) uses tasks {
   @announce()
 }
 
-internal fn Index.change_signal(self) -> Notify { @changed }
+internal fn Index.room_and_pause(self) -> (Notify, Duration) { (@room_signal, @pause()) }
+
+internal fn Index.signal_of_work(self) -> Notify { @work_signal }
 
 fn Index.announce(edit self) {
   @current = @catalog.view()
-  @changed.wake_all()
+  @recount()
+}
+
+// A wake takes a system call and another thread's turn, so it's sent only if it could be awaited.
+fn Index.recount(edit self) {
+  backlog = @catalog.backlog()
+  is_merge_due = backlog > @catalog.merging.size
+  if is_merge_due and not @has_merge_due { @work_signal.wake_all() }
+  if @known_backlog > max(backlog, @throttle.free_backlog) { @room_signal.wake_all() }
+  (@known_backlog, @has_merge_due) = (backlog, is_merge_due)
 }
