@@ -4,14 +4,14 @@ import hint
 import masks
 import ./bitmaps
 import ./keyed { Keyed }
-import ./keys { Key, Splitter }
+import ./keys { Key }
 import ./lexicon { Lexicon, Place, extent }
-import ./long_words { LongWords }
-import ./rows { Rows }
+import ./mentions { Mentions }
 
-// More than this at once would outgrow the processor's cache.
-const most_texts = 4096
-const most_bytes = 1 << 20
+const place_bits = 12
+pub const most_documents = 1 << place_bits
+
+// A larger table would outgrow the processor's cache.
 const most_cell_bits = 16
 
 // A word that's further than this from its own cell means that the table is too crowded.
@@ -24,96 +24,68 @@ type Table {
   keys: List<Key>,  // Zero in an empty cell.
   // One more than the last document's place, above how many documents have the word.
   tallies: List<u32>,
-  cells: List<u32>,  // The cell of each distinct word of each document.
-  cell_count: Int = 0,
-  is_crowded: Bool = false,
+  // Each distinct word of each document, as its cell above the document's place.
+  postings: List<u32>,
 }
 
-// Returns how many of the texts to pass to `invert` at once.
-pub fn next_group_size(texts: [Str]) -> Size {
-  var bytes = 0
-  for at, text in texts {
-    bytes += text.size
-    if at == most_texts or (at > 0 and bytes > most_bytes) { return at }
-  }
+pub fn invert(size: Size, mentions: Mentions) -> Lexicon {
+  require size <= most_documents
 
-  texts.size
-}
-
-// Each text gets its position as its place.
-pub fn invert(texts: [Str]) -> (Lexicon, LongWords) {
-  require texts.size <= most_texts
-
-  var splitter = Splitter.new(), table = Table.new(texts.sum(text => text.size))
-  var ends = List<Int>(), spellings = Rows<u8> {}, places = List<Int>()
-  ends.reserve_exact(texts.size)
-  for place, text in texts {
-    splitter.each_word(text, short => table.add(short, Place(place)), long => spellings.push(long))
-    ends.push(table.cell_count)
-    places.grow_to(spellings.bounds.size - 1, place)
-  }
-
-  short = if table.is_crowded { invert_by_sorting(texts) } else { table.into_lexicon(ends) }
-  (short, LongWords.of(texts.size, spellings, places))
+  var table = Table.new(mentions.keys.size)
+  if table.fill(mentions) { table.into_lexicon(size) } else { invert_by_sorting(size, mentions) }
 }
 
 // This is several times slower than the table, but no choice of words can make it worse.
-fn invert_by_sorting(texts: [Str]) -> Lexicon {
-  var splitter = Splitter.new(), mentions = List<Keyed>()
-  for place, text in texts {
-    splitter.each_word(
-      text,
-      short => for key in short { mentions.push(Keyed { key, value: place }) },
-      _ => {},
-    )
-  }
+fn invert_by_sorting(size: Size, mentions: Mentions) -> Lexicon {
+  var items = List.filled_by(mentions.keys.size, at => Keyed {
+    key: mentions.keys[at],
+    value: mentions.places[at],
+  })
 
-  keyed.sort(edit mentions)
-  Lexicon.of_mentions(texts.size, mentions)
+  keyed.sort(edit items)
+  Lexicon.of_mentions(size, items)
 }
 
-fn Table.new(bytes: Size) -> Table {
-  bits = u64(bytes / 4).bit_width().clamp(4, most_cell_bits)
+fn Table.new(mention_count: Size) -> Table {
+  bits = u64(mention_count * 5 / 4).bit_width().clamp(6, most_cell_bits)
   size = (1 << bits) + longest_probe.round_up(64)
-  var cells = List<u32>()
-  cells.reserve_exact(min(bytes, most_bytes) / 5)
   Table {
     shift: 64 - bits,
-    keys: List.filled(size.round_up(64), 0),
-    tallies: List.filled(size.round_up(64), 0),
-    cells,
+    keys: List.filled(size, 0),
+    tallies: List.filled(size, 0),
+    postings: List.filled(mention_count, 0),
   }
 }
 
-simd fn Table.add(edit self, words: [Key], place: Place) {
-  if @is_crowded { return }
-  @cells.grow_to(@cell_count + words.size, 0)
-  edit cells = @cells[@cell_count..@cell_count + words.size]
+// Returns false if the table is too crowded.
+simd fn Table.fill(edit self, mentions: Mentions) -> Bool {
+  hint.no_inline()
+
   edit keys = @keys[..]
   edit tallies = @tallies[..keys.size]
-  (shift, mark) = (@shift, (u32(place) + 1) << 16)
+  edit postings = @postings[..mentions.keys.size]
+  (shift, places) = (@shift, mentions.places[..mentions.keys.size])
 
   // A new word and a repeated one take the same path, since neither can be predicted.
   var count = 0
-  for key in words {
+  for at, key in mentions.keys {
     var cell = Int(key >> shift)
     if min(keys[cell], keys[cell] ^ key) != 0 {
       hint.cold_path()
-      cell = probe(keys, key, cell) else {
-        @is_crowded = true
-        return
-      }
+      cell = probe(keys, key, cell) else return false
     }
 
     keys[cell] = key
-    tally = tallies[cell]
-    is_first_here = tally < mark
+    (tally, place) = (tallies[cell], u32(places[at]))
+    mark = (place + 1) <<% 16
+    is_first_here = (tally ^ mark) > 0xffff
     tallies[cell] = (tally & 0xffff) +% mark +% u32(is_first_here)
-    cells[count] = u32.wrap(cell)
+    postings[count] = u32.wrap(cell << place_bits) | place
     count += Int(is_first_here)
   }
 
-  @cell_count += count
+  @postings.truncate(count)
+  true
 }
 
 inline fn probe(keys: [Key], key: Key, home: Int) -> Int? {
@@ -124,8 +96,7 @@ inline fn probe(keys: [Key], key: Key, home: Int) -> Int? {
   none
 }
 
-// `ends` has where each document's cells end.
-simd fn Table.into_lexicon(take self, ends: [Int]) -> Lexicon {
+simd fn Table.into_lexicon(take self, size: Size) -> Lexicon {
   var words = @words_in_order(), total = 0
   var next_free = take @tallies
   for edit word in words {
@@ -136,18 +107,14 @@ simd fn Table.into_lexicon(take self, ends: [Int]) -> Lexicon {
     total += count
   }
 
-  var places = List.filled(total, Place(0)), start = 0
-  for at, end in ends {
-    place = Place(at)
-    for cell in @cells[start..end] {
-      places[next_free[cell]] = place
-      next_free[cell] +%= 1
-    }
-
-    start = end
+  var places = List.filled(total, Place(0))
+  for posting in @postings {
+    cell = posting >> place_bits
+    places[next_free[cell]] = Place(posting % most_documents)
+    next_free[cell] +%= 1
   }
 
-  Lexicon { size: ends.size, words, places }
+  Lexicon { size, words, places }
 }
 
 // Each word's value is its cell.

@@ -32,7 +32,8 @@ pub inline fn size_of(extent: Int) -> Int { extent & ((1 << size_bits) - 1) }
 pub inline fn count_of(extent: Int) -> Int { extent & (bitmap_flag - 1) }
 pub inline fn is_bitmap(extent: Int) -> Bool { (extent & bitmap_flag) != 0 }
 
-// Takes each use of a word, with its place as the value, in order of key and then of place.
+// Takes each use of a word, with its place as the value, in order of key. A word's uses in one
+// document have to be together.
 pub fn Lexicon.of_mentions(size: Size, mentions: [Keyed]) -> Lexicon {
   var words = List<Keyed>(), places = List<Place>(), last = Keyed {}
   for mention in mentions {
@@ -60,9 +61,9 @@ pub inline fn Lexicon.prefetch(self, key: Key) {
   for offset in [-4, 0, 3] { @words.prefetch(guess + offset) }
 }
 
-pub inline fn Lexicon.find(self, key: Key) -> Int? {
-  at = @position(key)
-  if at < @words.size and @words[at].key == key { at } else { none }
+pub inline fn Lexicon.find(self, key: Key) -> Row? {
+  word = try @words.get(@position(key))
+  if word.key == key { @row(word.value) } else { none }
 }
 
 pub inline fn Lexicon.row(self, extent: Int) -> Row {

@@ -2,7 +2,7 @@
 // its spelling, and the rest counts the words before it in the lexicon that have the same hash.
 import ./keyed { Keyed }
 import ./keys { Key }
-import ./lexicon { Lexicon }
+import ./lexicon { Lexicon, Row }
 import ./lexicon_merge { Source }
 import ./renumbering { Renumbering }
 import ./rows { Rows }
@@ -30,12 +30,14 @@ pub fn LongWords.of(size: Size, spellings: Rows<u8>, places: [Int]) -> LongWords
   LongWords.spelled(Lexicon.of_mentions(size, placed), mentions, at => spellings.row(at))
 }
 
-pub fn LongWords.find(self, word: [u8], word_hash: Key) -> Int? {
+pub fn LongWords.find(self, word: [u8], word_hash: Key) -> Row? {
+  from self
+
   words = @lexicon.words
   first = @lexicon.position(word_hash)
   for at in first..words.size {
     if (words[at].key & hash_bits) != word_hash { break }
-    if @spellings.row(at) == word { return at }
+    if @spellings.row(at) == word { return @lexicon.row(words[at].value) }
   }
 
   none

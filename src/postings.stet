@@ -1,10 +1,11 @@
 // A segment's word index. It's in parts of 65,536 documents, so that a list needs only two bytes
 // for each.
+import ./buckets { Buckets }
 import ./inversion
-import ./lexicon { Lexicon, Place, Row, most_documents }
+import ./lexicon { Lexicon, Place, most_documents }
 import ./lexicon_merge { Source }
 import ./long_words { LongWords }
-import ./query { Term }
+import ./mentions { Mentions }
 import ./renumbering { Renumbering }
 
 // A document's position in its segment.
@@ -14,23 +15,17 @@ pub const no_slot: Slot = 0xffff_ffff
 
 pub type Postings { pub readonly parts: List<Part> }
 
-pub type Part { short: Lexicon, long: LongWords }
+pub data Part { short: ShortWords, long: LongWords }
+pub type ShortWords = few(Buckets) | many(Lexicon)
 
-// Returns none if no document has the word.
-pub inline fn Part.row(self, term: Term) -> Row? {
-  from self
+// More text than this isn't indexed at once, since it would outgrow the processor's cache.
+const most_bytes = 1 << 20
 
-  match term {
-    :short(key) => @short.row(@short.words[try @short.find(key)].value)
-    :long(hash, word) => @long.lexicon.row(@long.lexicon.words[try @long.find(word, hash)].value)
-  }
-}
-
-// Starts loading what `row` will read.
-pub inline fn Part.prefetch(self, term: Term) {
-  match term {
-    :short(key) => @short.prefetch(key)
-    :long(hash, _) => @long.lexicon.prefetch(hash)
+fn ShortWords.of(size: Size, mentions: Mentions) -> ShortWords {
+  if buckets.suit(size, mentions) {
+    :few(Buckets.of(size, mentions))
+  } else {
+    :many(inversion.invert(size, mentions))
   }
 }
 
@@ -38,9 +33,9 @@ pub inline fn Part.prefetch(self, term: Term) {
 pub fn Postings.of(texts: [Str]) -> Postings {
   var groups = List<Postings>(), slots = List<List<Slot>>(), start = 0
   while start < texts.size {
-    size = inversion.next_group_size(texts[start..])
-    (short, long) = inversion.invert(texts[start..start + size])
-    group = Postings { parts: [Part { short, long }] }
+    size = next_group_size(texts[start..])
+    (short, long) = mentions.of_texts(texts[start..start + size])
+    group = Postings { parts: [Part { short: ShortWords.of(size, short), long }] }
     if size == texts.size { return group }
     groups.push(group)
     slots.push(List.filled_by(size, at => Slot(start + at)))
@@ -50,6 +45,16 @@ pub fn Postings.of(texts: [Str]) -> Postings {
   var inputs = List<read Postings>()
   for group in groups { inputs.push(group) }
   Postings.merge(inputs, slots)
+}
+
+fn next_group_size(texts: [Str]) -> Size {
+  var bytes = 0
+  for at, text in texts {
+    bytes += text.size
+    if at == inversion.most_documents or (at > 0 and bytes > most_bytes) { return at }
+  }
+
+  texts.size
 }
 
 // Joins word indexes without reading any text. `new_slots` has a list for each input, which says
@@ -92,12 +97,43 @@ simd fn parts_reached(slots: [Slot]) -> List<Int> {
 type Piece { source: read Part, renumbering: Renumbering }
 
 fn Part.merge(pieces: [Piece]) -> Part {
-  var short = List<Source>(), long = List<(read LongWords, read Renumbering)>()
+  var long = List<(read LongWords, read Renumbering)>()
+  for piece in pieces { long.push((piece.source.long, piece.renumbering)) }
+  Part {
+    short: merge_buckets(pieces) else :many(merge_lexicons(pieces)),
+    long: LongWords.merge(long),
+  }
+}
+
+// Returns none unless every piece has buckets, and they're few enough to index at once.
+fn merge_buckets(pieces: [Piece]) -> ShortWords? {
+  var size = 0, count = 0
   for piece in pieces {
-    lexicon = piece.source.short
-    short.push(Source { words: lexicon.words, lexicon, renumbering: piece.renumbering })
-    long.push((piece.source.long, piece.renumbering))
+    :few(source) = piece.source.short else return none
+    size += piece.renumbering.kept_count
+    count += source.mentions.keys.size
   }
 
-  Part { short: lexicon_merge.merge(short), long: LongWords.merge(long) }
+  if size > inversion.most_documents or count > most_bytes / 6 { return none }
+  var all = Mentions.with_room(count)
+  for piece in pieces {
+    if piece.source.short is :few(source) { all.add(source.mentions, piece.renumbering) }
+  }
+
+  ShortWords.of(size, all)
+}
+
+fn merge_lexicons(pieces: [Piece]) -> Lexicon {
+  inverted = pieces.map(piece => match piece.source.short {
+    :few(source) => inversion.invert(source.size, source.mentions)
+    :many(_) => Lexicon { size: 0 }
+  })
+
+  var sources = List<Source>()
+  for at, piece in pieces {
+    lexicon = if piece.source.short is :many(own) { own } else { inverted[at] }
+    sources.push(Source { words: lexicon.words, lexicon, renumbering: piece.renumbering })
+  }
+
+  lexicon_merge.merge(sources)
 }

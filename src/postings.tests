@@ -1,6 +1,6 @@
 import random
 import ./bitmaps
-import ./intersection
+import ./lexicon { Row }
 import ./query
 import ./words
 
@@ -22,17 +22,35 @@ expect long_words.hash(Word.twin.text) == long_words.hash(Word.other_twin.text)
 
 // Returns the slots of the documents that have all of the words.
 fn Postings.matching(self, wanted: [Text]) -> List<Slot> {
-  terms = query.terms(wanted.join(" "))
-  var slots = List<Slot>(), finder = intersection.Finder.new()
+  var slots = List<Slot>()
   for number, each_part in @parts {
-    var rows = terms.filter_map(term => each_part.row(term))
-    if terms.is_empty() or rows.size < terms.size { continue }
-    intersection.sort(edit rows)
-    finder.find(rows, 0, each_part.short.size, each_part.short.size)
-    for place in finder.places.sorted() { slots.push(Slot(number * most_documents + place)) }
+    short = each_part.short.lexicon()
+    lists = query.terms(wanted.join(" ")).map(term => match term {
+      :short(key) => short.find(key).map(row => places_in(row)) else []
+      :long(hash, word) => each_part.long.find(word, hash).map(row => places_in(row)) else []
+    })
+
+    others = lists.map(list => Set.of(list))
+    for place in (lists.first() else continue) {
+      if others.all(set => set.has(place)) { slots.push(Slot(number * most_documents + place)) }
+    }
   }
 
   slots
+}
+
+fn ShortWords.lexicon(self) -> Lexicon {
+  match self {
+    :few(source) => inversion.invert(source.size, source.mentions)
+    :many(lexicon) => lexicon
+  }
+}
+
+fn places_in(row: Row) -> List<Place> {
+  var places = row.list.sorted()
+  bitmaps.each_place(row.bitmap, place => places.push(place))
+  expect places.size == row.count
+  places
 }
 
 fn text_of(document: [Word]) -> Text { document.map(word => word.text).join(" ") }
@@ -86,17 +104,12 @@ test "merging gives the very index that the surviving texts would" (inputs: List
 
 // Each lexicon's size, and its keys with their documents, whether they're in a list or a bitmap.
 fn contents(postings: Postings) -> List<(Int, List<(u64, List<Place>)>)> {
-  postings.parts.flat_map(each_part => [each_part.short, each_part.long.lexicon].map(lexicon => {
-    rows = lexicon.words.map(word => {
-      row = lexicon.row(word.value)
-      var places = copy row.list
-      bitmaps.each_place(row.bitmap, place => places.push(place))
-      expect places.size == row.count
-      (word.key, places)
+  postings.parts.flat_map(
+    each_part => [each_part.short.lexicon(), each_part.long.lexicon].map(lexicon => {
+      rows = lexicon.words.map(word => (word.key, places_in(lexicon.row(word.value))))
+      (Int(lexicon.size), rows)
     })
-
-    (Int(lexicon.size), rows)
-  }))
+  )
 }
 
 fn merged(inputs: [Postings], new_slots: [List<Slot>]) -> Postings {
@@ -151,4 +164,10 @@ test "words keep their documents as they become common and then rare" (seed: u64
       expect index.matching([name]) == expected
     }
   }
+}
+
+test "texts are indexed in groups, and one that's too large goes alone" {
+  large = " ".repeat(most_bytes + 1)
+  expect next_group_size([large, "a"]) == 1 and next_group_size(["a", "b", large]) == 2
+  expect next_group_size(List.filled(5000, "a"[..])) == inversion.most_documents
 }

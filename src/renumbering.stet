@@ -24,6 +24,8 @@ pub inline fn Renumbering.new(size: Size, new_place: fn(Int) -> Place?) -> Renum
   Renumbering { kept_count, keeps_all: kept_count == size, moves }
 }
 
+pub fn Renumbering.new_place(self, place: Place) -> Place? { Place.of(@moves[place]) }
+
 // Writes the new places to `out`, if all are kept.
 pub simd fn Renumbering.map(self, places: [Place], edit out: [Place]) {
   require out.size == places.size

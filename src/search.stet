@@ -3,52 +3,9 @@ import ./intersection { Finder, retain }
 import ./keyed { Keyed }
 import ./lexicon { Place, Row, most_documents }
 import ./live_segment { LiveSegment }
+import ./plan { Plan, Scope }
 import ./query { Term }
 import ./segment { Document }
-
-// The parts that have every word. Each has `width` of the rows, from its `first_row`.
-type Plan { scopes: List<Scope> = [], rows: List<Row> = [], width: Int }
-type Scope { segment: Int, base: Int, ids: [Int], first_row: Int }
-
-simd fn Plan.new(segments: [LiveSegment], terms: [Term]) -> Plan {
-  from segments
-
-  var plan = Plan { width: terms.size }, part_count = 0
-  if terms.is_empty() { return plan }
-
-  // Nearly every lookup misses the cache, so they're all begun before any is waited for.
-  for live in segments {
-    for each_part in live.segment.postings.parts {
-      for term in terms { each_part.prefetch(term) }
-      part_count += 1
-    }
-  }
-
-  plan.scopes.reserve_exact(part_count)
-  plan.rows.reserve(part_count * min(terms.size, 8))
-  for segment, live in segments {
-    for number, each_part in live.segment.postings.parts {
-      first_row = plan.rows.size
-      for term in terms { plan.rows.push(each_part.row(term) else break) }
-      if plan.rows.size < first_row + terms.size {
-        plan.rows.truncate(first_row)
-        continue
-      }
-
-      intersection.sort(edit plan.rows[first_row..])
-      for row in plan.rows[first_row..] {
-        for at in 0..min(row.list.size + 31, 256) by 32 { row.list.prefetch(at) }
-      }
-
-      base = number * most_documents
-      plan.scopes.push(Scope { segment, base, ids: live.segment.ids.of_part(base), first_row })
-    }
-  }
-
-  plan
-}
-
-fn Plan.rows_of(self, scope: Scope) -> [Row] { @rows[scope.first_row..scope.first_row + @width] }
 
 pub fn count(segments: [LiveSegment], terms: [Term]) -> Int {
   plan = Plan.new(segments, terms)
@@ -56,7 +13,7 @@ pub fn count(segments: [LiveSegment], terms: [Term]) -> Int {
   plan.scopes.sum(scope => {
     deleted = segments[scope.segment].deleted.key()
     own = deleted[min(scope.base / 64, deleted.size)..].first_items(most_documents / 64)
-    finder.count(plan.rows_of(scope), own, scope.ids.size)
+    plan.with_rows(scope, rows => finder.count(rows, own, scope.ids.size))
   })
 }
 
@@ -82,7 +39,7 @@ pub fn page(segments: [LiveSegment], terms: [Term], limit: Size, after: Int?) ->
   for turn in 0..starts.size {
     at = if turn == 0 { best } else if turn == best { 0 } else { turn }
     scope = plan.scopes[at]
-    hits.add_part(segments[scope.segment], scope, plan.rows_of(scope), starts[at])
+    plan.with_rows(scope, rows => hits.add_part(segments[scope.segment], scope, rows, starts[at]))
   }
 
   hits.trim()

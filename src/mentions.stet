@@ -1,0 +1,45 @@
+// Each use of a short word in some documents, which is what their index is made from.
+import ./keys { Key, Splitter }
+import ./lexicon { Place }
+import ./long_words { LongWords }
+import ./renumbering { Renumbering }
+import ./rows { Rows }
+
+// Among the uses of one word, those in the same document are together.
+pub data Mentions { keys: List<Key> = [], places: List<Place> = [] }
+
+// Each text gets its position as its place. The long words are few, and are indexed at once.
+pub fn of_texts(texts: [Str]) -> (Mentions, LongWords) {
+  var splitter = Splitter.new(), short = Mentions.with_room(texts.sum(text => text.size) / 5)
+  var spellings = Rows<u8> {}, places = List<Int>()
+  for place, text in texts {
+    splitter.each_word(text, group => short.keys.extend(group), word => spellings.push(word))
+    short.places.grow_to(short.keys.size, Place(place))
+    places.grow_to(spellings.bounds.size - 1, place)
+  }
+
+  (short, LongWords.of(texts.size, spellings, places))
+}
+
+pub fn Mentions.with_room(size: Size) -> Mentions {
+  var mentions = Mentions {}
+  mentions.keys.reserve_exact(size)
+  mentions.places.reserve_exact(size)
+  mentions
+}
+
+// Adds the mentions of the documents that are kept, at their new places.
+pub fn Mentions.add(edit self, others: Mentions, renumbering: Renumbering) {
+  if renumbering.keeps_all {
+    start = @places.size
+    @keys.extend(others.keys)
+    @places.grow_by(others.places.size, 0)
+    renumbering.map(others.places, edit @places[start..])
+    return
+  }
+
+  for at, place in others.places {
+    @places.push(renumbering.new_place(place) else continue)
+    @keys.push(others.keys[at])
+  }
+}

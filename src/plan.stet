@@ -1,0 +1,116 @@
+// Looks a query's words up in every part of some segments.
+import ./bitmaps
+import ./buckets { Buckets, Found }
+import ./intersection
+import ./lexicon { Lexicon, Row, most_documents }
+import ./live_segment { LiveSegment }
+import ./long_words { LongWords }
+import ./postings { Part }
+import ./query { Term }
+
+// The parts that may have a match.
+pub type Plan { pub readonly scopes: List<Scope> = [], rows: List<Row> = [] }
+
+// `segment` is a position in the list of segments, and `base` is the part's first slot there.
+pub data Scope { segment: Int, base: Int, ids: [Int], evidence: Evidence }
+
+// A lexicon gives a range of the plan's rows, and buckets give the matches themselves.
+type Evidence = rows(Int, Int) | found(Found)
+
+pub simd fn Plan.new(segments: [LiveSegment], terms: [Term]) -> Plan {
+  from segments
+
+  var plan = Plan {}, part_count = 0
+  if terms.is_empty() { return plan }
+
+  // Nearly every lookup misses the cache, so they're all begun before any is waited for.
+  for live in segments {
+    for each_part in live.segment.postings.parts {
+      for term in terms { prefetch(each_part, term) }
+      part_count += 1
+    }
+  }
+
+  plan.scopes.reserve_exact(part_count)
+  plan.rows.reserve(part_count * min(terms.size, 8))
+  for segment, live in segments {
+    for number, each_part in live.segment.postings.parts {
+      looked_up = match each_part.short {
+        :many(short) => add_rows(edit plan.rows, short, each_part.long, terms)
+        :few(short) => find_in_buckets(short, each_part.long, terms)
+      }
+
+      evidence = looked_up else continue
+      base = number * most_documents
+      plan.scopes.push(Scope { segment, base, ids: live.segment.ids.of_part(base), evidence })
+    }
+  }
+
+  plan
+}
+
+// Calls `use` with the rows whose shared documents are the scope's matches.
+pub inline fn Plan.with_rows<R: Owned>(self, scope: Scope, use: fn([Row]) -> R) -> R {
+  match scope.evidence {
+    :rows(start, end) => use(@rows[start..end])
+    :found(bits) => {
+      bitmap = bits[..scope.ids.size.ceil_div(64)]
+      use([Row { count: bitmaps.count(bitmap), list: [], bitmap }])
+    }
+  }
+}
+
+inline fn prefetch(source: Part, term: Term) {
+  match term {
+    :long(hash, _) => source.long.lexicon.prefetch(hash)
+    :short(key) => match source.short {
+      :many(short) => short.prefetch(key)
+      :few(short) => short.prefetch(key)
+    }
+  }
+}
+
+inline fn add_rows(
+  edit rows: List<Row>,
+  short: Lexicon,
+  long: LongWords,
+  terms: [Term],
+) -> Evidence? {
+  from short, long
+
+  start = rows.size
+  for term in terms {
+    row = match term {
+      :short(key) => short.find(key)
+      :long(hash, word) => long.find(word, hash)
+    }
+
+    rows.push(row else {
+      rows.truncate(start)
+      return none
+    })
+  }
+
+  intersection.sort(edit rows[start..])
+  for row in rows[start..] {
+    for at in 0..min(row.list.size + 31, 256) by 32 { row.list.prefetch(at) }
+  }
+
+  :rows(start, rows.size)
+}
+
+fn find_in_buckets(short: Buckets, long: LongWords, terms: [Term]) -> Evidence? {
+  var shared = [u64.max_value(); buckets.most_documents / 64]
+  for term in terms {
+    var found: Found = [0; buckets.most_documents / 64]
+    match term {
+      :short(key) => found = short.find(key)
+      :long(hash, word) => bitmaps.add_all(edit found, (try long.find(word, hash)).list)
+    }
+
+    for at in 0..found.size { shared[at] &= found[at] }
+    if shared.all(bits => bits == 0) { return none }
+  }
+
+  :found(shared)
+}
