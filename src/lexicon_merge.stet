@@ -43,10 +43,12 @@ type Bitmap { key: Key, source: Int, extent: Int }
 pub fn merge(sources: [Source]) -> Lexicon {
   var merged = Lexicon { size: sources.sum(source => source.renumbering.kept_count) }
   var range = Range {}, cursors = List.filled(sources.size, 0)
-  merged.places.reserve_exact(sources.sum(source => places_expected(source)))
+  place_room = sources.sum(source => places_expected(source))
+  merged.places.reserve_exact(place_room)
 
   word_total = sources.sum(source => source.words.size)
   range_count = word_total.ceil_div(words_per_range)
+  var word_room = 0
   for number in 1..=range_count {
     range.clear()
     for at, source in sources {
@@ -65,11 +67,15 @@ pub fn merge(sources: [Source]) -> Lexicon {
     if number == 1 {
       // The first range is a fair sample, and a good estimate saves copying the words again.
       share = F64(range.word_count + 1) / F64(cursors.sum() + 1)
-      merged.words.reserve_exact((1.06 * share * F64(word_total)).to_int_clamped(0, word_total))
+      word_room = (1.06 * share * F64(word_total)).to_int_clamped(0, word_total)
+      merged.words.reserve_exact(word_room)
     }
 
     range.append_to(edit merged, sources)
   }
+
+  shrink_if_wasteful(edit merged.words, word_room)
+  shrink_if_wasteful(edit merged.places, place_room)
 
   // A small lexicon is soon merged again, so it isn't worth any more work.
   if merged.size >= least_size_for_bitmaps {
@@ -84,6 +90,11 @@ fn places_expected(source: Source) -> Int {
   all = source.lexicon.places.size
   share = F64(source.renumbering.kept_count) / F64(source.lexicon.size)
   (1.03 * share * F64(all)).to_int_clamped(0, all)
+}
+
+// Shrinking makes a copy, so it's only for a list that outgrew its room or left much of it unused.
+fn shrink_if_wasteful<T: Plain>(edit list: List<T>, room: Int) {
+  if not room * 3 / 4 <= list.size <= room { list.shrink_to_fit() }
 }
 
 fn Range.clear(edit self) {
@@ -121,6 +132,7 @@ simd fn Range.add_lists(edit self, words: [Keyed], source: Source) {
     source.renumbering.map(places, edit new_places)
     moved = extent(base - offset, 0)
     for at, word in words {
+      words.prefetch(at + words_per_range / 4)
       new_words[at] = Keyed { key: word.key, value: word.value +% moved }
     }
 
@@ -133,7 +145,8 @@ simd fn Range.add_lists(edit self, words: [Keyed], source: Source) {
   edit kept_before = @kept_before[..places.size + 1]
   source.renumbering.filter(places, edit new_places, edit kept_before)
   var count = 0, start = 0
-  for word in words {
+  for at, word in words {
+    words.prefetch(at + words_per_range / 4)
     end = kept_before[start_of(word.value) + size_of(word.value) - offset]
     new_words[count] = Keyed { key: word.key, value: extent(base + start, end - start) }
     count += Int(end != start)
@@ -189,7 +202,7 @@ simd fn Range.append_to(edit self, edit merged: Lexicon, sources: [Source]) {
     var stop = next
     for edit word in @words[next..@word_count] {
       end = word.value
-      if (end - start >= common) | (word.key == stop_key) { break }
+      if end - start >= common or word.key == stop_key { break }
       word.value = extent(start + offset, end - start)
       (start, stop) = (end, stop + 1)
     }

@@ -30,13 +30,20 @@ pub fn Renumbering.new_place(self, place: Place) -> Place? { Place.of(@moves[pla
 pub simd fn Renumbering.map(self, places: [Place], edit out: [Place]) {
   require out.size == places.size
 
+  each_ahead(places, at => { out[at] = Place.wrap(@moves[places[at]]) })
+}
+
+// Calls `visit` with each position, in an unrolled loop that also starts loading what comes after
+// `places`, since that's what the merge will ask for next.
+inline fn each_ahead(places: [Place], visit: fn(Int)) {
   var at = 0
-  while at + 8 <= places.size {
-    for lane in 0..8 { out[at + lane] = Place.wrap(@moves[places[at + lane]]) }
-    at += 8
+  while at + 16 <= places.size {
+    places.prefetch(at + 1024)
+    for lane in 0..16 { visit(at + lane) }
+    at += 16
   }
 
-  for last in at..places.size { out[last] = Place.wrap(@moves[places[last]]) }
+  for last in at..places.size { visit(last) }
 }
 
 // Writes the new places of the documents that are kept to `out`. For each position in `places`, and
@@ -48,12 +55,12 @@ pub fn Renumbering.filter(self, places: [Place], edit out: [Place], edit kept_be
 
   // It writes every place and advances only past those kept, since a branch would be mispredicted.
   var count = 0
-  for at, place in places {
-    move = @moves[place]
+  each_ahead(places, at => {
+    move = @moves[places[at]]
     kept_before[at] = count
     out[count] = Place.wrap(move)
     count += Int(move < left_out)
-  }
+  })
 
   kept_before[places.size] = count
 }
