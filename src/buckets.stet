@@ -53,6 +53,11 @@ pub inline fn Buckets.prefetch(self, key: Key) {
   @mentions.places.prefetch(start)
 }
 
+pub inline fn Buckets.has(self, key: Key) -> Bool {
+  bucket = Int(key >> @shift)
+  @mentions.keys[@bounds[bucket]..@bounds[bucket + 1]].has(key)
+}
+
 // Returns the documents that have the word.
 pub fn Buckets.find(self, key: Key) -> Found {
   var found: Found = [0; most_documents / 64]

@@ -47,7 +47,9 @@ fn invert_by_sorting(size: Size, mentions: Mentions) -> Lexicon {
 }
 
 fn Table.new(mention_count: Size) -> Table {
-  bits = u64(mention_count * 5 / 4).bit_width().clamp(6, most_cell_bits)
+  // The longer the text, the fewer of its words are new.
+  wanted = min(2 * mention_count, 4096 + mention_count * 5 / 8)
+  bits = u64(wanted).bit_width().clamp(6, most_cell_bits)
   size = (1 << bits) + longest_probe.round_up(64)
   Table {
     shift: 64 - bits,

@@ -12,7 +12,7 @@ pub type Key = u64
 pub const golden_ratio: u64 = 0x9e37_79b9_7f4a_7c15
 
 const block_size = 64
-const group_size = 256
+const group_size = 128
 const room = group_size + block_size
 
 // A character's code is 1 to 26 for a letter of either case, its ASCII for a digit, or one of

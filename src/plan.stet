@@ -100,6 +100,9 @@ inline fn add_rows(
 }
 
 fn find_in_buckets(short: Buckets, long: LongWords, terms: [Term]) -> Evidence? {
+  // Most queries have a word that isn't here, and that's quicker to learn than who has the others.
+  if terms.any(term => term is :short(key) and not short.has(key)) { return none }
+
   var shared = [u64.max_value(); buckets.most_documents / 64]
   for term in terms {
     var found: Found = [0; buckets.most_documents / 64]
