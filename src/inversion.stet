@@ -11,8 +11,8 @@ import ./mentions { Mentions }
 const place_bits = 12
 pub const most_documents = 1 << place_bits
 
-// A larger table would outgrow the processor's cache.
-const most_cell_bits = 16
+// A cell and a place have to fit in 32 bits.
+const most_cell_bits = 19
 
 // A word that's further than this from its own cell means that the table is too crowded.
 const longest_probe = 48
@@ -48,7 +48,7 @@ fn invert_by_sorting(size: Size, mentions: Mentions) -> Lexicon {
 
 fn Table.new(mention_count: Size) -> Table {
   // The longer the text, the fewer of its words are new.
-  wanted = min(2 * mention_count, 4096 + mention_count * 5 / 8)
+  wanted = min(2 * mention_count, min(4096 + mention_count * 5 / 8, 49_152 + mention_count / 16))
   bits = u64(wanted).bit_width().clamp(6, most_cell_bits)
   size = (1 << bits) + longest_probe.round_up(64)
   Table {

@@ -42,12 +42,16 @@ pub fn Splitter.new() -> Splitter { Splitter {} }
 // Passes on the words that `words.split` would find, in no set order: the short ones a group at a
 // time, and the long ones singly.
 pub inline fn Splitter.each_word(edit self, text: Str, short: fn([Key]), long: fn([u8])) {
-  if @encode(text) {
-    for word in @encode_beyond_ascii(text) {
+  // The shortcuts would only slow down a text that's mostly in another script.
+  unusual_bytes = @encode(text)
+  is_mostly_ascii = unusual_bytes <= text.size / 2
+  if unusual_bytes > 0 {
+    for word in (if is_mostly_ascii { @encode_beyond_ascii(text) } else { words.split(text) }) {
       if short_key(word) is some(key) { short([key]) } else { long(word) }
     }
   }
 
+  if not is_mostly_ascii { return }
   var at = 0
   while at < text.size {
     (found, next) = @find_group(at, text.size)
@@ -69,22 +73,21 @@ pub inline fn Splitter.each_word(edit self, text: Str, short: fn([Key]), long: f
   }
 }
 
-// Fills `codes`, and returns whether any is `beyond_ascii`.
-simd fn Splitter.encode(edit self, text: Str) -> Bool {
+// Fills `codes`, and returns how many are `beyond_ascii`.
+simd fn Splitter.encode(edit self, text: Str) -> Int {
   size = text.size.round_up(block_size) + 16
   @codes.grow_to(size + block_size, gap)
   @codes[..text.size].copy_from(text)
   @codes[text.size..text.size + block_size + 16].fill(gap)
 
-  var seen: u8 = 0
+  var count = 0
   for at in 0..text.size by block_size {
-    for edit byte in @codes[at..at + block_size] {
-      seen |= byte
-      byte = code(byte)
-    }
+    edit block = @codes[at..at + block_size]
+    count += masks.bitmask_x64(lane => block[lane] >= beyond_ascii).count_ones()
+    for edit byte in block { byte = code(byte) }
   }
 
-  seen >= beyond_ascii
+  count
 }
 
 inline fn code(byte: u8) -> u8 {

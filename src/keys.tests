@@ -20,6 +20,9 @@ fn found_by_rule(text: Str) -> Found {
 fn expect_the_rule(text: Str) {
   var splitter = Splitter.new()
   expect found_by(edit splitter, text) == found_by_rule(text)
+
+  // Spaces make sure that it's mostly ASCII, so that the shortcuts are tried.
+  expect found_by(edit splitter, text + " ".repeat(text.size)) == found_by_rule(text)
 }
 
 test "the shortcuts find the same words as the rule for any text" (pieces: List<(Text, u8)>) {
