@@ -31,7 +31,7 @@ pub simd fn Buckets.of(size: Size, unsorted: Mentions) -> Buckets {
   shift = Shift(64 - max(u64(count / 16).bit_width(), 1))
   var bounds = List.filled((1 << (64 - shift)) + 2, u16(0))
   edit counts = bounds[2..]
-  for key in unsorted.keys { counts[Int(key >> shift)] +%= 1 }
+  for key in unsorted.keys { counts[Int(key >> shift)] += 1 }
   for at in 1..bounds.size { bounds[at] += bounds[at - 1] }
 
   var keys = List.filled(count, Key(0)), places = List.filled(count, Place(0))
@@ -39,7 +39,7 @@ pub simd fn Buckets.of(size: Size, unsorted: Mentions) -> Buckets {
   old_places = unsorted.places[..count]
   for at, key in unsorted.keys {
     to = next_free[Int(key >> shift)]
-    next_free[Int(key >> shift)] = to +% 1
+    next_free[Int(key >> shift)] = to + 1
     (keys[to], places[to]) = (key, old_places[at])
   }
 

@@ -60,7 +60,7 @@ pub simd fn Ids.of(take by_slot: List<Int>) -> Ids {
 
 inline fn bucket_and_tag(id: Int, bucket_count: Size) -> (Int, u16) {
   hash = u64.wrap(id) *% keys.golden_ratio
-  (Int.wrap(hash.mul_high(u64(bucket_count))), u16.wrap(hash >> 24) | 1)
+  (Int(hash.mul_high(u64(bucket_count))), u16.wrap(hash >> 24) | 1)
 }
 
 // `base` is the part's first slot.

@@ -78,11 +78,11 @@ simd fn Table.fill(edit self, mentions: Mentions) -> Bool {
     }
 
     keys[cell] = key
-    (tally, place) = (tallies[cell], u32(places[at]))
-    mark = (place + 1) <<% 16
+    (tally, place) = (Int(tallies[cell]), Int(places[at]))
+    mark = (place + 1) << 16
     is_first_here = (tally ^ mark) > 0xffff
-    tallies[cell] = (tally & 0xffff) +% mark +% u32(is_first_here)
-    postings[count] = u32.wrap(cell << place_bits) | place
+    tallies[cell] = u32((tally & 0xffff) + mark + Int(is_first_here))
+    postings[count] = u32((cell << place_bits) | place)
     count += Int(is_first_here)
   }
 
@@ -113,7 +113,7 @@ simd fn Table.into_lexicon(take self, size: Size) -> Lexicon {
   for posting in @postings {
     cell = posting >> place_bits
     places[next_free[cell]] = Place(posting % most_documents)
-    next_free[cell] +%= 1
+    next_free[cell] += 1
   }
 
   Lexicon { size, words, places }

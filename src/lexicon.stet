@@ -26,7 +26,7 @@ pub data Row { count: Int, list: [Place], bitmap: [u64] }
 const size_bits = 18
 pub const bitmap_flag = 1 << 17
 
-pub inline fn extent(start: Int, size: Int) -> Int { (start <<% size_bits) | size }
+pub inline fn extent(start: Int, size: Int) -> Int { (start << size_bits) | size }
 pub inline fn start_of(extent: Int) -> Int { Int(u64.wrap(extent) >> size_bits) }
 pub inline fn size_of(extent: Int) -> Int { extent & ((1 << size_bits) - 1) }
 pub inline fn count_of(extent: Int) -> Int { extent & (bitmap_flag - 1) }

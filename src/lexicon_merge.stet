@@ -130,10 +130,10 @@ simd fn Range.add_lists(edit self, words: [Keyed], source: Source) {
 
   if source.renumbering.keeps_all {
     source.renumbering.map(places, edit new_places)
-    moved = extent(base - offset, 0)
+    moved = extent(base, 0) - extent(offset, 0)
     for at, word in words {
       words.prefetch(at + words_per_range / 4)
-      new_words[at] = Keyed { key: word.key, value: word.value +% moved }
+      new_words[at] = Keyed { key: word.key, value: word.value + moved }
     }
 
     @word_count += words.size

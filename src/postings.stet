@@ -69,7 +69,7 @@ pub fn Postings.merge(inputs: [read Postings], new_slots: [List<Slot>]) -> Posti
         renumbering = Renumbering.new(slots.size, place => {
           slot = slots[place]
           if (slot != no_slot) & (slot / most_documents == target) {
-            Place.wrap(slot)
+            Place(slot % most_documents)
           } else {
             none
           }
@@ -85,6 +85,7 @@ pub fn Postings.merge(inputs: [read Postings], new_slots: [List<Slot>]) -> Posti
 }
 
 simd fn parts_reached(slots: [Slot]) -> List<Int> {
+  // One past `no_slot` wraps to zero, so it counts for neither.
   var lowest = no_slot, past_highest: Slot = 0
   for slot in slots {
     (lowest, past_highest) = (min(lowest, slot), max(past_highest, slot +% 1))

@@ -30,7 +30,7 @@ pub fn Renumbering.new_place(self, place: Place) -> Place? { Place.of(@moves[pla
 pub simd fn Renumbering.map(self, places: [Place], edit out: [Place]) {
   require out.size == places.size
 
-  each_ahead(places, at => { out[at] = Place.wrap(@moves[places[at]]) })
+  each_ahead(places, at => { out[at] = Place(@moves[places[at]]) })
 }
 
 // Calls `visit` with each position, in an unrolled loop that also starts loading what comes after
@@ -58,7 +58,7 @@ pub fn Renumbering.filter(self, places: [Place], edit out: [Place], edit kept_be
   each_ahead(places, at => {
     move = @moves[places[at]]
     kept_before[at] = count
-    out[count] = Place.wrap(move)
+    out[count] = Place.wrap(move)  // What `left_out` wraps to is written over.
     count += Int(move < left_out)
   })
 
