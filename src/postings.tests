@@ -137,12 +137,14 @@ test "a merge may cut one part in two, or end just at a part's end" {
   expect result.matching(["mod6"]).is_empty() and result.parts.size == kept.ceil_div(most_documents)
 }
 
-test "words keep their documents as they become common and then rare" (seed: u64) {
-  var rng = random.new(seed), texts = List<Text>(), index = Postings.of([])
+test "words keep their documents as they become common and then rare" {
+  set_time_limit(120s)
+
+  var rng = random.new(u64(each(0..12))), texts = List<Text>(), index = Postings.of([])
   names = ["one", "half", "some", "few", "averyverylongword"]
   for _ in 0..4 {
     shares = names.map(_ => rng.choice([1, 2, 20, 200]) else 1)
-    added = List.filled_by(rng.below(400), _ => {
+    added = List.filled_by(rng.below(2 * lexicon_merge.least_size_for_bitmaps), _ => {
       List
         .filled_by(names.size, at => if rng.below(shares[at]) == 0 { names[at] } else { "" })
         .join(" ")
@@ -150,15 +152,17 @@ test "words keep their documents as they become common and then rare" (seed: u64
 
     doomed = names[rng.below(names.size)]
     losses = rng.choice([0, 3, 97, 100]) else 0
-    var survivors = List<Text>()
-    new_slots = [texts, added].map(input => input.map(text => {
-      if text.contains(doomed) and rng.below(100) < losses { return no_slot }
-      survivors.push(text)
-      Slot(survivors.size - 1)
-    }))
+    all = texts + added
+    var kept = List
+      .filled_by(all.size, n => n)
+      .filter(n => not all[n].contains(doomed) or rng.below(100) >= losses)
+    rng.shuffle(edit kept)
+    var slots = List.filled(all.size, no_slot)
+    for slot, n in kept { slots[n] = Slot(slot) }
+    new_slots = [copy slots[..texts.size], copy slots[texts.size..]]
 
     index = merged([index, Postings.of(added.map(text => text[..]))], new_slots)
-    texts = survivors
+    texts = kept.map(n => all[n])
     for name in names {
       expected = List.filled_by(texts.size, n => Slot(n)).filter(slot => texts[slot].contains(name))
       expect index.matching([name]) == expected

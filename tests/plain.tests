@@ -1,5 +1,5 @@
-// Compares the index with a plain map of each document's words, on collections that are large
-// enough to have bitmaps, long lists and several pages.
+// Compares the index with a plain map of each document's words, on generated and real text.
+// test/large.stet does the same for segments of several parts.
 import random { Rng }
 import textindex { Batch, Index, View }
 import ../src/words
@@ -49,12 +49,21 @@ fn any_text(edit rng: Rng) -> Text {
 
 test "generated collections give the plain answers" (seed: u64) with Evidence = Index.new() {
   set_time_limit(120s)
+  check_any_collection(seed, scale: 1)
+}
 
+test "collections that are large enough for bitmaps give the plain answers"
+    with Evidence = Index.new() {
+  set_time_limit(120s)
+  check_any_collection(u64(each(0..4)), scale: 12)
+}
+
+fn check_any_collection(seed: u64, scale: Int) {
   var rng = random.new(seed), cards = Map<Int, Card>()
   for _ in 0..10 {
     var batch = Batch.new()
-    for _ in 0..[3, 150, 200][rng.below(3)] {
-      id = rng.below(2000) - 1000
+    for _ in 0..scale * [3, 150, 200][rng.below(3)] {
+      id = rng.below(2000 * scale) - 1000
       if rng.below(10) > 0 {
         put(edit batch, edit cards, id, any_text(edit rng))
       } else {
@@ -70,7 +79,13 @@ test "generated collections give the plain answers" (seed: u64) with Evidence = 
   for _ in 0..15 {
     query =
       List.filled_by(1 + rng.below(3), _ => vocabulary[rng.below(1 + rng.below(10))]).join(" ")
-    expect_plain_answers(Evidence.view(), cards, query, 1 + rng.below(25), rng.below(2200) - 1100)
+    expect_plain_answers(
+      Evidence.view(),
+      cards,
+      query,
+      1 + rng.below(25),
+      rng.below(2200 * scale) - 1100,
+    )
   }
 }
 
