@@ -1,6 +1,5 @@
 // Turns the words of each document into the documents of each word. A hash table counts each word's
 // documents, and since a key's top bits pick its cell, the table also very nearly sorts the words.
-import hint
 import masks
 import ./bitmaps
 import ./keyed { Keyed }
@@ -61,20 +60,18 @@ fn Table.new(mention_count: Size) -> Table {
 
 // Returns false if the table is too crowded.
 simd fn Table.fill(edit self, mentions: Mentions) -> Bool {
-  hint.no_inline()
-
   edit keys = @keys[..]
   edit tallies = @tallies[..keys.size]
   edit postings = @postings[..mentions.keys.size]
   (shift, places) = (@shift, mentions.places[..mentions.keys.size])
 
-  // A new word and a repeated one take the same path, since neither can be predicted.
+  // An empty cell and the word's own take the same path, since neither can be predicted.
   var count = 0
   for at, key in mentions.keys {
     var cell = Int(key >> shift)
-    if min(keys[cell], keys[cell] ^ key) != 0 {
-      hint.cold_path()
-      cell = probe(keys, key, cell) else return false
+    while min(keys[cell], keys[cell] ^ key) != 0 {
+      cell += 1
+      if cell == Int(key >> shift) + longest_probe { return false }
     }
 
     keys[cell] = key
@@ -88,14 +85,6 @@ simd fn Table.fill(edit self, mentions: Mentions) -> Bool {
 
   @postings.truncate(count)
   true
-}
-
-inline fn probe(keys: [Key], key: Key, home: Int) -> Int? {
-  for cell in home + 1..home + longest_probe {
-    if min(keys[cell], keys[cell] ^ key) == 0 { return cell }
-  }
-
-  none
 }
 
 simd fn Table.into_lexicon(take self, size: Size) -> Lexicon {

@@ -12,7 +12,7 @@ import ./renumbering { Renumbering }
 // `words` is the lexicon's words, perhaps with other keys.
 pub data Source { words: [Keyed], lexicon: read Lexicon, renumbering: read Renumbering }
 
-const words_per_range = 1536
+const words_per_range = 768
 
 // Most lists are no longer than this, and are copied as one vector.
 const vector_size = 16
@@ -132,7 +132,7 @@ simd fn Range.add_lists(edit self, words: [Keyed], source: Source) {
     source.renumbering.map(places, edit new_places)
     moved = extent(base, 0) - extent(offset, 0)
     for at, word in words {
-      words.prefetch(at + words_per_range / 4)
+      words.prefetch(at + words_per_range / 3)
       new_words[at] = Keyed { key: word.key, value: word.value + moved }
     }
 
@@ -146,7 +146,7 @@ simd fn Range.add_lists(edit self, words: [Keyed], source: Source) {
   source.renumbering.filter(places, edit new_places, edit kept_before)
   var count = 0, start = 0
   for at, word in words {
-    words.prefetch(at + words_per_range / 4)
+    words.prefetch(at + words_per_range / 3)
     end = kept_before[start_of(word.value) + size_of(word.value) - offset]
     new_words[count] = Keyed { key: word.key, value: extent(base + start, end - start) }
     count += Int(end != start)

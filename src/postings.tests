@@ -175,3 +175,11 @@ test "texts are indexed in groups, and one that's too large goes alone" {
   expect next_group_size([large, "a"]) == 1 and next_group_size(["a", "b", large]) == 2
   expect next_group_size(List.filled(5000, "a"[..])) == inversion.most_documents
 }
+
+test "more small indexes than one table takes are merged too" {
+  set_time_limit(120s)
+
+  small = Postings.of(List.filled(150, "tax"[..]))
+  new_slots = List.filled_by(30, at => List.filled_by(150, n => Slot(150 * at + n)))
+  expect merged(List.filled(30, small), new_slots).matching(["tax"]) == new_slots.flatten()
+}

@@ -1,5 +1,4 @@
 // Where a merge puts the documents of one lexicon.
-import hint
 import masks
 import ./lexicon { Place, most_documents }
 
@@ -51,8 +50,6 @@ inline fn each_ahead(places: [Place], visit: fn(Int)) {
 pub fn Renumbering.filter(self, places: [Place], edit out: [Place], edit kept_before: [Int]) {
   require out.size == places.size, kept_before.size == places.size + 1
 
-  hint.no_inline()
-
   // It writes every place and advances only past those kept, since a branch would be mispredicted.
   var count = 0
   each_ahead(places, at => {
@@ -68,8 +65,6 @@ pub fn Renumbering.filter(self, places: [Place], edit out: [Place], edit kept_be
 // Sets the mark at each document's new place. The last mark is for those that are left out.
 pub simd fn Renumbering.mark(self, bitmap: [u64], edit marks: [u8]) {
   require marks.size == most_documents + 1
-
-  hint.no_inline()
 
   for at, bits in bitmap {
     if bits == 0 { continue }
