@@ -6,7 +6,7 @@ SPEC.md leaves these open. Each has the answer that the package gives today.
 - **Is the index saved?** No. It lives in memory, and reaches no file.
 - **Which version wins when two importers revise one document?** The one that's published last, whichever was written first.
 - **What is "similar size"?** The largest segment of a merge is at most three times the smallest. A merge takes four to ten segments. All three numbers are options.
-- **How is copying measured?** By the documents that aren't deleted: the bytes of each one's text, plus a fixed amount for its id and its place. The word index is taken to grow with the text.
+- **How is copying measured?** By the documents that aren't deleted: the bytes of each one's text, plus a fixed amount for its id and its place. A merge shares the text and copies only the word index, which is taken to grow with the text.
 - **Does throttling ever become a stop?** Yes. Pauses alone can't keep segments few, so at a set backlog importers wait for a merge.
 
 ## Rules that must always hold

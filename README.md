@@ -59,16 +59,22 @@ demo/main.stet also revises and deletes. To run it: `stet build demo/main.stet -
 - **`Throttle`.** The *backlog* is how many segments are being merged or could be. By default importers run freely up to 20, then pause for a time that grows toward 100 ms, and at 60 wait for a merge.
 
 ## Speed
-`stet build bench/main.stet -o tmp/bench && tmp/bench` makes a million changes to cards of 100 words, with two importers, two mergers and a searcher. On four cores that takes about 7 s and 1.2 GB, and leaves 690,000 cards in about 9 segments, with about 30 at the most.
+`stet build bench/main.stet -o tmp/bench && tmp/bench` makes a million changes to cards of about 100 words, with two importers, two mergers and a searcher. Then it runs 20,000 more searches, and reads 100,000 cards by id. On four shared cores the import takes about 2 s and the rest 0.5 s, give or take a fifth. It leaves 630,000 cards in 10 to 20 segments, with about 40 at the most. Memory peaks at 840 to 970 MB, depending on whether a last large merge falls due.
 
 | Step | Median | Worst |
 |-|-|-|
-| Index and publish 1,000 cards | 11 ms | 40 ms |
-| Take a view during the import | under 1 µs | 2 ms |
-| Count two words' matches, or get the first 20 | 0.4 ms | 10 ms |
-| Get every match, of which there may be over 600,000 | 0.5 ms | 180 ms |
+| Index and publish 1,000 cards | 2 ms | 10 ms |
+| Index and publish 1 to 50 cards | 46 µs | 10 ms |
+| Take a view and search it, during the import | 19 µs | 14 ms |
+| Get a page of 20, or count the matches, afterward | 18 µs | under 1 ms |
 
-Publishing that batch holds the lock for about 50 µs, which grows with the number of documents that it revises or deletes.
+Reading a card by id takes about 0.5 µs. Publishing 1,000 cards holds the lock for about 20 µs, which grows with the number of documents that they revise or delete. Text that's mostly in a script other than Latin is indexed about five times more slowly than English.
+
+## How it works
+- **A text is stored once.** The index keeps the Text that you give `put`, and merges share it.
+- **A word is a 64-bit key** (src/keys.stet). One that doesn't fit is kept with its spelling (long_words.stet).
+- **A segment is in parts of 65,536 documents,** each in order of id, so a page usually needs only the start of each part (search.stet).
+- **A part's word index suits its size.** A few documents get hash buckets (buckets.stet). More get a lexicon of sorted keys, with two bytes for each document that has a word, or a bitmap if the word is common (lexicon.stet).
 
 ## What's proved
 - No segment joins two merges. A merge takes only idle segments, and those never become idle again.
@@ -77,9 +83,10 @@ Publishing that batch holds the lock for about 50 µs, which grows with the numb
 - The throttle's pause is zero up to the free backlog, never shrinks as the backlog grows, and never passes its limit.
 
 ## What's only tested
-- A search finds the right documents, one version of each, and a view never changes. The index is compared with a plain map over generated orders of publishing and merging, and these rules are checked again on simulated and real threads.
+- A search finds the right documents, one version of each, and a view never changes. The index is compared with a plain map over generated orders of publishing and merging, on generated and real text, and with over 300,000 cards. These rules are checked again on simulated and real threads.
+- The shortcuts for finding words agree with the plain rule in src/words.stet, and different words are never confused.
 - A segment's memory stays while a view holds it, and goes afterward. That rests on Stet's reference counts.
-- Segments stay few, pauses grow in small steps, and waiting importers and mergers wake up.
+- The backlog is counted rightly, segments stay few, pauses grow in small steps, and waiting importers and mergers wake up.
 - The times above are only measured.
 
 Indexes and sums that the compiler couldn't prove safe are checked at run time.
