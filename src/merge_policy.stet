@@ -41,15 +41,34 @@ internal fn MergePolicy.cheapest(self, sizes: [Size]) -> Group? {
 // Returns how many of the idle segments could join some merge, given their sizes in ascending
 // order.
 internal fn MergePolicy.count_mergeable(self, sizes: [Size]) -> Size {
+  claim result == range_list(0, sizes.size).count(at => @is_in_a_run(sizes, at))
+
+  // Mergers wake and importers wait by this count, so it's zero just when no merge can start.
+  claim if sizes.is_sorted() { (result > 0) == (@cheapest(sizes) is not none) } by {
+    a_merge_needs_a_run(self, sizes)
+  }
+
   var count = 0, counted_to = 0
   for start in 0..sizes.size - @min_segments + 1 {
+    invariant 0 <= counted_to <= min(sizes.size, start + @min_segments - 1)
+    invariant count == range_list(0, counted_to).count(at => @is_in_a_run(sizes, at))
+    invariant (count > 0) == any earlier in 0..start { @starts_a_run(sizes, earlier) }
+    invariant every earlier in 0..start {
+      if @starts_a_run(sizes, earlier) { earlier + @min_segments <= counted_to }
+    }
+
     end = start + @min_segments
     if @are_similar(sizes[start], sizes[end - 1]) {
+      spec first_new = max(start, counted_to)
+      prove @starts_a_run(sizes, start)
+      prove range_list(counted_to, first_new).count(at => @is_in_a_run(sizes, at)) == 0
+      prove range_list(first_new, end).count(at => @is_in_a_run(sizes, at)) == end - first_new
       count += end - max(start, counted_to)
       counted_to = end
     }
   }
 
+  prove range_list(counted_to, sizes.size).count(at => @is_in_a_run(sizes, at)) == 0
   count
 }
 
@@ -75,6 +94,17 @@ spec fn MergePolicy.allows(self, sizes: [Size]) -> Bool {
     and sizes[sizes.size - 1] <= sizes[0] * @max_size_ratio
 }
 
+// A *run* is `min_segments` neighbors that may be merged.
+spec fn MergePolicy.starts_a_run(self, sizes: [Size], start: Int) -> Bool {
+  0 <= start <= sizes.size - @min_segments and @allows(sizes[start..start + @min_segments])
+}
+
+spec fn MergePolicy.is_in_a_run(self, sizes: [Size], at: Int) -> Bool {
+  any start in 0..sizes.size {
+    @starts_a_run(sizes, start) and start <= at < start + @min_segments
+  }
+}
+
 // Whether `best` copies no more per segment removed than a merge of `count` segments and `bytes`.
 spec fn costs_at_most(best: Group?, bytes: Int, count: Int) -> Bool {
   best is some(group) and group.bytes * (count - 1) <= bytes * (group.count - 1)
@@ -93,6 +123,15 @@ spec fn MergePolicy.is_best_from(
 
   every end in start..=limit {
     if @allows(sizes[start..end]) { costs_at_most(best, sizes[start..end].sum(), end - start) }
+  }
+}
+
+proof fn a_merge_needs_a_run(policy: MergePolicy, sizes: [Size]) {
+  require sizes.is_sorted()
+
+  claim if policy.cheapest(sizes) is some(group) { policy.starts_a_run(sizes, group.start) }
+  claim every start in 0..sizes.size {
+    if policy.starts_a_run(sizes, start) { policy.cheapest(sizes) is not none }
   }
 }
 
