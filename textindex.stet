@@ -14,6 +14,7 @@
 pub module
 
 import tasks { Notify }
+import ./src/backlog { Backlog, wake }
 import ./src/batch
 import ./src/catalog { Catalog }
 import ./src/live_segment { LiveSegment }
@@ -43,39 +44,53 @@ pub port type Index {
   catalog: Catalog,
   current: View,
   throttle: Throttle,
-  // These two are the catalog's answers as of its last change.
-  known_backlog: Size = 0,
-  has_merge_due: Bool = false,
-  work_signal: Notify,  // Mergers wait on this.
-  room_signal: Notify,  // Importers wait on this.
+  load: Backlog,
   importers_left: Size = 0,
 }
+  // What's kept of the catalog's answers is never out of date.
+  claim @catalog.is_shown_by(@current)
+  claim @load.size == @catalog.backlog()
+  claim @load.has_merge_due == (@catalog.count_mergeable() > 0)
+
+  // Mergers are woken when a merge falls due, and when the importers finish.
+  claim every method {
+    if (@is_merge_due() and not old @is_merge_due())
+        or (old @is_importing() and not @is_importing()) {
+      wake(@load.work_signal) called
+    }
+  }
+
+  // Importers are woken as soon as there's room again, or no more need to pause.
+  claim every method {
+    if old @backlog() >= @throttle.max_backlog > @backlog()
+        or (old @pause() > 0s and @pause() == 0s) {
+      wake(@load.room_signal) called
+    }
+  }
 
 pub fn Index.new(policy: MergePolicy = MergePolicy {}, throttle: Throttle = Throttle {}) -> Index
     uses tasks {
   catalog = Catalog.new(policy)
-  Index {
-    current: catalog.view(),
-    catalog,
-    throttle,
-    work_signal: Notify.new(),
-    room_signal: Notify.new(),
-  }
+  Index { current: catalog.view(), catalog, throttle, load: Backlog.new() }
 }
 
 // Returns everything that has been published so far. It only raises a reference count.
 pub fn Index.view(self) -> View { @current }
 
 // Returns how many segments are being merged or could be.
-pub fn Index.backlog(self) -> Size { @known_backlog }
+pub fn Index.backlog(self) -> Size { @load.size }
 
 // Returns how long an importer would now pause before it publishes.
-pub fn Index.pause(self) -> Duration { @throttle.pause(@backlog()) }
+pub fn Index.pause(self) -> Duration {
+  claim if @has_nothing_to_merge() { result == 0s }
+
+  @throttle.pause(@backlog())
+}
 
 // Sets how many importers `merge_while_importing` waits for. Call it before you start the threads.
 pub fn Index.expect_importers(edit self, count: Size) uses tasks {
   @importers_left = count
-  @work_signal.wake_all()
+  wake(@load.work_signal)
 }
 
 // Each expected importer calls this once, after its last publish.
@@ -139,22 +154,31 @@ fn merge_until(index: port Index, is_done: nonblocking fn() -> Bool) {
 }
 
 internal fn Index.has_room_for(self, publication: Publication) -> Bool {
+  claim if @has_nothing_to_merge() { result }
+
   publication.segment is none or @backlog() < @throttle.max_backlog
 }
 
 // Returns false, and changes nothing, if other importers have taken the room.
 internal fn Index.commit(edit self, publication: Publication) -> Bool uses tasks {
+  claim result == (publication.segment is none or old @catalog.backlog() < @throttle.max_backlog)
+  claim if not result { identical(self, old self) }
+
   if not @has_room_for(publication) { return false }
   @catalog.publish(publication)
-  @announce()
+  @current = @catalog.view()
+  @load.recount(@catalog, @throttle)
   true
 }
 
-internal fn Index.is_merge_due(self) -> Bool { @has_merge_due }
+internal fn Index.is_merge_due(self) -> Bool { @load.has_merge_due }
 
 internal fn Index.start_merge(edit self) -> List<LiveSegment>? uses tasks {
+  // A merger that's told of a merge gets one, so it neither spins nor sleeps through its work.
+  claim (result is not none) == old @is_merge_due()
+
   inputs = try @catalog.start_merge()
-  @recount()
+  @load.recount(@catalog, @throttle)
   inputs
 }
 
@@ -163,23 +187,14 @@ internal fn Index.segments_being_merged(self) -> List<LiveSegment> { @catalog.me
 // `merged` still holds the inputs, so they aren't freed under the lock.
 internal fn Index.finish_merge(edit self, edit merged: Merged) uses tasks {
   @catalog.finish_merge(edit merged)
-  @announce()
-}
-
-internal fn Index.room_and_pause(self) -> (Notify, Duration) { (@room_signal, @pause()) }
-
-internal fn Index.signal_of_work(self) -> Notify { @work_signal }
-
-fn Index.announce(edit self) {
   @current = @catalog.view()
-  @recount()
+  @load.recount(@catalog, @throttle)
 }
 
-// A wake takes a system call and another thread's turn, so it's sent only if it could be awaited.
-fn Index.recount(edit self) {
-  backlog = @catalog.backlog()
-  is_merge_due = backlog > @catalog.merging.size
-  if is_merge_due and not @has_merge_due { @work_signal.wake_all() }
-  if @known_backlog > max(backlog, @throttle.free_backlog) { @room_signal.wake_all() }
-  (@known_backlog, @has_merge_due) = (backlog, is_merge_due)
+internal fn Index.room_and_pause(self) -> (Notify, Duration) { (@load.room_signal, @pause()) }
+
+internal fn Index.signal_of_work(self) -> Notify { @load.work_signal }
+
+spec fn Index.has_nothing_to_merge(self) -> Bool {
+  @catalog.merging.is_empty() and not @is_merge_due()
 }

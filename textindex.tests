@@ -71,6 +71,13 @@ test "segments of similar size are merged once there are four" with Evidence = I
   expect Evidence.view().segment_count() == 1 and ids_found("card") == [0, 1, 2, 3]
 }
 
+test "a merge that has started is no longer due, and is still in the backlog"
+    with Evidence = Index.new() {
+  for id in 0..4 { put(id, "card") }
+  expect Evidence.is_merge_due() and Evidence.start_merge() is not none
+  expect not Evidence.is_merge_due() and Evidence.backlog() == 4
+}
+
 // Segments here have 1 to 242 documents, which is five steps of the size ratio.
 test "merging leaves at most three segments for each step in size" with Evidence = Index.new() {
   for id in 0..242 {

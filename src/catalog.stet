@@ -32,6 +32,12 @@ pub type Catalog {
 
 pub fn Catalog.new(policy: MergePolicy) -> Catalog { Catalog { policy } }
 
+pub spec fn Catalog.segments(self) -> [LiveSegment] { @idle + @merging }
+
+pub spec fn Catalog.is_shown_by(self, view: View) -> Bool {
+  is_permutation(view.live_segments(), @segments())
+}
+
 pub fn Catalog.view(self) -> View { View.of(Frozen.of(@idle + @merging)) }
 
 // Deletes the older versions and adds the new ones in one step, so no view has both or neither.
@@ -53,6 +59,8 @@ pub fn Catalog.start_merge(edit self) -> List<LiveSegment>? {
       and identical(inputs[..], (old @idle)[group.start..group.start + group.count])
     none => result is none
   }
+
+  claim (result is not none) == (old @count_mergeable() > 0)
 
   claim if result is some(inputs) {
     every number: SegmentNumber {

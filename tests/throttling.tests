@@ -32,6 +32,16 @@ test "an importer slows down gradually, and then waits for a merge" {
   expect waited == 600 and seconds_to_put(9) == 0
 }
 
+test "an importer that waits goes on as soon as there's room, though the backlog is still high" {
+  sim.set_max_delay(0ms)
+  pairs = textindex.MergePolicy { min_segments: 2, max_segments: 2 }
+  with Evidence = Index.new(pairs, Throttle { free_backlog: 2, max_backlog: 8 }) {
+    for id in 0..8 { put(id) }
+    (waited, _) = tasks.all(() => seconds_to_put(8), () => merge_after(10m))
+    expect waited == 600 and Evidence.backlog() == 8
+  }
+}
+
 test "a pause ends as soon as the mergers catch up" {
   sim.set_max_delay(0ms)
   for id in 0..7 { put(id) }
