@@ -20,10 +20,16 @@ import ./src/catalog { Catalog }
 import ./src/live_segment { LiveSegment }
 import ./src/merge { Merged }
 import ./src/merge_policy
+import ./src/plan { Plan }
 import ./src/publication { Publication }
-import ./src/segment
+import ./src/segment { Segment }
 import ./src/throttle
 import ./src/view
+
+// The slow work is done only by these functions, and never by a method of Index, under its lock.
+claim never uses Segment.of except [publish]
+claim never uses Publication.look_ahead except [publish]
+claim never uses Merged.of except [merge_once]
 
 pub type Batch = batch.Batch
 pub type Document = segment.Document
@@ -51,6 +57,11 @@ pub port type Index {
   claim @catalog.is_shown_by(@current)
   claim @load.size == @catalog.backlog()
   claim @load.has_merge_due == (@catalog.count_mergeable() > 0)
+
+  // Nothing is indexed, copied or searched while the index is being changed.
+  claim every method {
+    Segment.of never called and Segment.merge never called and Plan.new never called
+  }
 
   // Mergers are woken when a merge falls due, and when the importers finish.
   claim every method {
@@ -106,6 +117,8 @@ pub fn Index.is_importing(self) -> Bool { @importers_left > 0 }
 // has fallen behind it pauses first, and at the throttle's `max_backlog` it waits for a merge, so
 // some other thread has to be merging by then. A batch that only deletes is never held up.
 pub fn publish(index: port Index, changes: Batch) fails Canceled uses tasks {
+  claim if succeeds { Publication.look_ahead called }
+
   var publication = Publication.of(changes)
   (room, pause) = index.room_and_pause()
   if pause > 0s and publication.segment is not none {
@@ -125,6 +138,8 @@ pub fn publish(index: port Index, changes: Batch) fails Canceled uses tasks {
 // it where a limit on memory or CPU time may stop it, as in a server's request, since its segments
 // would then stay in the backlog for good.
 pub fn merge_once(index: port Index) -> Bool {
+  claim if result { Merged.of called and Merged.carry_deletions called }
+
   inputs = index.start_merge() else return false
   var merged = Merged.of(inputs)
 

@@ -1,6 +1,7 @@
 // A batch that's ready to be published. Preparing one is the slow part of publishing, and takes no
 // lock.
 import ./batch { Batch, Contents }
+import ./ids { Ids }
 import ./live_segment { LiveSegment, SegmentNumber }
 import ./postings { Slot }
 import ./segment { Segment }
@@ -30,6 +31,8 @@ pub fn Publication.of(changes: Batch) -> Publication {
 // Looks up the changed ids in each of the view's segments that it hasn't seen before. This only
 // saves time for `delete_older_versions`, which is right whichever views it was given.
 pub fn Publication.look_ahead(edit self, take view: View) {
+  claim every live in view.live_segments() { @has_seen(live) }
+
   first_unseen = @first_unseen
   for live in view.live_segments() {
     if live.number < first_unseen { continue }
@@ -46,9 +49,13 @@ pub fn Publication.look_ahead(edit self, take view: View) {
 
 // Deletes from a segment each document that the batch revises or deletes.
 pub fn Publication.delete_older_versions(self, edit live: LiveSegment) {
-  if live.number >= @first_unseen {
+  claim if @has_seen(old live) { Ids.slots_of never called }
+
+  if not @has_seen(live) {
     live.delete(live.segment.ids.slots_of(@changed_ids))
   } else if @older_versions.first_where(older => older.number == live.number) is some(older) {
     live.delete(older.slots)
   }
 }
+
+pub fn Publication.has_seen(self, live: LiveSegment) -> Bool { live.number < @first_unseen }
