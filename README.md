@@ -52,7 +52,7 @@ demo/main.stet also revises and deletes. To run it: `stet build demo/main.stet -
 | `textindex.merge_once(Evidence)` | Does one merge if any is due, for a program with one thread. |
 | `Evidence.backlog()`, `Evidence.pause()`, `view.segment_count()` | Show how merging is keeping up. |
 
-**Something has to merge, or `publish` ends up waiting forever.** Give each merger its own thread, outside any request or other work that a limit may stop. Two are better than one, since small merges then go on during a large one.
+**Something has to merge, or `publish` ends up waiting forever.** Give each merger its own thread. Two are better than one, since small merges then go on during a large one. If a limit on memory or CPU time stops a merger, another takes its merge over, so keep one outside such limits.
 
 `Index.new` takes two optional settings:
 - **`MergePolicy`.** By default a merge takes 4 to 10 segments, the largest at most 3 times the smallest.

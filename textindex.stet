@@ -17,6 +17,7 @@ import tasks { Notify }
 import ./src/backlog { Backlog, wake }
 import ./src/batch
 import ./src/catalog { Catalog }
+import ./src/leases { Leases }
 import ./src/live_segment { LiveSegment }
 import ./src/merge { Merged }
 import ./src/merge_policy
@@ -51,6 +52,7 @@ pub port type Index {
   current: View,
   throttle: Throttle,
   load: Backlog,
+  leases: Leases = Leases.new(),
   importers_left: Size = 0,
 }
   // What's kept of the catalog's answers is never out of date.
@@ -65,7 +67,7 @@ pub port type Index {
 
   // Mergers are woken when a merge falls due, and when the importers finish.
   claim every method {
-    if (@is_merge_due() and not old @is_merge_due())
+    if (@load.has_merge_due and not old @load.has_merge_due)
         or (old @is_importing() and not @is_importing()) {
       wake(@load.work_signal) called
     }
@@ -134,9 +136,8 @@ pub fn publish(index: port Index, changes: Batch) fails Canceled uses tasks {
   fail Canceled {}
 }
 
-// Does the cheapest merge that's due on this thread, or returns false if there's none. Don't call
-// it where a limit on memory or CPU time may stop it, as in a server's request, since its segments
-// would then stay in the backlog for good.
+// Does the cheapest merge that's due on this thread, or returns false if there's none. If a limit
+// on memory or CPU time stops it, a later call does that merge, once no new one is due.
 pub fn merge_once(index: port Index) -> Bool {
   claim if result { Merged.of called and Merged.carry_deletions called }
 
@@ -164,8 +165,11 @@ fn merge_until(index: port Index, is_done: nonblocking fn() -> Bool) {
     // This is read first, so that a last publish can't slip in between the two tests.
     was_done = is_done()
     if merge_once(index) { continue }
-    if was_done or not work.wait_until(() => index.is_merge_due() or is_done()) { return }
+    if was_done or not work.wait_until(() => index.is_merge_due() or is_done()) { break }
   }
+
+  // An abandoned merge wakes only one merger on each core, which may have been this one.
+  if index.is_merge_due() { wake(work) }
 }
 
 internal fn Index.has_room_for(self, publication: Publication) -> Bool {
@@ -186,13 +190,17 @@ internal fn Index.commit(edit self, publication: Publication) -> Bool uses tasks
   true
 }
 
-internal fn Index.is_merge_due(self) -> Bool { @load.has_merge_due }
+internal fn Index.is_merge_due(self) -> Bool uses tasks {
+  @load.has_merge_due or @leases.has_abandoned()
+}
 
+// New merges go before an abandoned one, which may be too large for this caller's limits too.
 internal fn Index.start_merge(edit self) -> List<LiveSegment>? uses tasks {
-  // A merger that's told of a merge gets one, so it neither spins nor sleeps through its work.
-  claim (result is not none) == old @is_merge_due()
+  // A merger that's told of a new merge gets one, so it neither spins nor sleeps through its work.
+  claim (result is not none) == (old @load.has_merge_due or Leases.take_abandoned returned some(_))
 
-  inputs = try @catalog.start_merge()
+  inputs = @catalog.start_merge() else try @leases.take_abandoned(@catalog.merging)
+  @leases.grant(inputs, @load.work_signal)
   @load.recount(@catalog, @throttle)
   inputs
 }
@@ -202,6 +210,7 @@ internal fn Index.segments_being_merged(self) -> List<LiveSegment> { @catalog.me
 // `merged` still holds the inputs, so they aren't freed under the lock.
 internal fn Index.finish_merge(edit self, edit merged: Merged) uses tasks {
   @catalog.finish_merge(edit merged)
+  @leases.release(merged.inputs)
   @current = @catalog.view()
   @load.recount(@catalog, @throttle)
 }
@@ -211,5 +220,5 @@ internal fn Index.room_and_pause(self) -> (Notify, Duration) { (@load.room_signa
 internal fn Index.signal_of_work(self) -> Notify { @load.work_signal }
 
 spec fn Index.has_nothing_to_merge(self) -> Bool {
-  @catalog.merging.is_empty() and not @is_merge_due()
+  @catalog.merging.is_empty() and not @load.has_merge_due
 }

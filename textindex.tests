@@ -1,3 +1,4 @@
+import sim
 import ./tests/model { Changes, Model, batch_of, expect_same }
 
 locked port Evidence = Index
@@ -96,4 +97,25 @@ test "a merger wakes for new segments, and stops when it's canceled" with Eviden
     },
     () => keep_merging(Evidence),
   )
+}
+
+test "a sleeping merger takes over from one that's stopped, and a waiting importer goes on"
+    with Evidence = Index.new(throttle: Throttle { free_backlog: 3, max_backlog: 4 }) {
+  sim.set_max_delay(0ms)
+  sim.allow_panics(1)
+  for id in 0..4 { put(id, "card") }
+  start = Clock.monotonic()
+  _ = tasks.all(
+    () => {
+      expect tasks.limit_waits(1h, () => put(4, "card")) succeeds
+      expect Clock.monotonic() - start == 10m
+    },
+    () => if tasks.sleep(1m) is :woke { tasks.limit_waits(1h, () => keep_merging(Evidence)) },
+    () => tasks.isolated(() => {
+      _ = Evidence.start_merge()
+      if tasks.sleep(10m) is :woke { panic("stopped in the middle of a merge") }
+    }) catch tasks.StopReport(_) {},
+  )
+
+  expect ids_found("card") == [0, 1, 2, 3, 4] and Evidence.view().segment_count() == 2
 }

@@ -98,9 +98,37 @@ fn check_freeing() {
   check(view.count("slim") == contested_count, "a new view has the revisions")
 }
 
+// The second merger is usually asleep by the time that the first one's limit stops it.
+fn check_stopped_merger() {
+  for quarter in 0..4 {
+    var batch = Batch.new()
+    for id in quarter..400_000 by 4 { batch.put(id, "card w{id}") }
+    textindex.publish(Evidence, batch)
+  }
+
+  Evidence.expect_importers(1)
+  tasks.limit_waits(30s, () => cores.each(3, thread => {
+    if thread == 0 {
+      put_contested_cards("contested")
+      Evidence.importer_finished()
+    } else if thread == 1 {
+      limits = tasks.Limits { memory: 20 << 20 }
+      _ = tasks.isolated(limits, () => textindex.merge_once(Evidence)) catch tasks.StopReport(_) {}
+    } else if tasks.sleep(2ms) is :woke {
+      textindex.merge_while_importing(Evidence)
+    }
+  }))
+
+  check(Evidence.backlog() == 0, "a stopped merge is taken over")
+}
+
 fn main() {
   with Evidence = Index.new(throttle: throttle) {
     check_threads()
     check_freeing()
+  }
+
+  with Evidence = Index.new(throttle: Throttle { free_backlog: 3, max_backlog: 4 }) {
+    check_stopped_merger()
   }
 }

@@ -1,0 +1,49 @@
+// A limit may stop a merger partway, and its merge then has to be finished by another.
+import sim
+import tasks { Limits, StopReport }
+import textindex { Batch, Index }
+
+locked port Evidence = Index
+
+with Evidence = Index.new()
+
+fn put(first_id: Int, count: Int) {
+  var batch = Batch.new()
+  for id in first_id..first_id + count { batch.put(id, "card w{id}") }
+  textindex.publish(Evidence, batch)
+}
+
+fn put_four_large_batches() {
+  for batch in 0..4 { put(1000 * batch, 1000) }
+}
+
+fn stop_a_merge() {
+  sim.allow_panics(1)
+  expect tasks.isolated(
+    limits: Limits { memory: 20_000 },
+    () => textindex.merge_once(Evidence),
+  ) fails StopReport { reason: :memory, .. }
+}
+
+test "the next merger finishes a stopped merge, without what was deleted since" {
+  put_four_large_batches()
+  for _ in 0..each(1, 2) { stop_a_merge() }
+
+  deleted = each(0, 1500, 4000)
+  var batch = Batch.new()
+  for id in 0..deleted { batch.delete(id) }
+  textindex.publish(Evidence, batch)
+
+  expect textindex.merge_once(Evidence) and not textindex.merge_once(Evidence)
+  expect Evidence.backlog() == 0 and Evidence.view().segment_count() == Int(deleted < 4000)
+  expect Evidence.view().search("card").map(card => card.id)
+    == List.filled_by(4000 - deleted, at => deleted + at)
+}
+
+test "a merge that keeps being stopped doesn't hold up smaller ones" {
+  put_four_large_batches()
+  stop_a_merge()
+  for id in 4000..4005 { put(id, 1) }
+  expect textindex.merge_once(Evidence) and Evidence.backlog() == 4
+  expect textindex.merge_once(Evidence) and Evidence.backlog() == 0
+}
