@@ -5,6 +5,8 @@ import ./keys
 import ./lexicon { most_documents }
 import ./postings { Slot, no_slot }
 
+part proofs/ids
+
 const bucket_size = 16
 const ids_per_bucket = 8
 
@@ -17,36 +19,120 @@ pub type Ids {
   lowest: Int,
   highest: Int,
 }
+  claim @by_slot.size <= no_slot and parts_ascend(@by_slot, @by_slot.size)
+  claim every id in @by_slot { @lowest <= id <= @highest }
+  claim is_table_of(@by_slot, @tags, @slots)
 
 // Puts each part's share of the ids in order, and also returns the slot that each id got. They must
 // all be different, and it's quickest if they're in long runs that ascend.
 pub fn arrange(take ids: List<Int>) -> (Ids, List<Slot>) {
-  var slots = List.filled(ids.size, no_slot), spare = List<Keyed>()
-  for base in 0..ids.size by most_documents {
-    edit share = ids[base..].first_items(most_documents)
-    var items = List.filled_by(share.size, at => Keyed { key: keyed.key_of(share[at]), value: at })
-    var bounds: List<Int> = [0]
-    for at in 1..share.size {
-      if share[at] < share[at - 1] { bounds.push(at) }
-    }
+  claim result.0.by_slot.size == ids.size and result.1.size == ids.size
+  claim every at, slot in result.1 { result.0.by_slot.get(slot) == ids[at] }
 
-    bounds.push(share.size)
-    keyed.merge_runs(edit items, edit bounds, edit spare)
-    for place, item in items[..share.size] {
-      share[place] = keyed.number_of(item.key)
-      slots[base + item.value] = Slot(base + place)
-    }
+  // No two ids share a slot, and no slot is left empty.
+  claim result.1.all_distinct(slot => slot)
+  claim every slot in 0..ids.size {
+    any taken in result.1 { taken == slot }
   }
 
+  spec given = ids
+  var slots = List.filled(ids.size, no_slot), spare = List<Keyed>()
+  for base in 0..ids.size by most_documents {
+    spec done = min(base, ids.size)
+
+    invariant base % most_documents == 0 and parts_ascend(ids, done)
+    invariant every at in done..ids.size { ids[at] == given[at] }
+    invariant every at in 0..done { slots[at] < done and ids[slots[at]] == given[at] }
+    invariant every at in 0..done {
+      every other in 0..at { slots[other] != slots[at] }
+    }
+
+    end = min(base + most_documents, ids.size)
+    spec (ids_before, slots_before) = (ids, slots)
+    arrange_part(edit ids[base..end], edit slots[base..end], base, edit spare)
+    prove every at in 0..base { ids[at] == ids_before[at] and slots[at] == slots_before[at] }
+    prove every at in base..end { base <= slots[at] < end and ids[slots[at]] == given[at] }
+  }
+
+  proof pigeonhole_in_range(slots, slot => Int(slot), 0, slots.size)
   (Ids.of(ids), slots)
+}
+
+// `base` is the part's first slot.
+fn arrange_part(edit share: [Int], edit slots: [Slot], base: Size, edit spare: List<Keyed>) {
+  require slots.size == share.size
+
+  claim every later, id in share {
+    every earlier in 0..later { share[earlier] <= id }
+  }
+
+  claim every at, slot in slots { share.get(slot - base) == (old share)[at] }
+  claim slots.all_distinct(slot => slot)
+
+  items = sorted_with_positions(share, edit spare)
+  for place, item in items {
+    invariant every earlier in 0..place {
+      share[earlier] == keyed.number_of(items[earlier].key)
+        and slots[items[earlier].value] == base + earlier
+    }
+
+    share[place] = keyed.number_of(item.key)
+    slots[item.value] = Slot(base + place)
+  }
+
+  prove every at, slot in slots { items.get(slot - base) is some(item) and item.value == at } by {
+    prove has_value(items, at)
+  }
+}
+
+// Returns the ids as keys, in order, each with its position as the value.
+inline fn sorted_with_positions(ids: [Int], edit spare: List<Keyed>) -> List<Keyed> {
+  claim result.size == ids.size and keyed.is_in_order(result, 0, result.size)
+  claim every item in result { ids.get(item.value) == keyed.number_of(item.key) }
+  claim result.all_distinct(item => item.value)
+  claim every at in 0..ids.size { has_value(result, at) } by {
+    pigeonhole_in_range(result, item => item.value, 0, ids.size)
+  }
+
+  var items = List.filled_by(ids.size, at => Keyed { key: keyed.key_of(ids[at]), value: at })
+  var bounds = keyed.find_runs(items)
+  spec unsorted = items
+  keyed.merge_runs(edit items, edit bounds, edit spare)
+  items.truncate(ids.size)
+  proof {
+    permutation_has_same_items(items, unsorted)
+    permutation_distinct(items, unsorted, item => item.value)
+  }
+
+  items
 }
 
 // The ids must already be in order.
 pub simd fn Ids.of(take by_slot: List<Int>) -> Ids {
+  proved require parts_ascend(by_slot, by_slot.size)
+  claim result.by_slot == by_slot
+
   if by_slot.size > no_slot { panic("a segment holds fewer than 2^32 documents") }
   var used = List.filled(by_slot.size / ids_per_bucket + 1, u8(0))
   var tags = List.filled(used.size * bucket_size, u16(0)), slots = List.filled(tags.size, Slot(0))
   for slot, id in by_slot {
+    invariant every bucket, count in used {
+      count <= bucket_size and (count < bucket_size or is_full(tags, bucket))
+    }
+
+    invariant every earlier in 0..slot {
+      (bucket, tag) = bucket_and_tag(by_slot[earlier], used.size)
+      is_full(tags, bucket)
+        or is_listed(
+          tags,
+          slots,
+          bucket * bucket_size,
+          bucket * bucket_size + used[bucket],
+          tag,
+          earlier,
+        )
+    }
+
     (bucket, tag) = bucket_and_tag(id, used.size)
     if used[bucket] == bucket_size { continue }
     tags[bucket * bucket_size + used[bucket]] = tag
@@ -59,6 +145,8 @@ pub simd fn Ids.of(take by_slot: List<Int>) -> Ids {
 }
 
 inline fn bucket_and_tag(id: Int, bucket_count: Size) -> (Int, u16) {
+  claim 0 <= result.0 < max(bucket_count, 1) and result.1 != 0
+
   hash = u64.wrap(id) *% keys.golden_ratio
   (Int(hash.mul_high(u64(bucket_count))), u16.wrap(hash >> 24) | 1)
 }
@@ -72,6 +160,8 @@ pub inline fn Ids.prefetch(self, id: Int) {
 }
 
 pub inline fn Ids.slot_of(self, id: Int) -> Slot? {
+  claim @is_answer(id, result)
+
   (bucket, tag) = bucket_and_tag(id, @tags.size / bucket_size)
   tags = @tags.chunk(bucket, bucket_size)
   matches = masks.bitmask_x16(lane => tags[lane] == tag)
@@ -80,8 +170,18 @@ pub inline fn Ids.slot_of(self, id: Int) -> Slot? {
 }
 
 fn Ids.search(self, id: Int, start: Int, matches: u16) -> Slot? {
+  claim if result is some(slot) { @by_slot.get(slot) == id }
+  claim if result is none and @tags.get(start + bucket_size - 1) != 0 { not @by_slot.has(id) }
+  claim every lane in 0..bucket_size {
+    if result is none and has_bit(matches, lane) { not @leads_to(start + lane, id) }
+  }
+
   var left = u64(matches)
   while left != 0 {
+    invariant every lane in 0..bucket_size {
+      if has_bit(matches, lane) and not has_bit(left, lane) { not @leads_to(start + lane, id) }
+    }
+
     slot = @slots[start + masks.first_set_bit(left)]
     if @by_slot[slot] == id { return slot }
     left = masks.clear_first_set_bit(left)
@@ -89,6 +189,9 @@ fn Ids.search(self, id: Int, start: Int, matches: u16) -> Slot? {
 
   if @tags[start + bucket_size - 1] == 0 { return none }
   for base in 0..@by_slot.size by most_documents {
+    invariant base % most_documents == 0
+      and every slot, other in @by_slot { slot >= base or other != id }
+
     ids = @of_part(base)
     place = ids.partition_point(other => other < id)
     if ids.get(place) == id { return Slot(base + place) }
@@ -99,11 +202,45 @@ fn Ids.search(self, id: Int, start: Int, matches: u16) -> Slot? {
 
 // Returns the slots of those of the ids that are here. The ids must ascend.
 pub simd fn Ids.slots_of(self, ids: [Int]) -> List<Slot> {
+  claim every slot in result { slot < @by_slot.size and ids.has(@by_slot[slot]) }
+  claim if ids.is_sorted() {
+    every id in ids {
+      if @by_slot.has(id) {
+        any slot in result { @by_slot[slot] == id }
+      }
+    }
+  }
+
   from_lowest = ids[ids.partition_point(id => id < @lowest)..]
   var slots = List<Slot>()
-  for id in from_lowest[..from_lowest.partition_point(id => id <= @highest)] {
+  in_range = from_lowest[..from_lowest.partition_point(id => id <= @highest)]
+  prove if ids.is_sorted() {
+    every id in ids {
+      if @by_slot.has(id) { in_range.has(id) }
+    }
+  }
+
+  for at, id in in_range {
+    invariant every slot in slots { slot < @by_slot.size and ids.has(@by_slot[slot]) }
+    invariant every earlier in in_range[..at] {
+      if @by_slot.has(earlier) {
+        any slot in slots { @by_slot[slot] == earlier }
+      }
+    }
+
     if @slot_of(id) is some(slot) { slots.push(slot) }
   }
 
   slots
+}
+
+spec fn Ids.is_answer(self, id: Int, answer: Slot?) -> Bool {
+  if answer is some(slot) { @by_slot.get(slot) == id } else { not @by_slot.has(id) }
+}
+
+// Whether the ids before `end` ascend within each part.
+pub spec fn parts_ascend(ids: [Int], end: Int) -> Bool {
+  end <= ids.size and every later in 0..end {
+    every earlier in later / most_documents * most_documents..later { ids[earlier] <= ids[later] }
+  }
 }

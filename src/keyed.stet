@@ -5,11 +5,36 @@ part proofs/keyed
 pub data Keyed { key: u64 = 0, value: Int = 0 }
 
 // These convert between an Int and a key, and keep their order.
-pub inline fn key_of(number: Int) -> u64 { u64.wrap(number) ^ (1 << 63) }
-pub inline fn number_of(key: u64) -> Int { Int.wrap(key ^ (1 << 63)) }
+pub inline fn key_of(number: Int) -> u64 {
+  claim result == number + (1 << 63)
+
+  u64.wrap(number) ^ (1 << 63)
+}
+
+pub inline fn number_of(key: u64) -> Int {
+  claim key == result + (1 << 63)
+
+  Int.wrap(key ^ (1 << 63))
+}
 
 // Keeps the order of items whose keys are equal.
 pub fn sort(edit items: [Keyed]) { items.sort_by_int(item => number_of(item.key)) }
+
+// Returns the `bounds` for `merge_runs`.
+pub inline fn find_runs(items: [Keyed]) -> List<Int> {
+  claim has_runs(items, result) and result.last() == items.size
+
+  var bounds: List<Int> = [0]
+  for at in 1..items.size {
+    invariant has_runs(items, bounds)
+      and is_in_order(items, bounds[bounds.size - 1], min(at, items.size))
+
+    if items[at].key < items[at - 1].key { bounds.push(at) }
+  }
+
+  bounds.push(items.size)
+  bounds
+}
 
 // Like `sort`, for items that are already in sorted runs. `bounds` has where each run starts, and
 // then where the last ends. It's used up, and `spare` is only scratch space.
