@@ -1,7 +1,7 @@
 // A segment together with its deletions as they stood at one moment.
 import bitset { BitSet }
 import ./postings { Slot }
-import ./segment { Document, Segment }
+import ./segment { Document, Segment, bytes_per_document }
 
 // An index never gives the same number to two segments.
 pub type SegmentNumber = Int
@@ -15,6 +15,9 @@ pub type LiveSegment {
   pub readonly live_count: Size,
   pub readonly live_bytes: Size,
 }
+  // An empty segment is dropped by the first of these, and merges are chosen by the second.
+  claim @live_count == count_live(@deleted, @segment.document_count())
+  claim @live_bytes == bytes_live(@segment, @deleted)
 
 pub fn LiveSegment.new(number: SegmentNumber, take segment: Frozen<Segment>) -> LiveSegment {
   LiveSegment {
@@ -32,7 +35,7 @@ pub fn LiveSegment.with_number(self, number: SegmentNumber) -> LiveSegment {
 
 // Marks these documents as deleted. Some may be already.
 pub fn LiveSegment.delete(edit self, slots: [Slot]) {
-  claim @number == old @number
+  claim @number == old @number and identical(@segment, old @segment)
   claim every slot: Int {
     @deleted.has(slot) == ((old @deleted).has(slot) or any named in slots { named == slot })
   }
@@ -42,6 +45,9 @@ pub fn LiveSegment.delete(edit self, slots: [Slot]) {
 
   var deleted = replace(edit @deleted, Frozen.of(BitSet.new())).into_owned()
   for slot in slots {
+    invariant @live_count == count_live(deleted, @segment.document_count())
+    invariant @live_bytes == bytes_live(@segment, deleted)
+
     if deleted.add(slot) {
       @live_count -= 1
       @live_bytes -= @segment.bytes_of(slot)
@@ -59,4 +65,17 @@ pub inline fn LiveSegment.get(self, id: Int) -> Str? {
 // Returns the live documents, in the order of their slots.
 pub fn LiveSegment.documents(self) -> List<Document> {
   @deleted.complement(@segment.document_count()).iter().map(slot => @segment.document(slot))
+}
+
+// How many of the slots before `end` aren't deleted.
+pub spec fn count_live(deleted: BitSet, end: Int) -> Int {
+  range_list(0, end).count(slot => not deleted.has(slot))
+}
+
+spec fn bytes_live(segment: Segment, deleted: BitSet) -> Int {
+  range_list(0, segment.document_count()).sum(slot => if deleted.has(slot) {
+    0
+  } else {
+    segment.text_at(slot).size + bytes_per_document
+  })
 }

@@ -1,52 +1,132 @@
 // Copies the live documents of several segments into one. That takes no lock, so documents may be
 // deleted from the inputs meanwhile, and those deletions are carried into the result afterward.
 import ./ids
-import ./live_segment { LiveSegment, SegmentNumber }
+import ./live_segment { LiveSegment, SegmentNumber, count_live }
 import ./postings { Slot, no_slot }
-import ./segment { Segment }
+import ./segment { Segment, are_apart }
+
+part proofs/merge
 
 // The catalog numbers the output when it takes it in.
 const unnumbered: SegmentNumber = -1
 
 pub type Merged {
   pub readonly inputs: List<LiveSegment>,  // As they were when deletions were last carried.
-  new_slots: List<List<Slot>>,             // For each input, where each of its documents went.
+  // For each input, where each of its documents went. A request that merges would copy a plain list
+  // while it held the lock.
+  new_slots: Frozen<List<List<Slot>>>,
   pub readonly output: LiveSegment,
 }
   claim @new_slots.size == @inputs.size
     and every at, input in @inputs { stays_deleted(input, @new_slots[at], @output) }
 
+  // No two documents share a slot of the output, and it has no others.
+  claim are_apart(@new_slots)
+  claim every slot in 0..@output.segment.document_count() { is_taken(@new_slots, slot) }
+
 pub fn Merged.of(take inputs: List<LiveSegment>) -> Merged {
-  var segments = List<read Segment>(), survivors = List<Int>()
-  survivors.reserve_exact(inputs.sum(input => input.live_count))
-  for input in inputs {
+  claim identical(result.inputs, inputs) and result.is_faithful()
+
+  survivors = surviving_ids(inputs)
+  spec listed = survivors
+  (arranged, slots) = ids.arrange(survivors)
+  new_slots = share_out(inputs, slots)
+
+  var segments = List<read Segment>()
+  for at, input in inputs {
+    invariant segments.size == at
+      and every earlier in 0..at { identical(segments[earlier], inputs[earlier].segment.value) }
+
     segments.push(input.segment.value)
+  }
+
+  output = LiveSegment.new(unnumbered, Frozen.of(Segment.merge(segments, new_slots, arranged)))
+  prove every at, input in inputs { is_copied(input, new_slots[at], output) }
+  Merged { inputs, new_slots: Frozen.of(new_slots), output }
+}
+
+fn surviving_ids(inputs: [LiveSegment]) -> List<Int> {
+  claim result.size == live_before(inputs, inputs.size)
+  claim every at, input in inputs {
+    lists_ids(result, live_before(inputs, at), input, input.segment.document_count())
+  }
+
+  var survivors = List<Int>()
+  survivors.reserve_exact(inputs.sum(input => input.live_count))
+  for at, input in inputs {
+    invariant survivors.size == live_before(inputs, at)
+    invariant every earlier in 0..at {
+      lists_ids(
+        survivors,
+        live_before(inputs, earlier),
+        inputs[earlier],
+        inputs[earlier].segment.document_count(),
+      )
+    }
+
+    spec before = survivors
     for slot, id in input.segment.ids.by_slot {
+      invariant survivors.size == before.size + count_live(input.deleted, slot)
+      invariant before.is_prefix_of(survivors) and lists_ids(survivors, before.size, input, slot)
+
       if not input.deleted.has(slot) { survivors.push(id) }
     }
   }
 
-  (arranged, slots) = ids.arrange(survivors)
+  survivors
+}
+
+// Takes the new slots of all the survivors, and returns those of each input's documents.
+fn share_out(inputs: [LiveSegment], slots: [Slot]) -> List<List<Slot>> {
+  proved require slots.size == live_before(inputs, inputs.size), slots.all_distinct(slot => slot)
+
+  claim result.size == inputs.size
+  claim every at, input in inputs {
+    is_numbered(input, result[at], slots, live_before(inputs, at))
+  }
+
+  claim are_apart(result)
+  claim every slot in slots { is_taken(result, slot) }
+
   var new_slots = List<List<Slot>>(), first = 0
-  for input in inputs {
-    new_slots.push(number_survivors(input, slots[first..first + input.live_count]))
+  for at, input in inputs {
+    invariant new_slots.size == at and first == live_before(inputs, at) and first <= slots.size
+    invariant every earlier in 0..at {
+      is_numbered(inputs[earlier], new_slots[earlier], slots, live_before(inputs, earlier))
+    }
+
+    invariant every earlier in 0..first { is_taken(new_slots, slots[earlier]) }
+
+    new_slots.push(number_survivors(input, slots, first))
     first += input.live_count
   }
 
-  segment = Frozen.of(Segment.merge(segments, new_slots, arranged))
-  Merged { inputs, new_slots, output: LiveSegment.new(unnumbered, segment) }
+  proof numbering_keeps_apart(inputs, new_slots, slots)
+  new_slots
 }
 
-// Returns the new slot of each of the input's documents, or `no_slot` if it's deleted, given those
-// of the survivors.
-fn number_survivors(input: LiveSegment, slots: [Slot]) -> List<Slot> {
-  claim result.size == input.segment.document_count()
-  claim every slot, new_slot in result {
-    if input.deleted.has(slot) { new_slot == no_slot }
-  }
+// Returns the new slot of each of the input's documents, or `no_slot` if it's deleted, given that
+// those of its survivors begin at `slots[first]`.
+fn number_survivors(input: LiveSegment, slots: [Slot], first: Size) -> List<Slot> {
+  claim is_numbered(input, result, slots, first)
+  claim first + input.live_count <= max(slots.size, first)
+  claim every at in first..first + input.live_count { result.has(slots[at]) }
 
-  var new_slots = List.filled(input.segment.document_count(), no_slot), next = 0
+  var new_slots = List.filled(input.segment.document_count(), no_slot), next = first
   for slot in 0..new_slots.size {
+    invariant next == first + count_live(input.deleted, slot) and next <= max(slots.size, first)
+    invariant every other, new_slot in new_slots {
+      if other >= slot or input.deleted.has(other) {
+        new_slot == no_slot
+      } else {
+        slots.get(first + count_live(input.deleted, other)) == new_slot
+      }
+    }
+
+    invariant every at in first..next {
+      any earlier in 0..slot { new_slots[earlier] == slots[at] }
+    }
+
     if input.deleted.has(slot) { continue }
     new_slots[slot] = slots[next]
     next += 1
@@ -86,5 +166,30 @@ fn deleted_since(before: LiveSegment, now: LiveSegment) -> List<Size> {
 spec fn stays_deleted(input: LiveSegment, new_slots: [Slot], output: LiveSegment) -> Bool {
   every slot, new_slot in new_slots {
     if input.deleted.has(slot) { new_slot == no_slot or output.deleted.has(new_slot) }
+  }
+}
+
+// Whether the output has just the documents that the inputs have.
+pub spec fn Merged.is_faithful(self) -> Bool {
+  every at, input in @inputs { is_copied(input, @new_slots[at], @output) }
+}
+
+// Whether each document is at its new slot, with its id, its text and any deletion. Only one that's
+// deleted may be left out.
+spec fn is_copied(input: LiveSegment, new_slots: [Slot], output: LiveSegment) -> Bool {
+  new_slots.size == input.segment.document_count() and every slot, new_slot in new_slots {
+    if new_slot == no_slot {
+      input.deleted.has(slot)
+    } else {
+      output.segment.ids.by_slot.get(new_slot) == input.segment.ids.by_slot[slot]
+        and output.segment.text_at(new_slot) == input.segment.text_at(slot)
+        and output.deleted.has(new_slot) == input.deleted.has(slot)
+    }
+  }
+}
+
+spec fn is_taken(new_slots: [List<Slot>], slot: Int) -> Bool {
+  any slots in new_slots {
+    any new_slot in slots { new_slot == slot }
   }
 }

@@ -2,6 +2,8 @@
 import ./ids { Ids }
 import ./postings { Postings, Slot, no_slot }
 
+part proofs/segment
+
 // What a document counts for beside its text, to cover its id and its place.
 pub const bytes_per_document = 28
 
@@ -14,10 +16,15 @@ pub type Segment {
   pub readonly bytes: Size,   // The measure of how much there is to copy.
   pub readonly postings: Postings,
 }
+  claim @texts.size == @ids.by_slot.size
+  claim @bytes == @texts.sum(text => text.size + bytes_per_document)
 
 // The ids must ascend. Each gets its position as its slot.
 pub fn Segment.of(take sorted_ids: List<Int>, take texts: List<Frozen<Text>>) -> Segment {
   require sorted_ids.size == texts.size, sorted_ids.is_sorted()
+
+  claim result.ids.by_slot == sorted_ids
+  claim every slot, text in texts { result.text_at(slot) == text.value }
 
   postings = Postings.of(texts.map(text => text.value[..]))
   bytes = texts.sum(text => text.size + bytes_per_document)
@@ -26,24 +33,64 @@ pub fn Segment.of(take sorted_ids: List<Int>, take texts: List<Frozen<Text>>) ->
 
 // `new_slots` is as for `Postings.merge`, and has to agree with `ids`.
 pub fn Segment.merge(inputs: [read Segment], new_slots: [List<Slot>], take ids: Ids) -> Segment {
-  var origins = List.filled(ids.by_slot.size, 0), indexes = List<read Postings>()
-  for at, input in inputs {
-    for slot, new_slot in new_slots[at] {
-      if new_slot != no_slot { origins[new_slot] = (at << 32) + slot }
-    }
+  proved require new_slots.size == inputs.size, are_apart(new_slots)
+  proved require every at, input in inputs { new_slots[at].size == input.document_count() }
 
-    indexes.push(input.postings)
+  claim identical(result.ids, ids)
+  claim every at, input in inputs {
+    every slot, new_slot in new_slots[at] {
+      new_slot == no_slot or result.text_at(new_slot) == input.text_at(slot)
+    }
   }
+
+  origins = origins_of(new_slots, ids.by_slot.size)
 
   // Raising a count waits for memory, while these reads overlap and bring the counts near.
   var texts = List<Frozen<Text>>(), bytes = 0
   texts.reserve_exact(origins.size)
-  for group in origins.chunks(256) {
-    for origin in group { bytes += inputs[origin >> 32].bytes_of(origin & 0xffff_ffff) }
-    for origin in group { texts.push(inputs[origin >> 32].texts[origin & 0xffff_ffff]) }
+  for start in 0..origins.size by 256 {
+    invariant texts.size == min(start, origins.size) and are_from(texts, inputs, origins)
+    invariant bytes
+      == origins[..texts.size].sum(origin => text_from(inputs, origin).size + bytes_per_document)
+
+    end = min(start + 256, origins.size)
+    for at in start..end {
+      invariant bytes
+        == origins[..at].sum(origin => text_from(inputs, origin).size + bytes_per_document)
+
+      bytes += inputs[origins[at] >> 32].bytes_of(origins[at] & 0xffff_ffff)
+    }
+
+    for at in start..end {
+      invariant texts.size == at and are_from(texts, inputs, origins)
+
+      texts.push(inputs[origins[at] >> 32].texts[origins[at] & 0xffff_ffff])
+    }
   }
 
+  var indexes = List<read Postings>()
+  for input in inputs { indexes.push(input.postings) }
   Segment { ids, texts, bytes, postings: Postings.merge(indexes, new_slots) }
+}
+
+// Returns where each new slot's document comes from, as its input above its old slot.
+inline fn origins_of(new_slots: [List<Slot>], size: Size) -> List<Int> {
+  proved require are_apart(new_slots)
+
+  claim result.size == size
+  claim every at, slots in new_slots { points_back(result, slots, at) }
+
+  var origins = List.filled(size, 0)
+  for at, slots in new_slots {
+    for slot, new_slot in slots {
+      invariant every earlier in 0..at { points_back(origins, new_slots[earlier], earlier) }
+      invariant points_back(origins, slots[..slot], at)
+
+      if new_slot != no_slot { origins[new_slot] = (at << 32) + slot }
+    }
+  }
+
+  origins
 }
 
 pub fn Segment.document_count(self) -> Size { @texts.size }
@@ -56,3 +103,21 @@ pub fn Segment.document(self, slot: Int) -> Document {
 
 // One document's share of `bytes`. The word index is taken to grow with the text.
 pub fn Segment.bytes_of(self, slot: Int) -> Size { @texts[slot].size + bytes_per_document }
+
+// `text`, for any number.
+pub spec fn Segment.text_at(self, slot: Int) -> [u8] {
+  if 0 <= slot < @texts.size { @texts[slot].value } else { [] }
+}
+
+// Whether no two documents go to the same slot.
+pub spec fn are_apart(new_slots: [List<Slot>]) -> Bool {
+  every at, slots in new_slots {
+    every other_at, others in new_slots {
+      every slot, new_slot in slots {
+        every other, new_other in others {
+          if new_slot == new_other and new_slot != no_slot { at == other_at and slot == other }
+        }
+      }
+    }
+  }
+}
