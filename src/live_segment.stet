@@ -58,6 +58,9 @@ pub fn LiveSegment.delete(edit self, slots: [Slot]) {
 }
 
 pub inline fn LiveSegment.get(self, id: Int) -> Str? {
+  claim if result is some(text) { @holds(id, text) }
+  claim if result is none and @has_distinct_ids() { not @has(id) }
+
   slot = try @segment.ids.slot_of(id)
   if @deleted.has(slot) { none } else { @segment.text(slot) }
 }
@@ -78,4 +81,40 @@ spec fn bytes_live(segment: Segment, deleted: BitSet) -> Int {
   } else {
     segment.text_at(slot).size + bytes_per_document
   })
+}
+
+// Whether it has a live document with this id.
+pub spec fn LiveSegment.has(self, id: Int) -> Bool {
+  any slot, other in @segment.ids.by_slot { other == id and not @deleted.has(slot) }
+}
+
+// Whether it has a live document with this id and this text.
+pub spec fn LiveSegment.holds(self, id: Int, text: [u8]) -> Bool {
+  any slot, other in @segment.ids.by_slot {
+    other == id and not @deleted.has(slot) and @segment.text_at(slot) == text
+  }
+}
+
+// Whether it's the same segment as `earlier`, perhaps with more deletions.
+pub spec fn LiveSegment.follows(self, earlier: LiveSegment) -> Bool {
+  @number == earlier.number
+    and identical(@segment, earlier.segment)
+    and every slot in 0..@segment.document_count() {
+      @deleted.has(slot) or not earlier.deleted.has(slot)
+    }
+}
+
+// Whether it has no id twice, even among its deleted documents.
+pub spec fn LiveSegment.has_distinct_ids(self) -> Bool {
+  @segment.ids.by_slot.all_distinct(id => id)
+}
+
+// Whether no document has two versions among these segments.
+pub spec fn have_one_version(segments: [LiveSegment]) -> Bool {
+  (every live in segments { live.has_distinct_ids() })
+    and every id: Int { segments.count(live => live.has(id)) <= 1 }
+}
+
+pub spec fn hold(segments: [LiveSegment], id: Int, text: [u8]) -> Bool {
+  any live in segments { live.holds(id, text) }
 }

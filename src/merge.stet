@@ -1,7 +1,7 @@
 // Copies the live documents of several segments into one. That takes no lock, so documents may be
 // deleted from the inputs meanwhile, and those deletions are carried into the result afterward.
 import ./ids
-import ./live_segment { LiveSegment, SegmentNumber, count_live }
+import ./live_segment { LiveSegment, SegmentNumber, count_live, have_one_version, hold }
 import ./postings { Slot, no_slot }
 import ./segment { Segment, are_apart }
 
@@ -26,6 +26,9 @@ pub type Merged {
 
 pub fn Merged.of(take inputs: List<LiveSegment>) -> Merged {
   claim identical(result.inputs, inputs) and result.is_faithful()
+  claim if have_one_version(inputs) { result.output.has_distinct_ids() } by {
+    no_id_is_repeated(result)
+  }
 
   survivors = surviving_ids(inputs)
   spec listed = survivors
@@ -138,12 +141,20 @@ fn number_survivors(input: LiveSegment, slots: [Slot], first: Size) -> List<Slot
 // Deletes from the output each document that has since been deleted from an input. `current` is the
 // index's segments as they are now, which must still include every input.
 pub fn Merged.carry_deletions(edit self, current: [LiveSegment]) {
+  spec is_sound = (old self).is_faithful() and (old self).is_behind(current)
+
   claim @inputs.size == old @inputs.size and @new_slots == old @new_slots
   claim every at, input in @inputs {
     input.number == (old @inputs)[at].number and any now in current { identical(input, now) }
   }
 
+  claim if is_sound { @is_faithful() }
+  claim identical(@output.segment, old @output.segment)
+
   for at in 0..@inputs.size {
+    invariant if is_sound { @is_faithful() }
+    invariant every later in at..@inputs.size { identical(@inputs[later], (old @inputs)[later]) }
+
     now = current.first_where(live => live.number == @inputs[at].number)
       else panic("a segment stays in the catalog until its merge ends")
     @output.delete(deleted_since(@inputs[at], now).map(slot => @new_slots[at][slot]))
@@ -191,5 +202,32 @@ spec fn is_copied(input: LiveSegment, new_slots: [Slot], output: LiveSegment) ->
 spec fn is_taken(new_slots: [List<Slot>], slot: Int) -> Bool {
   any slots in new_slots {
     any new_slot in slots { new_slot == slot }
+  }
+}
+
+// Whether the inputs are in `current` as they were, or with more deletions.
+pub spec fn Merged.is_behind(self, current: [LiveSegment]) -> Bool {
+  every input in @inputs {
+    every now in current { now.number != input.number or now.follows(input) }
+  }
+}
+
+// A merge loses no document, and brings none back.
+pub proof fn output_has_just_the_inputs_documents(merged: Merged) {
+  require merged.is_faithful()
+
+  claim every id: Int {
+    merged.output.has(id) == any input in merged.inputs { input.has(id) }
+  }
+
+  claim every id: Int, text: Text {
+    merged.output.holds(id, text) == hold(merged.inputs, id, text)
+  }
+
+  prove every slot, id in merged.output.segment.ids.by_slot {
+    merged.output.deleted.has(slot) or hold(merged.inputs, id, merged.output.segment.text_at(slot))
+  } by {
+    (at, old_slot) = origin(merged, slot)
+    prove merged.inputs[at].holds(id, merged.inputs[at].segment.text_at(old_slot))
   }
 }

@@ -62,3 +62,43 @@ proof fn numbering_keeps_apart(inputs: [LiveSegment], new_slots: [List<Slot>], s
     count_live_grows(inputs[a], j, i)
   }
 }
+
+// The input and the slot that one of the output's documents came from.
+spec fn origin(merged: Merged, slot: Int) -> (Int, Int) {
+  claim if 0 <= slot < merged.output.segment.document_count() {
+    merged.new_slots.get(result.0) is some(slots)
+      and slots.get(result.1) is some(new_slot)
+      and new_slot == slot
+  }
+
+  at = merged.new_slots.find_where(slots => any new_slot in slots { new_slot == slot })
+    else return (0, 0)
+  (at, merged.new_slots[at].find_where(new_slot => new_slot == slot) else 0)
+}
+
+proof fn no_id_is_repeated(merged: Merged) {
+  require merged.is_faithful(), have_one_version(merged.inputs)
+  require every slot in 0..merged.output.segment.document_count() {
+    not merged.output.deleted.has(slot)
+  }
+
+  claim merged.output.has_distinct_ids()
+
+  prove every a, one in merged.inputs {
+    every b, other in merged.inputs {
+      every id: Int { a == b or not (one.has(id) and other.has(id)) }
+    }
+  }
+
+  output_ids = merged.output.segment.ids.by_slot
+  prove every x in 0..output_ids.size {
+    every y in 0..x { output_ids[x] != output_ids[y] }
+  } by {
+    (a, i) = origin(merged, x)
+    (b, j) = origin(merged, y)
+    prove merged.inputs[a].segment.ids.by_slot[i] == output_ids[x]
+      and merged.inputs[a].has(output_ids[x])
+    prove merged.inputs[b].segment.ids.by_slot[j] == output_ids[y]
+      and merged.inputs[b].has(output_ids[y])
+  }
+}
