@@ -202,14 +202,7 @@ fn Ids.search(self, id: Int, start: Int, matches: u16) -> Slot? {
 
 // Returns the slots of those of the ids that are here. The ids must ascend.
 pub simd fn Ids.slots_of(self, ids: [Int]) -> List<Slot> {
-  claim every slot in result { slot < @by_slot.size and ids.has(@by_slot[slot]) }
-  claim if ids.is_sorted() {
-    every id in ids {
-      if @by_slot.has(id) {
-        any slot in result { @by_slot[slot] == id }
-      }
-    }
-  }
+  claim if ids.is_sorted() { @are_slots_of(ids, result) }
 
   from_lowest = ids[ids.partition_point(id => id < @lowest)..]
   var slots = List<Slot>()
@@ -242,5 +235,12 @@ spec fn Ids.is_answer(self, id: Int, answer: Slot?) -> Bool {
 pub spec fn parts_ascend(ids: [Int], end: Int) -> Bool {
   end <= ids.size and every later in 0..end {
     every earlier in later / most_documents * most_documents..later { ids[earlier] <= ids[later] }
+  }
+}
+
+// Whether each of the slots has one of the ids, and each id that's here is at one of the slots.
+pub spec fn Ids.are_slots_of(self, ids: [Int], slots: [Slot]) -> Bool {
+  (every slot in slots { slot < @by_slot.size and ids.has(@by_slot[slot]) }) and every id in ids {
+    not @by_slot.has(id) or any slot in slots { @by_slot[slot] == id }
   }
 }
