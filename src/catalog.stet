@@ -1,10 +1,12 @@
 // The current set of segments. Each method is one step under the index's lock, so none of them
 // reads a document's text or builds a segment.
-import ./live_segment { LiveSegment, SegmentNumber }
+import ./live_segment { LiveSegment, SegmentNumber, have_one_version, hold, versions }
 import ./merge { Merged }
 import ./merge_policy { MergePolicy }
 import ./publication { Publication }
 import ./view { View }
+
+part proofs/catalog
 
 // A merge moves its inputs from `idle` to `merging`, where they're still searched and deleted from.
 // They never move back, so no segment joins two merges.
@@ -30,6 +32,9 @@ pub type Catalog {
     }
   }
 
+  // A segment's documents never change, and no deletion is undone.
+  claim every method { @follows(old self) }
+
 pub fn Catalog.new(policy: MergePolicy) -> Catalog { Catalog { policy } }
 
 pub spec fn Catalog.segments(self) -> [LiveSegment] { @idle + @merging }
@@ -42,14 +47,36 @@ pub fn Catalog.view(self) -> View { View.of(Frozen.of(@idle + @merging)) }
 
 // Deletes the older versions and adds the new ones in one step, so no view has both or neither.
 pub fn Catalog.publish(edit self, publication: Publication) {
+  spec is_sound = have_one_version((old self).segments()) and (old self).is_known_to(publication)
+
+  claim if is_sound { have_one_version(@segments()) }
+  claim if is_sound {
+    every id: Int, text: Text {
+      hold(@segments(), id, text)
+        == if publication.touches(id) {
+          publication.puts(id, text)
+        } else {
+          hold((old self).segments(), id, text)
+        }
+    }
+  }
+
   delete_older_versions(edit @merging, publication)
   delete_older_versions(edit @idle, publication)
   if publication.segment is some(segment) {
-    @idle.push(LiveSegment.new(@next_number, segment))
+    added = LiveSegment.new(@next_number, segment)
+    prove every id: Int { publication.touches(id) or not added.has(id) }
+    @idle.push(added)
     @next_number += 1
   }
 
+  proof joined_segments(old @idle, old @merging)
+  prove if is_sound {
+    every id: Int { versions(@idle, id) + versions(@merging, id) <= 1 }
+  }
+
   drop_empty_and_sort(edit @idle)
+  proof joined_segments(@idle, @merging)
 }
 
 // Sets aside the inputs of the cheapest merge and returns them, or none if no merge is due.
@@ -61,6 +88,8 @@ pub fn Catalog.start_merge(edit self) -> List<LiveSegment>? {
   }
 
   claim (result is not none) == (old @count_mergeable() > 0)
+  claim is_permutation(@segments(), (old self).segments())
+  claim identical(@merging[..], old @merging + (result else []))
 
   claim if result is some(inputs) {
     every number: SegmentNumber {
@@ -77,6 +106,8 @@ pub fn Catalog.start_merge(edit self) -> List<LiveSegment>? {
 
 // Replaces a merge's inputs with its result.
 pub fn Catalog.finish_merge(edit self, edit merged: Merged) {
+  spec is_sound = have_one_version((old self).segments()) and (old self).can_finish(old merged)
+
   // The result has the deletions of its inputs as they stand now, and not as the merger last saw
   // them.
   claim every input in merged.inputs {
@@ -87,15 +118,29 @@ pub fn Catalog.finish_merge(edit self, edit merged: Merged) {
     if live.number == old @next_number { identical(live.deleted, merged.output.deleted) }
   }
 
+  claim if is_sound { have_one_version(@segments()) }
+  claim if is_sound { @has_the_documents_of(old self) }
+
   prove every live in @idle {
     times_listed(@idle, live.number) > 0 and live.number < @next_number
   }
 
   merged.carry_deletions(@merging)
+  prove if is_sound { merged.is_faithful() }
+  remove_inputs(edit @merging, merged)
   @idle.push(merged.output.with_number(@next_number))
   @next_number += 1
-  @merging.retain(live => not merged.inputs.any(input => input.number == live.number))
+  proof joined_segments(old @idle, old @merging)
+  prove if is_sound {
+    every id: Int { versions(@idle, id) + versions(@merging, id) <= 1 }
+  }
+
+  prove every id: Int, text: Text {
+    hold(@idle, id, text) == (hold(old @idle, id, text) or merged.output.holds(id, text))
+  }
+
   drop_empty_and_sort(edit @idle)
+  proof joined_segments(@idle, @merging)
 }
 
 // Returns how many segments are being merged or could be.
@@ -110,7 +155,52 @@ fn delete_older_versions(edit segments: List<LiveSegment>, publication: Publicat
     times_listed(segments, number) == times_listed(old segments, number)
   }
 
+  claim segments.size == old segments.size
+    and every at, live in segments { live.follows((old segments)[at]) }
+  claim every at, before in old segments { is_revised(segments[at], before, publication) }
+  claim if every live in old segments {
+    publication.is_right_about(live) and live.has_distinct_ids()
+  } {
+    (every id: Int {
+      versions(segments, id) == if publication.touches(id) { 0 } else { versions(old segments, id) }
+    })
+      and every id: Int, text: Text {
+        hold(segments, id, text) == (hold(old segments, id, text) and not publication.touches(id))
+      }
+  }
+
   for edit live in segments { publication.delete_older_versions(edit live) }
+}
+
+fn remove_inputs(edit segments: List<LiveSegment>, merged: Merged) {
+  proved require every number: SegmentNumber { times_listed(segments, number) <= 1 }
+  proved require every input in merged.inputs {
+    any live in segments { identical(input, live) }
+  }
+
+  claim every live in segments {
+    any before in old segments { identical(live, before) }
+  }
+
+  claim every number: SegmentNumber {
+    times_listed(segments, number) <= times_listed(old segments, number)
+  }
+
+  claim if merged.is_faithful() {
+    every id: Int {
+      versions(segments, id) + Int(merged.output.has(id)) <= versions(old segments, id)
+    }
+  }
+
+  claim if merged.is_faithful() {
+    every id: Int, text: Text {
+      hold(old segments, id, text) == (hold(segments, id, text) or merged.output.holds(id, text))
+    }
+  }
+
+  proof numbers_differ(segments)
+  proof if merged.is_faithful() { merge.output_has_just_the_inputs_documents(merged) }
+  segments.retain(live => not merged.inputs.any(input => input.number == live.number))
 }
 
 fn drop_empty_and_sort(edit segments: List<LiveSegment>) {
@@ -123,10 +213,45 @@ fn drop_empty_and_sort(edit segments: List<LiveSegment>) {
     times_listed(segments, number) <= times_listed(old segments, number)
   }
 
+  claim every id: Int { versions(segments, id) <= versions(old segments, id) }
+  claim every id: Int, text: Text { hold(segments, id, text) == hold(old segments, id, text) }
+
   segments.retain(live => live.live_count > 0)
   segments.sort_by(live => live.live_bytes)
 }
 
 spec fn times_listed(segments: [LiveSegment], number: Int) -> Int {
   segments.count(live => live.number == number)
+}
+
+// Whether each segment is new since `earlier`, or else was there with no deletion that it now
+// lacks.
+pub spec fn Catalog.follows(self, earlier: Catalog) -> Bool {
+  @next_number >= earlier.next_number and every live in @segments() {
+    live.number >= earlier.next_number or any before in earlier.segments() { live.follows(before) }
+  }
+}
+
+pub spec fn Catalog.has_the_documents_of(self, other: Catalog) -> Bool {
+  every id: Int, text: Text {
+    hold(@segments(), id, text) == hold(other.segments(), id, text)
+  }
+}
+
+// Whether all that an importer learned by looking ahead is true of this catalog.
+pub spec fn Catalog.is_known_to(self, publication: Publication) -> Bool {
+  publication.first_unseen <= @next_number
+    and every live in @segments() { publication.is_right_about(live) }
+}
+
+// Whether these could have been taken from this catalog, now or earlier.
+pub spec fn Catalog.once_had(self, taken: [LiveSegment]) -> Bool {
+  every before in taken {
+    before.number < @next_number
+      and every live in @segments() { live.number != before.number or live.follows(before) }
+  }
+}
+
+pub spec fn Catalog.can_finish(self, merged: Merged) -> Bool {
+  merged.is_faithful() and merged.output.has_distinct_ids() and @once_had(merged.inputs)
 }

@@ -112,7 +112,11 @@ pub spec fn LiveSegment.has_distinct_ids(self) -> Bool {
 // Whether no document has two versions among these segments.
 pub spec fn have_one_version(segments: [LiveSegment]) -> Bool {
   (every live in segments { live.has_distinct_ids() })
-    and every id: Int { segments.count(live => live.has(id)) <= 1 }
+    and every id: Int { versions(segments, id) <= 1 }
+}
+
+pub spec fn versions(segments: [LiveSegment], id: Int) -> Int {
+  segments.count(live => live.has(id))
 }
 
 pub spec fn hold(segments: [LiveSegment], id: Int, text: [u8]) -> Bool {
