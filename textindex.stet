@@ -18,7 +18,7 @@ import ./src/backlog { Backlog, wake }
 import ./src/batch
 import ./src/catalog { Catalog }
 import ./src/leases { Leases }
-import ./src/live_segment { LiveSegment }
+import ./src/live_segment { LiveSegment, have_one_version }
 import ./src/merge { Merged }
 import ./src/merge_policy
 import ./src/plan { Plan }
@@ -59,6 +59,11 @@ pub port type Index {
   claim @catalog.is_shown_by(@current)
   claim @load.size == @catalog.backlog()
   claim @load.has_merge_due == (@catalog.count_mergeable() > 0)
+
+  // Only these two change the segments, and proved.stet covers their steps in any order.
+  claim every method except [commit, finish_merge] {
+    is_permutation(@catalog.segments(), (old @catalog).segments())
+  }
 
   // Nothing is indexed, copied or searched while the index is being changed.
   claim every method {
@@ -182,6 +187,11 @@ internal fn Index.has_room_for(self, publication: Publication) -> Bool {
 internal fn Index.commit(edit self, publication: Publication) -> Bool uses tasks {
   claim result == (publication.segment is none or old @catalog.backlog() < @throttle.max_backlog)
   claim if not result { identical(self, old self) }
+  claim if result
+      and have_one_version((old @catalog).segments())
+      and (old @catalog).is_known_to(publication) {
+    have_one_version(@catalog.segments()) and @catalog.has_published(publication, old @catalog)
+  }
 
   if not @has_room_for(publication) { return false }
   @catalog.publish(publication)
@@ -209,6 +219,10 @@ internal fn Index.segments_being_merged(self) -> List<LiveSegment> { @catalog.me
 
 // `merged` still holds the inputs, so they aren't freed under the lock.
 internal fn Index.finish_merge(edit self, edit merged: Merged) uses tasks {
+  claim if have_one_version((old @catalog).segments()) and (old @catalog).can_finish(old merged) {
+    have_one_version(@catalog.segments()) and @catalog.has_the_documents_of(old @catalog)
+  }
+
   @catalog.finish_merge(edit merged)
   @leases.release(merged.inputs)
   @current = @catalog.view()

@@ -3,7 +3,7 @@
 import ./live_segment { LiveSegment, SegmentNumber, have_one_version, hold, versions }
 import ./merge { Merged }
 import ./merge_policy { MergePolicy }
-import ./publication { Publication }
+import ./publication { Publication, foresees }
 import ./view { View }
 
 part proofs/catalog
@@ -18,10 +18,10 @@ pub type Catalog {
 }
   // No segment is listed twice, and the numbers that haven't been given out aren't in use.
   claim every number: SegmentNumber {
-    times_listed(@idle, number) + times_listed(@merging, number) <= Int(number < @next_number)
+    times_listed(@idle, number) + times_listed(@merging, number) <= Int(0 <= number < @next_number)
   }
 
-  claim @idle.is_sorted_by(live => live.live_bytes)
+  claim @next_number >= 0 and @idle.is_sorted_by(live => live.live_bytes)
 
   // Only a new segment can become idle.
   claim every method {
@@ -49,16 +49,8 @@ pub fn Catalog.view(self) -> View { View.of(Frozen.of(@idle + @merging)) }
 pub fn Catalog.publish(edit self, publication: Publication) {
   spec is_sound = have_one_version((old self).segments()) and (old self).is_known_to(publication)
 
-  claim if is_sound { have_one_version(@segments()) }
   claim if is_sound {
-    every id: Int, text: Text {
-      hold(@segments(), id, text)
-        == if publication.touches(id) {
-          publication.puts(id, text)
-        } else {
-          hold((old self).segments(), id, text)
-        }
-    }
+    have_one_version(@segments()) and @has_published(publication, old self)
   }
 
   delete_older_versions(edit @merging, publication)
@@ -118,8 +110,9 @@ pub fn Catalog.finish_merge(edit self, edit merged: Merged) {
     if live.number == old @next_number { identical(live.deleted, merged.output.deleted) }
   }
 
-  claim if is_sound { have_one_version(@segments()) }
-  claim if is_sound { @has_the_documents_of(old self) }
+  claim if is_sound {
+    have_one_version(@segments()) and @has_the_documents_of(old self)
+  }
 
   prove every live in @idle {
     times_listed(@idle, live.number) > 0 and live.number < @next_number
@@ -232,6 +225,17 @@ pub spec fn Catalog.follows(self, earlier: Catalog) -> Bool {
   }
 }
 
+pub spec fn Catalog.has_published(self, publication: Publication, earlier: Catalog) -> Bool {
+  every id: Int, text: Text {
+    hold(@segments(), id, text)
+      == if publication.touches(id) {
+        publication.puts(id, text)
+      } else {
+        hold(earlier.segments(), id, text)
+      }
+  }
+}
+
 pub spec fn Catalog.has_the_documents_of(self, other: Catalog) -> Bool {
   every id: Int, text: Text {
     hold(@segments(), id, text) == hold(other.segments(), id, text)
@@ -254,4 +258,37 @@ pub spec fn Catalog.once_had(self, taken: [LiveSegment]) -> Bool {
 
 pub spec fn Catalog.can_finish(self, merged: Merged) -> Bool {
   merged.is_faithful() and merged.output.has_distinct_ids() and @once_had(merged.inputs)
+}
+
+// Whether the view could have been taken of this catalog, now or earlier.
+pub spec fn Catalog.once_showed(self, view: View) -> Bool {
+  (every seen in view.live_segments() { seen.number < @next_number })
+    and every live in @segments() { foresees(view.live_segments(), live) }
+}
+
+pub proof fn has_its_own_segments(catalog: Catalog) {
+  claim catalog.once_had(catalog.merging)
+  claim every live in catalog.segments() { live.number >= 0 }
+  claim every view: View { catalog.once_showed(view) or not catalog.is_shown_by(view) }
+
+  numbers_differ(catalog.segments())
+  prove every live in catalog.segments() {
+    times_listed(catalog.segments(), live.number) > 0 and 0 <= live.number < catalog.next_number
+  }
+}
+
+pub proof fn what_threads_hold_stays_fit(earlier: Catalog, later: Catalog) {
+  require later.follows(earlier)
+
+  claim every view: View {
+    if earlier.once_showed(view) { later.once_showed(view) }
+  }
+
+  claim every ready: Publication {
+    if earlier.is_known_to(ready) { later.is_known_to(ready) }
+  }
+
+  claim every merged: Merged {
+    if earlier.can_finish(merged) { later.can_finish(merged) }
+  }
 }

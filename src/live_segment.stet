@@ -122,3 +122,17 @@ pub spec fn versions(segments: [LiveSegment], id: Int) -> Int {
 pub spec fn hold(segments: [LiveSegment], id: Int, text: [u8]) -> Bool {
   any live in segments { live.holds(id, text) }
 }
+
+pub proof fn one_version_has_one_text(segments: [LiveSegment], id: Int) {
+  claim every text: Text, other: Text {
+    if have_one_version(segments) and hold(segments, id, text) and hold(segments, id, other) {
+      text == other
+    }
+  }
+
+  prove every at, live in segments {
+    every earlier in 0..at {
+      if live.has(id) and segments[earlier].has(id) { versions(segments, id) >= 2 }
+    }
+  }
+}

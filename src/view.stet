@@ -1,5 +1,5 @@
 // What a search reads: the whole index as it stood at one moment.
-import ./live_segment { LiveSegment }
+import ./live_segment { LiveSegment, have_one_version, hold }
 import ./query { terms }
 import ./search
 import ./segment { Document }
@@ -26,6 +26,11 @@ pub fn View.count(self, query: Str) -> Int { search.count(@segments, terms(query
 
 // Returns the text of the document with this id.
 pub simd fn View.get(self, id: Int) -> Str? {
+  claim if @has_one_version() {
+    every text: Text { (result == text) == @holds(id, text) }
+  }
+
+  proof live_segment.one_version_has_one_text(@segments, id)
   for live in @segments { live.segment.ids.prefetch(id) }
   for live in @segments {
     if live.get(id) is some(text) { return text }
@@ -45,3 +50,9 @@ pub fn View.documents(self) -> List<Document> {
 pub fn View.document_count(self) -> Int { @segments.sum(live => live.live_count) }
 
 pub fn View.segment_count(self) -> Size { @segments.size }
+
+// Whether the view has a document with this id and this text.
+pub spec fn View.holds(self, id: Int, text: [u8]) -> Bool { hold(@segments, id, text) }
+
+// Whether it has no two documents with the same id.
+pub spec fn View.has_one_version(self) -> Bool { have_one_version(@segments) }

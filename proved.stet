@@ -1,0 +1,100 @@
+// Proves that a view has just the last version of each document that was published, whatever order
+// the threads take their steps in. Each method here is one step of `publish` or `merge_once`, and
+// calls the real code. It's only here for its proofs, and the package's users can't import it.
+import ./src/batch { Batch, puts, touches }
+import ./src/catalog { Catalog }
+import ./src/live_segment { SegmentNumber, have_one_version, hold }
+import ./src/merge { Merged }
+import ./src/merge_policy { MergePolicy }
+import ./src/publication { Publication }
+import ./src/view { View }
+
+// Whether the last of these batches to put or delete the id put this text.
+spec fn is_latest(batches: [Batch], id: Int, text: [u8]) -> Bool {
+  last = batches.last() else return false
+  if touches(last, id) {
+    puts(last, id, text)
+  } else {
+    is_latest(batches[..batches.size - 1], id, text)
+  }
+}
+
+// A catalog, and all that any number of threads are holding between their turns with its lock.
+pub type Threads {
+  catalog: Catalog,
+  published: List<Batch> = [],
+  views: List<View> = [],
+  importers: List<Importer> = [],
+  mergers: List<Merged> = [],
+}
+  claim have_one_version(@catalog.segments())
+  claim every id: Int, text: Text {
+    hold(@catalog.segments(), id, text) == is_latest(@published, id, text)
+  }
+
+  // However long a thread is delayed, what it holds is still fit for its next step.
+  claim every held in @views { @catalog.once_showed(held) }
+  claim every importer in @importers { @catalog.is_known_to(importer.ready) }
+  claim every merged in @mergers { @catalog.can_finish(merged) }
+
+type Importer { changes: Batch, ready: Publication }
+  claim @ready.is_made_from(@changes)
+
+// A search sees one version of each document: the last that was published. So one that was deleted
+// or revised never comes back, and no other is lost.
+pub proof fn a_view_has_just_the_latest_versions(threads: Threads, shown: View) {
+  require threads.catalog.is_shown_by(shown)
+
+  claim shown.has_one_version()
+  claim every id: Int, text: Text {
+    shown.holds(id, text) == is_latest(threads.published, id, text)
+  }
+}
+
+pub fn Threads.new(policy: MergePolicy) -> Threads { Threads { catalog: Catalog.new(policy) } }
+
+pub fn Threads.take_view(edit self) {
+  proof catalog.has_its_own_segments(@catalog)
+  @views.push(@catalog.view())
+}
+
+pub fn Threads.prepare(edit self, changes: Batch) {
+  proof catalog.has_its_own_segments(@catalog)
+  @importers.push(Importer { changes, ready: Publication.of(changes) })
+}
+
+// The view may be of any age.
+pub fn Threads.look_ahead(edit self, importer: Size, held: Size) {
+  @importers[importer].ready.look_ahead(@views[held])
+}
+
+pub fn Threads.commit(edit self, importer: Size) {
+  done = @importers.remove(importer)
+  @catalog.publish(done.ready)
+  @published.push(done.changes)
+  proof catalog.what_threads_hold_stays_fit(old @catalog, @catalog)
+}
+
+pub fn Threads.start_merge(edit self) {
+  _ = @catalog.start_merge()
+  proof catalog.what_threads_hold_stays_fit(old @catalog, @catalog)
+}
+
+// Any choice of inputs will do, so this covers a merge that's taken over as well as a new one.
+pub fn Threads.copy_segments(edit self, numbers: [SegmentNumber]) {
+  inputs = @catalog.merging.filter(live => numbers.has(live.number))
+  prove have_one_version(inputs)
+  proof catalog.has_its_own_segments(@catalog)
+  @mergers.push(Merged.of(inputs))
+}
+
+pub fn Threads.carry_deletions(edit self, merger: Size) {
+  proof catalog.has_its_own_segments(@catalog)
+  @mergers[merger].carry_deletions(@catalog.merging)
+}
+
+pub fn Threads.finish_merge(edit self, merger: Size) {
+  var merged = @mergers.remove(merger)
+  @catalog.finish_merge(edit merged)
+  proof catalog.what_threads_hold_stays_fit(old @catalog, @catalog)
+}
