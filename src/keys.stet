@@ -5,6 +5,8 @@ import masks
 import text_search
 import ./words
 
+part proofs/keys
+
 // Keys are spread evenly over this range, and none is zero.
 pub type Key = u64
 
@@ -198,15 +200,24 @@ simd fn Splitter.find_group(edit self, start: Int, end: Int) -> (Int, Int) {
   (count, base)
 }
 
-// Takes the 16 codes from the start of a word, and returns its key, or zero if it's long. A letter
-// needs only five bits, so four more fit in the spare bits of the first eight.
+// Takes the 16 codes from the start of a word, and returns its key, or zero if it's long.
 inline fn key_of(first: u64, second: u64) -> Key {
+  claim if is_one_word(first, second) { result == pack(first, second) *% golden_ratio }
+
   head = first & before_gap(first)
   tail = if gaps(first) == 0 { second & before_gap(second) } else { 0 }
+  prove if is_one_word(first, second) { head == first and tail == second } by bits
+  pack(head, tail) *% golden_ratio
+}
+
+// A letter needs only five bits, so four more fit in the spare bits of the first eight.
+inline fn pack(head: u64, tail: u64) -> u64 {
+  claim if are_codes(head | tail) and result != 0 { head_of(result) == head } by bits
+  claim if are_codes(head | tail) and result != 0 { tail_of(result) == tail } by bits
+
   spread = ((tail & 0x0707_0707) <<% 5) | ((tail & 0x1818_1818) <<% 34) | (1 << 63)
   misfits = (tail & ~0x1f1f_1f1f) | (head & 0x2020_2020_2020_2020)
-  packed = if tail == 0 { head } else if misfits == 0 { head | spread } else { 0 }
-  packed *% golden_ratio
+  if tail == 0 { head } else if misfits == 0 { head | spread } else { 0 }
 }
 
 // The lowest bit that's set is the top bit of the first gap.
@@ -236,13 +247,37 @@ simd fn Splitter.spell(edit self, start: Int) {
 
 // Returns the key of a word that's already folded, or none if it's long.
 pub fn short_key(word: [u8]) -> Key? {
+  claim if result is some(key) { is_key_of(word, key) }
+
   if word.size > 12 { return none }
   var codes = [gap; 16]
   for at, byte in word {
+    invariant every place in 0..16 { codes[place] == code_at(word[..at], place) }
+    invariant every earlier in word[..at] { earlier is 'a'..='z' | '0'..='9' }
+
     if byte is not 'a'..='z' | '0'..='9' { return none }
     codes[at] = code(byte)
   }
 
+  prove codes.load_le64(0) == eight_codes(word, 0) and codes.load_le64(8) == eight_codes(word, 8)
+  proof codes_are_one_word(word)
   key = key_of(codes.load_le64(0), codes.load_le64(8))
   if key == 0 { none } else { key }
+}
+
+pub proof fn different_short_words_have_different_keys(word: [u8], other: [u8]) {
+  claim if short_key(word) is some(key) and short_key(other) == key { word == other }
+
+  if short_key(word) is some(key) and short_key(other) == key {
+    mixing_loses_nothing(
+      pack(eight_codes(word, 0), eight_codes(word, 8)),
+      pack(eight_codes(other, 0), eight_codes(other, 8)),
+    )
+    prove eight_codes(word, 0) == eight_codes(other, 0)
+      and eight_codes(word, 8) == eight_codes(other, 8)
+    codes_are_one_word(word)
+    codes_are_one_word(other)
+    prove every at in 0..16 { code_at(word, at) == code_at(other, at) }
+    prove every at in 0..13 { word.get(at) == other.get(at) }
+  }
 }
