@@ -13,9 +13,10 @@ test "a word is found in just the documents that have it" (documents: Documents)
   table = Buckets.of(documents.size, all)
   for word in 0..256 {
     expect table.has(u64(word) *% keys.golden_ratio) == documents.any(words => words.has(u8(word)))
-    var found = List<Int>()
-    bitmaps.each_place(table.find(u64(word) *% keys.golden_ratio), place => found.push(place))
-    expect found == List.filled_by(documents.size, n => n).filter(n => documents[n].has(u8(word)))
+    var found = List<Place>()
+    bitmaps.append_places(table.find(u64(word) *% keys.golden_ratio), 0, edit found)
+    expect found
+      == List.filled_by(documents.size, n => Place(n)).filter(n => documents[n].has(u8(word)))
   }
 }
 

@@ -245,6 +245,6 @@ inline fn append_marked(edit merged: Lexicon, key: Key, edit marks: [u8], common
     merged.words.push(Keyed { key, value: extent(merged.places.size, count) })
   }
 
-  bitmaps.each_place(merged.bitmaps[offset..], place => merged.places.push(place))
+  bitmaps.append_places(merged.bitmaps[offset..], 0, edit merged.places)
   merged.bitmaps.truncate(offset)
 }

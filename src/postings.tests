@@ -48,7 +48,7 @@ fn ShortWords.lexicon(self) -> Lexicon {
 
 fn places_in(row: Row) -> List<Place> {
   var places = row.list.sorted()
-  bitmaps.each_place(row.bitmap, place => places.push(place))
+  bitmaps.append_places(row.bitmap, 0, edit places)
   expect places.size == row.count
   places
 }
