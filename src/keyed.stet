@@ -18,7 +18,11 @@ pub inline fn number_of(key: u64) -> Int {
 }
 
 // Keeps the order of items whose keys are equal.
-pub fn sort(edit items: [Keyed]) { items.sort_by_int(item => number_of(item.key)) }
+pub fn sort(edit items: [Keyed]) {
+  claim is_in_order(items, 0, items.size) and is_permutation(items, old items)
+
+  items.sort_by_int(item => number_of(item.key))
+}
 
 // Returns the `bounds` for `merge_runs`.
 pub inline fn find_runs(items: [Keyed]) -> List<Int> {

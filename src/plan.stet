@@ -19,6 +19,7 @@ type Evidence = rows(Int, Int) | found(Found)
 
 pub simd fn Plan.new(segments: [LiveSegment], terms: [Term]) -> Plan {
   from segments
+  claim every scope in result.scopes { scope.is_part_of(segments) }
 
   var plan = Plan {}, part_count = 0
   if terms.is_empty() { return plan }
@@ -35,6 +36,8 @@ pub simd fn Plan.new(segments: [LiveSegment], terms: [Term]) -> Plan {
   plan.rows.reserve(part_count * min(terms.size, 8))
   for segment, live in segments {
     for number, each_part in live.segment.postings.parts {
+      invariant every scope in plan.scopes { scope.is_part_of(segments) }
+
       looked_up = match each_part.short {
         :many(short) => add_rows(edit plan.rows, short, each_part.long, terms)
         :few(short) => find_in_buckets(short, each_part.long, terms)
@@ -116,4 +119,37 @@ fn find_in_buckets(short: Buckets, long: LongWords, terms: [Term]) -> Evidence? 
   }
 
   :found(shared)
+}
+
+pub spec fn Scope.is_part_of(self, segments: [LiveSegment]) -> Bool {
+  segments.get(@segment) is some(live) and @is_in(live)
+}
+
+pub spec fn Scope.is_in(self, live: LiveSegment) -> Bool {
+  0 <= @segment and 0 <= @base and @ids.size <= most_documents and every place, id in @ids {
+    live.segment.ids.by_slot.get(@base + place) == id
+      and every earlier in 0..place { @ids[earlier] <= id }
+  }
+}
+
+// Whether the word index says that the document at this place has every word.
+pub spec fn Plan.is_match(self, scope: Scope, place: Int) -> Bool {
+  match scope.evidence {
+    :rows(start, end) =>
+      0 <= start <= end <= @rows.size and intersection.is_in_all(@rows[start..end], place)
+    :found(bits) => bitmaps.holds(bits, place)
+  }
+}
+
+pub spec fn Plan.is_ready(self) -> Bool {
+  every scope in @scopes { @is_ready_for(scope) }
+}
+
+// Whether the word index gave rows that an intersection can take.
+pub spec fn Plan.is_ready_for(self, scope: Scope) -> Bool {
+  match scope.evidence {
+    :rows(start, end) =>
+      0 <= start <= end <= @rows.size and intersection.are_ready(@rows[start..end], scope.ids.size)
+    :found(_) => true
+  }
 }

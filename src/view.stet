@@ -17,6 +17,9 @@ internal fn View.live_segments(self) -> [LiveSegment] { @segments.value }
 // is much quicker for common words, pass a `limit`, and the last page's last id as `after`.
 pub fn View.search(self, query: Str, limit: Size? = none, after: Int? = none) -> List<Document> {
   from self
+  claim every document in result { @holds(document.id, document.text) }
+  claim result.is_sorted_by(document => document.id)
+  claim if limit is some(most) { result.size <= most }
 
   search.page(@segments, terms(query), limit else @document_count(), after)
 }
