@@ -62,6 +62,14 @@ pub inline fn Lexicon.prefetch(self, key: Key) {
 }
 
 pub inline fn Lexicon.find(self, key: Key) -> Row? {
+  claim if result is some(row) {
+    any word in @words { word.key == key and row == @row(word.value) }
+  }
+
+  claim if result is none and keyed.is_in_order(@words, 0, @words.size) {
+    every word in @words { word.key != key }
+  }
+
   word = try @words.get(@position(key))
   if word.key == key { @row(word.value) } else { none }
 }

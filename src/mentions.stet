@@ -43,3 +43,12 @@ pub fn Mentions.add(edit self, others: Mentions, renumbering: Renumbering) {
     @keys.push(others.keys[at])
   }
 }
+
+// Whether the document at this place uses the word.
+pub spec fn Mentions.has(self, key: Key, place: Place) -> Bool {
+  any at in 0..@keys.size { @is_at(at, key, place) }
+}
+
+pub spec fn Mentions.is_at(self, at: Int, key: Key, place: Place) -> Bool {
+  @keys.get(at) == key and @places.get(at) == place
+}
