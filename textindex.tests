@@ -99,22 +99,31 @@ test "a merger wakes for new segments, and stops when it's canceled" with Eviden
   )
 }
 
+fn stop_a_merge_after(delay: Duration) {
+  tasks.isolated(() => {
+    _ = Evidence.start_merge()
+    if tasks.sleep(delay) is :woke { panic("stopped in the middle of a merge") }
+  }) catch tasks.StopReport(_) {}
+}
+
 test "a sleeping merger takes over from one that's stopped, and a waiting importer goes on"
     with Evidence = Index.new(throttle: Throttle { free_backlog: 3, max_backlog: 4 }) {
   sim.set_max_delay(0ms)
   sim.allow_panics(1)
   for id in 0..4 { put(id, "card") }
+  other_start = each(1m, 3m, 1h)
   start = Clock.monotonic()
   _ = tasks.all(
     () => {
       expect tasks.limit_waits(1h, () => put(4, "card")) succeeds
       expect Clock.monotonic() - start == 10m
     },
-    () => if tasks.sleep(1m) is :woke { tasks.limit_waits(1h, () => keep_merging(Evidence)) },
-    () => tasks.isolated(() => {
-      _ = Evidence.start_merge()
-      if tasks.sleep(10m) is :woke { panic("stopped in the middle of a merge") }
-    }) catch tasks.StopReport(_) {},
+    () => if tasks.sleep(2m) is :woke { tasks.limit_waits(1h, () => keep_merging(Evidence)) },
+    // The wake may go to this other merger, which is canceled at that moment.
+    () => tasks.race(
+      () => stop_a_merge_after(10m),
+      () => if tasks.sleep(other_start) is :woke { keep_merging(Evidence) },
+    ),
   )
 
   expect ids_found("card") == [0, 1, 2, 3, 4] and Evidence.view().segment_count() == 2

@@ -28,6 +28,14 @@ pub fn Leases.has_abandoned(self) -> Bool { @held.any(lease => lease.holder.has_
 
 // Ends the oldest lease whose holder was stopped, and returns its inputs as they are now.
 pub fn Leases.take_abandoned(edit self, merging: [LiveSegment]) -> List<LiveSegment>? {
+  // It takes the segments of one merge and no others, and nobody can take them again.
+  claim if result is some(inputs) {
+    any at, lease in old @held {
+      identical(inputs, merging.filter(live => lease.inputs.has(live.number)))
+        and identical(@held[..], (old @held).without(at))
+    }
+  }
+
   lease = @held.remove(try @held.find_where(held => held.holder.has_ended()))
   merging.filter(live => lease.inputs.has(live.number))
 }

@@ -42,6 +42,7 @@ pub fn Publication.of(changes: Batch) -> Publication {
 // given.
 pub fn Publication.look_ahead(edit self, take view: View) {
   claim every live in view.live_segments() { @has_seen(live) }
+  claim @last_view is some(held) and identical(held, view)
   claim identical(@segment, old @segment) and @changed_ids == old @changed_ids
   claim @first_unseen == old @first_unseen
     or any live in view.live_segments() { @first_unseen == live.number + 1 }

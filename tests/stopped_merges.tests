@@ -1,4 +1,5 @@
 // A limit may stop a merger partway, and its merge then has to be finished by another.
+import cores
 import sim
 import tasks { Limits, StopReport }
 import textindex { Batch, Index }
@@ -46,4 +47,28 @@ test "a merge that keeps being stopped doesn't hold up smaller ones" {
   for id in 4000..4005 { put(id, 1) }
   expect textindex.merge_once(Evidence) and Evidence.backlog() == 4
   expect textindex.merge_once(Evidence) and Evidence.backlog() == 0
+}
+
+test "two stopped merges are taken over one by one, each with its own segments" {
+  for round in 0..2 {
+    for batch in 0..4 { put(4000 * round + 1000 * batch, 1000) }
+    expect Evidence.backlog() == 4 * round + 4
+    stop_a_merge()
+  }
+
+  expect textindex.merge_once(Evidence) and Evidence.view().segment_count() == 5
+  expect textindex.merge_once(Evidence) and Evidence.view().segment_count() == 2
+}
+
+test "a merge that a request finished isn't done again once that request has ended" {
+  put_four_large_batches()
+  expect tasks.isolated(() => textindex.merge_once(Evidence))
+  expect not textindex.merge_once(Evidence) and Evidence.view().count("card") == 4000
+}
+
+test "only one of several mergers takes a stopped merge over" {
+  for batch in 0..4 { put(100 * batch, 100) }
+  stop_a_merge()
+  did_merge = simulate(() => cores.map([0, 1, 2], _ => textindex.merge_once(Evidence)))
+  expect did_merge.count(did => did) == 1 and Evidence.view().count("card") == 400
 }
