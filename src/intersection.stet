@@ -20,6 +20,11 @@ pub fn Finder.new() -> Finder { Finder {} }
 
 // Puts the lists before the bitmaps, and the rarest of each first.
 pub inline fn sort(edit rows: [Row]) {
+  claim is_permutation(rows, old rows)
+  claim if every row in rows { 0 <= row.count <= most_documents } {
+    every row in rows { row.list.is_empty() or not rows[0].list.is_empty() }
+  }
+
   rows.sort_by(row => row.count + (Int(row.list.is_empty()) << 32))
 }
 

@@ -57,7 +57,20 @@ fn text_of(document: [Word]) -> Text { document.map(word => word.text).join(" ")
 
 fn indexed(documents: [List<Word>]) -> Postings {
   texts = documents.map(document => text_of(document))
-  Postings.of(texts.map(text => text[..]))
+  well_formed(Postings.of(texts.map(text => text[..])))
+}
+
+// The proofs of lookups, intersections and pages take all of this for granted.
+fn well_formed(take postings: Postings) -> Postings {
+  for (size, rows) in contents(postings) {
+    for at, (key, places) in rows {
+      expect at == 0 or rows[at - 1].0 < key
+      expect places.max() is some(last) and last < size
+      expect every later in 1..places.size { places[later - 1] < places[later] }
+    }
+  }
+
+  postings
 }
 
 test "a query matches the documents that have all of its words" (
@@ -115,7 +128,7 @@ fn contents(postings: Postings) -> List<(Int, List<(u64, List<Place>)>)> {
 fn merged(inputs: [Postings], new_slots: [List<Slot>]) -> Postings {
   var borrowed = List<read Postings>()
   for input in inputs { borrowed.push(input) }
-  Postings.merge(borrowed, new_slots)
+  well_formed(Postings.merge(borrowed, new_slots))
 }
 
 test "a merge may cut one part in two, or end just at a part's end" {
@@ -167,6 +180,19 @@ test "words keep their documents as they become common and then rare" {
       expected = List.filled_by(texts.size, n => Slot(n)).filter(slot => texts[slot].contains(name))
       expect index.matching([name]) == expected
     }
+  }
+}
+
+test "a common word may be left with two documents, one or none" {
+  half = lexicon_merge.least_size_for_bitmaps / 2
+  inputs = [Word.tax, :a].map(word => indexed(List.filled(half, [word])))
+  common = merged(inputs, List.filled_by(2, at => List.filled_by(half, n => Slot(half * at + n))))
+  expect not common.parts[0].short.lexicon().bitmaps.is_empty()
+
+  for left in 0..3 {
+    new_slots =
+      List.filled_by(2 * half, n => if n < half - left { no_slot } else { Slot(n - half + left) })
+    expect merged([common], [new_slots]).matching(["tax"]) == List.filled_by(left, n => Slot(n))
   }
 }
 
