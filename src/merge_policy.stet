@@ -48,6 +48,13 @@ internal fn MergePolicy.count_mergeable(self, sizes: [Size]) -> Size {
     a_merge_needs_a_run(self, sizes)
   }
 
+  // So once merging has caught up, sizes grow geometrically, and there can only be a few.
+  claim if result == 0 {
+    every start in 0..sizes.size - @min_segments + 1 {
+      sizes[start + @min_segments - 1] > sizes[start] * @max_size_ratio
+    }
+  }
+
   var count = 0, counted_to = 0
   for start in 0..sizes.size - @min_segments + 1 {
     invariant 0 <= counted_to <= min(sizes.size, start + @min_segments - 1)
