@@ -10,11 +10,10 @@ part proofs/merge
 // The catalog numbers the output when it takes it in.
 const unnumbered: SegmentNumber = -1
 
+// The lists are frozen, since a request that merges would copy plain ones while it held the lock.
 pub type Merged {
-  pub readonly inputs: List<LiveSegment>,  // As they were when deletions were last carried.
-  // For each input, where each of its documents went. A request that merges would copy a plain list
-  // while it held the lock.
-  new_slots: Frozen<List<List<Slot>>>,
+  pub readonly inputs: Frozen<List<LiveSegment>>,  // As they were when deletions were last carried.
+  new_slots: Frozen<List<List<Slot>>>,             // Where each input's documents went.
   pub readonly output: LiveSegment,
 }
   claim @new_slots.size == @inputs.size
@@ -25,7 +24,7 @@ pub type Merged {
   claim every slot in 0..@output.segment.document_count() { is_taken(@new_slots, slot) }
 
 pub fn Merged.of(take inputs: List<LiveSegment>) -> Merged {
-  claim identical(result.inputs, inputs) and result.is_faithful()
+  claim identical(result.inputs.value, inputs) and result.is_faithful()
   claim if have_one_version(inputs) { result.output.has_distinct_ids() } by {
     no_id_is_repeated(result)
   }
@@ -45,7 +44,7 @@ pub fn Merged.of(take inputs: List<LiveSegment>) -> Merged {
 
   output = LiveSegment.new(unnumbered, Frozen.of(Segment.merge(segments, new_slots, arranged)))
   prove every at, input in inputs { is_copied(input, new_slots[at], output) }
-  Merged { inputs, new_slots: Frozen.of(new_slots), output }
+  Merged { inputs: Frozen.of(inputs), new_slots: Frozen.of(new_slots), output }
 }
 
 fn surviving_ids(inputs: [LiveSegment]) -> List<Int> {
@@ -158,7 +157,7 @@ pub fn Merged.carry_deletions(edit self, current: [LiveSegment]) {
     now = current.first_where(live => live.number == @inputs[at].number)
       else panic("a segment stays in the catalog until its merge ends")
     @output.delete(deleted_since(@inputs[at], now).map(slot => @new_slots[at][slot]))
-    @inputs[at] = now
+    @inputs.edit_value(all => all[at] = now)
   }
 }
 
