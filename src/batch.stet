@@ -66,7 +66,11 @@ inline fn in_order(batch: Batch) -> List<(Int, read Frozen<Text>?)> {
   changes.reserve_exact(batch.size())
   for id, change in batch.changes {
     invariant changes.all_distinct(((listed, _)) => listed)
+
+    // Just the entries that have been visited are listed.
     invariant every listed in changes { is_in(batch, listed) and not _rest.has(listed.0) }
+
+    // None of them is missed.
     invariant every other, _ in batch.changes {
       _rest.has(other) or any listed in changes { listed.0 == other }
     }

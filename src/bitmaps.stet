@@ -29,11 +29,6 @@ pub inline fn append_places(bitmap: [u64], base: Int, edit out: List<Place>) {
   }
 
   for at, bits in bitmap {
-    invariant every place: Place {
-      out.count_of(place)
-        == (old out).count_of(place) + Int(holds(bitmap, place - base) and place - base < 64 * at)
-    }
-
     var left = bits
     while left != 0 {
       invariant every bit in 0..64 { has_bit(bits, bit) or not has_bit(left, bit) }

@@ -71,6 +71,7 @@ inline fn bucket_starts(keys: [Key], shift: Shift) -> List<u16> {
 
   var bounds = List.filled((1 << (64 - shift)) + 2, u16(0))
   for done, key in keys {
+    // Each bucket's count is kept two places on, so the running total below gives the next start.
     invariant every at, count in bounds { count == count_in(keys, shift, at - 2, done) }
 
     bounds[Int(key >> shift) + 2] += 1

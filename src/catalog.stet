@@ -119,21 +119,14 @@ pub fn Catalog.finish_merge(edit self, edit merged: Merged) {
   }
 
   merged.carry_deletions(@merging)
-  prove if is_sound { merged.is_faithful() }
   remove_inputs(edit @merging, merged)
   @idle.push(merged.output.with_number(@next_number))
   @next_number += 1
-  proof joined_segments(old @idle, old @merging)
   prove if is_sound {
     every id: Int { versions(@idle, id) + versions(@merging, id) <= 1 }
   }
 
-  prove every id: Int, text: Text {
-    hold(@idle, id, text) == (hold(old @idle, id, text) or merged.output.holds(id, text))
-  }
-
   drop_empty_and_sort(edit @idle)
-  proof joined_segments(@idle, @merging)
 }
 
 // Returns how many segments are being merged or could be.

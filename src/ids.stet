@@ -48,10 +48,7 @@ pub fn arrange(take ids: List<Int>) -> (Ids, List<Slot>) {
     }
 
     end = min(base + most_documents, ids.size)
-    spec (ids_before, slots_before) = (ids, slots)
     arrange_part(edit ids[base..end], edit slots[base..end], base, edit spare)
-    prove every at in 0..base { ids[at] == ids_before[at] and slots[at] == slots_before[at] }
-    prove every at in base..end { base <= slots[at] < end and ids[slots[at]] == given[at] }
   }
 
   proof pigeonhole_in_range(slots, slot => Int(slot), 0, slots.size)
@@ -80,9 +77,7 @@ fn arrange_part(edit share: [Int], edit slots: [Slot], base: Size, edit spare: L
     slots[item.value] = Slot(base + place)
   }
 
-  prove every at, slot in slots { items.get(slot - base) is some(item) and item.value == at } by {
-    prove has_value(items, at)
-  }
+  prove every at, slot in slots { items.get(slot - base) is some(item) and item.value == at }
 }
 
 // Returns the ids as keys, in order, each with its position as the value.
@@ -90,20 +85,12 @@ inline fn sorted_with_positions(ids: [Int], edit spare: List<Keyed>) -> List<Key
   claim result.size == ids.size and keyed.is_in_order(result, 0, result.size)
   claim every item in result { ids.get(item.value) == keyed.number_of(item.key) }
   claim result.all_distinct(item => item.value)
-  claim every at in 0..ids.size { has_value(result, at) } by {
-    pigeonhole_in_range(result, item => item.value, 0, ids.size)
-  }
+  claim every at in 0..ids.size { has_value(result, at) }
 
   var items = List.filled_by(ids.size, at => Keyed { key: keyed.key_of(ids[at]), value: at })
   var bounds = keyed.find_runs(items)
-  spec unsorted = items
   keyed.merge_runs(edit items, edit bounds, edit spare)
   items.truncate(ids.size)
-  proof {
-    permutation_has_same_items(items, unsorted)
-    permutation_distinct(items, unsorted, item => item.value)
-  }
-
   items
 }
 

@@ -56,13 +56,7 @@ pub fn merge_runs(edit items: List<Keyed>, edit bounds: List<Int>, edit spare: L
       has_runs(items, bounds) and bounds.last() == size and size <= spare.size
     }
 
-    invariant if had_runs { is_permutation(items[..size], (old items)[..size]) }
-
     merge_pairs(items, edit bounds, edit spare)
-    proof if had_runs {
-      permutation_transitive(spare[..size], items[..size], (old items)[..size])
-    }
-
     swap(edit items, edit spare)
   }
 }
@@ -93,10 +87,6 @@ inline fn merge_pairs(items: [Keyed], edit bounds: List<Int>, edit out: [Keyed])
 
     (start, middle, end) = (bounds[2 * pair], bounds[2 * pair + 1], bounds[min(2 * pair + 2, runs)])
     spec before = out
-    prove if had_runs {
-      is_in_order(items, start, middle) and is_in_order(items, middle, end)
-    }
-
     merge_two(items[start..end], middle - start, edit out[start..end])
     proof if had_runs {
       prove out[..start] == before[..start] and is_in_order(out, start, end)
@@ -108,7 +98,6 @@ inline fn merge_pairs(items: [Keyed], edit bounds: List<Int>, edit out: [Keyed])
 
   bounds[pairs] = bounds[runs]
   bounds.truncate(pairs + 1)
-  prove every at, bound in bounds { bound == pair_start(old bounds, at) }
 }
 
 // Merges items[..middle] and items[middle..]. No branch depends on a key, so each step waits for

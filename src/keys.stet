@@ -273,8 +273,6 @@ pub proof fn different_short_words_have_different_keys(word: [u8], other: [u8]) 
       pack(eight_codes(word, 0), eight_codes(word, 8)),
       pack(eight_codes(other, 0), eight_codes(other, 8)),
     )
-    prove eight_codes(word, 0) == eight_codes(other, 0)
-      and eight_codes(word, 8) == eight_codes(other, 8)
     codes_are_one_word(word)
     codes_are_one_word(other)
     prove every at in 0..16 { code_at(word, at) == code_at(other, at) }

@@ -93,6 +93,8 @@ fn share_out(inputs: [LiveSegment], slots: [Slot]) -> List<List<Slot>> {
   var new_slots = List<List<Slot>>(), first = 0
   for at, input in inputs {
     invariant new_slots.size == at and first == live_before(inputs, at) and first <= slots.size
+
+    // Each input takes the next stretch of the slots.
     invariant every earlier in 0..at {
       is_numbered(inputs[earlier], new_slots[earlier], slots, live_before(inputs, earlier))
     }

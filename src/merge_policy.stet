@@ -67,7 +67,6 @@ internal fn MergePolicy.count_mergeable(self, sizes: [Size]) -> Size {
     end = start + @min_segments
     if @are_similar(sizes[start], sizes[end - 1]) {
       spec first_new = max(start, counted_to)
-      prove @starts_a_run(sizes, start)
       prove range_list(counted_to, first_new).count(at => @is_in_a_run(sizes, at)) == 0
       prove range_list(first_new, end).count(at => @is_in_a_run(sizes, at)) == end - first_new
       count += end - max(start, counted_to)
@@ -162,5 +161,5 @@ pub proof fn no_merge_is_cheaper(
   neighbors = sizes[picks[0]..picks[0] + picks.size]
   prove every i in 0..picks.size { neighbors[i] <= picked[i] }
   prove neighbors.sum() <= picked.sum()
-  prove policy.allows(neighbors)
+  prove policy.allows(neighbors)  // So `cheapest` has tried them.
 }

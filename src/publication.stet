@@ -56,8 +56,6 @@ pub fn Publication.look_ahead(edit self, take view: View) {
   spec seen = view.live_segments()
   for at, live in view.live_segments() {
     invariant @first_unseen >= first_unseen and (old @older_versions).is_prefix_of(@older_versions)
-    invariant @first_unseen == first_unseen
-      or any earlier in seen { @first_unseen == earlier.number + 1 }
     invariant every position, older in @older_versions {
       position < old @older_versions.size
         or (older.number >= first_unseen and any earlier in seen {

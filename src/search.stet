@@ -58,11 +58,6 @@ fn page_by_plan(segments: [LiveSegment], plan: Plan, limit: Size, after: Int?) -
     0
   })
 
-  prove every at, scope in plan.scopes {
-    starts[at] >= 0
-      and every place, id in scope.ids { is_after(id, after) == (place >= starts[at]) }
-  }
-
   // Once the page is full, a part needs only its ids below the page's last. So the part that has
   // the most low ids goes first.
   var best = 0, best_id = Int.max_value(), hits = Hits { limit }
@@ -87,12 +82,6 @@ fn page_by_plan(segments: [LiveSegment], plan: Plan, limit: Size, after: Int?) -
     at = swapped(turn, best)
     scope = plan.scopes[at]
     hits.add_scope(plan, segments[scope.segment], scope, starts[at])
-  }
-
-  prove every at, scope in plan.scopes {
-    swapped(at, best) < starts.size
-      and (covers_part(hits, plan, segments[scope.segment], scope, starts[at])
-        or not plan.is_ready())
   }
 
   hits.trim()
@@ -212,7 +201,6 @@ simd fn Hits.add_part(edit self, live: LiveSegment, scope: Scope, rows: [Row], s
   }
 
   proof hits_add_up(old @found, scope, taken)
-  prove @adds_to(old self, live, scope, if is_ready { start } else { 0 })
   prove every place: Place {
     if is_ready
         and start <= place < size
@@ -287,7 +275,6 @@ fn Hits.trim(edit self) {
   }
 
   keyed.sort(edit @found)
-  prove every id: Int { count_up_to(@found, id) == count_up_to(old @found, id) }
   proof keeping_the_lowest(@found, @limit)
   @found.truncate(@limit)
   if @found.size == @limit { @highest_wanted = keyed.number_of(@found[@limit - 1].key) }

@@ -39,9 +39,6 @@ proof fn targets_differ(keys: [Key], shift: Shift, earlier: Int, later: Int) {
   target_is_in_its_bucket(keys, shift, earlier)
   target_is_in_its_bucket(keys, shift, later)
   prove count_in(keys, shift, one, earlier) < count_in(keys, shift, one, later)
-  prove if one < other {
-    count_below(keys, shift, one + 1) <= count_below(keys, shift, other)
-  }
 
   prove if other < one {
     count_below(keys, shift, other + 1) <= count_below(keys, shift, one)

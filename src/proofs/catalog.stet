@@ -31,6 +31,5 @@ proof fn numbers_differ(segments: [LiveSegment]) {
   } by {
     prove times_listed(segments[..later], live.number) >= 1
       and times_listed(segments[later..], live.number) >= 1
-    prove times_listed(segments, live.number) >= 2
   }
 }

@@ -119,6 +119,4 @@ proof fn permutations_join(a: [Keyed], b: [Keyed], middle: Int, end: Int) {
   require is_permutation(a[..middle], b[..middle]), is_permutation(a[middle..end], b[middle..end])
 
   claim is_permutation(a[..end], b[..end])
-
-  prove a[..end] == a[..middle] + a[middle..end] and b[..end] == b[..middle] + b[middle..end]
 }

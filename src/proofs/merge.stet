@@ -55,11 +55,8 @@ proof fn numbering_keeps_apart(inputs: [LiveSegment], new_slots: [List<Slot>], s
     }
   } by {
     live_before_grows(inputs, a, b)
-    live_before_grows(inputs, b, a)
     count_live_grows(inputs[a], i, one.size)
-    count_live_grows(inputs[b], j, other.size)
     count_live_grows(inputs[a], i, j)
-    count_live_grows(inputs[a], j, i)
   }
 }
 
