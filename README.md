@@ -77,16 +77,38 @@ Reading a card by id takes about 0.5 µs. Publishing 1,000 cards holds the lock 
 - **A part's word index suits its size.** A few documents get hash buckets (buckets.stet). More get a lexicon of sorted keys, with two bytes for each document that has a word, or a bitmap if the word is common (lexicon.stet).
 
 ## What's proved
-- No segment joins two merges. A merge takes only idle segments, and those never become idle again.
-- Of all the sets of idle segments that the policy allows, the merge that starts copies least per segment removed, and a merger that asks gets one if there's any. Measuring the segments' sizes is only tested.
-- When a merge ends, each document that has been deleted from its inputs is either marked as left out, or deleted at its new place in the result. That the documents are copied to those places is only tested.
-- The throttle's pause is zero up to the free backlog, never shrinks as the backlog grows, and never passes its limit.
+The numbers are those of the rules in NOTES.md. The proofs are about calls that return. Indexes and sums that the compiler couldn't prove safe are checked at run time.
+
+**One version of each document (1, 2).**
+- A view has just the last published version of each document. None is lost, and none that was deleted or revised comes back. That holds for any number of importers and mergers, in any order of their steps, however old the views that an importer looked ahead in (proved.stet). That `publish` and `merge_once` take just those steps, with the batch that you gave, is only tested.
+- A merge puts each surviving id and text in a slot of its own, and carries over just the deletions that were made meanwhile.
+- `view.get` returns the view's version of a document, and none only if it has none.
+
+**Searches.**
+- `view.search` returns only documents that the view has, with their text, in order of id and within the limit.
+- Two different short words never share a key.
+- Hash buckets find just the documents that they were given for a word. A lexicon finds a word's row, if its words are in order.
+- An intersection has just the documents that are in all of its rows. A page starts after the id that it's given, and leaves out such a document only if that's deleted or the page is full without it. These assume that the rows list only their part's documents, once each, with lists before bitmaps.
+- That's where these proofs stop. That a search passes on the right rows for its words, from every part, is only tested.
+
+**Merges (4, 5).**
+- No segment joins two merges. A new merge takes only idle segments, and those never become idle again. A merge that's taken over gets only the segments that were recorded for it. Keeping that record, and telling that its merger was stopped, are only tested.
+- Of all the sets of idle segments that the policy allows, the merge that starts copies least per segment removed, counting just the documents that aren't deleted. The index starts one if it's asked and there's any.
+
+**Throttling (6).**
+- The backlog that importers and mergers go by is never out of date, and it counts idle segments just when a merge can start. With no merge due or under way, an importer has room and no pause.
+- When no merge is due, fewer than `min_segments` idle segments are of similar size.
+- A change that makes a merge due, or ends the importing, sends the mergers a wake. One that makes room or ends the pause sends the importers one. That they then go on is only tested.
+- The pause is zero up to the free backlog, never shrinks as the backlog grows, and never passes its limit. No importer adds a segment while the backlog is full.
+
+**Brief publishing (7).**
+- No method of `Index`, which is what holds the lock, indexes a batch or copies segments. None that changes the index searches it. No claim would stop a new read-only method from searching.
+- `publish` looks ahead, and doesn't repeat a lookup under the lock in a segment that it has seen. That it has seen the latest segments by then is only tested.
 
 ## What's only tested
-- A search finds the right documents, one version of each, and a view never changes. The index is compared with a plain map over generated orders of publishing and merging, on generated and real text, and with over 300,000 cards. These rules are checked again on simulated and real threads.
-- The shortcuts for finding words agree with the plain rule in src/words.stet, and different words are never confused.
-- A segment's memory stays while a view holds it, and goes afterward. That rests on Stet's reference counts.
-- The backlog is counted rightly, segments stay few, pauses grow in small steps, and waiting importers and mergers wake up.
+- A search finds just the documents that have its words, and lists each once. The same goes for `count` and `documents`. The index is compared with a plain map over generated orders of publishing and merging, on generated and real text, and with over 300,000 cards, and again on simulated and real threads.
+- The shortcuts for finding words agree with the plain rule in src/words.stet, and different long words are never confused.
+- Building and merging word indexes keeps each word's documents, in the form that the proofs above assume.
+- A view never changes, and a segment's memory stays while a view holds it and goes afterward (3). That rests on Stet's frozen values and reference counts.
+- Segments stay few during an import, pauses grow in small steps, and a merge that a limit stopped is finished by another merger.
 - The times above are only measured.
-
-Indexes and sums that the compiler couldn't prove safe are checked at run time.

@@ -124,6 +124,7 @@ pub fn Index.is_importing(self) -> Bool { @importers_left > 0 }
 // has fallen behind it pauses first, and at the throttle's `max_backlog` it waits for a merge, so
 // some other thread has to be merging by then. A batch that only deletes is never held up.
 pub fn publish(index: port Index, changes: Batch) fails Canceled uses tasks {
+  // Otherwise every id would be looked up under the lock.
   claim if succeeds { Publication.look_ahead called }
 
   var publication = Publication.of(changes)

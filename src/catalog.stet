@@ -49,6 +49,8 @@ pub fn Catalog.view(self) -> View { View.of(Frozen.of(@idle + @merging)) }
 pub fn Catalog.publish(edit self, publication: Publication) {
   spec is_sound = have_one_version((old self).segments()) and (old self).is_known_to(publication)
 
+  // The batch's changes show, and no other document is touched. proved.stet shows that the
+  // condition always holds.
   claim if is_sound {
     have_one_version(@segments()) and @has_published(publication, old self)
   }
@@ -110,6 +112,7 @@ pub fn Catalog.finish_merge(edit self, edit merged: Merged) {
     if live.number == old @next_number { identical(live.deleted, merged.output.deleted) }
   }
 
+  // No document is lost, and none comes back.
   claim if is_sound {
     have_one_version(@segments()) and @has_the_documents_of(old self)
   }

@@ -46,6 +46,8 @@ pub fn Publication.look_ahead(edit self, take view: View) {
   claim identical(@segment, old @segment) and @changed_ids == old @changed_ids
   claim @first_unseen == old @first_unseen
     or any live in view.live_segments() { @first_unseen == live.number + 1 }
+
+  // What it learns stays true of any segment that the index has later.
   claim every later: LiveSegment {
     if (old self).is_right_about(later) and foresees(view.live_segments(), later) {
       @is_right_about(later)
@@ -82,6 +84,7 @@ pub fn Publication.look_ahead(edit self, take view: View) {
 
 // Deletes from a segment each document that the batch revises or deletes.
 pub fn Publication.delete_older_versions(self, edit live: LiveSegment) {
+  // Looking ahead spares the lock a lookup, and doesn't change what's deleted.
   claim if @has_seen(old live) { Ids.slots_of never called }
   claim live.follows(old live)
   claim if @is_right_about(old live) and live.has_distinct_ids() {
