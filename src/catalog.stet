@@ -162,10 +162,11 @@ fn delete_older_versions(edit segments: List<LiveSegment>, publication: Publicat
 }
 
 fn remove_inputs(edit segments: List<LiveSegment>, merged: Merged) {
-  proved require every number: SegmentNumber { times_listed(segments, number) <= 1 }
-  proved require every input in merged.inputs {
-    any live in segments { identical(input, live) }
-  }
+  spec is_sound = merged.is_faithful()
+    and (every number: SegmentNumber { times_listed(old segments, number) <= 1 })
+    and every input in merged.inputs {
+      any live in old segments { identical(input, live) }
+    }
 
   claim every live in segments {
     any before in old segments { identical(live, before) }
@@ -175,20 +176,23 @@ fn remove_inputs(edit segments: List<LiveSegment>, merged: Merged) {
     times_listed(segments, number) <= times_listed(old segments, number)
   }
 
-  claim if merged.is_faithful() {
+  claim if is_sound {
     every id: Int {
       versions(segments, id) + Int(merged.output.has(id)) <= versions(old segments, id)
     }
   }
 
-  claim if merged.is_faithful() {
+  claim if is_sound {
     every id: Int, text: Text {
       hold(old segments, id, text) == (hold(segments, id, text) or merged.output.holds(id, text))
     }
   }
 
-  proof numbers_differ(segments)
-  proof if merged.is_faithful() { merge.output_has_just_the_inputs_documents(merged) }
+  proof if is_sound {
+    numbers_differ(segments)
+    merge.output_has_just_the_inputs_documents(merged)
+  }
+
   segments.retain(live => not merged.inputs.any(input => input.number == live.number))
 }
 

@@ -52,6 +52,7 @@ pub fn arrange(take ids: List<Int>) -> (Ids, List<Slot>) {
   }
 
   proof pigeonhole_in_range(slots, slot => Int(slot), 0, slots.size)
+  prove parts_ascend(ids, ids.size)  // So `Ids.of` accepts them.
   (Ids.of(ids), slots)
 }
 
@@ -94,11 +95,14 @@ inline fn sorted_with_positions(ids: [Int], edit spare: List<Keyed>) -> List<Key
   items
 }
 
-// The ids must already be in order.
 pub simd fn Ids.of(take by_slot: List<Int>) -> Ids {
-  proved require parts_ascend(by_slot, by_slot.size)
+  require every slot in 1..by_slot.size {
+    by_slot[slot - 1] <= by_slot[slot] or slot % most_documents == 0
+  }
+
   claim result.by_slot == by_slot
 
+  prove parts_ascend(by_slot, by_slot.size)
   if by_slot.size > no_slot { panic("a segment holds fewer than 2^32 documents") }
   var used = List.filled(by_slot.size / ids_per_bucket + 1, u8(0))
   var tags = List.filled(used.size * bucket_size, u16(0)), slots = List.filled(tags.size, Slot(0))

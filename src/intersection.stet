@@ -110,11 +110,16 @@ inline fn trim_ends(edit bits: [u64], first: Int, last: Int) {
 }
 
 inline fn retain_shared(edit places: List<Place>, others: [Place], edit marks: [u64]) {
-  proved require every bits in marks { bits == 0 }
+  spec was_clear = every bits in old marks { bits == 0 }
 
-  claim every bits in marks { bits == 0 }
-  claim every place: Place {
-    places.count_of(place) == if others.has(place) { (old places).count_of(place) } else { 0 }
+  claim if was_clear {
+    every bits in marks { bits == 0 }
+  }
+
+  claim if was_clear {
+    every place: Place {
+      places.count_of(place) == if others.has(place) { (old places).count_of(place) } else { 0 }
+    }
   }
 
   bitmaps.add_all(edit marks, others)
@@ -124,7 +129,7 @@ inline fn retain_shared(edit places: List<Place>, others: [Place], edit marks: [
 
 // Sets `out` to the places in `start..end`.
 inline fn select(list: [Place], start: Int, end: Int, size: Int, edit out: List<Place>) {
-  proved require 0 <= start < end <= size <= most_documents
+  require 0 <= start < end <= size <= most_documents
 
   claim if every place in list { place < size } {
     every place: Place {

@@ -80,15 +80,15 @@ fn surviving_ids(inputs: [LiveSegment]) -> List<Int> {
 
 // Takes the new slots of all the survivors, and returns those of each input's documents.
 fn share_out(inputs: [LiveSegment], slots: [Slot]) -> List<List<Slot>> {
-  proved require slots.size == live_before(inputs, inputs.size), slots.all_distinct(slot => slot)
-
   claim result.size == inputs.size
   claim every at, input in inputs {
     is_numbered(input, result[at], slots, live_before(inputs, at))
   }
 
-  claim are_apart(result)
-  claim every slot in slots { is_taken(result, slot) }
+  claim if slots.all_distinct(slot => slot) { are_apart(result) }
+  claim if slots.size == live_before(inputs, inputs.size) {
+    every slot in slots { is_taken(result, slot) }
+  }
 
   var new_slots = List<List<Slot>>(), first = 0
   for at, input in inputs {
@@ -105,7 +105,7 @@ fn share_out(inputs: [LiveSegment], slots: [Slot]) -> List<List<Slot>> {
     first += input.live_count
   }
 
-  proof numbering_keeps_apart(inputs, new_slots, slots)
+  proof if slots.all_distinct(slot => slot) { numbering_keeps_apart(inputs, new_slots, slots) }
   new_slots
 }
 

@@ -12,7 +12,16 @@ import ./query { Term }
 pub type Plan { pub readonly scopes: List<Scope> = [], rows: List<Row> = [] }
 
 // `segment` is a position in the list of segments, and `base` is the part's first slot there.
-pub data Scope { segment: Int, base: Int, ids: [Int], evidence: Evidence }
+pub type Scope {
+  pub readonly segment: Size,
+  pub readonly base: Size,
+  pub readonly ids: [Int],
+  evidence: Evidence,
+}
+  claim @ids.size <= most_documents
+  claim every place, id in @ids {
+    every earlier in 0..place { @ids[earlier] <= id }
+  }
 
 // A lexicon gives a range of the plan's rows, and buckets give the matches themselves.
 type Evidence = rows(Int, Int) | found(Found)
@@ -122,14 +131,8 @@ fn find_in_buckets(short: Buckets, long: LongWords, terms: [Term]) -> Evidence? 
 }
 
 pub spec fn Scope.is_part_of(self, segments: [LiveSegment]) -> Bool {
-  segments.get(@segment) is some(live) and @is_in(live)
-}
-
-pub spec fn Scope.is_in(self, live: LiveSegment) -> Bool {
-  0 <= @segment and 0 <= @base and @ids.size <= most_documents and every place, id in @ids {
-    live.segment.ids.by_slot.get(@base + place) == id
-      and every earlier in 0..place { @ids[earlier] <= id }
-  }
+  segments.get(@segment) is some(live)
+    and every place, id in @ids { live.segment.ids.by_slot.get(@base + place) == id }
 }
 
 // Whether the word index says that the document at this place has every word.

@@ -33,15 +33,15 @@ pub fn page(segments: [LiveSegment], terms: [Term], limit: Size, after: Int?) ->
 
 fn page_by_plan(segments: [LiveSegment], plan: Plan, limit: Size, after: Int?) -> List<Document> {
   from segments
-  proved require every scope in plan.scopes { scope.is_part_of(segments) }
+  spec fits = every scope in plan.scopes { scope.is_part_of(segments) }
 
-  claim is_page(result, segments, limit)
+  claim if fits { is_page(result, segments, limit) }
   claim if plan.is_ready() {
     every document in result { is_after(document.id, after) }
   }
 
   // A match is only left out if the page is full without it.
-  claim if plan.is_ready() {
+  claim if fits and plan.is_ready() {
     every scope in plan.scopes {
       every place, id in scope.ids {
         if is_wanted(plan, segments[scope.segment], scope, place) and is_after(id, after) {
@@ -68,13 +68,17 @@ fn page_by_plan(segments: [LiveSegment], plan: Plan, limit: Size, after: Int?) -
   }
 
   for turn in 0..starts.size {
-    invariant hits.limit == limit and every hit in hits.found { is_in_view(hit, segments) }
+    invariant hits.limit == limit
+    invariant if fits {
+      every hit in hits.found { is_in_view(hit, segments) }
+    }
+
     invariant if plan.is_ready() {
       every hit in hits.found { is_after(keyed.number_of(hit.key), after) }
     }
 
     invariant every done, searched in plan.scopes {
-      if plan.is_ready() and swapped(done, best) < turn {
+      if fits and plan.is_ready() and swapped(done, best) < turn {
         covers_part(hits, plan, segments[searched.segment], searched, starts[done])
       }
     }
@@ -87,7 +91,8 @@ fn page_by_plan(segments: [LiveSegment], plan: Plan, limit: Size, after: Int?) -
   hits.trim()
   prove every scope in plan.scopes {
     every place, id in scope.ids {
-      if plan.is_ready()
+      if fits
+          and plan.is_ready()
           and is_wanted(plan, segments[scope.segment], scope, place)
           and is_after(id, after) {
         hits.covers(id)
@@ -111,10 +116,10 @@ inline fn swapped(turn: Int, best: Int) -> Int {
 
 inline fn documents_of(found: [Keyed], segments: [LiveSegment]) -> List<Document> {
   from segments
-  proved require every hit in found { is_in_view(hit, segments) }
 
   claim result.size == found.size and every at, document in result {
-    document.id == keyed.number_of(found[at].key) and hold(segments, document.id, document.text)
+    document.id == keyed.number_of(found[at].key)
+      and (hold(segments, document.id, document.text) or not is_in_view(found[at], segments))
   }
 
   found.map(hit => Document {
@@ -134,7 +139,7 @@ type Hits {
   claim if @highest_wanted is some(id) { count_up_to(@found, id) >= @limit }
 
 inline fn Hits.add_scope(edit self, plan: Plan, live: LiveSegment, scope: Scope, start: Int) {
-  proved require scope.is_in(live), start >= 0
+  require start >= 0
 
   claim @adds_to(old self, live, scope, if plan.is_ready_for(scope) { start } else { 0 })
   claim if plan.is_ready_for(scope) { covers_part(self, plan, live, scope, start) }
@@ -146,7 +151,7 @@ inline fn Hits.add_scope(edit self, plan: Plan, live: LiveSegment, scope: Scope,
 simd fn Hits.add_part(edit self, live: LiveSegment, scope: Scope, rows: [Row], start: Int) {
   spec is_ready = are_ready(rows, scope.ids.size)
 
-  proved require scope.is_in(live), start >= 0
+  require start >= 0
 
   claim @adds_to(old self, live, scope, if is_ready { start } else { 0 })
   claim every place, id in scope.ids {

@@ -33,13 +33,15 @@ pub fn Segment.of(take sorted_ids: List<Int>, take texts: List<Frozen<Text>>) ->
 
 // `new_slots` is as for `Postings.merge`, and has to agree with `ids`.
 pub fn Segment.merge(inputs: [read Segment], new_slots: [List<Slot>], take ids: Ids) -> Segment {
-  proved require new_slots.size == inputs.size, are_apart(new_slots)
-  proved require every at, input in inputs { new_slots[at].size == input.document_count() }
+  spec fits = new_slots.size == inputs.size
+    and every at, input in inputs { new_slots[at].size == input.document_count() }
 
   claim identical(result.ids, ids)
-  claim every at, input in inputs {
-    every slot, new_slot in new_slots[at] {
-      new_slot == no_slot or result.text_at(new_slot) == input.text_at(slot)
+  claim if fits and are_apart(new_slots) {
+    every at, input in inputs {
+      every slot, new_slot in new_slots[at] {
+        new_slot == no_slot or result.text_at(new_slot) == input.text_at(slot)
+      }
     }
   }
 
@@ -75,16 +77,19 @@ pub fn Segment.merge(inputs: [read Segment], new_slots: [List<Slot>], take ids: 
 
 // Returns where each new slot's document comes from, as its input above its old slot.
 inline fn origins_of(new_slots: [List<Slot>], size: Size) -> List<Int> {
-  proved require are_apart(new_slots)
-
   claim result.size == size
-  claim every at, slots in new_slots { points_back(result, slots, at) }
+  claim if are_apart(new_slots) {
+    every at, slots in new_slots { points_back(result, slots, at) }
+  }
 
   var origins = List.filled(size, 0)
   for at, slots in new_slots {
     for slot, new_slot in slots {
-      invariant every earlier in 0..at { points_back(origins, new_slots[earlier], earlier) }
-      invariant points_back(origins, slots[..slot], at)
+      invariant if are_apart(new_slots) {
+        every earlier in 0..at { points_back(origins, new_slots[earlier], earlier) }
+      }
+
+      invariant if are_apart(new_slots) { points_back(origins, slots[..slot], at) }
 
       if new_slot != no_slot { origins[new_slot] = (at << 32) + slot }
     }
