@@ -156,6 +156,7 @@ pub proof fn no_merge_is_cheaper(
 
   claim costs_at_most(policy.cheapest(sizes), picked.sum(), picked.size)
 
+  // Each pick is at least as far on as the neighbor that stands in for it.
   prove every i in 0..picks.size { picks[0] + i <= picks[i] }
 
   neighbors = sizes[picks[0]..picks[0] + picks.size]

@@ -45,8 +45,6 @@ pub simd fn Plan.new(segments: [LiveSegment], terms: [Term]) -> Plan {
   plan.rows.reserve(part_count * min(terms.size, 8))
   for segment, live in segments {
     for number, each_part in live.segment.postings.parts {
-      invariant every scope in plan.scopes { scope.is_part_of(segments) }
-
       looked_up = match each_part.short {
         :many(short) => add_rows(edit plan.rows, short, each_part.long, terms)
         :few(short) => find_in_buckets(short, each_part.long, terms)

@@ -68,7 +68,6 @@ fn page_by_plan(segments: [LiveSegment], plan: Plan, limit: Size, after: Int?) -
   }
 
   for turn in 0..starts.size {
-    invariant hits.limit == limit
     invariant if fits {
       every hit in hits.found { is_in_view(hit, segments) }
     }

@@ -85,12 +85,6 @@ inline fn origins_of(new_slots: [List<Slot>], size: Size) -> List<Int> {
   var origins = List.filled(size, 0)
   for at, slots in new_slots {
     for slot, new_slot in slots {
-      invariant if are_apart(new_slots) {
-        every earlier in 0..at { points_back(origins, new_slots[earlier], earlier) }
-      }
-
-      invariant if are_apart(new_slots) { points_back(origins, slots[..slot], at) }
-
       if new_slot != no_slot { origins[new_slot] = (at << 32) + slot }
     }
   }

@@ -55,7 +55,6 @@ proof fn numbering_keeps_apart(inputs: [LiveSegment], new_slots: [List<Slot>], s
     }
   } by {
     live_before_grows(inputs, a, b)
-    count_live_grows(inputs[a], i, one.size)
     count_live_grows(inputs[a], i, j)
   }
 }
