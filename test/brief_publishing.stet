@@ -1,0 +1,35 @@
+// Times the step that a publish takes under the lock, when other importers have added small
+// segments since it looked ahead. That mustn't grow with the size of its own batch.
+import ../src/batch { Batch }
+import ../src/catalog { Catalog }
+import ../src/merge_policy { MergePolicy }
+import ../src/publication { Publication }
+
+const importers = 50
+const id_span = 1_000_000 * importers
+
+// Each importer has its own ids, which are spread among those of all the others.
+fn cards(importer: Int, count: Int) -> Publication {
+  var changes = Batch.new()
+  for card in 0..count { changes.put(id_span / count * card + importer, "card") }
+  Publication.of(changes)
+}
+
+fn time_to_publish(publication: Publication) -> Duration {
+  var segments = Catalog.new(MergePolicy {})
+  for other in 1..importers { segments.publish(cards(other, 10)) }
+  start = Clock.monotonic()
+  segments.publish(publication)
+  Clock.monotonic() - start
+}
+
+fn best_time(count: Int) -> Duration {
+  publication = cards(0, count)
+  List.filled_by(9, _ => time_to_publish(publication)).sorted()[0]
+}
+
+fn main() {
+  (small, large) = (best_time(1000), best_time(1_000_000))
+  Console.print("1,000 new cards held the lock for {small}, and a million for {large}")
+  if large > small * 50 { panic("publishing isn't brief") }
+}
