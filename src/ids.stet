@@ -11,6 +11,9 @@ part proofs/ids
 const bucket_size = 16
 const ids_per_bucket = 8
 
+// A binary search of a large batch takes about as long as this many lookups in the buckets.
+const lookups_per_search = 32
+
 // Most lookups are for an id that isn't there, and those end at one comparison with a bucket's
 // tags. An id whose bucket is full is left out, and is found by a binary search.
 pub type Ids {
@@ -215,6 +218,8 @@ pub simd fn Ids.slots_of(self, ids: [Int]) -> List<Slot> {
     }
   }
 
+  if in_range.size > lookups_per_search * @by_slot.size { return @slots_among(in_range) }
+
   var slots = List<Slot>()
   for at, id in in_range {
     invariant if @by_slot.size <= most_documents { cost.steps() <= 200 + 125 * at }
@@ -226,6 +231,25 @@ pub simd fn Ids.slots_of(self, ids: [Int]) -> List<Slot> {
     }
 
     if @slot_of(id) is some(slot) { slots.push(slot) }
+  }
+
+  slots
+}
+
+// Like `slots_of`, but searches `ids` for each of the segment's own.
+fn Ids.slots_among(self, ids: [Int]) -> List<Slot> {
+  claim if ids.is_sorted() { @are_slots_of(ids, result) }
+
+  var slots = List<Slot>()
+  for slot, id in @by_slot {
+    invariant every found in slots { found < slot and ids.has(@by_slot[found]) }
+    invariant every earlier in 0..slot {
+      if ids.is_sorted() and ids.has(@by_slot[earlier]) {
+        any found in slots { found == earlier }
+      }
+    }
+
+    if ids.get(ids.partition_point(other => other < id)) == id { slots.push(Slot(slot)) }
   }
 
   slots

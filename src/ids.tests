@@ -16,6 +16,16 @@ test "each id is found at its slot, and no other is" (present: Set<Int>, others:
   expect_holds(ids, others.filter(id => not present.has(id)))
 }
 
+test "a few ids are found among many that aren't there" (present: Set<u8>) {
+  ids = present.keys().map(id => 40 * Int(id))
+  expect_holds(ids, List.filled_by(40 * 256, id => id).filter(id => id % 40 != 0))
+}
+
+test "of a few ids, only those that are among the many asked for are found" {
+  table = Ids.of([0, 501, 502, 1000, 1001])
+  expect table.slots_of(List.filled_by(1000, n => 2 * n)) == [0, 2, 3]
+}
+
 test "ids that all have one bucket and one tag are still told apart" {
   inverse: u64 = 0xf1de_83e1_9937_733d
   expect inverse *% keys.golden_ratio == 1
