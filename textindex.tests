@@ -25,6 +25,20 @@ test "a search finds the documents that have all of its words" with Evidence = I
   expect ids_found("carbon dividend") == [] and ids_found("?!") == []
 }
 
+test "a pasted word is found by typing it" with Evidence = Index.new() {
+  (pasted, typed) = each(
+    ("⚠\u{fe0f}Warning", "warning"),
+    ("emis\u{ad}sions", "emissions"),
+    ("Hawai\u{2bb}i", "Hawai'i"),
+    ("Obama\u{2bc}s", "Obama"),
+    ("カ\u{3099}ス", "\u{30ac}ス"),
+    ("ᏣᎳᎩ", "ꮳꮃꭹ"),
+  )
+
+  put(1, "The {pasted} card")
+  expect ids_found(typed) == [1] and ids_found(pasted) == [1]
+}
+
 test "pages of one view miss nothing, whatever happens between them" with Evidence = Index.new() {
   ids = [5, Int.max_value(), 9, 0, 7, 8, 3, 2, Int.min_value(), 1]
   for id in ids { put(id, "card") }
