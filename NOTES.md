@@ -20,6 +20,7 @@ SPEC.md leaves these open. Each has the answer that the package gives today.
 
 ## Other rules
 - A word is a run of letters, digits and combining marks. So "isn't" is two words, and a script without spaces is only split at its punctuation.
+- Characters that can't be seen, such as a soft hyphen or an emoji's selector, are ignored, except that a zero-width space or non-joiner ends a word. Composed and decomposed text match, and ʻ and ʼ count as apostrophes.
 - A query with no words finds nothing.
 - Within a batch, the last change to an id wins. Deleting an id that isn't there does nothing.
 - A batch that only deletes is never throttled, since it adds no segment.

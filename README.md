@@ -68,7 +68,7 @@ demo/main.stet also revises and deletes. To run it: `stet build demo/main.stet -
 | Take a view and search it, during the import | 19 µs | 14 ms |
 | Get a page of 20, or count the matches, afterward | 18 µs | under 1 ms |
 
-Reading a card by id takes about 0.5 µs. Publishing 1,000 cards holds the lock for about 20 µs, which grows with the number of documents that they revise or delete. Text that's mostly in a script other than Latin is indexed about five times more slowly than English.
+Reading a card by id takes about 0.5 µs. Publishing 1,000 cards holds the lock for about 20 µs, which grows with the number of documents that they revise or delete. Text that's mostly in a script other than Latin is indexed about ten times more slowly than English.
 
 ## How it works
 - **A text is stored once.** The index keeps the Text that you give `put`, and merges share it.

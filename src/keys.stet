@@ -2,7 +2,6 @@
 // A word is *short* if it's up to 8 ASCII letters and digits, or up to 12 letters, and then no
 // other word has its key. The rest are *long*, and have to be kept with their spelling.
 import masks
-import text_search
 import ./words
 
 part proofs/keys
@@ -151,9 +150,11 @@ fn replace_character(edit codes: [u8], text: Str, at: Int) -> Bool {
 
 fn code_by_rule(point: Int) -> u8 {
   character = Char.of(u32(point)) else return beyond_ascii
-  if not words.is_in_word(character) { return gap }
-  folded = text_search.fold("{character}")
-  if folded.size == 1 and folded[0].is_letter() { code(folded[0]) } else { beyond_ascii }
+  match words.split("a{character}b") {
+    ["a", "b"] => gap
+    [word] if word.size == 3 and word[1].is_letter() => code(word[1])
+    else => beyond_ascii
+  }
 }
 
 // Sets `keys` for the next group of words, with zero for a long one. Returns how many there are,

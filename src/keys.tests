@@ -46,6 +46,12 @@ test "the shortcuts find the same words as the rule in typeset prose" (size: u8)
     "\u{301}",
     "δ",
     "×",
+    "=",
+    "\u{338}",
+    "\u{93c}",
+    "\u{ad}",
+    "\u{200d}",
+    "\u{fe0f}",
   ]
   text = List.filled_by(size, _ => sim.one_of(pieces)).join("")
   trace(text)
