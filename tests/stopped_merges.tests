@@ -49,6 +49,13 @@ test "a merge that keeps being stopped doesn't hold up smaller ones" {
   expect textindex.merge_once(Evidence) and Evidence.backlog() == 0
 }
 
+test "a stopped merge goes before a new one that would copy more" {
+  put_four_large_batches()
+  stop_a_merge()
+  for batch in 2..7 { put(5000 * batch, 5000) }
+  expect textindex.merge_once(Evidence) and Evidence.view().segment_count() == 6
+}
+
 test "two stopped merges are taken over one by one, each with its own segments" {
   for round in 0..2 {
     for batch in 0..4 { put(4000 * round + 1000 * batch, 1000) }
