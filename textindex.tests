@@ -142,3 +142,26 @@ test "a sleeping merger takes over from one that's stopped, and a waiting import
 
   expect ids_found("card") == [0, 1, 2, 3, 4] and Evidence.view().segment_count() == 2
 }
+
+data Import { text_size: u8, is_merger_stopped: Bool }
+
+test "merges start in order of cost, whether they're new or were stopped" (imports: List<Import>)
+    with Evidence = Index.new(
+      MergePolicy { min_segments: 2, max_segments: 3 },
+      Throttle { free_backlog: 1 << 55, max_backlog: 1 << 56 },
+    ) {
+  for id, step in imports {
+    put(id, "x".repeat(step.text_size))
+    if step.is_merger_stopped { _ = tasks.isolated(() => Evidence.start_merge()) }
+  }
+
+  var last_cost = 0.0, taken = Set<Int>()
+  while Evidence.start_merge() is some(inputs) {
+    cost = F64(inputs.sum(input => input.live_bytes)) / F64(inputs.size - 1)
+    expect cost >= last_cost
+    for input in inputs { expect taken.add(input.number) }
+    last_cost = cost
+  }
+
+  expect taken.size == Evidence.backlog()
+}
