@@ -26,6 +26,6 @@ SPEC.md leaves these open. Each has the answer that the package gives today.
 - A batch that only deletes is never throttled, since it adds no segment.
 - A pause ends early if the backlog falls to where importers run freely. Importers that wait for room don't go in any set order.
 - A deleted document's memory is freed once its segment has been merged or emptied, and no view holds it.
-- If a limit or a panic stops a merger, its merge stays in the backlog, and is done again from the same segments by the next merger that finds no new merge due. It's still the one merge, so its segments join no other.
+- If a limit or a panic stops a merger, its merge stays in the backlog, and is done again from the same segments by the next merger that finds no cheaper one. A new merge wins a tie. It's still the one merge, so its segments join no other.
 - Calling `importer_finished` more often than `expect_importers` said is a panic.
 - A segment holds fewer than 2^32 documents, and building a larger one is a panic.

@@ -93,7 +93,7 @@ The numbers are those of the rules in NOTES.md. The proofs are about calls that 
 
 **Merges (4, 5).**
 - No segment joins two merges. A new merge takes only idle segments, and those never become idle again. A merge that's taken over gets only the segments that were recorded for it. Keeping that record, and telling that its merger was stopped, are only tested.
-- Of all the sets of idle segments that the policy allows, the merge that starts copies least per segment removed, counting just the documents that aren't deleted. The index starts one if it's asked and there's any.
+- Of all the sets of idle segments that the policy allows, and the merges that were found to be stopped, the merge that starts copies least per segment removed, counting just the documents that aren't deleted. The index starts one if it's asked and there's any.
 
 **Throttling (6).**
 - The backlog that importers and mergers go by is never out of date, and it counts idle segments just when a merge can start. With no merge due or under way, an importer has room and no pause.

@@ -143,7 +143,7 @@ pub fn publish(index: port Index, changes: Batch) fails Canceled uses tasks {
 }
 
 // Does the cheapest merge that's due on this thread, or returns false if there's none. If a limit
-// on memory or CPU time stops it, a later call does that merge, once no new one is due.
+// on memory or CPU time stops it, a later call does that merge, when it's the cheapest.
 pub fn merge_once(index: port Index) -> Bool {
   claim if result { Merged.of called and Merged.carry_deletions called }
 
@@ -205,12 +205,13 @@ internal fn Index.is_merge_due(self) -> Bool uses tasks {
   @load.has_merge_due or @leases.has_abandoned()
 }
 
-// New merges go before an abandoned one, which may be too large for this caller's limits too.
 internal fn Index.start_merge(edit self) -> List<LiveSegment>? uses tasks {
-  // A merger that's told of a new merge gets one, so it neither spins nor sleeps through its work.
-  claim (result is not none) == (old @load.has_merge_due or Leases.take_abandoned returned some(_))
+  // A merger that's told of a merge gets one, so it neither spins nor sleeps through its work.
+  claim any Leases.abandoned returned stopped {
+    (old @catalog).is_next_merge(result, stopped, @catalog)
+  }
 
-  inputs = @catalog.start_merge() else try @leases.take_abandoned(@catalog.merging)
+  inputs = try @catalog.next_merge(@leases.abandoned(@catalog.merging))
   @leases.grant(inputs, @load.work_signal)
   @load.recount(@catalog, @throttle)
   inputs

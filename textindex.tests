@@ -165,3 +165,10 @@ test "merges start in order of cost, whether they're new or were stopped" (impor
 
   expect taken.size == Evidence.backlog()
 }
+
+test "a new merge goes before a stopped one of the same cost" with Evidence = Index.new() {
+  for id in 0..4 { put(id, "card") }
+  _ = tasks.isolated(() => Evidence.start_merge())
+  for id in 4..8 { put(id, "card") }
+  expect Evidence.start_merge() is some(inputs) and inputs.all(input => input.number >= 4)
+}

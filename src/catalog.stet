@@ -2,7 +2,7 @@
 // reads a document's text or builds a segment.
 import ./live_segment { LiveSegment, SegmentNumber, have_one_version, hold, versions }
 import ./merge { Merged }
-import ./merge_policy { MergePolicy }
+import ./merge_policy { Group, MergePolicy, costs_at_most }
 import ./publication { Publication, foresees }
 import ./view { View }
 
@@ -73,7 +73,52 @@ pub fn Catalog.publish(edit self, publication: Publication) {
   proof joined_segments(@idle, @merging)
 }
 
-// Sets aside the inputs of the cheapest merge and returns them, or none if no merge is due.
+// Returns the inputs of the cheapest merge, which is either a new one or one of those that were
+// stopped. A new one wins a tie, since a stopped one may be stopped again.
+pub fn Catalog.next_merge(edit self, stopped: [List<LiveSegment>]) -> List<LiveSegment>? {
+  claim (old self).is_next_merge(result, stopped, self)
+  claim is_permutation(@segments(), (old self).segments())
+
+  if cheaper_stopped(@policy.cheapest(sizes(@idle)), stopped) is some(at) {
+    stopped[at]
+  } else {
+    @start_merge()
+  }
+}
+
+// Returns the position of the cheapest stopped merge, if it's cheaper than the new one.
+fn cheaper_stopped(new: Group?, stopped: [List<LiveSegment>]) -> Size? {
+  claim match result {
+    some(at) => at < stopped.size and is_cheapest(stopped[at], new, stopped)
+    none => every inputs in stopped { costs_at_most(new, bytes_of(inputs), inputs.size) }
+  }
+
+  claim every inputs in stopped { inputs.size >= 2 }
+
+  var best = new, chosen: Size? = none
+  for at, inputs in stopped {
+    invariant every earlier in stopped[..at] {
+      earlier.size >= 2 and costs_at_most(best, bytes_of(earlier), earlier.size)
+    }
+
+    invariant if new is some(group) { costs_at_most(best, group.bytes, group.count) }
+    invariant match chosen {
+      some(position) => position < at
+        and best is some(group)
+        and group.count == stopped[position].size
+        and group.bytes == bytes_of(stopped[position])
+      none => best == new
+    }
+
+    rival = Group { start: 0, count: inputs.size, bytes: inputs.sum(live => live.live_bytes) }
+    if best is some(group) and not rival.is_cheaper_than(group) { continue }
+    (best, chosen) = (rival, at)
+  }
+
+  chosen
+}
+
+// Sets aside the inputs of the cheapest new merge and returns them, or none if no merge is due.
 pub fn Catalog.start_merge(edit self) -> List<LiveSegment>? {
   claim match old @policy.cheapest(sizes(@idle)) {
     some(group) => result is some(inputs)
@@ -211,6 +256,33 @@ fn drop_empty_and_sort(edit segments: List<LiveSegment>) {
 
   segments.retain(live => live.live_count > 0)
   segments.sort_by(live => live.live_bytes)
+}
+
+spec fn bytes_of(inputs: [LiveSegment]) -> Int { inputs.sum(live => live.live_bytes) }
+
+// Whether neither the new merge nor a stopped one copies less for each segment that it removes.
+spec fn is_cheapest(inputs: [LiveSegment], new: Group?, stopped: [List<LiveSegment>]) -> Bool {
+  (if new is some(group) {
+    bytes_of(inputs) * (group.count - 1) <= group.bytes * (inputs.size - 1)
+  })
+    and every other in stopped {
+      bytes_of(inputs) * (other.size - 1) <= bytes_of(other) * (inputs.size - 1)
+    }
+}
+
+// Whether it's the cheapest merge, and was either stopped or has just been set aside in `later`.
+pub spec fn Catalog.is_next_merge(
+  self,
+  chosen: List<LiveSegment>?,
+  stopped: [List<LiveSegment>],
+  later: Catalog,
+) -> Bool {
+  match chosen {
+    some(inputs) => is_cheapest(inputs, @policy.cheapest(sizes(@idle)), stopped)
+      and (identical(later.merging[..], @merging + inputs) and @count_mergeable() > 0
+        or (identical(later, self) and any other in stopped { identical(other, inputs) }))
+    none => stopped.is_empty() and @count_mergeable() == 0
+  }
 }
 
 spec fn times_listed(segments: [LiveSegment], number: Int) -> Int {

@@ -9,8 +9,13 @@ type Lease { inputs: List<SegmentNumber>, holder: UnitId, wake_at_end: EndWake }
 
 pub fn Leases.new() -> Leases { Leases {} }
 
-// Records that the caller is merging these segments. If it's stopped first, `work_signal` is woken.
+// Records that the caller is merging these segments, in place of any earlier holder. If it's
+// stopped first, `work_signal` is woken.
 pub fn Leases.grant(edit self, inputs: [LiveSegment], work_signal: Notify) {
+  // No earlier lease is left for another merger to take over.
+  claim @held.count(lease => lease.inputs.first() == inputs.first()?.number) == 1
+
+  @held.retain(lease => lease.inputs[0] != inputs[0].number)
   @held.push(Lease {
     inputs: inputs.map(input => input.number),
     holder: tasks.current_unit(),
@@ -26,16 +31,21 @@ pub fn Leases.release(edit self, inputs: [LiveSegment]) {
 
 pub fn Leases.has_abandoned(self) -> Bool { @held.any(lease => lease.holder.has_ended()) }
 
-// Ends the oldest lease whose holder was stopped, and returns its inputs as they are now.
-pub fn Leases.take_abandoned(edit self, merging: [LiveSegment]) -> List<LiveSegment>? {
-  // It takes the segments of one merge and no others, and nobody can take them again.
-  claim if result is some(inputs) {
-    any at, lease in old @held {
+// Returns the inputs, as they are now, of each merge whose holder was stopped.
+pub fn Leases.abandoned(self, merging: [LiveSegment]) -> List<List<LiveSegment>> {
+  // Each has the segments of one merge and no others.
+  claim every inputs in result {
+    any lease in @held {
       identical(inputs, merging.filter(live => lease.inputs.has(live.number)))
-        and identical(@held[..], (old @held).without(at))
     }
   }
 
-  lease = @held.remove(try @held.find_where(held => held.holder.has_ended()))
-  merging.filter(live => lease.inputs.has(live.number))
+  var found = List<List<LiveSegment>>()
+  for lease in @held {
+    if lease.holder.has_ended() {
+      found.push(merging.filter(live => lease.inputs.has(live.number)))
+    }
+  }
+
+  found
 }

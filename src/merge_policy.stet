@@ -82,7 +82,6 @@ fn MergePolicy.are_similar(self, smallest: Size, largest: Size) -> Bool {
   i128(largest) <= i128(smallest) * i128(@max_size_ratio)
 }
 
-// Merging n segments leaves one, and so removes n - 1.
 fn cheaper(best: Group?, rival: Group) -> Group {
   claim costs_at_most(result, rival.bytes, rival.count)
   claim every bytes: Int, count: Int {
@@ -90,8 +89,12 @@ fn cheaper(best: Group?, rival: Group) -> Group {
   }
 
   group = best else return rival
-  is_cheaper = i128(rival.bytes) * i128(group.count - 1) < i128(group.bytes) * i128(rival.count - 1)
-  if is_cheaper { rival } else { group }
+  if rival.is_cheaper_than(group) { rival } else { group }
+}
+
+// Merging n segments leaves one, and so removes n - 1.
+internal fn Group.is_cheaper_than(self, other: Group) -> Bool {
+  i128(@bytes) * i128(other.count - 1) < i128(other.bytes) * i128(@count - 1)
 }
 
 // Whether segments of these sizes, in ascending order, may be merged.
@@ -112,7 +115,7 @@ spec fn MergePolicy.is_in_a_run(self, sizes: [Size], at: Int) -> Bool {
 }
 
 // Whether `best` copies no more per segment removed than a merge of `count` segments and `bytes`.
-spec fn costs_at_most(best: Group?, bytes: Int, count: Int) -> Bool {
+internal spec fn costs_at_most(best: Group?, bytes: Int, count: Int) -> Bool {
   best is some(group) and group.bytes * (count - 1) <= bytes * (group.count - 1)
 }
 

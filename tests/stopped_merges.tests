@@ -57,8 +57,9 @@ test "a stopped merge goes before a new one that would copy more" {
 }
 
 test "two stopped merges are taken over one by one, each with its own segments" {
+  // The second merge is the cheaper, so it starts before the first is taken over.
   for round in 0..2 {
-    for batch in 0..4 { put(4000 * round + 1000 * batch, 1000) }
+    for batch in 0..4 { put(4000 * round + 1000 * batch, 1000 - 100 * round) }
     expect Evidence.backlog() == 4 * round + 4
     stop_a_merge()
   }
