@@ -101,6 +101,7 @@ pub fn Index.backlog(self) -> Size { @load.size }
 // Returns how long an importer would now pause before it publishes.
 pub fn Index.pause(self) -> Duration {
   claim if @has_nothing_to_merge() { result == 0s }
+  claim result == @throttle.pause(@catalog.backlog())
 
   @throttle.pause(@backlog())
 }

@@ -93,6 +93,16 @@ test "a merge that has started is no longer due, and is still in the backlog"
   expect not Evidence.is_merge_due() and Evidence.backlog() == 4
 }
 
+test "a merger carries the deletions that it missed before it takes the lock"
+    with Evidence = Index.new() {
+  for id in 0..4 { put(id, "card") }
+  inputs = Evidence.start_merge()
+  delete(0)
+  Evidence.start_merge.answer_next(inputs)
+  expect merge_once(Evidence)
+  expect Evidence.finish_merge.calls[0].args.merged.output.live_count == 3
+}
+
 // Segments here have 1 to 242 documents, which is five steps of the size ratio.
 test "merging leaves at most three segments for each step in size" with Evidence = Index.new() {
   for id in 0..242 {

@@ -182,7 +182,12 @@ pub fn Catalog.backlog(self) -> Size { @merging.size + @count_mergeable() }
 
 pub fn Catalog.count_mergeable(self) -> Size { @policy.count_mergeable(sizes(@idle)) }
 
-fn sizes(segments: [LiveSegment]) -> List<Size> { segments.map(live => live.live_bytes) }
+fn sizes(segments: [LiveSegment]) -> List<Size> {
+  // The claims about the cheapest merge go by this function too.
+  claim result.sum() == bytes_of(segments)
+
+  segments.map(live => live.live_bytes)
+}
 
 fn delete_older_versions(edit segments: List<LiveSegment>, publication: Publication) {
   claim every number: SegmentNumber {

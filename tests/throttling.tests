@@ -49,6 +49,14 @@ test "a pause ends as soon as the mergers catch up" {
   expect waited == 2
 }
 
+test "every importer's pause ends when the mergers catch up" {
+  sim.set_max_delay(0ms)
+  for id in 0..7 { put(id) }
+  (waited, _) =
+    tasks.all(() => tasks.map([7, 8, 9], id => seconds_to_put(id)), () => merge_after(2s))
+  expect waited == [2, 2, 2]
+}
+
 test "an importer that runs out of time in a pause or a wait publishes nothing" {
   count = each(7, 8)
   for id in 0..count { put(id) }
