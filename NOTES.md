@@ -8,6 +8,9 @@ SPEC.md leaves these open. Each has the answer that the package gives today.
 - **What is "similar size"?** The largest segment of a merge is at most three times the smallest. A merge takes four to ten segments. All three numbers are options.
 - **How is copying measured?** By the documents that aren't deleted: the bytes of each one's text, plus a fixed amount for its id and its place. A merge shares the text and copies only the word index, which is taken to grow with the text.
 - **Does throttling ever become a stop?** Yes. Pauses alone can't keep segments few, so at a set backlog importers wait for a merge.
+- **Should a segment that's mostly deleted be rewritten?** It isn't, until enough others are of similar size. Importing 20 MB twelve times, each time without a few of the cards, can leave 266 MB in use. Rewriting it would free that, but removes no segment, so it has no place in the spec's order.
+- **Should a merge that keeps being stopped be given up?** It isn't. Each merger tries it in its turn, so if it stops them all, it holds up the dearer merges and in the end the importers. Giving up would leave its segments unmerged for good.
+- **Can two imports each have their own `expect_importers`?** Not at the same time, since a call replaces the count. It could add to the count instead.
 
 ## Rules that must always hold
 1. A search sees exactly one version of each document in its view: the last that was published before the view was taken.
@@ -27,5 +30,5 @@ SPEC.md leaves these open. Each has the answer that the package gives today.
 - A pause ends early if the backlog falls to where importers run freely. Importers that wait for room don't go in any set order.
 - A deleted document's memory is freed once its segment has been merged or emptied, and no view holds it.
 - If a limit or a panic stops a merger, its merge stays in the backlog, and is done again from the same segments by the next merger that finds no cheaper one. A new merge wins a tie. It's still the one merge, so its segments join no other.
-- Calling `importer_finished` more often than `expect_importers` said is a panic.
+- Calling `importer_finished` more often than `expect_importers` said is a panic under the lock, which ends the whole process, even from a request.
 - A segment holds fewer than 2^32 documents, and building a larger one is a panic.

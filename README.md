@@ -68,7 +68,7 @@ demo/main.stet also revises and deletes. To run it: `stet build demo/main.stet -
 | Take a view and search it, during the import | 19 µs | 14 ms |
 | Get a page of 20, or count the matches, afterward | 18 µs | under 1 ms |
 
-Reading a card by id takes about 0.5 µs. Publishing 1,000 cards holds the lock for about 20 µs, which grows with the number of documents that they revise or delete. Text that's mostly in a script other than Latin is indexed about ten times more slowly than English.
+Reading a card by id takes about 0.5 µs. Publishing 1,000 cards holds the lock for about 20 µs, which grows with the number of documents that they revise or delete, to 25 ms for a million. A deletion from a segment of ten million adds 60 µs. Text that's mostly in a script other than Latin is indexed about ten times more slowly than English.
 
 ## How it works
 - **A text is stored once.** The index keeps the Text that you give `put`, and merges share it.
@@ -89,7 +89,7 @@ The numbers are those of the rules in NOTES.md. The proofs are about calls that 
 - Two different short words never share a key.
 - Hash buckets find just the documents that they were given for a word. A lexicon finds a word's row, if its words are in order.
 - An intersection has just the documents that are in all of its rows. A page starts after the id that it's given, and leaves out such a document only if that's deleted or the page is full without it. These assume that the rows list only their part's documents, once each, with lists before bitmaps.
-- That's where these proofs stop. That a search passes on the right rows for its words, from every part, is only tested.
+- That's where these proofs stop. That a search passes on its `limit` and `after`, and the right rows for its words from every part, is only tested. So no claim says that it finds anything.
 
 **Merges (4, 5).**
 - No segment joins two merges. A new merge takes only idle segments, and those never become idle again. A merge that's taken over gets only the segments that were recorded for it. Keeping that record, and telling that its merger was stopped, are only tested.
@@ -99,16 +99,17 @@ The numbers are those of the rules in NOTES.md. The proofs are about calls that 
 - The backlog that importers and mergers go by is never out of date, and it counts idle segments just when a merge can start. With no merge due or under way, an importer has room and no pause.
 - When no merge is due, fewer than `min_segments` idle segments are of similar size.
 - A change that makes a merge due, or ends the importing, sends the mergers a wake. One that makes room or ends the pause sends the importers one. That they then go on is only tested.
-- The pause is zero up to the free backlog, never shrinks as the backlog grows, and never passes its limit. No importer adds a segment while the backlog is full.
+- The pause is zero up to the free backlog, never shrinks as the backlog grows, and never passes its limit. That `publish` waits for it is only tested. No importer adds a segment while the backlog is full.
 
 **Brief publishing (7).**
-- No method of `Index`, which is what holds the lock, indexes a batch or copies segments. None that changes the index searches it. No claim would stop a new read-only method from searching.
+- No method of `Index`, which is what holds the lock, indexes a batch or copies segments. None that changes the index runs a `search` or a `count`. No claim would stop a new read-only method from doing so, or any method from calling `documents`.
 - `publish` looks ahead, and doesn't repeat a lookup under the lock in a segment that it has seen. That it has seen the latest segments by then is only tested.
+- In a segment of up to 65,536 documents, the work of that lookup has a limit that depends on the segment's size, however large the batch is.
 
 ## What's only tested
 - A search finds just the documents that have its words, and lists each once. The same goes for `count` and `documents`. The index is compared with a plain map over generated orders of publishing and merging, on generated and real text, and with over 300,000 cards, and again on simulated and real threads.
 - The shortcuts for finding words agree with the plain rule in src/words.stet, and different long words are never confused.
 - Building and merging word indexes keeps each word's documents, in the form that the proofs above assume.
 - A view never changes, and a segment's memory stays while a view holds it and goes afterward (3). That rests on Stet's frozen values and reference counts.
-- Segments stay few during an import, pauses grow in small steps, and a merge that a limit stopped is finished by another merger.
+- A finished merge replaces its inputs, segments stay few during an import, pauses grow in small steps, and a merge that a limit stopped is finished by another merger.
 - The times above are only measured.

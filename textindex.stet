@@ -112,7 +112,8 @@ pub fn Index.expect_importers(edit self, count: Size) uses tasks {
   wake(@load.work_signal)
 }
 
-// Each expected importer calls this once, after its last publish.
+// Each expected importer calls this once, after its last publish. One call too many ends the
+// process.
 pub fn Index.importer_finished(edit self) uses tasks {
   require @is_importing()
 
