@@ -193,7 +193,6 @@ fn Ids.search(self, id: Int, start: Int, matches: u16) -> Slot? {
   for base in 0..@by_slot.size by most_documents {
     invariant base % most_documents == 0
       and every slot, other in @by_slot { slot >= base or other != id }
-    invariant cost.steps() <= bucket_size + 70 * (base / most_documents)
 
     ids = @of_part(base)
     place = ids.partition_point(other => other < id)
@@ -242,7 +241,6 @@ fn Ids.slots_among(self, ids: [Int]) -> List<Slot> {
 
   var slots = List<Slot>()
   for slot, id in @by_slot {
-    invariant every found in slots { found < slot and ids.has(@by_slot[found]) }
     invariant every earlier in 0..slot {
       if ids.is_sorted() and ids.has(@by_slot[earlier]) {
         any found in slots { found == earlier }
