@@ -104,7 +104,7 @@ The numbers are those of the rules in NOTES.md. The proofs are about calls that 
 **Brief publishing (7).**
 - No method of `Index`, which is what holds the lock, indexes a batch or copies segments. None that changes the index runs a `search` or a `count`. No claim would stop a new read-only method from doing so, or any method from calling `documents`.
 - `publish` looks ahead, and doesn't repeat a lookup under the lock in a segment that it has seen. That it has seen the latest segments by then is only tested.
-- In a segment of up to 65,536 documents, the work of that lookup has a limit that depends on the segment's size, however large the batch is.
+- A segment is asked for at most 64 ids for each document that it has, however large the batch is.
 
 ## What's only tested
 - A search finds just the documents that have its words, and lists each once. The same goes for `count` and `documents`. The index is compared with a plain map over generated orders of publishing and merging, on generated and real text, and with over 300,000 cards, and again on simulated and real threads.

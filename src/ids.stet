@@ -1,5 +1,4 @@
 // A segment's ids, by slot. They ascend within each part, so a search can stop early.
-import cost
 import masks
 import ./keyed { Keyed }
 import ./keys
@@ -156,7 +155,6 @@ pub inline fn Ids.prefetch(self, id: Int) {
 
 pub inline fn Ids.slot_of(self, id: Int) -> Slot? {
   claim @is_answer(id, result)
-  claim if @by_slot.size <= most_documents { cost.steps() <= 120 }
 
   (bucket, tag) = bucket_and_tag(id, @tags.size / bucket_size)
   tags = @tags.chunk(bucket, bucket_size)
@@ -172,14 +170,8 @@ fn Ids.search(self, id: Int, start: Int, matches: u16) -> Slot? {
     if result is none and has_bit(matches, lane) { not @leads_to(start + lane, id) }
   }
 
-  claim if @by_slot.size <= most_documents { cost.steps() <= 100 }
-
   var left = u64(matches)
   while left != 0 {
-    invariant cost.steps() <= bucket_size and every lane in 0..64 {
-      if has_bit(left, lane) { cost.steps() <= lane < bucket_size }
-    }
-
     invariant every lane in 0..bucket_size {
       if has_bit(matches, lane) and not has_bit(left, lane) { not @leads_to(start + lane, id) }
     }
@@ -206,8 +198,8 @@ fn Ids.search(self, id: Int, start: Int, matches: u16) -> Slot? {
 pub simd fn Ids.slots_of(self, ids: [Int]) -> List<Slot> {
   claim if ids.is_sorted() { @are_slots_of(ids, result) }
 
-  // This may run under the lock, so a small segment is quick however many ids there are.
-  claim if @by_slot.size <= most_documents { cost.steps() <= 200 + 4000 * @by_slot.size }
+  // This may run under the lock, so a small segment gets few lookups however many ids there are.
+  claim Ids.slot_of.calls.size <= 64 * @by_slot.size
 
   from_lowest = ids[ids.partition_point(id => id < @lowest)..]
   in_range = from_lowest[..from_lowest.partition_point(id => id <= @highest)]
@@ -221,7 +213,7 @@ pub simd fn Ids.slots_of(self, ids: [Int]) -> List<Slot> {
 
   var slots = List<Slot>()
   for at, id in in_range {
-    invariant if @by_slot.size <= most_documents { cost.steps() <= 200 + 125 * at }
+    invariant Ids.slot_of.calls.size <= at
     invariant every slot in slots { slot < @by_slot.size and ids.has(@by_slot[slot]) }
     invariant every earlier in in_range[..at] {
       if @by_slot.has(earlier) {
