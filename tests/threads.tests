@@ -103,3 +103,28 @@ test "a merge that the very last batch makes due isn't left undone" with Evidenc
 
   expect Evidence.view().segment_count() == 1
 }
+
+test "a merger stays for the second of two imports that overlap" with Evidence = Index.new() {
+  Evidence.expect_importers(1)
+  Evidence.expect_importers(1)
+  cores.each(2, thread => {
+    if thread == 0 { return textindex.merge_while_importing(Evidence) }
+    Evidence.importer_finished()
+    expect Evidence.is_importing()
+    for id in 0..100 { put(id) }
+    Evidence.importer_finished()
+  })
+
+  expect not Evidence.is_importing() and Evidence.view().count("card") == 100
+}
+
+test "a finish that wasn't expected isn't counted against a later import"
+    with Evidence = Index.new() {
+  Evidence.importer_finished()
+  expect not Evidence.is_importing()
+  Evidence.expect_importers(1)
+  Evidence.expect_importers(0)
+  expect Evidence.is_importing()
+  Evidence.importer_finished()
+  expect not Evidence.is_importing()
+}
