@@ -70,6 +70,9 @@ pub port type Index {
     Segment.of never called and Segment.merge never called and Plan.new never called
   }
 
+  // An importer is expected until it says that it has finished.
+  claim every method except [importer_finished] { @importers_left >= old @importers_left }
+
   // Mergers are woken when a merge falls due, and when the importers finish.
   claim every method {
     if (@load.has_merge_due and not old @load.has_merge_due)

@@ -1,5 +1,6 @@
 // Importers, searchers and mergers at the same time, in many orders.
 import cores
+import tasks
 import textindex { Batch, Index, MergePolicy, View }
 
 locked port Evidence = Index
@@ -91,6 +92,12 @@ fn put(id: Int) {
   textindex.publish(Evidence, batch)
 }
 
+fn delete(id: Int) {
+  var batch = Batch.new()
+  batch.delete(id)
+  textindex.publish(Evidence, batch)
+}
+
 test "a merge that the very last batch makes due isn't left undone" with Evidence = eager_index() {
   put(1)
   Evidence.expect_importers(1)
@@ -127,4 +134,57 @@ test "a finish that wasn't expected isn't counted against a later import"
   expect Evidence.is_importing()
   Evidence.importer_finished()
   expect not Evidence.is_importing()
+}
+
+table Team | size: Size {
+  nobody   | 0
+  one      | 1
+  three    | 3
+  largest  | 1 << 56
+}
+
+type ImportStep = begin(Team) | finish
+
+test "after any calls, a merger waits just if an expected importer hasn't finished" (
+  steps: List<ImportStep>,
+) with Evidence = Index.new() {
+  var unfinished = List<Int>()  // The importers that each import has left.
+  for step in steps {
+    match step {
+      :begin(team) => {
+        Evidence.expect_importers(team.size)
+        unfinished.push(team.size)
+      }
+      :finish => {
+        Evidence.importer_finished()
+        if not unfinished.is_empty() { unfinished[0] -= 1 }
+      }
+    }
+
+    unfinished.retain(left => left > 0)
+    merging = tasks.within(1h, () => textindex.merge_while_importing(Evidence))
+    expect (merging is :whole(_)) == unfinished.is_empty()
+    expect Evidence.is_importing() == not unfinished.is_empty()
+  }
+}
+
+test "a merger that's about to leave stays for an import that has just begun"
+    with Evidence = eager_index() {
+  for id in 0..2 { put(id) }
+  merger = each(0, 1)
+  simulate(() => cores.each(2, thread => {
+    if thread == merger {
+      textindex.merge_while_importing(Evidence)
+      return delete(0)  // This shows that it has left.
+    }
+
+    // If this thread gets the merge, then one was due until after the import began.
+    Evidence.expect_importers(1)
+    if textindex.merge_once(Evidence) {
+      _ = tasks.sleep(1h)
+      expect Evidence.view().get(0) is not none
+    }
+
+    Evidence.importer_finished()
+  }))
 }
