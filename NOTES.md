@@ -10,7 +10,6 @@ SPEC.md leaves these open. Each has the answer that the package gives today.
 - **Does throttling ever become a stop?** Yes. Pauses alone can't keep segments few, so at a set backlog importers wait for a merge.
 - **Should a segment that's mostly deleted be rewritten?** It isn't, until enough others are of similar size. Importing 20 MB twelve times, each time without a few of the cards, can leave 266 MB in use. Rewriting it would free that, but removes no segment, so it has no place in the spec's order.
 - **Should a merge that keeps being stopped be given up?** It isn't. Each merger tries it in its turn, so if it stops them all, it holds up the dearer merges and in the end the importers. Giving up would leave its segments unmerged for good.
-- **Can two imports each have their own `expect_importers`?** Not at the same time, since a call replaces the count. It could add to the count instead.
 
 ## Rules that must always hold
 1. A search sees exactly one version of each document in its view: the last that was published before the view was taken.
@@ -20,6 +19,7 @@ SPEC.md leaves these open. Each has the answer that the package gives today.
 5. Of the merges that could start, the one with the least copying per segment removed goes first.
 6. Segments stay few. Importers slow down gradually as the backlog grows, and are never held up when there's nothing to merge.
 7. Publishing is brief: the lock is never held while someone indexes text, copies segments or searches.
+8. `merge_while_importing` doesn't return while an expected importer hasn't finished, unless it's canceled or stopped.
 
 ## Other rules
 - A word is a run of letters, digits and combining marks. So "isn't" is two words, and a script without spaces is only split at its punctuation.
@@ -30,5 +30,5 @@ SPEC.md leaves these open. Each has the answer that the package gives today.
 - A pause ends early if the backlog falls to where importers run freely. Importers that wait for room don't go in any set order.
 - A deleted document's memory is freed once its segment has been merged or emptied, and no view holds it.
 - If a limit or a panic stops a merger, its merge stays in the backlog, and is done again from the same segments by the next merger that finds no cheaper one. A new merge wins a tie. It's still the one merge, so its segments join no other.
-- Calling `importer_finished` more often than `expect_importers` said is a panic under the lock, which ends the whole process, even from a request.
+- `expect_importers` adds to the number still expected. `importer_finished` does nothing when none is, and isn't counted against a later import. An importer that fails without calling it stays expected.
 - A segment holds fewer than 2^32 documents, and building a larger one is a panic.

@@ -16,6 +16,9 @@ import debate/textindex { Batch, Index }
 
 locked port Evidence = Index
 
+// This tells the index that an importer has finished, even if it fails.
+unique type Importing {} cleanup Evidence.importer_finished()
+
 const cards: [Str] = ["A carbon tax cuts emissions.", "The tax hurts cafés, and carbon leaks."]
 
 fn main() {
@@ -25,10 +28,10 @@ fn main() {
     cores.each(3, thread => {
       if thread == 2 { return textindex.merge_while_importing(Evidence) }
 
+      _importing = Importing {}
       var batch = Batch.new()
       batch.put(thread, cards[thread])
       textindex.publish(Evidence, batch)
-      Evidence.importer_finished()
     })
 
     // Any thread can do this, at any time.
@@ -47,6 +50,8 @@ demo/main.stet also revises and deletes. To run it: `stet build demo/main.stet -
 | `Evidence.view()` | Returns all that's been published so far. |
 | `view.search(query, limit: 20, after: id)` | Returns the documents that have every word, in order of id, ignoring case and accents. `limit` and `after` are optional, for paging. |
 | `view.count(query)`, `view.get(id)`, `view.documents()` | Counts the matches, reads one document, or lists them all. |
+| `Evidence.expect_importers(n)` | Adds n to the importers that are still expected, so imports can overlap. |
+| `Evidence.importer_finished()` | Takes one away, if any is expected. An importer has to call it even if it fails, or `merge_while_importing` waits for it in every later import too. |
 | `textindex.merge_while_importing(Evidence)` | Merges until the expected importers have finished and no merge is due. |
 | `textindex.keep_merging(Evidence)` | Merges until its task is canceled, for a program that runs on. |
 | `textindex.merge_once(Evidence)` | Does one merge if any is due, for a program with one thread. |

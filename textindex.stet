@@ -53,8 +53,10 @@ pub port type Index {
   throttle: Throttle,
   load: Backlog,
   leases: Leases = Leases.new(),
-  importers_left: Size = 0,
+  importers_left: i128 = 0,  // Any Size can be added, and an overflow would end the process.
 }
+  claim @importers_left >= 0
+
   // What's kept of the catalog's answers is never out of date.
   claim @catalog.is_shown_by(@current)
   claim @load.size == @catalog.backlog()
@@ -109,18 +111,22 @@ pub fn Index.pause(self) -> Duration {
   @throttle.pause(@backlog())
 }
 
-// Sets how many importers `merge_while_importing` waits for. Call it before you start the threads.
-pub fn Index.expect_importers(edit self, count: Size) uses tasks {
-  @importers_left = count
-  wake(@load.work_signal)
+// Adds to the importers that `merge_while_importing` waits for. Call it before you start the
+// threads.
+pub fn Index.expect_importers(edit self, count: Size) {
+  claim @importers_left == old @importers_left + count
+
+  @importers_left += i128(count)
 }
 
-// Each expected importer calls this once, after its last publish. One call too many ends the
-// process.
+// Each expected importer calls this once, after its last publish, even if it failed or was
+// canceled. It does nothing if no importer is expected.
 pub fn Index.importer_finished(edit self) uses tasks {
-  require @is_importing()
+  claim @importers_left == max(old @importers_left - 1, 0)
 
-  @expect_importers(@importers_left - 1)
+  if not @is_importing() { return }
+  @importers_left -= 1
+  wake(@load.work_signal)
 }
 
 pub fn Index.is_importing(self) -> Bool { @importers_left > 0 }
@@ -167,16 +173,14 @@ pub fn keep_merging(index: port Index) uses tasks { merge_until(index, () => fal
 // Like `keep_merging`, but also returns once the expected importers have finished and no merge is
 // due.
 pub fn merge_while_importing(index: port Index) uses tasks {
-  merge_until(index, () => not index.is_importing())
+  merge_until(index, () => index.is_import_over())
 }
 
 fn merge_until(index: port Index, is_done: nonblocking fn() -> Bool) {
   work = index.signal_of_work()
   while tasks.may_wait() {
-    // This is read first, so that a last publish can't slip in between the two tests.
-    was_done = is_done()
     if merge_once(index) { continue }
-    if was_done or not work.wait_until(() => index.is_merge_due() or is_done()) { break }
+    if is_done() or not work.wait_until(() => index.is_merge_due() or is_done()) { break }
   }
 
   // An abandoned merge wakes only one merger on each core, which may have been this one.
@@ -208,6 +212,11 @@ internal fn Index.commit(edit self, publication: Publication) -> Bool uses tasks
 
 internal fn Index.is_merge_due(self) -> Bool uses tasks {
   @load.has_merge_due or @leases.has_abandoned()
+}
+
+// Both are read in one step, so that neither a last publish nor a new import can slip in between.
+internal fn Index.is_import_over(self) -> Bool uses tasks {
+  not @is_importing() and not @is_merge_due()
 }
 
 internal fn Index.start_merge(edit self) -> List<LiveSegment>? uses tasks {

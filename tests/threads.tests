@@ -68,14 +68,16 @@ test "searches see whole batches while threads import and merge" with Evidence =
 }
 
 data GaveUp {}
+unique type Importing {} cleanup Evidence.importer_finished()
 
 fn import_beside_mergers(importer: Int, gives_up: Bool) {
   Evidence.expect_importers(1)
   cores.each(3, thread => {
     if thread > 0 { return textindex.merge_while_importing(Evidence) }
+    _importing = Importing {}
     import_cards(importer)
+    expect Evidence.is_importing()
     if gives_up { fail GaveUp {} }
-    Evidence.importer_finished()
   })
 }
 
@@ -84,6 +86,17 @@ test "an importer's failure stops the mergers, and leaves the index usable"
   expect simulate(() => import_beside_mergers(0, gives_up: true)) fails GaveUp {}
   import_beside_mergers(1, gives_up: false)
   expect Evidence.view().count("lasting") == 2 * rounds and Evidence.backlog() == 0
+}
+
+test "an importer that fails without finishing stops its mergers, and is still expected"
+    with Evidence = eager_index() {
+  Evidence.expect_importers(1)
+  expect simulate(() => cores.each(3, thread => {
+    if thread == 0 { fail GaveUp {} }
+    textindex.merge_while_importing(Evidence)
+  })) fails GaveUp {}
+
+  expect Evidence.is_importing()
 }
 
 fn put(id: Int) {
