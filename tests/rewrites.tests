@@ -1,0 +1,57 @@
+// A segment that's mostly deleted is rewritten, so that its memory comes back. test/memory.stet
+// measures that.
+import textindex { Batch, Index, merge_once }
+
+locked port Evidence = Index
+
+with Evidence = Index.new()
+
+fn put(first: Int, last: Int) {
+  var batch = Batch.new()
+  for id in first..=last { batch.put(id, "card") }
+  textindex.publish(Evidence, batch)
+}
+
+fn delete(first: Int, last: Int) {
+  var batch = Batch.new()
+  for id in first..=last { batch.delete(id) }
+  textindex.publish(Evidence, batch)
+}
+
+fn ids_found(query: Str) -> List<Int> { Evidence.view().search(query).map(card => card.id) }
+
+test "a segment is rewritten once more than half of it is deleted" {
+  put(1, 10)
+  held = Evidence.view()
+  delete(1, 5)
+  expect not merge_once(Evidence)
+  delete(6, 6)
+  expect Evidence.backlog() == 0
+  expect merge_once(Evidence) and not merge_once(Evidence)
+  expect Evidence.view().segment_count() == 1 and ids_found("card") == [7, 8, 9, 10]
+  expect held.search("card").map(card => card.id) == [1, 2, 3, 4, 5, 6, 7, 8, 9, 10]
+}
+
+test "the half is measured in bytes, and not in cards" {
+  var batch = Batch.new()
+  batch.put(1, "card".pad_end(1000))
+  for id in 2..=10 { batch.put(id, "card") }
+  textindex.publish(Evidence, batch)
+
+  (first, last, is_due) = each((1, 1, true), (2, 10, false))
+  delete(first, last)
+  expect merge_once(Evidence) == is_due
+}
+
+test "a merge goes before a rewrite that would copy less" {
+  put(1, 10)
+  delete(1, 9)
+  for batch in 1..=4 { put(100 * batch, 100 * batch + 99) }
+  expect Evidence.view().segment_count() == 5 and Evidence.backlog() == 4
+  expect Evidence.view().count("card") == 401
+  for is_due in [true, true, false] {
+    expect merge_once(Evidence) == is_due
+    expect Evidence.view().segment_count() == 2 and Evidence.backlog() == 0
+    expect Evidence.view().count("card") == 401
+  }
+}
