@@ -62,6 +62,9 @@ pub port type Index {
   claim @load.size == @catalog.backlog()
   claim @load.has_merge_due == (@catalog.count_mergeable() > 0)
 
+  // Once the mergers have caught up, no segment in a new view is more than half deleted.
+  claim if @catalog.merging.is_empty() and not @load.has_merge_due { @current.is_compact() }
+
   // Only these two change the segments, and proved.stet covers their steps in any order.
   claim every method except [commit, finish_merge] {
     is_permutation(@catalog.segments(), (old @catalog).segments())

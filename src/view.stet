@@ -59,3 +59,8 @@ pub spec fn View.holds(self, id: Int, text: [u8]) -> Bool { hold(@segments, id, 
 
 // Whether it has no two documents with the same id.
 pub spec fn View.has_one_version(self) -> Bool { have_one_version(@segments) }
+
+// Whether its live documents are at least half of each segment's size.
+pub spec fn View.is_compact(self) -> Bool {
+  every live in @segments { live.segment.bytes <= 2 * live.live_bytes }
+}
