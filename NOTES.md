@@ -8,7 +8,6 @@ SPEC.md leaves these open. Each has the answer that the package gives today.
 - **What is "similar size"?** The largest segment of a merge is at most three times the smallest. A merge takes four to ten segments. All three numbers are options.
 - **How is copying measured?** By the documents that aren't deleted: the bytes of each one's text, plus a fixed amount for its id and its place. A merge shares the text and copies only the word index, which is taken to grow with the text.
 - **Does throttling ever become a stop?** Yes. Pauses alone can't keep segments few, so at a set backlog importers wait for a merge.
-- **Should a segment that's mostly deleted be rewritten?** It isn't, until enough others are of similar size. Importing 20 MB twelve times, each time without a few of the cards, can leave 266 MB in use. Rewriting it would free that, but removes no segment, so it has no place in the spec's order.
 - **Should a merge that keeps being stopped be given up?** It isn't. Each merger tries it in its turn, so if it stops them all, it holds up the dearer merges and in the end the importers. Giving up would leave its segments unmerged for good.
 
 ## Rules that must always hold
@@ -20,6 +19,8 @@ SPEC.md leaves these open. Each has the answer that the package gives today.
 6. Segments stay few. Importers slow down gradually as the backlog grows, and are never held up when there's nothing to merge.
 7. Publishing is brief: the lock is never held while someone indexes text, copies segments or searches.
 8. `merge_while_importing` doesn't return while an expected importer hasn't finished, unless it's canceled or stopped.
+9. Once no merge or rewrite is due or under way, no segment in a new view is more than half deleted.
+10. A rewrite changes no answer: no card is lost, none that I deleted or revised comes back, and a view that I hold stays the same.
 
 ## Other rules
 - A word is a run of letters, digits and combining marks. So "isn't" is two words, and a script without spaces is only split at its punctuation.
@@ -28,7 +29,10 @@ SPEC.md leaves these open. Each has the answer that the package gives today.
 - Within a batch, the last change to an id wins. Deleting an id that isn't there does nothing.
 - A batch that only deletes is never throttled, since it adds no segment.
 - A pause ends early if the backlog falls to where importers run freely. Importers that wait for room don't go in any set order.
-- A deleted document's memory is freed once its segment has been merged or emptied, and no view holds it.
+- A *rewrite* is due for an idle segment whose deleted or revised documents are more than half of its size, measured as for copying. A merger replaces it with one that has just its live documents.
+- A rewrite starts only when no merge could, whether new or stopped. The one that copies least goes first, and a stopped one wins a tie.
+- A segment doesn't count in the backlog for awaiting or undergoing a rewrite. In every other way a rewrite is a merge.
+- A deleted document's memory is freed once its segment has been merged, rewritten or emptied, and no view holds it.
 - If a limit or a panic stops a merger, its merge stays in the backlog, and is done again from the same segments by the next merger that finds no cheaper one. A new merge wins a tie. It's still the one merge, so its segments join no other.
 - `expect_importers` adds to the number still expected. `importer_finished` does nothing when none is, and isn't counted against a later import. An importer that fails without calling it stays expected.
 - A segment holds fewer than 2^32 documents, and building a larger one is a panic.

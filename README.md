@@ -3,6 +3,8 @@ A text index in memory, as a Stet package. Threads import and revise documents w
 
 Each importer indexes its own batch, and publishes it as a segment that never changes. Background threads merge segments of similar size, and importers slow down if the merging falls behind. A search reads a *view*, which is a counted reference to one set of segments, and stays the same for as long as you hold it.
 
+When no merge could start, a merger *rewrites* any segment that's more than half deleted or revised, by size, so that the memory comes back. Below, a rewrite counts as a merge, except in the backlog and in the order of merges.
+
 ## Using it
 Add this folder to your program:
 

@@ -80,7 +80,12 @@ pub fn Threads.start_merge(edit self) {
   proof catalog.what_threads_hold_stays_fit(old @catalog, @catalog)
 }
 
-// Any choice of inputs will do, so this covers a merge that's taken over as well as a new one.
+pub fn Threads.start_rewrite(edit self) {
+  _ = @catalog.start_rewrite()
+  proof catalog.what_threads_hold_stays_fit(old @catalog, @catalog)
+}
+
+// Any choice of inputs will do, so this covers a merge or a rewrite, whether new or taken over.
 pub fn Threads.copy_segments(edit self, numbers: [SegmentNumber]) {
   inputs = @catalog.merging.filter(live => numbers.has(live.number))
   prove have_one_version(inputs)

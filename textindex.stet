@@ -60,7 +60,7 @@ pub port type Index {
   // What's kept of the catalog's answers is never out of date.
   claim @catalog.is_shown_by(@current)
   claim @load.size == @catalog.backlog()
-  claim @load.has_merge_due == (@catalog.count_mergeable() > 0)
+  claim @load.has_merge_due == (@catalog.count_mergeable() > 0 or @catalog.has_rewrite_due())
 
   // Once the mergers have caught up, no segment in a new view is more than half deleted.
   claim if @catalog.merging.is_empty() and not @load.has_merge_due { @current.is_compact() }
@@ -103,7 +103,7 @@ pub fn Index.new(policy: MergePolicy = MergePolicy {}, throttle: Throttle = Thro
 // Returns everything that has been published so far. It only raises a reference count.
 pub fn Index.view(self) -> View { @current }
 
-// Returns how many segments are being merged or could be.
+// Returns how many segments are being merged or could be. Rewrites don't count.
 pub fn Index.backlog(self) -> Size { @load.size }
 
 // Returns how long an importer would now pause before it publishes.
@@ -158,6 +158,9 @@ pub fn publish(index: port Index, changes: Batch) fails Canceled uses tasks {
 
 // Does the cheapest merge that's due on this thread, or returns false if there's none. If a limit
 // on memory or CPU time stops it, a later call does that merge, when it's the cheapest.
+//
+// Here and below, a *rewrite* counts as a merge. It replaces one segment that's more than half
+// deleted, and starts only if no other merge could.
 pub fn merge_once(index: port Index) -> Bool {
   claim if result { Merged.of called and Merged.carry_deletions called }
 
@@ -253,5 +256,5 @@ internal fn Index.room_and_pause(self) -> (Notify, Duration) { (@load.room_signa
 internal fn Index.signal_of_work(self) -> Notify { @load.work_signal }
 
 spec fn Index.has_nothing_to_merge(self) -> Bool {
-  @catalog.merging.is_empty() and not @load.has_merge_due
+  @catalog.count_being_merged() == 0 and @catalog.count_mergeable() == 0
 }

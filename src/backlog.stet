@@ -6,9 +6,9 @@ import ./throttle { Throttle }
 // It keeps the catalog's answers, so that a thread that only asks for one holds the lock briefly.
 pub type Backlog {
   pub readonly size: Size = 0,
-  pub readonly has_merge_due: Bool = false,
-  pub readonly work_signal: Notify,  // Mergers wait on this.
-  pub readonly room_signal: Notify,  // Importers wait on this.
+  pub readonly has_merge_due: Bool = false,  // A rewrite counts here, but not in `size`.
+  pub readonly work_signal: Notify,          // Mergers wait on this.
+  pub readonly room_signal: Notify,          // Importers wait on this.
 }
 
 pub fn Backlog.new() -> Backlog {
@@ -18,7 +18,7 @@ pub fn Backlog.new() -> Backlog {
 // A wake takes a system call and another thread's turn, so it's sent only if it could be awaited.
 pub fn Backlog.recount(edit self, catalog: Catalog, throttle: Throttle) {
   size = catalog.backlog()
-  has_merge_due = size > catalog.merging.size
+  has_merge_due = size > catalog.count_being_merged() or catalog.has_rewrite_due()
   if has_merge_due and not @has_merge_due { wake(@work_signal) }
   if @size > max(size, throttle.free_backlog) { wake(@room_signal) }
   (@size, @has_merge_due) = (size, has_merge_due)

@@ -9,11 +9,13 @@ import ./view { View }
 part proofs/catalog
 
 // A merge moves its inputs from `idle` to `merging`, where they're still searched and deleted from.
-// They never move back, so no segment joins two merges.
+// They never move back, so no segment joins two merges. A *rewrite* is a merge of just one segment,
+// which frees its deleted documents.
 pub type Catalog {
   policy: MergePolicy,
   idle: List<LiveSegment> = [],
   pub readonly merging: List<LiveSegment> = [],
+  rewriting: List<SegmentNumber> = [],  // Those of `merging` that are only being rewritten.
   next_number: SegmentNumber = 0,
 }
   // No segment is listed twice, and the numbers that haven't been given out aren't in use.
@@ -74,7 +76,8 @@ pub fn Catalog.publish(edit self, publication: Publication) {
 }
 
 // Returns the inputs of the cheapest merge, which is either a new one or one of those that were
-// stopped. A new one wins a tie, since a stopped one may be stopped again.
+// stopped. A new one wins a tie, since a stopped one may be stopped again. A rewrite removes no
+// segment, so it comes after them all.
 pub fn Catalog.next_merge(edit self, stopped: [List<LiveSegment>]) -> List<LiveSegment>? {
   claim (old self).is_next_merge(result, stopped, self)
   claim is_permutation(@segments(), (old self).segments())
@@ -82,23 +85,38 @@ pub fn Catalog.next_merge(edit self, stopped: [List<LiveSegment>]) -> List<LiveS
   if cheaper_stopped(@policy.cheapest(sizes(@idle)), stopped) is some(at) {
     stopped[at]
   } else {
-    @start_merge()
+    @start_merge() else @next_rewrite(stopped)
   }
 }
 
-// Returns the position of the cheapest stopped merge, if it's cheaper than the new one.
+// Here a stopped one wins a tie, since a segment that's set aside for a rewrite can't be merged,
+// and nothing slows the importers if those pile up.
+fn Catalog.next_rewrite(edit self, stopped: [List<LiveSegment>]) -> List<LiveSegment>? {
+  inputs = stopped.min_by(other => other[0].live_bytes) else return @start_rewrite()
+  if @cheapest_rewrite() is some(at) and @idle[at].live_bytes < inputs[0].live_bytes {
+    @start_rewrite()
+  } else {
+    inputs
+  }
+}
+
+// Returns the position of the cheapest stopped merge, if it's cheaper than the new one. It skips
+// rewrites.
 fn cheaper_stopped(new: Group?, stopped: [List<LiveSegment>]) -> Size? {
   claim match result {
     some(at) => at < stopped.size and is_cheapest(stopped[at], new, stopped)
-    none => every inputs in stopped { costs_at_most(new, bytes_of(inputs), inputs.size) }
+    none => every inputs in stopped {
+      inputs.size == 1 or costs_at_most(new, bytes_of(inputs), inputs.size)
+    }
   }
 
-  claim every inputs in stopped { inputs.size >= 2 }
+  claim every inputs in stopped { inputs.size >= 1 }
 
   var best = new, chosen: Size? = none
   for at, inputs in stopped {
     invariant every earlier in stopped[..at] {
-      earlier.size >= 2 and costs_at_most(best, bytes_of(earlier), earlier.size)
+      earlier.size == 1
+        or (earlier.size >= 2 and costs_at_most(best, bytes_of(earlier), earlier.size))
     }
 
     invariant if new is some(group) { costs_at_most(best, group.bytes, group.count) }
@@ -110,6 +128,7 @@ fn cheaper_stopped(new: Group?, stopped: [List<LiveSegment>]) -> Size? {
       none => best == new
     }
 
+    if inputs.size == 1 { continue }
     rival = Group { start: 0, count: inputs.size, bytes: inputs.sum(live => live.live_bytes) }
     if best is some(group) and not rival.is_cheaper_than(group) { continue }
     (best, chosen) = (rival, at)
@@ -143,6 +162,20 @@ pub fn Catalog.start_merge(edit self) -> List<LiveSegment>? {
   inputs
 }
 
+// Like `start_merge`, for the cheapest new rewrite.
+pub fn Catalog.start_rewrite(edit self) -> List<LiveSegment>? {
+  at = try @cheapest_rewrite()
+  input = @idle.remove(at)
+  @rewriting.push(input.number)
+  @merging.push(input)
+  [input]
+}
+
+// Returns a position in `idle`, which is in order of how much there is to copy.
+fn Catalog.cheapest_rewrite(self) -> Size? { @idle.find_where(live => live.is_mostly_deleted()) }
+
+pub fn Catalog.has_rewrite_due(self) -> Bool { @cheapest_rewrite() is not none }
+
 // Replaces a merge's inputs with its result.
 pub fn Catalog.finish_merge(edit self, edit merged: Merged) {
   spec is_sound = have_one_version((old self).segments()) and (old self).can_finish(old merged)
@@ -168,6 +201,7 @@ pub fn Catalog.finish_merge(edit self, edit merged: Merged) {
 
   merged.carry_deletions(@merging)
   remove_inputs(edit @merging, merged)
+  @rewriting.retain(number => not merged.inputs.any(input => input.number == number))
   @idle.push(merged.output.with_number(@next_number))
   @next_number += 1
   prove if is_sound {
@@ -177,8 +211,12 @@ pub fn Catalog.finish_merge(edit self, edit merged: Merged) {
   drop_empty_and_sort(edit @idle)
 }
 
-// Returns how many segments are being merged or could be.
-pub fn Catalog.backlog(self) -> Size { @merging.size + @count_mergeable() }
+// Returns how many segments are being merged or could be. Rewrites don't count.
+pub fn Catalog.backlog(self) -> Size { @count_being_merged() + @count_mergeable() }
+
+pub fn Catalog.count_being_merged(self) -> Size {
+  @merging.count(live => not @rewriting.has(live.number))
+}
 
 pub fn Catalog.count_mergeable(self) -> Size { @policy.count_mergeable(sizes(@idle)) }
 

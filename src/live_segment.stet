@@ -33,6 +33,8 @@ pub fn LiveSegment.with_number(self, number: SegmentNumber) -> LiveSegment {
   LiveSegment { ..self, number }
 }
 
+pub fn LiveSegment.is_mostly_deleted(self) -> Bool { @segment.bytes - @live_bytes > @live_bytes }
+
 // Marks these documents as deleted. Some may be already.
 pub fn LiveSegment.delete(edit self, slots: [Slot]) {
   claim @number == old @number and identical(@segment, old @segment)
