@@ -182,3 +182,88 @@ test "a new merge goes before a stopped one of the same cost" with Evidence = In
   for id in 4..8 { put(id, "card") }
   expect Evidence.start_merge() is some(inputs) and inputs.all(input => input.number >= 4)
 }
+
+// Publishes a segment of cards from `first` on, and then deletes the first few.
+fn put_and_delete(first: Int, deleted: Int, kept: Int) {
+  var cards = Batch.new(), deletions = Batch.new()
+  for id in first..first + deleted + kept { cards.put(id, "card") }
+  for id in first..first + deleted { deletions.delete(id) }
+  publish(Evidence, cards)
+  publish(Evidence, deletions)
+}
+
+test "what's deleted or revised during a rewrite doesn't come back" with Evidence = Index.new() {
+  put_and_delete(1, deleted: 6, kept: 4)
+  inputs = Evidence.start_merge()
+
+  var changes = Batch.new()
+  changes.delete(7)
+  changes.put(8, "revised")
+  publish(Evidence, changes)
+
+  Evidence.start_merge.answer_next(inputs)
+  expect merge_once(Evidence) and not merge_once(Evidence)
+  expect ids_found("card") == [9, 10] and ids_found("revised") == [8]
+  expect Evidence.view().get(7) is none
+}
+
+test "rewrites never hold an importer up, whether they're due, under way or stopped"
+    with Evidence = Index.new(throttle: Throttle { free_backlog: 0, max_backlog: 1 }) {
+  for kept in [3, 2, 1] {
+    put_and_delete(100 * kept, deleted: 6, kept: kept)
+    if kept == 3 { expect Evidence.start_merge() is not none }
+    if kept == 2 {
+      expect tasks.isolated(() => Evidence.start_merge()) is not none
+    }
+
+    expect Evidence.backlog() == 0 and Evidence.pause() == 0s
+  }
+
+  expect tasks.limit_waits(1s, () => put(0, "card")) succeeds
+}
+
+test "a segment joins no merge until its rewrite has ended" with Evidence = Index.new() {
+  put_and_delete(1, deleted: 9, kept: 1)
+  inputs = Evidence.start_merge()
+  for id in 11..14 { put(id, "card") }
+  expect Evidence.backlog() == 0 and not merge_once(Evidence)
+
+  Evidence.start_merge.answer_next(inputs)
+  expect merge_once(Evidence) and Evidence.backlog() == 4
+}
+
+type CardCount = Int where 1 <= it <= 20
+data Revision { deleted: CardCount, kept: CardCount, is_merger_stopped: Bool }
+
+test "rewrites start after all merges, in order of cost, whether they're new or were stopped" (
+  revisions: List<Revision>,
+) with Evidence = Index.new(throttle: Throttle { free_backlog: 1 << 55, max_backlog: 1 << 56 }) {
+  for at, step in revisions {
+    put_and_delete(100 * at, step.deleted, step.kept)
+    if step.is_merger_stopped { _ = tasks.isolated(() => Evidence.start_merge()) }
+  }
+
+  var merged = List<Int>(), rewritten = List<Int>()
+  while Evidence.start_merge() is some(inputs) {
+    if inputs is [input] {
+      rewritten.push(input.number)
+    } else {
+      expect rewritten.is_empty()
+      merged.append(inputs.map(input => input.number))
+    }
+  }
+
+  // No merge has finished, so each segment's number is its position in `revisions`.
+  expect rewritten.map(at => revisions[at].kept).is_sorted() and Evidence.backlog() == merged.size
+  for at, step in revisions {
+    expect rewritten.count(number => number == at)
+      == Int(step.deleted > step.kept and not merged.has(at))
+  }
+}
+
+test "a stopped rewrite goes before a new one of the same cost" with Evidence = Index.new() {
+  put_and_delete(1, deleted: 6, kept: 4)
+  _ = tasks.isolated(() => Evidence.start_merge())
+  put_and_delete(11, deleted: 6, kept: 4)
+  expect Evidence.start_merge() is some([input]) and input.number == 0
+}

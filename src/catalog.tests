@@ -8,6 +8,7 @@ type Step =
   | look_ahead(u8)
   | commit(u8)
   | start_merge
+  | start_rewrite
   | carry_deletions(u8)
   | finish_merge(u8)
 
@@ -33,11 +34,12 @@ fn World.take_step(edit self, step: Step, version: Int) {
       @commit(ready)
     }
     :start_merge => if @catalog.start_merge() is some(inputs) {
-      for input in inputs { expect @ever_merged.add(input.number) }
-      @merges.push(Merged.of(inputs))
+      @copy_segments(inputs)
     } else {
-      expect @catalog.backlog() == @merges.sum(merged => merged.inputs.size)
+      counts = @merges.map(merged => merged.inputs.size)
+      expect @catalog.backlog() == counts.filter(count => count > 1).sum()
     }
+    :start_rewrite => if @catalog.start_rewrite() is some(inputs) { @copy_segments(inputs) }
     :carry_deletions(pick) => if not @merges.is_empty() {
       @merges[Int(pick) % @merges.size].carry_deletions(@catalog.merging)
     }
@@ -46,6 +48,11 @@ fn World.take_step(edit self, step: Step, version: Int) {
       @catalog.finish_merge(edit merged)
     }
   }
+}
+
+fn World.copy_segments(edit self, inputs: [LiveSegment]) {
+  for input in inputs { expect @ever_merged.add(input.number) }
+  @merges.push(Merged.of(inputs))
 }
 
 fn prepare(changes: Changes, version: Int) -> Pending {
@@ -76,6 +83,13 @@ fn pairs(count: Size) -> List<Step> {
 
 test "in any order of steps, every view agrees with a plain map" (steps: List<Step>) {
   _ = play(pairs(6) + [:start_merge] + steps + [:finish_merge(0), :finish_merge(0)])
+}
+
+test "rewrites change no answer, in any order of steps" (steps: List<Step>) {
+  // In each pair, the card with the odd id is the longer.
+  deletions: Changes = [:delete(1), :delete(3), :delete(5), :delete(7)]
+  opening = pairs(6) + [:publish(deletions), :start_rewrite, :start_rewrite]
+  expect play(opening + steps + [:finish_merge(0), :finish_merge(0)]).ever_merged.size >= 2
 }
 
 test "what's deleted or revised during a merge doesn't come back" {

@@ -1,5 +1,8 @@
 // A segment that's mostly deleted is rewritten, so that its memory comes back. test/memory.stet
 // measures that.
+import cores
+import sim
+import tasks { Limits, StopReport }
 import textindex { Batch, Index, merge_once }
 
 locked port Evidence = Index
@@ -54,4 +57,52 @@ test "a merge goes before a rewrite that would copy less" {
     expect Evidence.view().segment_count() == 2 and Evidence.backlog() == 0
     expect Evidence.view().count("card") == 401
   }
+}
+
+test "a sleeping merger wakes for each rewrite that a deletion makes due" {
+  put(1, 10)
+  _ = tasks.race(
+    () => for last in [6, 9] {
+      _ = tasks.sleep(1s)
+      expect delete(1, last) succeeds
+      _ = tasks.sleep(1s)
+      expect not merge_once(Evidence)
+    },
+    () => textindex.keep_merging(Evidence),
+  )
+}
+
+test "mergers leave no rewrite undone, while importers delete and a view is held" {
+  put(1, 40)
+  held = Evidence.view()
+  Evidence.expect_importers(2)
+  simulate(() => cores.each(4, thread => {
+    if thread >= 2 { return textindex.merge_while_importing(Evidence) }
+    for count in [12, 17, 19] {
+      delete(20 * thread + 1, 20 * thread + count)
+      expect ids_found("card").count(id => (id - 1) / 20 == thread) == 20 - count
+    }
+
+    Evidence.importer_finished()
+  }))
+
+  expect not merge_once(Evidence) and ids_found("card") == [20, 40] and held.count("card") == 40
+}
+
+test "only one of several mergers takes a stopped rewrite over" {
+  put(1, 5000)
+  delete(1, 3000)
+  sim.allow_panics(1)
+  expect tasks.isolated(Limits { memory: 20_000 }, () => merge_once(Evidence)) fails StopReport {
+    reason: :memory,
+    ..,
+  }
+
+  expect Evidence.backlog() == 0
+
+  left = each(0, 2)
+  delete(1, 5000 - left)
+  did_merge = simulate(() => cores.map([0, 1, 2], _ => merge_once(Evidence)))
+  expect did_merge.count(did => did) == 1 and Evidence.view().count("card") == left
+  expect Evidence.view().segment_count() == Int(left > 0)
 }
