@@ -17,7 +17,7 @@ SPEC.md leaves these open. Each has the answer that the package gives today.
 4. No segment joins two merges.
 5. Of the merges that could start, the one with the least copying per segment removed goes first.
 6. Segments stay few. Importers slow down gradually as the backlog grows, and are never held up when there's nothing to merge.
-7. Publishing is brief: the lock is never held while someone indexes text, copies segments or searches.
+7. Publishing is brief: the lock is never held while someone indexes text, copies segments, searches or lists the documents.
 8. `merge_while_importing` doesn't return while an expected importer hasn't finished, unless it's canceled or stopped.
 9. Once no merge or rewrite is due or under way, no segment in a new view is more than half deleted.
 10. A rewrite changes no answer: no card is lost, none that I deleted or revised comes back, and a view that I hold stays the same.

@@ -109,7 +109,7 @@ The numbers are those of the rules in NOTES.md. The proofs are about calls that 
 - The pause is zero up to the free backlog, never shrinks as the backlog grows, and never passes its limit. That `publish` waits for it is only tested. No importer adds a segment while the backlog is full.
 
 **Brief publishing (7).**
-- No method of `Index`, which is what holds the lock, indexes a batch or copies segments. None that changes the index runs a `search` or a `count`. No claim would stop a new read-only method from doing so, or any method from calling `documents`.
+- No method of `Index`, which is what holds the lock, indexes a batch, copies segments, or runs a `search`, `count` or `documents`. A new method that changes the index gets that claim from the type. A new read-only one has to state it.
 - `publish` looks ahead, and doesn't repeat a lookup under the lock in a segment that it has seen. That it has seen the latest segments by then is only tested.
 - A segment is asked for at most 64 ids for each document that it has, however large the batch is.
 

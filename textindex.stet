@@ -70,10 +70,8 @@ pub port type Index {
     is_permutation(@catalog.segments(), (old @catalog).segments())
   }
 
-  // Nothing is indexed, copied or searched while the index is being changed.
-  claim every method {
-    Segment.of never called and Segment.merge never called and Plan.new never called
-  }
+  // This only covers the methods that change the index, so each of the others says it for itself.
+  claim every method { does_no_slow_work() }
 
   // An importer is expected until it says that it has finished.
   claim every method except [importer_finished] { @importers_left >= old @importers_left }
@@ -101,13 +99,22 @@ pub fn Index.new(policy: MergePolicy = MergePolicy {}, throttle: Throttle = Thro
 }
 
 // Returns everything that has been published so far. It only raises a reference count.
-pub fn Index.view(self) -> View { @current }
+pub fn Index.view(self) -> View {
+  claim does_no_slow_work()
+
+  @current
+}
 
 // Returns how many segments are being merged or could be. Rewrites don't count.
-pub fn Index.backlog(self) -> Size { @load.size }
+pub fn Index.backlog(self) -> Size {
+  claim does_no_slow_work()
+
+  @load.size
+}
 
 // Returns how long an importer would now pause before it publishes.
 pub fn Index.pause(self) -> Duration {
+  claim does_no_slow_work()
   claim if @has_nothing_to_merge() { result == 0s }
   claim result == @throttle.pause(@catalog.backlog())
 
@@ -132,7 +139,11 @@ pub fn Index.importer_finished(edit self) uses tasks {
   wake(@load.work_signal)
 }
 
-pub fn Index.is_importing(self) -> Bool { @importers_left > 0 }
+pub fn Index.is_importing(self) -> Bool {
+  claim does_no_slow_work()
+
+  @importers_left > 0
+}
 
 // Indexes the batch on this thread, and then makes all of its changes visible at once. If merging
 // has fallen behind it pauses first, and at the throttle's `max_backlog` it waits for a merge, so
@@ -194,6 +205,7 @@ fn merge_until(index: port Index, is_done: nonblocking fn() -> Bool) {
 }
 
 internal fn Index.has_room_for(self, publication: Publication) -> Bool {
+  claim does_no_slow_work()
   claim if @has_nothing_to_merge() { result }
 
   publication.segment is none or @backlog() < @throttle.max_backlog
@@ -217,11 +229,15 @@ internal fn Index.commit(edit self, publication: Publication) -> Bool uses tasks
 }
 
 internal fn Index.is_merge_due(self) -> Bool uses tasks {
+  claim does_no_slow_work()
+
   @load.has_merge_due or @leases.has_abandoned()
 }
 
 // Both are read in one step, so that neither a last publish nor a new import can slip in between.
 internal fn Index.is_import_over(self) -> Bool uses tasks {
+  claim does_no_slow_work()
+
   not @is_importing() and not @is_merge_due()
 }
 
@@ -237,7 +253,11 @@ internal fn Index.start_merge(edit self) -> List<LiveSegment>? uses tasks {
   inputs
 }
 
-internal fn Index.segments_being_merged(self) -> List<LiveSegment> { @catalog.merging }
+internal fn Index.segments_being_merged(self) -> List<LiveSegment> {
+  claim does_no_slow_work()
+
+  @catalog.merging
+}
 
 // `merged` still holds the inputs, so they aren't freed under the lock.
 internal fn Index.finish_merge(edit self, edit merged: Merged) uses tasks {
@@ -251,10 +271,27 @@ internal fn Index.finish_merge(edit self, edit merged: Merged) uses tasks {
   @load.recount(@catalog, @throttle)
 }
 
-internal fn Index.room_and_pause(self) -> (Notify, Duration) { (@load.room_signal, @pause()) }
+internal fn Index.room_and_pause(self) -> (Notify, Duration) {
+  claim does_no_slow_work()
 
-internal fn Index.signal_of_work(self) -> Notify { @load.work_signal }
+  (@load.room_signal, @pause())
+}
+
+internal fn Index.signal_of_work(self) -> Notify {
+  claim does_no_slow_work()
+
+  @load.work_signal
+}
 
 spec fn Index.has_nothing_to_merge(self) -> Bool {
   @catalog.count_being_merged() == 0 and @catalog.count_mergeable() == 0
+}
+
+// Whether a call indexes, copies, searches and lists no documents.
+spec fn does_no_slow_work() -> Bool {
+  Segment.of never called
+    and Segment.merge never called
+    and Plan.new never called
+    and View.search never called
+    and LiveSegment.documents never called
 }
