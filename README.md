@@ -3,7 +3,7 @@ A text index in memory, as a Stet package. Threads import and revise documents w
 
 Each importer indexes its own batch, and publishes it as a segment that never changes. Background threads merge segments of similar size, and importers slow down if the merging falls behind. A search reads a *view*, which is a counted reference to one set of segments, and stays the same for as long as you hold it.
 
-When no merge could start, a merger *rewrites* any segment that's more than half deleted or revised, by size, so that the memory comes back. Below, a rewrite counts as a merge, except in the backlog and in the order of merges.
+When no merge could start, a merger *rewrites* any segment that's more than half deleted or revised, by size, so that the memory comes back. The calls below treat a rewrite as a merge, but it doesn't count in the backlog.
 
 ## Using it
 Add this folder to your program:
@@ -86,8 +86,8 @@ Reading a card by id takes about 0.5 µs. Publishing 1,000 cards holds the lock 
 ## What's proved
 The numbers are those of the rules in NOTES.md. The proofs are about calls that return. Indexes and sums that the compiler couldn't prove safe are checked at run time.
 
-**One version of each document (1, 2).**
-- A view has just the last published version of each document. None is lost, and none that was deleted or revised comes back. That holds for any number of importers and mergers, in any order of their steps, however old the views that an importer looked ahead in (proved.stet). That `publish` and `merge_once` take just those steps, with the batch that you gave, is only tested.
+**One version of each document (1, 2, 10).**
+- A view has just the last published version of each document. None is lost, and none that was deleted or revised comes back. That holds for any number of importers, merges and rewrites, in any order of their steps, however old the views that an importer looked ahead in (proved.stet). That `publish` and `merge_once` take just those steps, with the batch that you gave, is only tested.
 - A merge puts each surviving id and text in a slot of its own, and carries over just the deletions that were made meanwhile.
 - `view.get` returns the view's version of a document, and none only if it has none.
 
@@ -102,10 +102,19 @@ The numbers are those of the rules in NOTES.md. The proofs are about calls that 
 - No segment joins two merges. A new merge takes only idle segments, and those never become idle again. A merge that's taken over gets only the segments that were recorded for it. Keeping that record, and telling that its merger was stopped, are only tested.
 - Of all the sets of idle segments that the policy allows, and the merges that were found to be stopped, the merge that starts copies least per segment removed, counting just the documents that aren't deleted. The index starts one if it's asked and there's any.
 
+**Rewrites (4, 9).**
+- Once no merge or rewrite is due or under way, no segment in a new view is more than half deleted. That the memory then comes back is only tested.
+- A new rewrite takes one idle segment that's more than half deleted, and that never becomes idle again.
+- A rewrite starts only if no merge could, and no other rewrite would copy less, whether new or found to be stopped. The index starts one if it's asked and only rewrites are left.
+- Starting a rewrite doesn't add to the segments that count as being merged. That it stays out of the backlog until it ends is only tested.
+
+**Importers (8).**
+- `expect_importers` adds just its count, `importer_finished` takes away one unless there's none, and nothing else lowers the count. That `merge_while_importing` waits for it to reach zero, and for all that's due, is only tested.
+
 **Throttling (6).**
-- The backlog that importers and mergers go by is never out of date, and it counts idle segments just when a merge can start. With no merge due or under way, an importer has room and no pause.
+- The backlog that importers and mergers go by is never out of date, and it counts idle segments just when a merge can start. With no merge due or under way, an importer has room and no pause, even if rewrites are due.
 - When no merge is due, fewer than `min_segments` idle segments are of similar size.
-- A change that makes a merge due, or ends the importing, sends the mergers a wake. One that makes room or ends the pause sends the importers one. That they then go on is only tested.
+- A change that makes a merge or a rewrite due when none was, or ends the importing, sends the mergers a wake. One that makes room or ends the pause sends the importers one. That they then go on is only tested.
 - The pause is zero up to the free backlog, never shrinks as the backlog grows, and never passes its limit. That `publish` waits for it is only tested. No importer adds a segment while the backlog is full.
 
 **Brief publishing (7).**
@@ -118,5 +127,6 @@ The numbers are those of the rules in NOTES.md. The proofs are about calls that 
 - The shortcuts for finding words agree with the plain rule in src/words.stet, and different long words are never confused.
 - Building and merging word indexes keeps each word's documents, in the form that the proofs above assume.
 - A view never changes, and a segment's memory stays while a view holds it and goes afterward (3). That rests on Stet's frozen values and reference counts.
-- A finished merge replaces its inputs, segments stay few during an import, pauses grow in small steps, and a merge that a limit stopped is finished by another merger.
+- A finished merge or rewrite replaces its inputs, segments stay few during an import, pauses grow in small steps, and a merge or rewrite that a limit stopped is finished by another merger.
+- `view`, `backlog` and `pause` take about as long on a million cards as on 1,000.
 - The times above are only measured.

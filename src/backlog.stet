@@ -17,6 +17,9 @@ pub fn Backlog.new() -> Backlog {
 
 // A wake takes a system call and another thread's turn, so it's sent only if it could be awaited.
 pub fn Backlog.recount(edit self, catalog: Catalog, throttle: Throttle) {
+  claim @size == catalog.backlog()
+  claim @has_merge_due == (catalog.count_mergeable() > 0 or catalog.has_rewrite_due())
+
   size = catalog.backlog()
   has_merge_due = size > catalog.count_being_merged() or catalog.has_rewrite_due()
   if has_merge_due and not @has_merge_due { wake(@work_signal) }

@@ -25,6 +25,9 @@ pub type Catalog {
 
   claim @next_number >= 0 and @idle.is_sorted_by(live => live.live_bytes)
 
+  // A segment that's still idle will count in the backlog when it's merged.
+  claim every number in @rewriting { number < @next_number and times_listed(@idle, number) == 0 }
+
   // Only a new segment can become idle.
   claim every method {
     @next_number >= old @next_number and every number: SegmentNumber {
@@ -92,6 +95,12 @@ pub fn Catalog.next_merge(edit self, stopped: [List<LiveSegment>]) -> List<LiveS
 // Here a stopped one wins a tie, since a segment that's set aside for a rewrite can't be merged,
 // and nothing slows the importers if those pile up.
 fn Catalog.next_rewrite(edit self, stopped: [List<LiveSegment>]) -> List<LiveSegment>? {
+  claim if old @count_mergeable() == 0 and every other in stopped { other.size == 1 } {
+    (old self).is_next_merge(result, stopped, self)
+  }
+
+  claim is_permutation(@segments(), (old self).segments())
+
   inputs = stopped.min_by(other => other[0].live_bytes) else return @start_rewrite()
   if @cheapest_rewrite() is some(at) and @idle[at].live_bytes < inputs[0].live_bytes {
     @start_rewrite()
@@ -104,7 +113,8 @@ fn Catalog.next_rewrite(edit self, stopped: [List<LiveSegment>]) -> List<LiveSeg
 // rewrites.
 fn cheaper_stopped(new: Group?, stopped: [List<LiveSegment>]) -> Size? {
   claim match result {
-    some(at) => at < stopped.size and is_cheapest(stopped[at], new, stopped)
+    some(at) =>
+      at < stopped.size and stopped[at].size >= 2 and is_cheapest(stopped[at], new, stopped)
     none => every inputs in stopped {
       inputs.size == 1 or costs_at_most(new, bytes_of(inputs), inputs.size)
     }
@@ -142,7 +152,8 @@ pub fn Catalog.start_merge(edit self) -> List<LiveSegment>? {
   claim match old @policy.cheapest(sizes(@idle)) {
     some(group) => result is some(inputs)
       and identical(inputs[..], (old @idle)[group.start..group.start + group.count])
-    none => result is none
+      and @has_set_aside(inputs, old self)
+    none => result is none and identical(self, old self)
   }
 
   claim (result is not none) == (old @count_mergeable() > 0)
@@ -157,6 +168,11 @@ pub fn Catalog.start_merge(edit self) -> List<LiveSegment>? {
 
   group = try @policy.cheapest(sizes(@idle))
   inputs = copy @idle[group.start..group.start + group.count]
+  prove every input in inputs {
+    times_listed(@idle, input.number) > 0 and not @rewriting.has(input.number)
+  }
+
+  prove inputs.count(live => not @rewriting.has(live.number)) == inputs.size
   @idle.remove_range(group.start, group.start + group.count)
   @merging.extend(inputs)
   inputs
@@ -164,9 +180,29 @@ pub fn Catalog.start_merge(edit self) -> List<LiveSegment>? {
 
 // Like `start_merge`, for the cheapest new rewrite.
 pub fn Catalog.start_rewrite(edit self) -> List<LiveSegment>? {
+  claim match old @cheapest_rewrite() {
+    some(first) => result is some(inputs)
+      and inputs.size == 1
+      and identical(inputs[0], (old @idle)[first])
+      and @has_set_aside(inputs, old self)
+    none => result is none
+  }
+
+  claim is_permutation(@segments(), (old self).segments())
+
   at = try @cheapest_rewrite()
+  prove times_listed(@idle, @idle[at].number) > 0
+  prove every live in @merging {
+    times_listed(@merging, live.number) > 0 and live.number != @idle[at].number
+  }
+
   input = @idle.remove(at)
   @rewriting.push(input.number)
+  prove every live in @merging {
+    @rewriting.has(live.number) == (old @rewriting).has(live.number)
+  }
+
+  prove @merging.count(live => not @rewriting.has(live.number)) == old @count_being_merged()
   @merging.push(input)
   [input]
 }
@@ -309,7 +345,7 @@ spec fn is_cheapest(inputs: [LiveSegment], new: Group?, stopped: [List<LiveSegme
     bytes_of(inputs) * (group.count - 1) <= group.bytes * (inputs.size - 1)
   })
     and every other in stopped {
-      bytes_of(inputs) * (other.size - 1) <= bytes_of(other) * (inputs.size - 1)
+      other.size == 1 or bytes_of(inputs) * (other.size - 1) <= bytes_of(other) * (inputs.size - 1)
     }
 }
 
@@ -321,11 +357,35 @@ pub spec fn Catalog.is_next_merge(
   later: Catalog,
 ) -> Bool {
   match chosen {
-    some(inputs) => is_cheapest(inputs, @policy.cheapest(sizes(@idle)), stopped)
-      and (identical(later.merging[..], @merging + inputs) and @count_mergeable() > 0
+    some(inputs) => @goes_first(inputs, stopped)
+      and (later.has_set_aside(inputs, self)
         or (identical(later, self) and any other in stopped { identical(other, inputs) }))
-    none => stopped.is_empty() and @count_mergeable() == 0
+    none => stopped.is_empty() and @count_mergeable() == 0 and not @has_rewrite_due()
   }
+}
+
+// A rewrite goes first only if no merge could start, and no other rewrite would copy less.
+spec fn Catalog.goes_first(self, inputs: [LiveSegment], stopped: [List<LiveSegment>]) -> Bool {
+  if inputs.size != 1 {
+    return is_cheapest(inputs, @policy.cheapest(sizes(@idle)), stopped)
+  }
+
+  bytes = inputs[0].live_bytes
+  @count_mergeable() == 0
+    and (every other in stopped { other.size == 1 and bytes <= other[0].live_bytes })
+    and every live in @idle { bytes <= live.live_bytes or not live.is_mostly_deleted() }
+}
+
+// Whether a new merge or rewrite of these has started, and was due.
+spec fn Catalog.has_set_aside(self, inputs: [LiveSegment], earlier: Catalog) -> Bool {
+  identical(@merging[..], earlier.merging + inputs)
+    and if inputs.size == 1 {
+      inputs[0].segment.bytes > 2 * inputs[0].live_bytes
+        and @count_being_merged() == earlier.count_being_merged()
+    } else {
+      earlier.count_mergeable() > 0
+        and @count_being_merged() == earlier.count_being_merged() + inputs.size
+    }
 }
 
 spec fn times_listed(segments: [LiveSegment], number: Int) -> Int {
