@@ -8,7 +8,6 @@ SPEC.md leaves these open. Each has the answer that the package gives today.
 - **What is "similar size"?** The largest segment of a merge is at most three times the smallest. A merge takes four to ten segments. All three numbers are options.
 - **How is copying measured?** By the documents that aren't deleted: the bytes of each one's text, plus a fixed amount for its id and its place. A merge shares the text and copies only the word index, which is taken to grow with the text.
 - **Does throttling ever become a stop?** Yes. Pauses alone can't keep segments few, so at a set backlog importers wait for a merge.
-- **Should a merge that keeps being stopped be given up?** It isn't. Each merger tries it in its turn, so if it stops them all, it holds up the dearer merges and in the end the importers. Giving up would leave its segments unmerged for good.
 
 ## Rules that must always hold
 1. A search sees exactly one version of each document in its view: the last that was published before the view was taken.
@@ -24,7 +23,7 @@ SPEC.md leaves these open. Each has the answer that the package gives today.
 
 ## Other rules
 - A word is a run of letters, digits and combining marks. So "isn't" is two words, and a script without spaces is only split at its punctuation.
-- Characters that can't be seen, such as a soft hyphen or an emoji's selector, are ignored, except that a zero-width space or non-joiner ends a word. Composed and decomposed text match, and ʻ and ʼ count as apostrophes.
+- Characters that can't be seen, such as a soft hyphen or an emoji's selector, are ignored, except that a zero-width space or non-joiner ends a word. Composed and decomposed text match, and ʻ and ʼ count as apostrophes. That's worth the slower indexing of other scripts.
 - A query with no words finds nothing.
 - Within a batch, the last change to an id wins. Deleting an id that isn't there does nothing.
 - A batch that only deletes is never throttled, since it adds no segment.
@@ -34,5 +33,7 @@ SPEC.md leaves these open. Each has the answer that the package gives today.
 - A segment doesn't count in the backlog for awaiting or undergoing a rewrite. In every other way a rewrite is a merge.
 - A deleted document's memory is freed once its segment has been merged, rewritten or emptied, and no view holds it.
 - If a limit or a panic stops a merger, its merge stays in the backlog, and is done again from the same segments by the next merger that finds no cheaper one. A new merge wins a tie. It's still the one merge, so its segments join no other.
+- A merge that keeps being stopped is never given up. If it stops every merger, it holds up the dearer merges and all rewrites, and in the end the importers.
+- A publish holds the lock for a time that grows with the cards that it revises or deletes. 25 ms for a million is acceptable.
 - `expect_importers` adds to the number still expected. `importer_finished` does nothing when none is, and isn't counted against a later import. An importer that fails without calling it stays expected.
 - A segment holds fewer than 2^32 documents, and building a larger one is a panic.
