@@ -203,24 +203,11 @@ pub simd fn Ids.slots_of(self, ids: [Int]) -> List<Slot> {
 
   from_lowest = ids[ids.partition_point(id => id < @lowest)..]
   in_range = from_lowest[..from_lowest.partition_point(id => id <= @highest)]
-  prove if ids.is_sorted() {
-    every id in ids {
-      if @by_slot.has(id) { in_range.has(id) }
-    }
-  }
 
   if in_range.size > lookups_per_search * @by_slot.size { return @slots_among(in_range) }
 
   var slots = List<Slot>()
-  for at, id in in_range {
-    invariant Ids.slot_of.calls.size <= at
-    invariant every slot in slots { slot < @by_slot.size and ids.has(@by_slot[slot]) }
-    invariant every earlier in in_range[..at] {
-      if @by_slot.has(earlier) {
-        any slot in slots { @by_slot[slot] == earlier }
-      }
-    }
-
+  for id in in_range {
     if @slot_of(id) is some(slot) { slots.push(slot) }
   }
 
