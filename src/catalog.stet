@@ -251,6 +251,9 @@ pub fn Catalog.finish_merge(edit self, edit merged: Merged) {
 pub fn Catalog.backlog(self) -> Size { @count_being_merged() + @count_mergeable() }
 
 pub fn Catalog.count_being_merged(self) -> Size {
+  // The claims that importers run freely go by this count, so it's zero if nothing is under way.
+  claim result <= @merging.size
+
   @merging.count(live => not @rewriting.has(live.number))
 }
 
