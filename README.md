@@ -75,10 +75,10 @@ demo/main.stet also revises and deletes. To run it: `stet build demo/main.stet -
 | Take a view and search it, during the import | 19 µs | 14 ms |
 | Get a page of 20, or count the matches, afterward | 18 µs | under 1 ms |
 
-Reading a card by id takes about 0.5 µs. Publishing 1,000 cards holds the lock for about 20 µs, which grows with the number of documents that they revise or delete, to 25 ms for a million. A deletion from a segment of ten million adds 60 µs. Text that's mostly in a script other than Latin is indexed about ten times more slowly than English.
+Reading a card by id takes about 0.5 µs. Publishing 1,000 cards holds the lock for about 20 µs, which grows with the number of documents that they revise or delete, to 25 ms for a million. A deletion from a segment of ten million adds 60 µs, and rewriting it takes under a second. Text that's mostly in a script other than Latin is indexed about ten times more slowly than English.
 
 ## How it works
-- **A text is stored once.** The index keeps the Text that you give `put`, and merges share it.
+- **A text is stored once.** The index keeps the Text that you give `put`, and merges share it. So if the cards that survive a rewrite are scattered, the space between them is reused by later imports, and may not go back to the system.
 - **A word is a 64-bit key** (src/keys.stet). One that doesn't fit is kept with its spelling (long_words.stet).
 - **A segment is in parts of 65,536 documents,** each in order of id, so a page usually needs only the start of each part (search.stet).
 - **A part's word index suits its size.** A few documents get hash buckets (buckets.stet). More get a lexicon of sorted keys, with two bytes for each document that has a word, or a bitmap if the word is common (lexicon.stet).
