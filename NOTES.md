@@ -2,7 +2,6 @@
 
 ## Open questions
 SPEC.md leaves these open. Each has the answer that the package gives today.
-- **What does a search ask?** It finds the documents that have every word of the query, in order of id. There's no ranking, and there are no phrases.
 - **Is the index saved?** No. It lives in memory, and reaches no file.
 - **Which version wins when two importers revise one document?** The one that's published last, whichever was written first.
 - **What is "similar size"?** The largest segment of a merge is at most three times the smallest. A merge takes four to ten segments. All three numbers are options.
@@ -20,11 +19,17 @@ SPEC.md leaves these open. Each has the answer that the package gives today.
 8. `merge_while_importing` doesn't return while an expected importer hasn't finished, unless it's canceled or stopped.
 9. Once no merge or rewrite is due or under way, no segment in a new view is more than half deleted.
 10. A rewrite changes no answer: no card is lost, none that I deleted or revised comes back, and a view that I hold stays the same.
+11. A ranked answer depends only on what I ask and on the cards in my view. Its scores and order are exactly the same however those cards were batched, revised, merged or rewritten.
+12. Paging through one view gives me every matching card just once, in its current version there, and no other card.
 
 ## Other rules
 - A word is a run of letters, digits and combining marks. So "isn't" is two words, and a script without spaces is only split at its punctuation.
 - Characters that can't be seen, such as a soft hyphen or an emoji's selector, are ignored, except that a zero-width space or non-joiner ends a word. Composed and decomposed text match, and ʻ and ʼ count as apostrophes. That's worth the slower indexing of other scripts.
 - A query with no words finds nothing.
+- In a ranked search, white space is Unicode's, so a no-break space separates terms. A zero-width space only ends a word, so it makes a phrase.
+- Only a `-` by itself excludes the quote that directly follows it. `a-"b c"` and `--"b c"` want the phrase. A new term begins straight after a closing quote, so `"a"-b` excludes b.
+- `-OR`, `OR*` and `OR,` have the word "or". A term that's both wanted and excluded keeps its cards out.
+- Nothing ranks after a score that's NaN.
 - Within a batch, the last change to an id wins. Deleting an id that isn't there does nothing.
 - A batch that only deletes is never throttled, since it adds no segment.
 - A pause ends early if the backlog falls to where importers run freely. Importers that wait for room don't go in any set order.
