@@ -19,6 +19,7 @@ const room = group_size + block_size
 // A character's code is 1 to 26 for a letter of either case, its ASCII for a digit, or one of
 // these.
 const gap: u8 = 0
+const stand_in: u8 = 0x1f  // It keeps the place of words that were found by the full rule.
 const beyond_ascii: u8 = 0x80
 
 // The code of each Latin letter and common mark of punctuation, or `beyond_ascii` if it needs the
@@ -40,37 +41,55 @@ pub type Splitter {
 
 pub fn Splitter.new() -> Splitter { Splitter {} }
 
-// Passes on the words that `words.split` would find, in no set order: the short ones a group at a
-// time, and the long ones singly.
-pub inline fn Splitter.each_word(edit self, text: Str, short: fn([Key]), long: fn([u8])) {
+// Any number of consecutive short words, or one long one.
+pub type Stretch = short([Key]) | long([u8])
+
+// Passes on the words that `words.split` would find, in order.
+pub inline fn Splitter.each_word(edit self, text: Str, visit: fn(Stretch)) {
   // The shortcuts would only slow down a text that's mostly in another script.
   unusual_bytes = @encode(text)
   is_mostly_ascii = unusual_bytes <= text.size / 2
-  if unusual_bytes > 0 {
-    for word in (if is_mostly_ascii { @encode_beyond_ascii(text) } else { words.split(text) }) {
-      if short_key(word) is some(key) { short([key]) } else { long(word) }
-    }
+  if not is_mostly_ascii {
+    for word in words.split(text) { pass_on(word, visit) }
+    return
   }
 
-  if not is_mostly_ascii { return }
-  var at = 0
+  others = if unusual_bytes > 0 { @encode_beyond_ascii(text) } else { [] }
+  var at = 0, next_other = 0
   while at < text.size {
     (found, next) = @find_group(at, text.size)
-    var count = found
-    for base in reverse 0..found.ceil_div(64) {
+    if next_other < others.size { @mark_stand_ins(found) }
+    var done = 0
+    for base in 0..found.ceil_div(64) {
       var left = @long_words[base]
       while left != 0 {
-        position = 64 * base + left.bit_width() - 1
-        left ^= u64(1) << (position % 64)
-        @spell(@starts[position])
-        long(@spelling)
-        count -= 1
-        @keys[position] = @keys[count]
+        position = 64 * base + masks.first_set_bit(left)
+        left = masks.clear_first_set_bit(left)
+        visit(:short(@keys[done..position]))
+        done = position + 1
+        if @codes[@starts[position]] == stand_in {
+          for word in others[next_other] { pass_on(word, visit) }
+          next_other += 1
+        } else {
+          @spell(@starts[position])
+          visit(:long(@spelling))
+        }
       }
     }
 
-    short(@keys[..count])
+    visit(:short(@keys[done..found]))
     at = next
+  }
+}
+
+inline fn pass_on(word: Str, visit: fn(Stretch)) {
+  if short_key(word) is some(key) { visit(:short([key])) } else { visit(:long(word.bytes)) }
+}
+
+// Adds the group's stand-ins to `long_words`.
+fn Splitter.mark_stand_ins(edit self, count: Int) {
+  for position in 0..count {
+    @long_words[position / 64] |= u64(@codes[@starts[position]] == stand_in) << (position % 64)
   }
 }
 
@@ -102,9 +121,9 @@ inline fn code(byte: u8) -> u8 {
 }
 
 // Replaces each `beyond_ascii` in `codes`. A run of characters that the tables don't cover becomes
-// a gap, and its words are returned.
-simd fn Splitter.encode_beyond_ascii(edit self, text: Str) -> List<Text> {
-  var others = List<Text>()
+// a `stand_in`. Returns the words of each such run.
+simd fn Splitter.encode_beyond_ascii(edit self, text: Str) -> List<List<Text>> {
+  var others = List<List<Text>>()
   for base in 0..text.size by block_size {
     loop {
       block = @codes[base..base + block_size]
@@ -117,7 +136,8 @@ simd fn Splitter.encode_beyond_ascii(edit self, text: Str) -> List<Text> {
       while start > 0 and code(text[start - 1]) != gap { start -= 1 }
       while end < text.size and code(text[end]) != gap { end += 1 }
       @codes[start..end].fill(gap)
-      others.append(words.split(text[start..end]))
+      @codes[start] = stand_in
+      others.push(words.split(text[start..end]))
     }
   }
 

@@ -1,20 +1,23 @@
 import sim
 
-// The words of a text, each as its key or its spelling, in a set order.
-type Found { short: List<Key> = [], long: List<List<u8>> = [] }
+type Found = short(Key) | long(List<u8>)
 
-fn found_by(edit splitter: Splitter, text: Str) -> Found {
-  var short = List<Key>(), long = List<List<u8>>()
-  splitter.each_word(text, keys => short.extend(keys), word => long.push(copy word))
-  Found { short: short.sorted(), long: long.sorted() }
+fn found_by(edit splitter: Splitter, text: Str) -> List<Found> {
+  var found = List<Found>()
+  splitter.each_word(text, stretch => match stretch {
+    :short(keys) => for key in keys { found.push(:short(key)) }
+    :long(word) => found.push(:long(copy word))
+  })
+
+  found
 }
 
-fn found_by_rule(text: Str) -> Found {
-  all = words.split(text).map(word => copy word.bytes)
-  Found {
-    short: all.filter_map(word => short_key(word)).sorted(),
-    long: all.filter(word => short_key(word) is none).sorted(),
-  }
+fn found_by_rule(text: Str) -> List<Found> {
+  words.split(text).map(word => if short_key(word) is some(key) {
+    Found.short(key)
+  } else {
+    Found.long(copy word.bytes)
+  })
 }
 
 fn expect_the_rule(text: Str) {
@@ -79,6 +82,7 @@ test "each character in and around the tables follows the rule" {
 
 test "a text may have many groups of words" {
   expect_the_rule("a b ".repeat(400))
+  expect_the_rule(List.filled_by(300, n => "w{n} δ{n}—é € environmentally").join(" "))
   expect_the_rule(List.filled_by(700, n => "w".repeat(n % 15) + "{n % 4}".repeat(n % 2)).join(" "))
 }
 

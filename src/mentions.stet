@@ -13,7 +13,11 @@ pub fn of_texts(texts: [Str]) -> (Mentions, LongWords) {
   var splitter = Splitter.new(), short = Mentions.with_room(texts.sum(text => text.size) / 5)
   var spellings = Rows<u8> {}, places = List<Int>()
   for place, text in texts {
-    splitter.each_word(text, group => short.keys.extend(group), word => spellings.push(word))
+    splitter.each_word(text, stretch => match stretch {
+      :short(group) => short.keys.extend(group)
+      :long(word) => spellings.push(word)
+    })
+
     short.places.grow_to(short.keys.size, Place(place))
     places.grow_to(spellings.bounds.size - 1, place)
   }
