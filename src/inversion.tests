@@ -1,5 +1,5 @@
 fn inverted(texts: [Text]) -> Lexicon {
-  (short, _) = mentions.of_texts(texts.map(text => text[..]))
+  (short, _, _) = mentions.of_texts(texts.map(text => text[..]))
   lexicon = invert(texts.size, short)
   expect lexicon == invert_by_sorting(texts.size, short)
   lexicon

@@ -14,6 +14,7 @@ pub type LiveSegment {
   pub readonly deleted: Frozen<BitSet>,
   pub readonly live_count: Size,
   pub readonly live_bytes: Size,
+  pub readonly live_words: Size,
 }
   // An empty segment is dropped by the first of these, and merges are chosen by the second.
   claim @live_count == count_live(@deleted, @segment.document_count())
@@ -24,6 +25,7 @@ pub fn LiveSegment.new(number: SegmentNumber, take segment: Frozen<Segment>) -> 
     number,
     live_count: segment.document_count(),
     live_bytes: segment.bytes,
+    live_words: segment.word_count,
     deleted: Frozen.of(BitSet.new()),
     segment,
   }
@@ -53,6 +55,7 @@ pub fn LiveSegment.delete(edit self, slots: [Slot]) {
     if deleted.add(slot) {
       @live_count -= 1
       @live_bytes -= @segment.bytes_of(slot)
+      @live_words -= @segment.length(slot)
     }
   }
 

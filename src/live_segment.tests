@@ -30,4 +30,5 @@ test "a document that's deleted twice is only subtracted once" {
   live.delete([0, 0])
   live.delete([0, 1])
   expect live.live_count == 1 and live.live_bytes == "carbon tax".size + bytes_per_document
+  expect live.live_words == 2 and sample().live_words == 4
 }

@@ -8,11 +8,13 @@ import ./rows { Rows }
 // Among the uses of one word, those in the same document are together.
 pub data Mentions { keys: List<Key> = [], places: List<Place> = [] }
 
-// Each text gets its position as its place. The long words are few, and are indexed at once.
-pub fn of_texts(texts: [Str]) -> (Mentions, LongWords) {
+// Each text gets its position as its place. The long words are few, and are indexed at once. It
+// also returns how many words each text has.
+pub fn of_texts(texts: [Str]) -> (Mentions, LongWords, List<Size>) {
   var splitter = Splitter.new(), short = Mentions.with_room(texts.sum(text => text.size) / 5)
-  var spellings = Rows<u8> {}, places = List<Int>()
+  var spellings = Rows<u8> {}, places = List<Int>(), lengths = List.filled(texts.size, Size(0))
   for place, text in texts {
+    earlier_words = short.places.size + places.size
     splitter.each_word(text, stretch => match stretch {
       :short(group) => short.keys.extend(group)
       :long(word) => spellings.push(word)
@@ -20,9 +22,10 @@ pub fn of_texts(texts: [Str]) -> (Mentions, LongWords) {
 
     short.places.grow_to(short.keys.size, Place(place))
     places.grow_to(spellings.bounds.size - 1, place)
+    lengths[place] = short.places.size + places.size - earlier_words
   }
 
-  (short, LongWords.of(texts.size, spellings, places))
+  (short, LongWords.of(texts.size, spellings, places), lengths)
 }
 
 pub fn Mentions.with_room(size: Size) -> Mentions {

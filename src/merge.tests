@@ -25,6 +25,7 @@ fn expect_only_the_kept_survive(plan: [List<Fate>]) {
   expect output.documents().map(document => document.id) == kept
   expect output.live_count == kept.size and View.of(Frozen.of([output])).count("card") == kept.size
   expect output.live_bytes == segments.sum(live => live.live_bytes)
+  expect output.live_words == 2 * kept.size
   expect kept.all(id => output.get(id) == "card {id}")
   expect output.segment.document_count() == plan.flatten().count(fate => fate != :deleted_before)
 }

@@ -13,7 +13,10 @@ pub type Slot = u32
 
 pub const no_slot: Slot = 0xffff_ffff
 
-pub type Postings { pub readonly parts: List<Part> }
+pub type Postings {
+  pub readonly parts: List<Part>,
+  pub readonly lengths: List<Size>,  // How many words each document has, by slot.
+}
 
 pub data Part { short: ShortWords, long: LongWords }
 pub type ShortWords = few(Buckets) | many(Lexicon)
@@ -34,8 +37,8 @@ pub fn Postings.of(texts: [Str]) -> Postings {
   var groups = List<Postings>(), slots = List<List<Slot>>(), start = 0
   while start < texts.size {
     size = next_group_size(texts[start..])
-    (short, long) = mentions.of_texts(texts[start..start + size])
-    group = Postings { parts: [Part { short: ShortWords.of(size, short), long }] }
+    (short, long, lengths) = mentions.of_texts(texts[start..start + size])
+    group = Postings { parts: [Part { short: ShortWords.of(size, short), long }], lengths }
     if size == texts.size { return group }
     groups.push(group)
     slots.push(List.filled_by(size, at => Slot(start + at)))
@@ -81,7 +84,22 @@ pub fn Postings.merge(inputs: [read Postings], new_slots: [List<Slot>]) -> Posti
     }
   }
 
-  Postings { parts: pieces.map(each_part => Part.merge(each_part)) }
+  size = pieces.sum(each_part => each_part.sum(piece => piece.renumbering.kept_count))
+  Postings {
+    parts: pieces.map(each_part => Part.merge(each_part)),
+    lengths: merge_lengths(inputs, new_slots, size),
+  }
+}
+
+fn merge_lengths(inputs: [read Postings], new_slots: [List<Slot>], size: Size) -> List<Size> {
+  var lengths = List.filled(size, Size(0))
+  for at, input in inputs {
+    for slot, new_slot in new_slots[at] {
+      if new_slot != no_slot { lengths[new_slot] = input.lengths[slot] }
+    }
+  }
+
+  lengths
 }
 
 simd fn parts_reached(slots: [Slot]) -> List<Int> {

@@ -112,6 +112,7 @@ test "merging gives the very index that the surviving texts would" (inputs: List
   parts = inputs.map(cards => indexed(cards.map(card => card.words)))
   (result, expected) = (merged(parts, new_slots), indexed(survivors))
   expect contents(result) == contents(expected)
+  expect result.lengths == survivors.map(document => document.size)
   expect Word.all.all(word => result.matching([word.text]) == expected.matching([word.text]))
 }
 
@@ -176,6 +177,7 @@ test "words keep their documents as they become common and then rare" {
 
     index = merged([index, Postings.of(added.map(text => text[..]))], new_slots)
     texts = kept.map(n => all[n])
+    expect index.lengths == texts.map(text => text.words().list().size)
     for name in names {
       expected = List.filled_by(texts.size, n => Slot(n)).filter(slot => texts[slot].contains(name))
       expect index.matching([name]) == expected

@@ -15,6 +15,7 @@ pub type Segment {
   texts: List<Frozen<Text>>,  // A batch and each segment that a document passes through share one.
   pub readonly bytes: Size,   // The measure of how much there is to copy.
   pub readonly postings: Postings,
+  pub readonly word_count: Size,
 }
   claim @texts.size == @ids.by_slot.size
   claim @bytes == @texts.sum(text => text.size + bytes_per_document)
@@ -28,7 +29,13 @@ pub fn Segment.of(take sorted_ids: List<Int>, take texts: List<Frozen<Text>>) ->
 
   postings = Postings.of(texts.map(text => text.value[..]))
   bytes = texts.sum(text => text.size + bytes_per_document)
-  Segment { ids: Ids.of(sorted_ids), bytes, texts, postings }
+  Segment {
+    ids: Ids.of(sorted_ids),
+    bytes,
+    word_count: total_length(postings, texts.size),
+    texts,
+    postings,
+  }
 }
 
 // `new_slots` is as for `Postings.merge`, and has to agree with `ids`.
@@ -72,7 +79,14 @@ pub fn Segment.merge(inputs: [read Segment], new_slots: [List<Slot>], take ids: 
 
   var indexes = List<read Postings>()
   for input in inputs { indexes.push(input.postings) }
-  Segment { ids, texts, bytes, postings: Postings.merge(indexes, new_slots) }
+  postings = Postings.merge(indexes, new_slots)
+  Segment { ids, word_count: total_length(postings, texts.size), texts, bytes, postings }
+}
+
+fn total_length(postings: Postings, document_count: Size) -> Size {
+  var total = 0
+  for slot in 0..document_count { total += postings.lengths[slot] }
+  total
 }
 
 // Returns where each new slot's document comes from, as its input above its old slot.
@@ -102,6 +116,9 @@ pub fn Segment.document(self, slot: Int) -> Document {
 
 // One document's share of `bytes`. The word index is taken to grow with the text.
 pub fn Segment.bytes_of(self, slot: Int) -> Size { @texts[slot].size + bytes_per_document }
+
+// Returns how many words a document has.
+pub fn Segment.length(self, slot: Int) -> Size { @postings.lengths[slot] }
 
 // `text`, for any number.
 pub spec fn Segment.text_at(self, slot: Int) -> [u8] {
