@@ -20,6 +20,12 @@ pub inline fn add_all(edit bitmap: [u64], places: [Place]) {
   for place in places { bitmap[place >> 6] |= u64(1) << (place & 63) }
 }
 
+pub inline fn unite(edit bitmap: [u64], other: [u64]) {
+  require other.size == bitmap.size
+
+  for at, edit bits in bitmap { bits |= other[at] }
+}
+
 pub inline fn count(bitmap: [u64]) -> Int { bitmap.sum(bits => bits.count_ones()) }
 
 // Appends each place in order, with `base` added to it.

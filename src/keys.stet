@@ -11,6 +11,7 @@ pub type Key = u64
 
 // An odd factor, so multiplying by it loses nothing.
 pub const golden_ratio: u64 = 0x9e37_79b9_7f4a_7c15
+const inverse_ratio: u64 = 0xf1de_83e1_9937_733d  // Multiplying by this undoes it.
 
 const block_size = 64
 const group_size = 128
@@ -284,6 +285,26 @@ pub fn short_key(word: [u8]) -> Key? {
   proof codes_are_one_word(word)
   key = key_of(codes.load_le64(0), codes.load_le64(8))
   if key == 0 { none } else { key }
+}
+
+// Takes a short word's key, and returns that of its first `size` characters, or of all if it has
+// fewer.
+pub inline fn truncate(key: Key, size: Size) -> Key {
+  packed = key *% inverse_ratio
+  spare_bits = 0xe0e0_e0e0_e0e0_e0e0 *% (packed >> 63)
+  (head, spread) = (packed & ~spare_bits, packed & spare_bits)
+  tail = ((spread >> 5) & 0x0707_0707) | ((spread >> 34) & 0x1818_1818)
+  pack(first_codes(head, size), first_codes(tail, size - 8)) *% golden_ratio
+}
+
+inline fn first_codes(codes: u64, count: Int) -> u64 {
+  if count >= 8 {
+    codes
+  } else if count <= 0 {
+    0
+  } else {
+    codes & ~(u64.max_value() <<% (8 * count))
+  }
 }
 
 pub proof fn different_short_words_have_different_keys(word: [u8], other: [u8]) {

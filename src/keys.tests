@@ -108,3 +108,9 @@ test "changing one character of a short word changes its key" {
     }
   }
 }
+
+test "a truncated key is that of the start of the word" {
+  word = each("a", "tax", "2027", "co2taxes", "emissions", "emissionless", "zzzzzzzzzzzz")
+  size = each(1..20)
+  expect short_key(word).map(key => truncate(key, size)) == short_key(word.first_bytes(size))
+}

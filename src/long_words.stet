@@ -43,6 +43,13 @@ pub fn LongWords.find(self, word: [u8], word_hash: Key) -> Row? {
   none
 }
 
+// Calls `visit` with the row of each word that begins with the prefix.
+pub fn LongWords.each_starting_with(self, prefix: [u8], visit: fn(Row)) {
+  for at, word in @lexicon.words {
+    if @spellings.row(at).starts_with(prefix) { visit(@lexicon.row(word.value)) }
+  }
+}
+
 pub fn LongWords.merge(inputs: [(read LongWords, read Renumbering)]) -> LongWords {
   var words = List<Keyed>(), spellings = List<[u8]>(), starts: List<Int> = [0]
   total = inputs.sum(((input, _)) => input.lexicon.words.size)

@@ -23,7 +23,7 @@ pub fn terms(query: Str) -> List<Term> {
   found
 }
 
-fn term(word: [u8]) -> Term {
+pub fn term(word: [u8]) -> Term {
   if keys.short_key(word) is some(key) {
     :short(key)
   } else {
