@@ -26,7 +26,20 @@ pub inline fn unite(edit bitmap: [u64], other: [u64]) {
   for at, edit bits in bitmap { bits |= other[at] }
 }
 
+pub inline fn intersect(edit bitmap: [u64], other: [u64]) {
+  require other.size == bitmap.size
+
+  for at, edit bits in bitmap { bits &= other[at] }
+}
+
 pub inline fn count(bitmap: [u64]) -> Int { bitmap.sum(bits => bits.count_ones()) }
+
+// Counts the places that aren't in `other`, which may be of any size.
+pub inline fn count_without(bitmap: [u64], other: [u64]) -> Int {
+  var total = count(bitmap)
+  for at, bits in other.first_items(bitmap.size) { total -= (bitmap[at] & bits).count_ones() }
+  total
+}
 
 // Appends each place in order, with `base` added to it.
 pub inline fn append_places(bitmap: [u64], base: Int, edit out: List<Place>) {
