@@ -23,6 +23,8 @@ import ./src/merge { Merged }
 import ./src/merge_policy
 import ./src/plan { Plan }
 import ./src/publication { Publication }
+import ./src/ranked_query
+import ./src/ranking
 import ./src/segment { Segment }
 import ./src/throttle
 import ./src/view
@@ -34,7 +36,11 @@ claim never uses Merged.of except [merge_once]
 
 pub type Batch = batch.Batch
 pub type Document = segment.Document
+pub type Hit = ranking.Hit
 pub type MergePolicy = merge_policy.MergePolicy
+pub type Page = ranking.Page
+pub type QueryError = ranked_query.QueryError
+pub type Rank = ranking.Rank
 pub type Throttle = throttle.Throttle
 pub type View = view.View
 
@@ -293,5 +299,6 @@ spec fn does_no_slow_work() -> Bool {
     and Segment.merge never called
     and Plan.new never called
     and View.search never called
+    and View.ranked_search never called
     and LiveSegment.documents never called
 }

@@ -1,5 +1,6 @@
 import sim
 import ./tests/model { Changes, Model, batch_of, expect_same }
+import ./tests/six_cards
 
 locked port Evidence = Index
 
@@ -205,6 +206,28 @@ test "what's deleted or revised during a rewrite doesn't come back" with Evidenc
   expect merge_once(Evidence) and not merge_once(Evidence)
   expect ids_found("card") == [9, 10] and ids_found("revised") == [8]
   expect Evidence.view().get(7) is none
+}
+
+test "what's deleted before or during a rewrite counts toward no score"
+    with Evidence = Index.new() {
+  alone = with Evidence = Index.new() {
+    publish(Evidence, six_cards.numbered(six_cards.texts))
+    six_cards.expect_answers(Evidence.view())
+  }
+
+  var cards = six_cards.numbered(six_cards.texts)
+  for id in 10..110 { cards.put(id, "tax tax levy") }
+  publish(Evidence, cards)
+  for id in 10..100 { delete(id) }
+  inputs = Evidence.start_merge()
+  for id in 100..110 { delete(id) }
+  expect six_cards.expect_answers(Evidence.view()) == alone
+
+  Evidence.start_merge.answer_next(inputs)
+  expect merge_once(Evidence) and six_cards.expect_answers(Evidence.view()) == alone
+
+  // The deletions that were carried over make another rewrite due.
+  expect merge_once(Evidence) and six_cards.expect_answers(Evidence.view()) == alone
 }
 
 test "rewrites never hold an importer up, whether they're due, under way or stopped"

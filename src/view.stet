@@ -1,6 +1,9 @@
 // What a search reads: the whole index as it stood at one moment.
 import ./live_segment { LiveSegment, have_one_version, hold }
 import ./query { terms }
+import ./ranked_query { QueryError }
+import ./ranked_search
+import ./ranking { Page, Rank }
 import ./search
 import ./segment { Document }
 
@@ -26,6 +29,16 @@ pub fn View.search(self, query: Str, limit: Size? = none, after: Int? = none) ->
 
 // Returns how many documents `search` would find, without fetching them.
 pub fn View.count(self, query: Str) -> Int { search.count(@segments, terms(query)) }
+
+// Returns the best matches first, by BM25, with equal scores in order of id. The query may have
+// "phrases", prefixes*, OR and -exclusions, as README.md describes. To get a page at a time, pass a
+// `limit`, and the `rank()` of the last page's last hit as `after`.
+pub fn View.ranked_search(self, query: Str, limit: Size? = none, after: Rank? = none) -> Page
+    fails QueryError {
+  from self
+
+  ranking.page(ranked_search.matches(@segments, ranked_query.parse(query)), limit, after)
+}
 
 // Returns the text of the document with this id.
 pub simd fn View.get(self, id: Int) -> Str? {
