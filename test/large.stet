@@ -5,6 +5,7 @@ import random
 import textindex { Batch, Index, View }
 import ../bench/corpus { Corpus }
 import ../src/words
+import ../tests/plain_ranking { Cards }
 
 const changes_each = 250_000
 const ids_each = 600_000
@@ -67,6 +68,19 @@ fn check_answers(view: View, corpus: Corpus, changes: [Change]) {
       view.search(query, limit, after).map(card => card.id) == later.first_items(limit),
       "a later page of {query}",
     )
+  }
+
+  check_ranked_answers(view, corpus, texts)
+}
+
+fn check_ranked_answers(view: View, corpus: Corpus, texts: Map<Int, Str?>) {
+  var cards = Cards.new(), rng = random.new(10)
+  for id, text in texts { cards.put(id, text else continue) }
+  for joint in [" ", "-", "* ", " OR ", " -"] {
+    for _ in 0..5 {
+      query = corpus.query(edit rng).replace(" ", joint)
+      check(cards.agree_with(view, query, 100_000), "the ranking of {query}")
+    }
   }
 }
 
