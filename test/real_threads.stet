@@ -47,11 +47,18 @@ fn search_while_importing() {
     view = Evidence.view()
     ids = view.search("contested").map(card => card.id)
     check(ids == List.filled_by(contested_count, id => id), "one version of each card")
+    check(ranked_ids(view).sorted() == ids, "ranked pages have each card once")
     check(view.segment_count() <= most_segments, "segments stay few")
     check(contents(earlier) == earlier_contents, "a view never changes")
     earlier_contents = contents(view)
     earlier = view
   }
+}
+
+fn ranked_ids(view: View) -> List<Int> {
+  first = view.ranked_search("contest*", contested_count / 2).hits
+  rest = view.ranked_search("contest*", after: first.last().map(hit => hit.rank())).hits
+  (first + rest).map(hit => hit.id)
 }
 
 fn contents(view: View) -> Text {

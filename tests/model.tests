@@ -1,6 +1,7 @@
 // The plain version of the index: a map from id to text, which a search reads from end to end. Only
 // `batch_of` and `expect_same` touch the package.
 import textindex { Batch, View }
+import ./plain_ranking { Cards }
 
 // With so few ids and words, changes often meet.
 pub type Id = Int where 0 <= it < 12
@@ -54,4 +55,8 @@ pub fn expect_same(view: View, model: Model) {
     expect page == expected.filter(((id, _)) => id > 3).first_items(2)
     expect view.count(query) == expected.size
   }
+
+  var cards = Cards.new()
+  for id, text in model.texts { cards.put(id, text) }
+  expect cards.agree_with(view, "carbon-tax OR emission*", 6)
 }

@@ -2,6 +2,7 @@
 import cores
 import tasks
 import textindex { Batch, Index, MergePolicy, View }
+import ./plain_ranking { Cards }
 
 locked port Evidence = Index
 
@@ -35,11 +36,18 @@ fn expect_whole_batches(view: View) {
   }
 }
 
+fn expect_plain_ranking(view: View) {
+  var cards = Cards.new()
+  for card in view.documents() { cards.put(card.id, card.text) }
+  expect cards.agree_with(view, "contested OR draft-by*", 3)
+}
+
 fn search_repeatedly() {
   var held = List<(View, Text)>()
   for _ in 0..rounds {
     view = Evidence.view()
     expect_whole_batches(view)
+    expect_plain_ranking(view)
     held.push((view, contents(view)))
   }
 
