@@ -46,6 +46,9 @@ fn Prose.read_on(self, edit at: Int, size: Int) -> Str {
   @text[@word_starts[at - size]..@word_starts[at]]
 }
 
+// Rank 0 is the commonest.
+pub fn Corpus.word(self, rank: Int) -> Str { @vocabulary[rank] }
+
 // Returns one to four words, common and rare.
 pub fn Corpus.query(self, edit rng: Rng) -> Text {
   List.filled_by(1 + rng.below(4), _ => @vocabulary[any_rank(edit rng)]).join(" ")
