@@ -297,6 +297,13 @@ pub inline fn truncate(key: Key, size: Size) -> Key {
   pack(first_codes(head, size), first_codes(tail, size - 8)) *% golden_ratio
 }
 
+// Whether a short word begins with another, which has `size` characters.
+pub inline fn starts_with(key: Key, prefix: Key, size: Size) -> Bool {
+  // The low five bits of each code rule nearly every word out, and need no unpacking.
+  differences = (key *% inverse_ratio) ^ (prefix *% inverse_ratio)
+  (differences & first_codes(0x1f1f_1f1f_1f1f_1f1f, size)) == 0 and truncate(key, size) == prefix
+}
+
 inline fn first_codes(codes: u64, count: Int) -> u64 {
   if count >= 8 {
     codes

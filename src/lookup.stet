@@ -36,12 +36,12 @@ fn add_prefix(edit found: [u64], source: Part, prefix: [u8]) {
   wanted = keys.short_key(prefix) else return
   match source.short {
     :few(short) => for at, key in short.mentions.keys {
-      if keys.truncate(key, prefix.size) == wanted {
+      if keys.starts_with(key, wanted, prefix.size) {
         bitmaps.add_all(edit found, [short.mentions.places[at]])
       }
     }
     :many(short) => for word in short.words {
-      if keys.truncate(word.key, prefix.size) == wanted {
+      if keys.starts_with(word.key, wanted, prefix.size) {
         add_row(edit found, short.row(word.value))
       }
     }
