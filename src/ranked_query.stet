@@ -51,6 +51,9 @@ pub fn parse(text: Str) -> RankedQuery fails QueryError {
     }
   }
 
+  // A repeat would only be looked up and tested again.
+  query.wanted = Set.of(query.wanted).keys()
+  query.excluded = Set.of(query.excluded).keys()
   query
 }
 

@@ -21,7 +21,7 @@ test read_as {
   `"a"-"b"`                           => "a -b"
   `a b OR c OR "d e" f`               => "a b|c|d+e f"
   `"a"OR"b" c OR * - "" d`            => "a|b c|d"
-  `or Or "OR" OR, OR* -OR`            => "or or or or or* -or"
+  `or Or "OR" OR, OR* -OR`            => "or or* -or"
   `"a`                                => "unclosed_quote"
   `OR "a" ”`                          => "unclosed_quote"
   "OR"                                => "misplaced_or"
@@ -32,7 +32,7 @@ test read_as {
 }
 
 test "terms are the same if their words are, and both or neither end in a prefix" {
-  query = parse(`TAX "tax" tax* tax-cuts "tax cuts" tax-cuts* -tax`)
+  query = parse(`TAX OR "tax" OR tax* OR tax-cuts OR "tax cuts" OR tax-cuts* -tax -Tax`)
   expect query.wanted.flatten() == [0, 0, 1, 2, 2, 3] and query.excluded == [0]
 }
 
