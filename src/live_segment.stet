@@ -20,6 +20,9 @@ pub type LiveSegment {
   claim @live_count == count_live(@deleted, @segment.document_count())
   claim @live_bytes == bytes_live(@segment, @deleted)
 
+  // A deleted document doesn't count toward the average length, which scores go by.
+  claim @live_words == words_live(@segment, @deleted)
+
 pub fn LiveSegment.new(number: SegmentNumber, take segment: Frozen<Segment>) -> LiveSegment {
   LiveSegment {
     number,
@@ -51,6 +54,7 @@ pub fn LiveSegment.delete(edit self, slots: [Slot]) {
   for slot in slots {
     invariant @live_count == count_live(deleted, @segment.document_count())
     invariant @live_bytes == bytes_live(@segment, deleted)
+    invariant @live_words == words_live(@segment, deleted)
 
     if deleted.add(slot) {
       @live_count -= 1
@@ -86,6 +90,11 @@ spec fn bytes_live(segment: Segment, deleted: BitSet) -> Int {
   } else {
     segment.text_at(slot).size + bytes_per_document
   })
+}
+
+spec fn words_live(segment: Segment, deleted: BitSet) -> Int {
+  range_list(0, segment.document_count())
+    .sum(slot => if deleted.has(slot) { 0 } else { segment.postings.length_at(slot) })
 }
 
 // Whether it has a live document with this id.

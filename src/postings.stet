@@ -156,3 +156,6 @@ fn merge_lexicons(pieces: [Piece]) -> Lexicon {
 
   lexicon_merge.merge(sources)
 }
+
+// A document's length, for any number.
+pub spec fn Postings.length_at(self, slot: Int) -> Int { @lengths.get(slot) else 0 }

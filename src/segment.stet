@@ -19,6 +19,7 @@ pub type Segment {
 }
   claim @texts.size == @ids.by_slot.size
   claim @bytes == @texts.sum(text => text.size + bytes_per_document)
+  claim @word_count == range_list(0, @texts.size).sum(slot => @postings.length_at(slot))
 
 // The ids must ascend. Each gets its position as its slot.
 pub fn Segment.of(take sorted_ids: List<Int>, take texts: List<Frozen<Text>>) -> Segment {
@@ -84,6 +85,8 @@ pub fn Segment.merge(inputs: [read Segment], new_slots: [List<Slot>], take ids: 
 }
 
 fn total_length(postings: Postings, document_count: Size) -> Size {
+  claim result == range_list(0, document_count).sum(slot => postings.length_at(slot))
+
   var total = 0
   for slot in 0..document_count { total += postings.lengths[slot] }
   total
