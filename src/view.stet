@@ -36,6 +36,12 @@ pub fn View.count(self, query: Str) -> Int { search.count(@segments, terms(query
 pub fn View.ranked_search(self, query: Str, limit: Size? = none, after: Rank? = none) -> Page
     fails QueryError {
   from self
+  claim if succeeds {
+    every hit in result.hits { @holds(hit.id, hit.text) and ranking.is_after(hit, after) }
+  }
+
+  claim if succeeds and @has_one_version() { result.hits.all_distinct(hit => hit.id) }
+  claim if succeeds and limit is some(most) { result.hits.size <= most }
 
   ranking.page(ranked_search.matches(@segments, ranked_query.parse(query)), limit, after)
 }
