@@ -114,3 +114,16 @@ test "a truncated key is that of the start of the word" {
   size = each(1..20)
   expect short_key(word).map(key => truncate(key, size)) == short_key(word.first_bytes(size))
 }
+
+test "a short word begins with its own start, and not if one character of that is changed" {
+  word = each("emissionless", "zzzzzzzzzzzz", "q1p0y9ab")
+  key = short_key(word) else panic("it's short")
+  for size in 1..=word.size {
+    for at in 0..size {
+      for character in "abcdefghijklmnopqrstuvwxyz0123456789".chars {
+        prefix = "{word[..at]}{character}{word[at + 1..size]}"
+        expect starts_with(key, short_key(prefix) else continue, size) == word.starts_with(prefix)
+      }
+    }
+  }
+}
