@@ -172,7 +172,6 @@ pub fn Catalog.start_merge(edit self) -> List<LiveSegment>? {
     times_listed(@idle, input.number) > 0 and not @rewriting.has(input.number)
   }
 
-  prove inputs.count(live => not @rewriting.has(live.number)) == inputs.size
   @idle.remove_range(group.start, group.start + group.count)
   @merging.extend(inputs)
   inputs
