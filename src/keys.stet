@@ -23,6 +23,8 @@ const gap: u8 = 0
 const stand_in: u8 = 0x1f  // It keeps the place of words that were found by the full rule.
 const beyond_ascii: u8 = 0x80
 
+const stand_in_key: Key = u64(stand_in) *% golden_ratio
+
 // The code of each Latin letter and common mark of punctuation, or `beyond_ascii` if it needs the
 // full rule.
 const latin_codes: List<u8> = List.filled_by(0x250, point => code_by_rule(point))
@@ -36,7 +38,7 @@ pub type Splitter {
   heads: [u64; room] = [0; room],
   tails: [u64; room] = [0; room],
   keys: [Key; room] = [0; room],
-  long_words: [u64; room / 64] = [0; room / 64],  // A bit for each word, which has no key.
+  long_words: [u64; room / 64] = [0; room / 64],  // A bit for each long word or stand-in.
   spelling: List<u8> = [],
 }
 
@@ -59,7 +61,6 @@ pub inline fn Splitter.each_word(edit self, text: Str, visit: fn(Stretch)) {
   var at = 0, next_other = 0
   while at < text.size {
     (found, next) = @find_group(at, text.size)
-    if next_other < others.size { @mark_stand_ins(found) }
     var done = 0
     for base in 0..found.ceil_div(64) {
       var left = @long_words[base]
@@ -68,7 +69,7 @@ pub inline fn Splitter.each_word(edit self, text: Str, visit: fn(Stretch)) {
         left = masks.clear_first_set_bit(left)
         visit(:short(@keys[done..position]))
         done = position + 1
-        if @codes[@starts[position]] == stand_in {
+        if @keys[position] == stand_in_key {
           for word in others[next_other] { pass_on(word, visit) }
           next_other += 1
         } else {
@@ -85,13 +86,6 @@ pub inline fn Splitter.each_word(edit self, text: Str, visit: fn(Stretch)) {
 
 inline fn pass_on(word: Str, visit: fn(Stretch)) {
   if short_key(word) is some(key) { visit(:short([key])) } else { visit(:long(word.bytes)) }
-}
-
-// Adds the group's stand-ins to `long_words`.
-fn Splitter.mark_stand_ins(edit self, count: Int) {
-  for position in 0..count {
-    @long_words[position / 64] |= u64(@codes[@starts[position]] == stand_in) << (position % 64)
-  }
 }
 
 // Fills `codes`, and returns how many are `beyond_ascii`.
@@ -215,8 +209,9 @@ simd fn Splitter.find_group(edit self, start: Int, end: Int) -> (Int, Int) {
   }
 
   for first in 0..count by 64 {
-    zeros = masks.bitmask_x64(lane => @keys[first + lane] == 0)
-    @long_words[first / 64] = zeros & (u64.max_value() >> max(first + 64 - count, 0))
+    keyless =
+      masks.bitmask_x64(lane => (@keys[first + lane] == 0) | (@keys[first + lane] == stand_in_key))
+    @long_words[first / 64] = keyless & (u64.max_value() >> max(first + 64 - count, 0))
   }
 
   (count, base)
