@@ -1,7 +1,8 @@
-// Times ranked searches of 600,000 cards of about 100 words, once the merges have finished.
+// Times ranked searches of 600,000 cards of about 100 words, once the merges have finished. It
+// panics if one is over its limit.
 import random
 import textindex { Batch, Index, View }
-import ../bench/corpus { Corpus }
+import ./corpus { Corpus }
 
 const card_count = 600_000
 const page_size = 20
@@ -29,10 +30,10 @@ fn rare_word(view: View, corpus: Corpus) -> Text {
   corpus.word(rank)
 }
 
-// It keeps the best of a few tries, since other programs may be running.
+// It keeps the best of ten tries, since other programs may be running.
 fn check_time(view: View, query: Str, allowed: Duration) {
   var total = 0
-  times = List.filled_by(if allowed < 1s { 20 } else { 3 }, _ => {
+  times = List.filled_by(10, _ => {
     start = Clock.monotonic()
     total = view.ranked_search(query, page_size).total
     Clock.monotonic() - start

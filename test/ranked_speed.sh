@@ -1,0 +1,8 @@
+#!/bin/sh
+# Checks the ranked search's times. A .stet script isn't optimized, and would take six times as long.
+set -e
+work=$(mktemp -d)
+trap 'rm -rf "$work"' EXIT
+
+stet build bench/ranked.stet -o "$work/ranked"
+"$work/ranked"
