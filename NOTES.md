@@ -2,6 +2,7 @@
 
 ## Open questions
 SPEC.md leaves these open. Each has the answer that the package gives today.
+- **Do the ranked search's time limits hold for any text?** They're met for text like English. On 600,000 cards in a script other than Latin, rare words are still under 50 ms, but the commonest word takes 10 s and not 3, since the slower rule for words reads each match. A prefix takes 60 ms among a million different words that are all over 12 characters.
 - **Is the index saved?** No. It lives in memory, and reaches no file.
 - **Which version wins when two importers revise one document?** The one that's published last, whichever was written first.
 - **What is "similar size"?** The largest segment of a merge is at most three times the smallest. A merge takes four to ten segments. All three numbers are options.

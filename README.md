@@ -39,6 +39,7 @@ fn main() {
     // Any thread can do this, at any time.
     view = Evidence.view()
     for card in view.search("carbon tax") { Console.print("{card.id}: {card.text}") }
+    print_best_first(view, `carbon "tax cuts" OR hurt* -levy`)
   }
 }
 ```
@@ -51,6 +52,7 @@ demo/main.stet also revises and deletes. To run it: `stet build demo/main.stet -
 | `textindex.publish(Evidence, batch)` | Indexes the batch on this thread, and shows all of it at once. It fails with `Canceled`, having published nothing, if the task is canceled or passes its deadline. |
 | `Evidence.view()` | Returns all that's been published so far. |
 | `view.search(query, limit: 20, after: id)` | Returns the documents that have every word, in order of id, ignoring case and accents. `limit` and `after` are optional, for paging. |
+| `view.ranked_search(query, limit: 20, after: hit.rank())` | Returns a page of the best matches, and their total. See below. |
 | `view.count(query)`, `view.get(id)`, `view.documents()` | Counts the matches, reads one document, or lists them all. |
 | `Evidence.expect_importers(n)` | Adds n to the importers that are still expected, so imports can overlap. |
 | `Evidence.importer_finished()` | Takes one away, if any is expected. An importer has to call it even if it fails, or `merge_while_importing` waits for it in every later import too. |
@@ -65,6 +67,38 @@ demo/main.stet also revises and deletes. To run it: `stet build demo/main.stet -
 - **`MergePolicy`.** By default a merge takes 4 to 10 segments, the largest at most 3 times the smallest.
 - **`Throttle`.** The *backlog* is how many segments are being merged or could be. By default importers run freely up to 20, then pause for a time that grows toward 100 ms, and at 60 wait for a merge.
 
+## Ranked search
+| Write | To find the cards that have |
+|-|-|
+| `carbon tax` | Both *terms*, ignoring case and accents. |
+| `"tax cuts"`, `“tax cuts”`, `cap-and-trade` | That *phrase*: its words in order, with only punctuation between them. |
+| `tax*`, `cap-and-tr*` | A word that begins so, alone or at the end of a phrase. Inside quotes, `*` is punctuation. |
+| `carbon tax OR levy` | "carbon", and either of the others. `OR` has to be in capitals, and can be chained. |
+| `carbon -levy -"tax cuts"` | "carbon", and neither of the others. A query with only exclusions finds nothing. |
+
+A query with a quote that isn't closed fails with `QueryError.unclosed_quote`. Otherwise, one whose `OR` lacks a term on either side, or has an excluded one there, fails with `QueryError.misplaced_or`.
+
+A `Page` has the `total` number of matches, and `hits`, each with its `id`, `text` and `score`. The highest score comes first, and equal scores are in order of id. `limit` and `after` are optional. `after` is a hit's `rank()`, or any `Rank { score, id }`. **Page through one view,** since scores change as cards come and go.
+
+```stet
+fn print_best_first(view: textindex.View, query: Str) {
+  var after: textindex.Rank? = none
+  loop {
+    page = view.ranked_search(query, limit: 10, after: after) catch refusal {
+      return Console.print("Can't search: {refusal}")
+    }
+
+    after = (page.hits.last() else return).rank()
+    Console.print("{page.hits.size} of {page.total} cards")
+    for hit in page.hits { Console.print("{hit.id} ({hit.score.to_fixed(2)}): {hit.text}") }
+  }
+}
+```
+
+The score is BM25. It's the sum, over the different terms that a card has, of `weight × 2.2 × f / (f + 0.3 + 0.9 × L / A)`. The term occurs f times among the card's L words, and the view's N cards have A words on average. A word or a prefix that n of them have weighs `ln(1 + (N − n + 0.5) / (n + 0.5))`, and a phrase weighs the sum of its words. Deleted cards and replaced versions count toward nothing.
+
+Like the plain search, it takes no lock and runs on your thread, so don't run a long one on an importer's or a merger's.
+
 ## Speed
 `stet build bench/main.stet -o tmp/bench && tmp/bench` makes a million changes to cards of about 100 words, with two importers, two mergers and a searcher. Then it runs 20,000 more searches, and reads 100,000 cards by id. On four shared cores the import takes about 2 s and the rest 0.5 s, give or take a fifth. It leaves 630,000 cards in 10 to 20 segments, with about 40 at the most. Memory peaks at 840 to 970 MB, depending on whether a last large merge falls due.
 
@@ -77,11 +111,25 @@ demo/main.stet also revises and deletes. To run it: `stet build demo/main.stet -
 
 Reading a card by id takes about 0.5 µs. Publishing 1,000 cards holds the lock for about 20 µs, which grows with the number of documents that they revise or delete, to 25 ms for a million. A deletion from a segment of ten million adds 60 µs, and rewriting it takes under a second. Text that's mostly in a script other than Latin is indexed about ten times more slowly than English.
 
+`stet build bench/ranked.stet -o tmp/ranked && tmp/ranked` times a ranked page of 20, with its total, on 600,000 such cards.
+
+| Query | Best time |
+|-|-|
+| A word that about 1,000 cards have | 1.2 ms |
+| A prefix that about 1,000 cards have | 5 ms |
+| A phrase of that word and the commonest | 1.4 ms |
+| The commonest word, which 584,000 cards have | 0.7 s |
+
+- A ranked search reads each card that has the words that it needs, whatever the limit. That takes about 1 µs a card, or 17 µs in a script other than Latin, where the commonest word takes 10 s.
+- Each prefix is compared with the index's different words, which are 100,000 here. With up to five million it takes 20 ms, and with a million that are all over 12 characters, 60 ms.
+- Keeping each card's length adds 8 bytes to it, and about 3% to the time that publishing takes. Importing cards of one word takes about a tenth more time and memory.
+
 ## How it works
 - **A text is stored once.** The index keeps the Text that you give `put`, and merges share it. So if the cards that survive a rewrite are scattered, the space between them is reused by later imports, and may not go back to the system.
 - **A word is a 64-bit key** (src/keys.stet). One that doesn't fit is kept with its spelling (long_words.stet).
 - **A segment is in parts of 65,536 documents,** each in order of id, so a page usually needs only the start of each part (search.stet).
 - **A part's word index suits its size.** A few documents get hash buckets (buckets.stet). More get a lexicon of sorted keys, with two bytes for each document that has a word, or a bitmap if the word is common (lexicon.stet).
+- **The word index has no positions or frequencies.** For a ranked search it gives the candidates, and how many cards have each word (survey.stet). Then the terms are counted in each candidate's text (tally.stet).
 
 ## What's proved
 The numbers are those of the rules in NOTES.md. The proofs are about calls that return. Indexes and sums that the compiler couldn't prove safe are checked at run time.
@@ -97,6 +145,12 @@ The numbers are those of the rules in NOTES.md. The proofs are about calls that 
 - Hash buckets find just the documents that they were given for a word. A lexicon finds a word's row, if its words are in order.
 - An intersection has just the documents that are in all of its rows. A page starts after the id that it's given, and leaves out such a document only if that's deleted or the page is full without it. These assume that the rows list only their part's documents, once each, with lists before bitmaps.
 - That's where these proofs stop. That a search passes on its `limit` and `after`, and the right rows for its words from every part, is only tested. So no claim says that it finds anything.
+
+**Ranked searches (11, 12).**
+- A page has only cards that the view has, with their text there, and none twice. It's within the limit, and its hits all rank after the pair that you gave.
+- The step that cuts a page from the scored matches counts them all in the total, and puts the page in order. It leaves out a match that ranks after your pair only if the page is full, and has no worse one. The order, and what's left out, assume that no score is NaN.
+- A segment's total of words, which gives the average length, is the sum of the lengths that it keeps for its live cards, whatever has been deleted.
+- Reading the query, measuring those lengths, finding the matches and scoring them are only tested. So no claim says that a ranked search finds anything, or that rule 11 holds.
 
 **Merges (4, 5).**
 - No segment joins two merges. A new merge takes only idle segments, and those never become idle again. A merge that's taken over gets only the segments that were recorded for it. Keeping that record, and telling that its merger was stopped, are only tested.
@@ -118,15 +172,16 @@ The numbers are those of the rules in NOTES.md. The proofs are about calls that 
 - The pause is zero up to the free backlog, never shrinks as the backlog grows, and never passes its limit. That `publish` waits for it is only tested. No importer adds a segment while the backlog is full.
 
 **Brief publishing (7).**
-- No method of `Index`, which is what holds the lock, indexes a batch, copies segments, or runs a `search`, `count` or `documents`. A new method that changes the index gets that claim from the type. A new read-only one has to state it.
+- No method of `Index`, which is what holds the lock, indexes a batch, copies segments, or runs a `search`, `ranked_search`, `count` or `documents`. A new method that changes the index gets that claim from the type. A new read-only one has to state it.
 - `publish` looks ahead, and doesn't repeat a lookup under the lock in a segment that it has seen. That it has seen the latest segments by then is only tested.
 - A segment is asked for at most 64 ids for each document that it has, however large the batch is.
 
 ## What's only tested
 - A search finds just the documents that have its words, and lists each once. The same goes for `count` and `documents`. The index is compared with a plain map over generated orders of publishing and merging, on generated and real text, and with over 300,000 cards, and again on simulated and real threads.
-- The shortcuts for finding words agree with the plain rule in src/words.stet, and different long words are never confused.
+- A ranked search's matches, scores, pages and refusals are those of a plain version (tests/plain_ranking.stet), on generated queries and histories, with over 300,000 cards, and on simulated threads. After generated histories, its answers are exactly those of an index that got the same cards in one batch (11).
+- The shortcuts for finding words, in order, agree with the plain rule in src/words.stet, and different long words are never confused.
 - Building and merging word indexes keeps each word's documents, in the form that the proofs above assume.
 - A view never changes, and a segment's memory stays while a view holds it and goes afterward (3). That rests on Stet's frozen values and reference counts.
 - A finished merge or rewrite replaces its inputs, segments stay few during an import, pauses grow in small steps, and a merge or rewrite that a limit stopped is finished by another merger.
 - `view`, `backlog` and `pause` take about as long on a million cards as on 1,000.
-- The times above are only measured.
+- The ranked searches in the table take under 50 ms, or 3 s for the commonest word. The other times above are only measured.

@@ -15,4 +15,7 @@ sed -n '/^```stet/,/^```$/p' "$package/README.md" | grep -v '^```' > src/main.st
 stet release
 
 test "$(out/main)" = "0: A carbon tax cuts emissions.
-1: The tax hurts cafés, and carbon leaks."
+1: The tax hurts cafés, and carbon leaks.
+2 of 2 cards
+0 (1.14): A carbon tax cuts emissions.
+1 (0.82): The tax hurts cafés, and carbon leaks."
