@@ -1,5 +1,5 @@
 #!/bin/sh
-# Checks the ranked search's times. A .stet script isn't optimized, and would take six times as long.
+# Checks the ranked search's times. A .stet script isn't optimized, and is six times slower.
 set -e
 work=$(mktemp -d)
 trap 'rm -rf "$work"' EXIT
