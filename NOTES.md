@@ -2,7 +2,7 @@
 
 ## Open questions
 SPEC.md leaves these open. Each has the answer that the package gives today.
-- **Do the ranked search's time limits hold for any text?** They're met for text like English. On 600,000 cards in a script other than Latin, rare words are still under 50 ms, but the commonest word takes 10 s and not 3, since the slower rule for words reads each match. A prefix takes 60 ms among a million different words that are all over 12 characters.
+- **May a batch with notes make other importers wait?** No, by rule 6. If they change its cards before it shows, it reads and indexes those again. So it can be delayed for as long as they change them about as fast as it can do that.
 - **Is the index saved?** No. It lives in memory, and reaches no file.
 - **Which version wins when two importers revise one document?** The one that's published last, whichever was written first.
 - **What is "similar size"?** The largest segment of a merge is at most three times the smallest. A merge takes four to ten segments. All three numbers are options.
@@ -22,6 +22,8 @@ SPEC.md leaves these open. Each has the answer that the package gives today.
 10. A rewrite changes no answer: no card is lost, none that I deleted or revised comes back, and a view that I hold stays the same.
 11. A ranked answer depends only on what I ask and on the cards in my view. Its scores and order are exactly the same however those cards were batched, revised, merged or rewritten.
 12. Paging through one view gives me every matching card just once, in its current version there, and no other card.
+13. Each publish adds a note to its card just once, and changes no card that the batch doesn't name.
+14. A card with notes is found and scored exactly as if I had put its whole text.
 
 ## Other rules
 - A word is a run of letters, digits and combining marks. So "isn't" is two words, and a script without spaces is only split at its punctuation.
@@ -31,8 +33,10 @@ SPEC.md leaves these open. Each has the answer that the package gives today.
 - Only a `-` by itself excludes the quote that directly follows it. `a-"b c"` and `--"b c"` want the phrase. A new term begins straight after a closing quote, so `"a"-b` excludes b.
 - `-OR`, `OR*` and `OR,` have the word "or". A term that's both wanted and excluded keeps its cards out.
 - Nothing ranks after a score that's NaN.
-- Within a batch, the last change to an id wins. Deleting an id that isn't there does nothing.
-- A batch that only deletes is never throttled, since it adds no segment.
+- The ranked search's time limits are for text like English. README.md gives the slower times for other text.
+- Within a batch, a put or a delete discards the earlier changes to its id. Deleting an id that isn't there does nothing.
+- A note goes on the text that its card has at the moment when the batch shows, even if that changed while `publish` was indexing or waiting.
+- A batch that only deletes, or appends to missing cards, is never throttled, since it adds no segment. One that's already pausing or waiting isn't let off when its cards are deleted.
 - A pause ends early if the backlog falls to where importers run freely. Importers that wait for room don't go in any set order.
 - A *rewrite* is due for an idle segment whose deleted or revised documents are more than half of its size, measured as for copying. A merger replaces it with one that has just its live documents.
 - A rewrite starts only when no merge could, whether new or stopped. The one that copies least goes first, and a stopped one wins a tie.
