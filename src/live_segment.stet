@@ -66,6 +66,17 @@ pub fn LiveSegment.delete(edit self, slots: [Slot]) {
   @deleted = Frozen.of(deleted)
 }
 
+// Returns the slots that were deleted between two copies of a segment.
+pub fn deleted_since(before: LiveSegment, now: LiveSegment) -> List<Size> {
+  claim every slot: Size {
+    result.has(slot) == (now.deleted.has(slot) and not before.deleted.has(slot))
+  }
+
+  var deleted = copy now.deleted.value
+  deleted.remove_all(before.deleted)
+  deleted.list()
+}
+
 pub inline fn LiveSegment.get(self, id: Int) -> Str? {
   claim if result is some(text) { @holds(id, text) }
   claim if result is none and @has_distinct_ids() { not @has(id) }

@@ -1,7 +1,9 @@
 // Copies the live documents of several segments into one. That takes no lock, so documents may be
 // deleted from the inputs meanwhile, and those deletions are carried into the result afterward.
 import ./ids
-import ./live_segment { LiveSegment, SegmentNumber, count_live, have_one_version, hold }
+import ./live_segment {
+  LiveSegment, SegmentNumber, count_live, deleted_since, have_one_version, hold,
+}
 import ./postings { Slot, no_slot }
 import ./segment { Segment, are_apart }
 
@@ -161,16 +163,6 @@ pub fn Merged.carry_deletions(edit self, current: [LiveSegment]) {
     @output.delete(deleted_since(@inputs[at], now).map(slot => @new_slots[at][slot]))
     @inputs.edit_value(all => all[at] = now)
   }
-}
-
-fn deleted_since(before: LiveSegment, now: LiveSegment) -> List<Size> {
-  claim every slot: Size {
-    result.has(slot) == (now.deleted.has(slot) and not before.deleted.has(slot))
-  }
-
-  var deleted = copy now.deleted.value
-  deleted.remove_all(before.deleted)
-  deleted.list()
 }
 
 // Whether each document that's deleted in the input was left out of the output, or is deleted
