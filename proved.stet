@@ -1,21 +1,27 @@
 // Proves that a view has just the last version of each document that was published, whatever order
 // the threads take their steps in. Each method here is one step of `publish` or `merge_once`, and
 // calls the real code. It's only here for its proofs, and the package's users can't import it.
-import ./src/batch { Batch, puts, touches }
+import ./src/batch { Batch, notes_for, puts, touches }
 import ./src/catalog { Catalog }
+import ./src/draft { Draft }
 import ./src/live_segment { SegmentNumber, have_one_version, hold }
 import ./src/merge { Merged }
 import ./src/merge_policy { MergePolicy }
-import ./src/publication { Publication }
 import ./src/view { View }
 
-// Whether the last of these batches to put or delete the id put this text.
+// Whether this is the text that the id was last put with, and then each later batch's notes for it,
+// once. There's none if it was deleted since, or never put.
 spec fn is_latest(batches: [Batch], id: Int, text: [u8]) -> Bool {
   last = batches.last() else return false
-  if touches(last, id) {
+  earlier = batches[..batches.size - 1]
+  if notes_for(last, id) is some(notes) {
+    any before: Text {
+      is_latest(earlier, id, before) and text == before.bytes + notes
+    }
+  } else if touches(last, id) {
     puts(last, id, text)
   } else {
-    is_latest(batches[..batches.size - 1], id, text)
+    is_latest(earlier, id, text)
   }
 }
 
@@ -34,10 +40,10 @@ pub type Threads {
 
   // However long a thread is delayed, what it holds is still fit for its next step.
   claim every held in @views { @catalog.once_showed(held) }
-  claim every importer in @importers { @catalog.is_known_to(importer.ready) }
+  claim every importer in @importers { @catalog.is_known_to(importer.ready.publication) }
   claim every merged in @mergers { @catalog.can_finish(merged) }
 
-type Importer { changes: Batch, ready: Publication }
+type Importer { changes: Batch, ready: Draft }
   claim @ready.is_made_from(@changes)
 
 // A search sees one version of each document: the last that was published. So one that was deleted
@@ -58,19 +64,20 @@ pub fn Threads.take_view(edit self) {
   @views.push(@catalog.view())
 }
 
-pub fn Threads.prepare(edit self, changes: Batch) {
+pub fn Threads.prepare(edit self, changes: Batch, held: Size) {
   proof catalog.has_its_own_segments(@catalog)
-  @importers.push(Importer { changes, ready: Publication.of(changes) })
+  @importers.push(Importer { changes, ready: Draft.of(changes, @views[held]) })
 }
 
 // The view may be of any age.
-pub fn Threads.look_ahead(edit self, importer: Size, held: Size) {
-  @importers[importer].ready.look_ahead(@views[held])
+pub fn Threads.catch_up(edit self, importer: Size, held: Size) {
+  @importers[importer].ready.catch_up(@importers[importer].changes, @views[held])
 }
 
 pub fn Threads.commit(edit self, importer: Size) {
+  if not @importers[importer].ready.is_current(@catalog.view()) { return }
   done = @importers.remove(importer)
-  @catalog.publish(done.ready)
+  @catalog.publish(done.ready.publication)
   @published.push(done.changes)
   proof catalog.what_threads_hold_stays_fit(old @catalog, @catalog)
 }

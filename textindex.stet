@@ -17,6 +17,7 @@ import tasks { Notify }
 import ./src/backlog { Backlog, wake }
 import ./src/batch
 import ./src/catalog { Catalog }
+import ./src/draft { Draft }
 import ./src/leases { Leases }
 import ./src/live_segment { LiveSegment, have_one_version }
 import ./src/merge { Merged }
@@ -153,21 +154,21 @@ pub fn Index.is_importing(self) -> Bool {
 
 // Indexes the batch on this thread, and then makes all of its changes visible at once. If merging
 // has fallen behind it pauses first, and at the throttle's `max_backlog` it waits for a merge, so
-// some other thread has to be merging by then. A batch that only deletes is never held up.
+// some other thread has to be merging by then. A batch that only deletes, or appends to missing
+// documents, is never held up.
 pub fn publish(index: port Index, changes: Batch) fails Canceled uses tasks {
   // Otherwise every id would be looked up under the lock.
   claim if succeeds { Publication.look_ahead called }
 
-  var publication = Publication.of(changes)
+  // A view keeps its segments in memory, so only a batch that has to read one takes it this early.
+  var draft = Draft.of(changes, if batch.has_notes(changes) { index.view() } else { view.empty() })
   (room, pause) = index.room_and_pause()
-  if pause > 0s and publication.segment is not none {
-    _ = room.wait_until(pause, () => index.pause() == 0s)
-  }
+  if pause > 0s and draft.adds_segment() { _ = room.wait_until(pause, () => index.pause() == 0s) }
 
-  while tasks.may_wait() and room.wait_until(() => index.has_room_for(publication)) {
+  while tasks.may_wait() and room.wait_until(() => index.has_room_for(draft)) {
     // The second look covers the segments that appeared during the first.
-    for _ in 0..2 { publication.look_ahead(index.view()) }
-    if index.commit(publication) { return }
+    for _ in 0..2 { draft.catch_up(changes, index.view()) }
+    if index.commit(draft) { return }
   }
 
   fail Canceled {}
@@ -210,25 +211,29 @@ fn merge_until(index: port Index, is_done: nonblocking fn() -> Bool) {
   if index.is_merge_due() { wake(work) }
 }
 
-internal fn Index.has_room_for(self, publication: Publication) -> Bool {
+internal fn Index.has_room_for(self, draft: Draft) -> Bool {
   claim does_no_slow_work()
   claim if @has_nothing_to_merge() { result }
 
-  publication.segment is none or @backlog() < @throttle.max_backlog
+  not draft.adds_segment() or @backlog() < @throttle.max_backlog
 }
 
-// Returns false, and changes nothing, if other importers have taken the room.
-internal fn Index.commit(edit self, publication: Publication) -> Bool uses tasks {
-  claim result == (publication.segment is none or old @catalog.backlog() < @throttle.max_backlog)
+// Returns false, and changes nothing, if other importers have taken the room, or a document that
+// gets a note may have changed.
+internal fn Index.commit(edit self, draft: Draft) -> Bool uses tasks {
+  claim result
+    == ((not draft.adds_segment() or old @catalog.backlog() < @throttle.max_backlog)
+      and draft.is_current(old @current))
   claim if not result { identical(self, old self) }
   claim if result
       and have_one_version((old @catalog).segments())
-      and (old @catalog).is_known_to(publication) {
-    have_one_version(@catalog.segments()) and @catalog.has_published(publication, old @catalog)
+      and (old @catalog).is_known_to(draft.publication) {
+    have_one_version(@catalog.segments())
+      and @catalog.has_published(draft.publication, old @catalog)
   }
 
-  if not @has_room_for(publication) { return false }
-  @catalog.publish(publication)
+  if not @has_room_for(draft) or not draft.is_current(@current) { return false }
+  @catalog.publish(draft.publication)
   @current = @catalog.view()
   @load.recount(@catalog, @throttle)
   true

@@ -1,7 +1,14 @@
 // The changes that one importer collects before it publishes them.
+import ./view { View }
 
-// Only the last change to each id is kept. No text means that the document is deleted.
-pub type Batch { changes: Map<Int, Frozen<Text>?> = Map() }
+// All the changes to an id are folded into one.
+pub type Batch { changes: Map<Int, Change> = Map() }
+
+type Change =
+  | put(Frozen<Text>)
+  | put_with_notes(Frozen<Text>)  // This has room for more notes, so the index gets a copy.
+  | append(Frozen<Text>)
+  | delete
 
 pub fn Batch.new() -> Batch { Batch {} }
 
@@ -10,26 +17,53 @@ pub fn Batch.put(edit self, id: Int, take text: Text) {
   claim puts(self, id, text) and differs_only_at(self, old self, id)
 
   text.shrink_to_fit()  // The index keeps this very allocation.
-  @changes[id] = Frozen.of(text)
+  @changes[id] = :put(Frozen.of(text))
 }
 
 // Deletes a document. It's no error if there's none with this id.
 pub fn Batch.delete(edit self, id: Int) {
-  claim @changes.get(id) is some(none) and differs_only_at(self, old self, id)
+  claim @changes.get(id) is some(:delete) and differs_only_at(self, old self, id)
 
-  @changes[id] = none
+  @changes[id] = :delete
+}
+
+// Adds a note to the end of the text that the document has when the batch is published, or that the
+// batch has put. It does nothing if there's no such document then.
+pub fn Batch.append(edit self, id: Int, note: Str) {
+  edit change = @changes.get_or_insert(id, :append(Frozen.of("")))
+  change = match take replace(edit change, :delete) {
+    :put(text) | :put_with_notes(text) => :put_with_notes(extended(text, note))
+    :append(notes) => :append(extended(notes, note))
+    :delete => :delete
+  }
+}
+
+// This grows the text in place, so many notes on one document take linear time.
+fn extended(take text: Frozen<Text>, note: Str) -> Frozen<Text> {
+  text.edit_value(whole => whole.add(note))
+  text
 }
 
 // Returns how many ids the batch changes.
 pub fn Batch.size(self) -> Size { @changes.size }
 
+pub fn has_notes(batch: Batch) -> Bool { batch.changes.any((_, change) => change is :append(_)) }
+
+// Returns the ids whose new text depends on what the index has, in ascending order.
+pub fn noted_ids(batch: Batch) -> List<Int> {
+  var ids = batch.changes.filter_map((id, change) => if change is :append(_) { id } else { none })
+  ids.sort_by_int(id => id)
+  ids
+}
+
 // What a batch comes to, in ascending order of id.
 pub data Contents { changed_ids: List<Int>, put_ids: List<Int>, texts: List<Frozen<Text>> }
 
-pub fn contents(batch: Batch) -> Contents {
+// The notes go on the texts that `basis` has.
+pub fn contents(batch: Batch, basis: View) -> Contents {
   claim result.changed_ids.is_sorted() and result.put_ids.all_distinct(id => id)
   claim every id: Int { result.changed_ids.has(id) == touches(batch, id) }
-  claim every id: Int, text: Text { result.lists(id, text) == puts(batch, id, text) }
+  claim every id: Int, text: Text { result.lists(id, text) == gives(batch, basis, id, text) }
   claim every id in result.put_ids { touches(batch, id) }
 
   changes = in_order(batch)
@@ -39,15 +73,17 @@ pub fn contents(batch: Batch) -> Contents {
   for at, (id, change) in changes {
     invariant found.put_ids.size == found.texts.size and found.put_ids.all_distinct(put => put)
     invariant every slot, put in found.put_ids {
-      puts(batch, put, found.texts[slot].value)
+      gives(batch, basis, put, found.texts[slot].value)
         and any earlier in 0..at { changes[earlier].0 == put }
     }
 
     invariant every earlier in 0..at {
-      if changes[earlier].1 is some(text) { found.lists(changes[earlier].0, text.value) }
+      every text: Text {
+        if gives(batch, basis, changes[earlier].0, text) { found.lists(changes[earlier].0, text) }
+      }
     }
 
-    text = change else continue
+    text = change.new_text(id, basis) else continue
     found.put_ids.push(id)
     found.texts.push(text)
   }
@@ -55,14 +91,23 @@ pub fn contents(batch: Batch) -> Contents {
   found
 }
 
-inline fn in_order(batch: Batch) -> List<(Int, read Frozen<Text>?)> {
+inline fn Change.new_text(self, id: Int, basis: View) -> Frozen<Text>? {
+  match self {
+    :put(text) => text
+    :put_with_notes(text) => Frozen.of(Text(text.value))
+    :append(notes) => Frozen.of((try basis.get(id)) + notes.value)
+    :delete => none
+  }
+}
+
+inline fn in_order(batch: Batch) -> List<(Int, read Change)> {
   claim result.is_sorted_by(((id, _)) => id) and result.all_distinct(((id, _)) => id)
   claim every change in result { is_in(batch, change) }
   claim every id, _ in batch.changes {
     any change in result { change.0 == id }
   }
 
-  var changes = List<(Int, read Frozen<Text>?)>()
+  var changes = List<(Int, read Change)>()
   changes.reserve_exact(batch.size())
   for id, change in batch.changes {
     invariant changes.all_distinct(((listed, _)) => listed)
@@ -82,11 +127,22 @@ inline fn in_order(batch: Batch) -> List<(Int, read Frozen<Text>?)> {
   changes
 }
 
-// Whether the batch puts or deletes this id.
+// Whether the batch puts, deletes or appends to this id.
 pub spec fn touches(batch: Batch, id: Int) -> Bool { batch.changes.has(id) }
 
 pub spec fn puts(batch: Batch, id: Int, text: [u8]) -> Bool {
-  batch.changes.get(id) is some(some(put)) and put.value == text
+  batch.changes.get(id) is some(:put(put) | :put_with_notes(put)) and put.value == text
+}
+
+// The notes for an id that the batch neither puts nor deletes.
+pub spec fn notes_for(batch: Batch, id: Int) -> [u8]? {
+  if batch.changes.get(id) is some(:append(notes)) { notes.value.bytes } else { none }
+}
+
+// Whether the batch gives a document this text, if it's published when the index is as in `basis`.
+pub spec fn gives(batch: Batch, basis: View, id: Int, text: [u8]) -> Bool {
+  notes = notes_for(batch, id) else return puts(batch, id, text)
+  any before: Text { basis.holds(id, before) and text == before.bytes + notes }
 }
 
 spec fn differs_only_at(batch: Batch, before: Batch, id: Int) -> Bool {
@@ -95,12 +151,8 @@ spec fn differs_only_at(batch: Batch, before: Batch, id: Int) -> Bool {
   }
 }
 
-spec fn is_in(batch: Batch, change: (Int, read Frozen<Text>?)) -> Bool {
-  if change.1 is some(text) {
-    puts(batch, change.0, text.value)
-  } else {
-    batch.changes.get(change.0) is some(none)
-  }
+spec fn is_in(batch: Batch, change: (Int, read Change)) -> Bool {
+  batch.changes.get(change.0) is some(kept) and identical(kept, change.1)
 }
 
 spec fn Contents.lists(self, id: Int, text: [u8]) -> Bool {

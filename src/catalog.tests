@@ -56,7 +56,11 @@ fn World.copy_segments(edit self, inputs: [LiveSegment]) {
 }
 
 fn prepare(changes: Changes, version: Int) -> Pending {
-  Pending { changes, version, publication: Publication.of(batch_of(changes, version)) }
+  Pending {
+    changes,
+    version,
+    publication: Publication.of(batch_of(changes, version), view.empty()),
+  }
 }
 
 fn World.commit(edit self, ready: Pending) {

@@ -8,7 +8,7 @@ import ./segment { Segment }
 import ./view { View }
 
 pub type Publication {
-  pub readonly segment: Frozen<Segment>?,  // There's none if the batch only deletes.
+  pub readonly segment: Frozen<Segment>?,  // There's none if no document gets a text.
   changed_ids: List<Int>,
   older_versions: List<OlderVersions> = [],
   // Numbers only go up, so any segment below this that's still in the index has been looked at.
@@ -27,10 +27,11 @@ pub type Publication {
 // Where one segment has the changed ids. That can't go out of date, since it ignores deletions.
 type OlderVersions { number: SegmentNumber, slots: List<Slot> }
 
-pub fn Publication.of(changes: Batch) -> Publication {
-  claim result.is_made_from(changes) and result.first_unseen == 0
+// The notes go on the texts that `basis` has.
+pub fn Publication.of(changes: Batch, basis: View) -> Publication {
+  claim result.is_made_from(changes, basis) and result.first_unseen == 0
 
-  Contents { changed_ids, put_ids, texts } = batch.contents(changes)
+  Contents { changed_ids, put_ids, texts } = batch.contents(changes, basis)
   Publication {
     segment: if put_ids.is_empty() { none } else { Frozen.of(Segment.of(put_ids, texts)) },
     changed_ids,
@@ -111,9 +112,9 @@ pub spec fn Publication.puts(self, id: Int, text: [u8]) -> Bool {
     and any slot, put in added.ids.by_slot { put == id and added.text_at(slot) == text }
 }
 
-pub spec fn Publication.is_made_from(self, changes: Batch) -> Bool {
+pub spec fn Publication.is_made_from(self, changes: Batch, basis: View) -> Bool {
   (every id: Int { @touches(id) == batch.touches(changes, id) })
-    and every id: Int, text: Text { @puts(id, text) == batch.puts(changes, id, text) }
+    and every id: Int, text: Text { @puts(id, text) == batch.gives(changes, basis, id, text) }
 }
 
 // Whether what it has saved about this segment, if it has seen it, is what a lookup would find.

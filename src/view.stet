@@ -13,6 +13,9 @@ pub type View { segments: Frozen<List<LiveSegment>> }
 
 internal fn View.of(take segments: Frozen<List<LiveSegment>>) -> View { View { segments } }
 
+// Returns what every index shows at first.
+pub fn empty() -> View { View.of(Frozen.of([])) }
+
 internal fn View.live_segments(self) -> [LiveSegment] { @segments.value }
 
 // Returns the documents that have every word of the query, in order of id. Case, accents and

@@ -4,6 +4,7 @@ import ../src/batch { Batch }
 import ../src/catalog { Catalog }
 import ../src/merge_policy { MergePolicy }
 import ../src/publication { Publication }
+import ../src/view
 
 const importers = 50
 const id_span = 1_000_000 * importers
@@ -12,7 +13,7 @@ const id_span = 1_000_000 * importers
 fn cards(importer: Int, count: Int) -> Publication {
   var changes = Batch.new()
   for card in 0..count { changes.put(id_span / count * card + importer, "card") }
-  Publication.of(changes)
+  Publication.of(changes, view.empty())
 }
 
 fn time_to_publish(publication: Publication) -> Duration {

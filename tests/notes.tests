@@ -1,0 +1,139 @@
+// Appending notes to cards.
+import sim
+import tasks
+import textindex { Batch, Canceled, Index }
+import ./six_cards { numbered, scores }
+
+locked port Evidence = Index
+
+with Evidence = Index.new()
+
+fn publish_three_cards() {
+  textindex.publish(Evidence, numbered(["A carbon tax cuts emissions.", "Raise the tax", ""]))
+}
+
+fn put(id: Int, text: Str) {
+  var batch = Batch.new()
+  batch.put(id, text)
+  textindex.publish(Evidence, batch)
+}
+
+fn notes(pairs: [(Int, Str)]) -> Batch {
+  var batch = Batch.new()
+  for (id, note) in pairs { batch.append(id, note) }
+  batch
+}
+
+fn cards() -> List<(Int, Text)> {
+  Evidence.view().documents().map(card => (card.id, Text(card.text)))
+}
+
+fn ids_found(query: Str) -> List<Int> { Evidence.view().search(query).map(card => card.id) }
+
+fn fill_backlog() {
+  var id = 100
+  while Evidence.backlog() < textindex.Throttle {}.max_backlog {
+    put(id, "Some other card")
+    id += 1
+  }
+}
+
+test "a note is found and scored with its card, and a held view doesn't have it" {
+  publish_three_cards()
+  held = Evidence.view()
+  textindex.publish(Evidence, notes([(1, " Smith 2026")]))
+
+  view = Evidence.view()
+  expect view.get(1) == "A carbon tax cuts emissions. Smith 2026" and view.document_count() == 3
+  expect ids_found("carbon smith") == [1]
+  expect scores(view, "tax") == "2 (0.490051), 1 (0.324140)"
+  expect scores(view, `"emissions smith"`) == "1 (1.352868)"
+  expect held.get(1) == "A carbon tax cuts emissions." and held.search("smith").is_empty()
+}
+
+test "nothing comes between a text and its note, and either may be empty" {
+  publish_three_cards()
+  textindex.publish(Evidence, notes([(1, ""), (2, "es"), (3, "Café")]))
+  expect cards() == [(1, "A carbon tax cuts emissions."), (2, "Raise the taxes"), (3, "Café")]
+  expect ["tax", "taxes", "cafe", "es"].map(query => ids_found(query)) == [[1], [2], [3], []]
+}
+
+test "a note on a missing card does nothing, then or later" {
+  publish_three_cards()
+  batch = notes([(9, " #aff"), (2, " #aff")])
+  expect batch.size() == 2
+  textindex.publish(Evidence, batch)
+  expect Evidence.view().get(9) is none and ids_found("aff") == [2]
+  put(9, "New")
+  expect Evidence.view().get(9) == "New"
+}
+
+test "a batch's changes to one id apply in order" {
+  publish_three_cards()
+  var batch = notes([(1, " a"), (1, " b"), (2, " x")])
+  batch.put(2, "Levy")
+  batch.append(2, " y")
+  batch.delete(3)
+  batch.append(3, "z")
+  batch.put(4, "Cap")
+  batch.append(4, " it")
+  batch.delete(4)
+  expect batch.size() == 4
+  textindex.publish(Evidence, batch)
+  expect cards() == [(1, "A carbon tax cuts emissions. a b"), (2, "Levy y")]
+}
+
+test "a note goes on the text that its card has at each publish" {
+  publish_three_cards()
+  batch = notes([(2, " now")])
+  put(2, "Cut the levy")
+  textindex.publish(Evidence, batch)
+  expect Evidence.view().get(2) == "Cut the levy now"
+  textindex.publish(Evidence, batch)
+  expect Evidence.view().get(2) == "Cut the levy now now"
+}
+
+test "adding to a batch doesn't change a text that it has already published" {
+  var batch = numbered(["Levy"])
+  textindex.publish(Evidence, batch)
+  batch.append(1, " it")
+  expect cards() == [(1, "Levy")]
+  for _ in 0..2 { textindex.publish(Evidence, batch) }
+  expect cards() == [(1, "Levy it")]
+}
+
+test "a batch that only deletes, or appends to missing cards, isn't throttled" {
+  sim.set_max_delay(0ms)
+  publish_three_cards()
+  fill_backlog()
+  var batch = notes([(9, " x")])
+  batch.delete(3)
+  start = Clock.monotonic()
+  tasks.limit_waits(1s, () => textindex.publish(Evidence, batch))
+  expect Clock.monotonic() == start and Evidence.view().get(3) is none
+}
+
+test "a note on a card is throttled, and isn't added if its publish is canceled" {
+  publish_three_cards()
+  fill_backlog()
+  batch = notes([(2, each("", " now"))])
+  expect tasks.limit_waits(1h, () => textindex.publish(Evidence, batch)) fails Canceled {}
+  expect Evidence.view().get(2) == "Raise the tax"
+}
+
+test "notes that waited for room go on the cards as they are afterward" {
+  publish_three_cards()
+  fill_backlog()
+  _ = tasks.all(
+    () => textindex.publish(Evidence, notes([(1, " a"), (2, " b"), (3, " c"), (4, " d")])),
+    () => {
+      _ = tasks.sleep(1m)
+      var batch = Batch.new()
+      batch.delete(1)
+      textindex.publish(Evidence, batch)
+      while textindex.merge_once(Evidence) {}
+    },
+  )
+
+  expect cards().filter(((id, _)) => id < 100) == [(2, "Raise the tax b"), (3, " c")]
+}
