@@ -1,4 +1,5 @@
 import ../tests/model { Changes, Model, batch_of, expect_same }
+import ./draft { Draft }
 
 // Importers and mergers take these steps, and others can act between any two. A number picks one of
 // the publications or merges that are under way.
@@ -12,7 +13,7 @@ type Step =
   | carry_deletions(u8)
   | finish_merge(u8)
 
-type Pending { changes: Changes, version: Int, publication: Publication }
+type Pending { changes: Changes, version: Int, draft: Draft }
 
 type World {
   catalog: Catalog = Catalog.new(MergePolicy { min_segments: 2, max_segments: 3 }),
@@ -24,10 +25,12 @@ type World {
 
 fn World.take_step(edit self, step: Step, version: Int) {
   match step {
-    :publish(changes) => @commit(prepare(changes, version))
-    :prepare(changes) => @pending.push(prepare(changes, version))
+    :publish(changes) => @commit(@prepare(changes, version))
+    :prepare(changes) => @pending.push(@prepare(changes, version))
     :look_ahead(pick) => if not @pending.is_empty() {
-      @pending[Int(pick) % @pending.size].publication.look_ahead(@catalog.view())
+      edit ready = @pending[Int(pick) % @pending.size]
+      ready.draft.catch_up(batch_of(ready.changes, ready.version), @catalog.view())
+      expect ready.draft.is_current(@catalog.view())
     }
     :commit(pick) => if not @pending.is_empty() {
       ready = @pending.remove(Int(pick) % @pending.size)
@@ -55,16 +58,17 @@ fn World.copy_segments(edit self, inputs: [LiveSegment]) {
   @merges.push(Merged.of(inputs))
 }
 
-fn prepare(changes: Changes, version: Int) -> Pending {
-  Pending {
-    changes,
-    version,
-    publication: Publication.of(batch_of(changes, version), view.empty()),
-  }
+fn World.prepare(self, changes: Changes, version: Int) -> Pending {
+  Pending { changes, version, draft: Draft.of(batch_of(changes, version), @catalog.view()) }
 }
 
 fn World.commit(edit self, ready: Pending) {
-  @catalog.publish(ready.publication)
+  if not ready.draft.is_current(@catalog.view()) {
+    expect ready.changes.any(change => change is :append(_, _))
+    return @pending.push(ready)
+  }
+
+  @catalog.publish(ready.draft.publication)
   @model.apply(ready.changes, ready.version)
 }
 

@@ -129,10 +129,30 @@ fn check_stopped_merger() {
   check(Evidence.backlog() == 0, "a stopped merge is taken over")
 }
 
+// Everyone adds a digit to the same two cards in each round.
+fn check_notes() {
+  put_contested_cards("")
+  Evidence.expect_importers(importers)
+  cores.each(importers + mergers, thread => {
+    if thread >= importers { return textindex.merge_while_importing(Evidence) }
+    var batch = Batch.new()
+    for id in 0..2 { batch.append(id, "{thread}") }
+    for _ in 0..rounds { textindex.publish(Evidence, batch) }
+    Evidence.importer_finished()
+  })
+
+  view = Evidence.view()
+  check(view.get(0) == view.get(1), "a batch's notes show together")
+  for importer in 0..importers {
+    check(view.get(0).map(text => text.count("{importer}")) == rounds, "each note is added once")
+  }
+}
+
 fn main() {
   with Evidence = Index.new(throttle: throttle) {
     check_threads()
     check_freeing()
+    check_notes()
   }
 
   with Evidence = Index.new(throttle: Throttle { free_backlog: 3, max_backlog: 4 }) {

@@ -7,7 +7,7 @@ import ./plain_ranking { Cards }
 pub type Id = Int where 0 <= it < 12
 pub type Word = carbon | tax | emissions | emissionless
 pub type Words = List<Word> where it.size <= 4
-pub type Change = put(Id, Words) | delete(Id)
+pub type Change = put(Id, Words) | delete(Id) | append(Id, Words)
 pub type Changes = List<Change> where it.size <= 5
 
 pub type Model { texts: Map<Int, Text> = Map() }
@@ -20,6 +20,7 @@ pub fn Model.apply(edit self, changes: [Change], version: Int) {
     match change {
       :put(id, words) => @texts[id] = text_of(words, version)
       :delete(id) => @texts.swap_remove(id)
+      :append(id, words) => if edit @texts.get(id) is some(text) { text.add(note_of(words)) }
     }
   }
 }
@@ -32,12 +33,16 @@ fn text_of(words: [Word], version: Int) -> Text {
   "card v{version} {words.map(word => word.name).join(" ")}"
 }
 
+// A note may be empty, or run on from its card's last word.
+fn note_of(words: [Word]) -> Text { words.map(word => word.name).join(" ") }
+
 pub fn batch_of(changes: [Change], version: Int) -> Batch {
   var batch = Batch.new()
   for change in changes {
     match change {
       :put(id, words) => batch.put(id, text_of(words, version))
       :delete(id) => batch.delete(id)
+      :append(id, words) => batch.append(id, note_of(words))
     }
   }
 

@@ -1,4 +1,5 @@
 // Appending notes to cards.
+import cores
 import sim
 import tasks
 import textindex { Batch, Canceled, Index }
@@ -136,4 +137,57 @@ test "notes that waited for room go on the cards as they are afterward" {
   )
 
   expect cards().filter(((id, _)) => id < 100) == [(2, "Raise the tax b"), (3, " c")]
+}
+
+test "100,000 cards each get a note in one batch" {
+  set_time_limit(120s)
+  publish_three_cards()
+  var tags = Batch.new()
+  for first in 10..100_010 by 1000 {
+    var batch = Batch.new()
+    for id in first..first + 1000 {
+      batch.put(id, "evidence")
+      tags.append(id, " #neg")
+    }
+
+    textindex.publish(Evidence, batch)
+    while textindex.merge_once(Evidence) {}
+  }
+
+  textindex.publish(Evidence, tags)
+  loop {
+    view = Evidence.view()
+    expect view.count("neg") == 100_000 and view.count("evidence") == 100_000
+    expect view.document_count() == 100_003
+    if not textindex.merge_once(Evidence) { break }
+  }
+}
+
+test "threads that append at once lose and repeat no note"
+    with Evidence = Index.new(textindex.MergePolicy { min_segments: 2 }) {
+  for id in 1..=3 { put(id, "") }
+  Evidence.expect_importers(3)
+  simulate(() => cores.each(4, thread => {
+    if thread == 3 { return textindex.merge_while_importing(Evidence) }
+    note = "{thread} "
+    for _ in 0..2 { textindex.publish(Evidence, notes([(1, note), (2, note)])) }
+    Evidence.importer_finished()
+  }))
+
+  text = cards()[0].1
+  expect text.words().list().sorted() == ["0", "0", "1", "1", "2", "2"]
+  expect cards() == [(1, text), (2, text), (3, "")]
+}
+
+test "notes that race with another batch come wholly before it or after it" {
+  publish_three_cards()
+  var other = Batch.new()
+  other.delete(1)
+  other.put(2, "Levy")
+  other.put(4, "Cap")
+  batches = [notes([(1, " a"), (2, " b"), (3, " c"), (4, " d")]), other]
+  first = each(0, 1)
+  simulate(() => cores.each(2, thread => textindex.publish(Evidence, batches[thread ^ first])))
+  expect cards() == [(2, "Levy"), (3, " c"), (4, "Cap")]
+    or cards() == [(2, "Levy b"), (3, " c"), (4, "Cap d")]
 }

@@ -1,5 +1,5 @@
-// Compares ranked answers after generated imports, revisions and merges with the plain version, and
-// with those of an index that got the same cards in one batch.
+// Compares ranked answers after generated imports, revisions, notes and merges with the plain
+// version, and with those of an index that got the same cards in one batch.
 import random { Rng }
 import textindex { Batch, Index, View }
 import ./plain_ranking { Cards }
@@ -51,6 +51,13 @@ fn any_history(edit rng: Rng, id_count: Int) -> (View, Map<Int, Text>) {
           text = any_text(edit rng, rng.below(8), [" ", ", ", "—"])
           batch.put(id, text)
           texts[id] = text
+        }
+
+        if rng.below(3) == 0 {
+          noted = rng.below(id_count) - 5
+          note = any_text(edit rng, rng.below(3), [" ", "", "\u{301}"])
+          batch.append(noted, note)
+          if edit texts.get(noted) is some(text) { text.add(note) }
         }
       }
 
