@@ -40,7 +40,9 @@ pub type Threads {
 
   // However long a thread is delayed, what it holds is still fit for its next step.
   claim every held in @views { @catalog.once_showed(held) }
-  claim every importer in @importers { @catalog.is_known_to(importer.ready.publication) }
+  claim every importer in @importers {
+    every layer in importer.ready.layers { @catalog.is_known_to(layer) }
+  }
   claim every merged in @mergers { @catalog.can_finish(merged) }
 
 type Importer { changes: Batch, ready: Draft }
@@ -77,7 +79,7 @@ pub fn Threads.catch_up(edit self, importer: Size, held: Size) {
 pub fn Threads.commit(edit self, importer: Size) {
   if not @importers[importer].ready.is_current(@catalog.view()) { return }
   done = @importers.remove(importer)
-  @catalog.publish(done.ready.publication)
+  @catalog.publish_all(done.ready.layers)
   @published.push(done.changes)
   proof catalog.what_threads_hold_stays_fit(old @catalog, @catalog)
 }

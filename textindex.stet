@@ -227,13 +227,12 @@ internal fn Index.commit(edit self, draft: Draft) -> Bool uses tasks {
   claim if not result { identical(self, old self) }
   claim if result
       and have_one_version((old @catalog).segments())
-      and (old @catalog).is_known_to(draft.publication) {
-    have_one_version(@catalog.segments())
-      and @catalog.has_published(draft.publication, old @catalog)
+      and (every layer in draft.layers { (old @catalog).is_known_to(layer) }) {
+    have_one_version(@catalog.segments()) and @catalog.has_published_all(draft.layers, old @catalog)
   }
 
   if not @has_room_for(draft) or not draft.is_current(@current) { return false }
-  @catalog.publish(draft.publication)
+  @catalog.publish_all(draft.layers)
   @current = @catalog.view()
   @load.recount(@catalog, @throttle)
   true

@@ -56,6 +56,16 @@ pub fn noted_ids(batch: Batch) -> List<Int> {
   ids
 }
 
+// Returns the batch's changes to just these ids.
+pub fn only(batch: Batch, ids: Set<Int>) -> Batch {
+  var changes = Map<Int, Change>()
+  for id in ids {
+    if batch.changes.get(id) is some(change) { changes[id] = change }
+  }
+
+  Batch { changes }
+}
+
 // What a batch comes to, in ascending order of id.
 pub data Contents { changed_ids: List<Int>, put_ids: List<Int>, texts: List<Frozen<Text>> }
 
@@ -94,10 +104,19 @@ pub fn contents(batch: Batch, basis: View) -> Contents {
 inline fn Change.new_text(self, id: Int, basis: View) -> Frozen<Text>? {
   match self {
     :put(text) => text
-    :put_with_notes(text) => Frozen.of(Text(text.value))
-    :append(notes) => Frozen.of((try basis.get(id)) + notes.value)
+    :put_with_notes(text) => Frozen.of(joined(text.value, ""))
+    :append(notes) => Frozen.of(joined(try basis.get(id), notes.value))
     :delete => none
   }
+}
+
+// The index keeps this very allocation, so it's given no spare room.
+fn joined(text: Str, notes: Str) -> Text {
+  var whole = ""
+  whole.reserve(text.size + notes.size)
+  whole.add(text)
+  whole.add(notes)
+  whole
 }
 
 inline fn in_order(batch: Batch) -> List<(Int, read Change)> {

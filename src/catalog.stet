@@ -1,5 +1,6 @@
 // The current set of segments. Each method is one step under the index's lock, so none of them
 // reads a document's text or builds a segment.
+import ./draft
 import ./live_segment { LiveSegment, SegmentNumber, have_one_version, hold, versions }
 import ./merge { Merged }
 import ./merge_policy { Group, MergePolicy, costs_at_most }
@@ -76,6 +77,10 @@ pub fn Catalog.publish(edit self, publication: Publication) {
 
   drop_empty_and_sort(edit @idle)
   proof joined_segments(@idle, @merging)
+}
+
+pub fn Catalog.publish_all(edit self, layers: [Publication]) {
+  for layer in layers { @publish(layer) }
 }
 
 // Returns the inputs of the cheapest merge, which is either a new one or one of those that were
@@ -407,6 +412,17 @@ pub spec fn Catalog.has_published(self, publication: Publication, earlier: Catal
     hold(@segments(), id, text)
       == if publication.touches(id) {
         publication.puts(id, text)
+      } else {
+        hold(earlier.segments(), id, text)
+      }
+  }
+}
+
+pub spec fn Catalog.has_published_all(self, layers: [Publication], earlier: Catalog) -> Bool {
+  every id: Int, text: Text {
+    hold(@segments(), id, text)
+      == if draft.touch(layers, id) {
+        draft.put(layers, id, text)
       } else {
         hold(earlier.segments(), id, text)
       }

@@ -68,7 +68,7 @@ fn World.commit(edit self, ready: Pending) {
     return @pending.push(ready)
   }
 
-  @catalog.publish(ready.draft.publication)
+  @catalog.publish_all(ready.draft.layers)
   @model.apply(ready.changes, ready.version)
 }
 
@@ -91,6 +91,12 @@ fn pairs(count: Size) -> List<Step> {
 
 test "in any order of steps, every view agrees with a plain map" (steps: List<Step>) {
   _ = play(pairs(6) + [:start_merge] + steps + [:finish_merge(0), :finish_merge(0)])
+}
+
+test "notes follow their cards, in any order of steps" (rounds: List<Step>) {
+  notes = Step.prepare(List.filled_by(5, n => :append(2 * n + 1, [:carbon])))
+  steps = rounds.flat_map(step => [step, :look_ahead(0)])
+  _ = play(pairs(4) + [notes] + steps + [:commit(0)])
 }
 
 test "rewrites change no answer, in any order of steps" (steps: List<Step>) {

@@ -9,7 +9,7 @@ import ./view { View }
 
 pub type Publication {
   pub readonly segment: Frozen<Segment>?,  // There's none if no document gets a text.
-  changed_ids: List<Int>,
+  pub readonly changed_ids: List<Int>,
   older_versions: List<OlderVersions> = [],
   // Numbers only go up, so any segment below this that's still in the index has been looked at.
   pub readonly first_unseen: SegmentNumber = 0,

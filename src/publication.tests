@@ -15,7 +15,7 @@ test "an importer has looked in every segment before it takes the lock"
     before = Evidence.view()
     put(round % 6)
 
-    ready = Evidence.commit.calls[round].args.draft.publication
+    ready = Evidence.commit.calls[round].args.draft.layers[0]
     expect before.live_segments().all(live => ready.has_seen(live))
     _ = textindex.merge_once(Evidence)
   }
@@ -33,6 +33,6 @@ test "an importer that waited for a merge has looked in its result too"
     },
   )
 
-  ready = Evidence.commit.calls[4].args.draft.publication
+  ready = Evidence.commit.calls[4].args.draft.layers[0]
   expect merged.live_segments().all(live => ready.has_seen(live))
 }

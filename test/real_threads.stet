@@ -148,6 +148,33 @@ fn check_notes() {
   }
 }
 
+fn check_notes_beside_revisions() {
+  var cards = Batch.new(), notes = Batch.new()
+  for id in 0..100_000 {
+    cards.put(id, "card")
+    notes.append(id, " noted")
+  }
+
+  textindex.publish(Evidence, cards)
+  Evidence.expect_importers(1)
+  tasks.limit_waits(30s, () => cores.each(3, thread => {
+    if thread == 0 { return textindex.merge_while_importing(Evidence) }
+    if thread == 1 {
+      textindex.publish(Evidence, notes)
+      return Evidence.importer_finished()
+    }
+
+    var rng = random.new(1)
+    while Evidence.is_importing() and tasks.sleep(1ms) is :woke {
+      var batch = Batch.new()
+      batch.append(rng.below(100_000), " revised")
+      textindex.publish(Evidence, batch)
+    }
+  }))
+
+  check(Evidence.view().count("card noted") == 100_000, "a large batch of notes gets through")
+}
+
 fn main() {
   with Evidence = Index.new(throttle: throttle) {
     check_threads()
@@ -158,4 +185,6 @@ fn main() {
   with Evidence = Index.new(throttle: Throttle { free_backlog: 3, max_backlog: 4 }) {
     check_stopped_merger()
   }
+
+  with Evidence = Index.new() { check_notes_beside_revisions() }
 }
