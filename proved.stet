@@ -40,9 +40,7 @@ pub type Threads {
 
   // However long a thread is delayed, what it holds is still fit for its next step.
   claim every held in @views { @catalog.once_showed(held) }
-  claim every importer in @importers {
-    every layer in importer.ready.layers { @catalog.is_known_to(layer) }
-  }
+  claim every importer in @importers { @catalog.is_source_of(importer.ready) }
   claim every merged in @mergers { @catalog.can_finish(merged) }
 
 type Importer { changes: Batch, ready: Draft }
@@ -66,17 +64,41 @@ pub fn Threads.take_view(edit self) {
   @views.push(@catalog.view())
 }
 
-pub fn Threads.prepare(edit self, changes: Batch, held: Size) {
+// A draft is its importer's own, so nothing turns on how long after taking a view it reads it.
+pub fn Threads.prepare(edit self, changes: Batch) {
   proof catalog.has_its_own_segments(@catalog)
-  @importers.push(Importer { changes, ready: Draft.of(changes, @views[held]) })
+  basis = if batch.has_notes(changes) { @catalog.view() } else { view.empty() }
+  @importers.push(Importer { changes, ready: Draft.of(changes, basis) })
+}
+
+pub fn Threads.catch_up(edit self, importer: Size) {
+  proof catalog.has_its_own_segments(@catalog)
+  @importers[importer].ready.catch_up(@importers[importer].changes, @catalog.view())
 }
 
 // The view may be of any age.
-pub fn Threads.catch_up(edit self, importer: Size, held: Size) {
-  @importers[importer].ready.catch_up(@importers[importer].changes, @views[held])
+pub fn Threads.look_ahead(edit self, importer: Size, held: Size) {
+  @importers[importer].ready.look_ahead(@views[held])
 }
 
 pub fn Threads.commit(edit self, importer: Size) {
+  spec changes = (old @importers)[importer].changes
+  spec before = (old @catalog).segments()
+
+  // A document that the batch doesn't name stays as it was.
+  claim every id: Int, text: Text {
+    touches(changes, id) or hold(@catalog.segments(), id, text) == hold(before, id, text)
+  }
+
+  // A note never brings a document back, or loses what another importer had just written.
+  claim every id: Int, text: Text {
+    if notes_for(changes, id) is not none and hold(@catalog.segments(), id, text) {
+      any kept: Text {
+        hold(before, id, kept) and kept.bytes.is_prefix_of(text.bytes)
+      }
+    }
+  }
+
   if not @importers[importer].ready.is_current(@catalog.view()) { return }
   done = @importers.remove(importer)
   @catalog.publish_all(done.ready.layers)

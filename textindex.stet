@@ -33,6 +33,7 @@ import ./src/view
 // The slow work is done only by these functions, and never by a method of Index, under its lock.
 claim never uses Segment.of except [publish]
 claim never uses Publication.look_ahead except [publish]
+claim never uses Draft.catch_up except [publish]
 claim never uses Merged.of except [merge_once]
 
 pub type Batch = batch.Batch
@@ -166,8 +167,13 @@ pub fn publish(index: port Index, changes: Batch) fails Canceled uses tasks {
   if pause > 0s and draft.adds_segment() { _ = room.wait_until(pause, () => index.pause() == 0s) }
 
   while tasks.may_wait() and room.wait_until(() => index.has_room_for(draft)) {
-    // The second look covers the segments that appeared during the first.
-    for _ in 0..2 { draft.catch_up(changes, index.view()) }
+    // The second look covers what was published or merged during the first.
+    for _ in 0..2 {
+      latest = index.view()
+      draft.catch_up(changes, latest)
+      draft.look_ahead(latest)
+    }
+
     if index.commit(draft) { return }
   }
 
@@ -227,7 +233,7 @@ internal fn Index.commit(edit self, draft: Draft) -> Bool uses tasks {
   claim if not result { identical(self, old self) }
   claim if result
       and have_one_version((old @catalog).segments())
-      and (every layer in draft.layers { (old @catalog).is_known_to(layer) }) {
+      and (old @catalog).is_known_to_all(draft.layers) {
     have_one_version(@catalog.segments()) and @catalog.has_published_all(draft.layers, old @catalog)
   }
 

@@ -30,6 +30,14 @@ pub fn Batch.delete(edit self, id: Int) {
 // Adds a note to the end of the text that the document has when the batch is published, or that the
 // batch has put. It does nothing if there's no such document then.
 pub fn Batch.append(edit self, id: Int, note: Str) {
+  claim touches(self, id) and differs_only_at(self, old self, id)
+  claim match old @changes.get(id) {
+    some(:put(text) | :put_with_notes(text)) => puts(self, id, text.value.bytes + note.bytes)
+    some(:append(notes)) => notes_for(self, id) == notes.value.bytes + note.bytes
+    some(:delete) => @changes.get(id) is some(:delete)
+    none => notes_for(self, id) == note.bytes
+  }
+
   edit change = @changes.get_or_insert(id, :append(Frozen.of("")))
   change = match take replace(edit change, :delete) {
     :put(text) | :put_with_notes(text) => :put_with_notes(extended(text, note))
@@ -51,6 +59,9 @@ pub fn has_notes(batch: Batch) -> Bool { batch.changes.any((_, change) => change
 
 // Returns the ids whose new text depends on what the index has, in ascending order.
 pub fn noted_ids(batch: Batch) -> List<Int> {
+  claim result.is_sorted()
+  claim every id: Int { result.has(id) == (notes_for(batch, id) is not none) }
+
   var ids = batch.changes.filter_map((id, change) => if change is :append(_) { id } else { none })
   ids.sort_by_int(id => id)
   ids
@@ -58,6 +69,14 @@ pub fn noted_ids(batch: Batch) -> List<Int> {
 
 // Returns the batch's changes to just these ids.
 pub fn only(batch: Batch, ids: Set<Int>) -> Batch {
+  claim every id: Int {
+    if ids.has(id) {
+      identical(result.changes.get(id), batch.changes.get(id))
+    } else {
+      not touches(result, id)
+    }
+  }
+
   var changes = Map<Int, Change>()
   for id in ids {
     if batch.changes.get(id) is some(change) { changes[id] = change }
@@ -73,7 +92,10 @@ pub data Contents { changed_ids: List<Int>, put_ids: List<Int>, texts: List<Froz
 pub fn contents(batch: Batch, basis: View) -> Contents {
   claim result.changed_ids.is_sorted() and result.put_ids.all_distinct(id => id)
   claim every id: Int { result.changed_ids.has(id) == touches(batch, id) }
-  claim every id: Int, text: Text { result.lists(id, text) == gives(batch, basis, id, text) }
+  claim if basis.has_one_version() {
+    every id: Int, text: Text { result.lists(id, text) == gives(batch, basis, id, text) }
+  }
+
   claim every id in result.put_ids { touches(batch, id) }
 
   changes = in_order(batch)
@@ -83,13 +105,15 @@ pub fn contents(batch: Batch, basis: View) -> Contents {
   for at, (id, change) in changes {
     invariant found.put_ids.size == found.texts.size and found.put_ids.all_distinct(put => put)
     invariant every slot, put in found.put_ids {
-      gives(batch, basis, put, found.texts[slot].value)
+      (gives(batch, basis, put, found.texts[slot].value) or not basis.has_one_version())
         and any earlier in 0..at { changes[earlier].0 == put }
     }
 
     invariant every earlier in 0..at {
       every text: Text {
-        if gives(batch, basis, changes[earlier].0, text) { found.lists(changes[earlier].0, text) }
+        if basis.has_one_version() and gives(batch, basis, changes[earlier].0, text) {
+          found.lists(changes[earlier].0, text)
+        }
       }
     }
 

@@ -1,6 +1,6 @@
 // The current set of segments. Each method is one step under the index's lock, so none of them
 // reads a document's text or builds a segment.
-import ./draft
+import ./draft { Draft }
 import ./live_segment { LiveSegment, SegmentNumber, have_one_version, hold, versions }
 import ./merge { Merged }
 import ./merge_policy { Group, MergePolicy, costs_at_most }
@@ -79,8 +79,27 @@ pub fn Catalog.publish(edit self, publication: Publication) {
   proof joined_segments(@idle, @merging)
 }
 
+// Publishes a draft's layers in order. A later one revises or deletes what an earlier one added.
 pub fn Catalog.publish_all(edit self, layers: [Publication]) {
-  for layer in layers { @publish(layer) }
+  spec is_sound = have_one_version((old self).segments()) and (old self).is_known_to_all(layers)
+
+  claim if is_sound {
+    have_one_version(@segments()) and @has_published_all(layers, old self)
+  }
+
+  for at, layer in layers {
+    invariant @follows(old self)
+    invariant every number: SegmentNumber {
+      number >= old @next_number or times_listed(@idle, number) <= times_listed(old @idle, number)
+    }
+
+    invariant if is_sound {
+      have_one_version(@segments()) and @has_published_all(layers[..at], old self)
+    }
+
+    proof what_threads_hold_stays_fit(old self, self)
+    @publish(layer)
+  }
 }
 
 // Returns the inputs of the cheapest merge, which is either a new one or one of those that were
@@ -441,6 +460,15 @@ pub spec fn Catalog.is_known_to(self, publication: Publication) -> Bool {
     and every live in @segments() { publication.is_right_about(live) }
 }
 
+pub spec fn Catalog.is_known_to_all(self, layers: [Publication]) -> Bool {
+  every layer in layers { @is_known_to(layer) }
+}
+
+// Whether all that a draft has read came from this catalog.
+pub spec fn Catalog.is_source_of(self, ready: Draft) -> Bool {
+  @is_known_to_all(ready.layers) and @once_had(ready.basis.live_segments())
+}
+
 // Whether these could have been taken from this catalog, now or earlier.
 pub spec fn Catalog.once_had(self, taken: [LiveSegment]) -> Bool {
   every before in taken {
@@ -460,7 +488,7 @@ pub spec fn Catalog.once_showed(self, view: View) -> Bool {
 }
 
 pub proof fn has_its_own_segments(catalog: Catalog) {
-  claim catalog.once_had(catalog.merging)
+  claim catalog.once_had(catalog.merging) and catalog.once_had(catalog.segments())
   claim every live in catalog.segments() { live.number >= 0 }
   claim every view: View { catalog.once_showed(view) or not catalog.is_shown_by(view) }
 
@@ -479,6 +507,10 @@ pub proof fn what_threads_hold_stays_fit(earlier: Catalog, later: Catalog) {
 
   claim every ready: Publication {
     if earlier.is_known_to(ready) { later.is_known_to(ready) }
+  }
+
+  claim every ready: Draft {
+    if earlier.is_source_of(ready) { later.is_source_of(ready) }
   }
 
   claim every merged: Merged {

@@ -1,5 +1,4 @@
 import ../tests/model { Changes, Model, batch_of, expect_same }
-import ./draft { Draft }
 
 // Importers and mergers take these steps, and others can act between any two. A number picks one of
 // the publications or merges that are under way.
@@ -30,6 +29,7 @@ fn World.take_step(edit self, step: Step, version: Int) {
     :look_ahead(pick) => if not @pending.is_empty() {
       edit ready = @pending[Int(pick) % @pending.size]
       ready.draft.catch_up(batch_of(ready.changes, ready.version), @catalog.view())
+      ready.draft.look_ahead(@catalog.view())
       expect ready.draft.is_current(@catalog.view())
     }
     :commit(pick) => if not @pending.is_empty() {

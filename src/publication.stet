@@ -29,7 +29,8 @@ type OlderVersions { number: SegmentNumber, slots: List<Slot> }
 
 // The notes go on the texts that `basis` has.
 pub fn Publication.of(changes: Batch, basis: View) -> Publication {
-  claim result.is_made_from(changes, basis) and result.first_unseen == 0
+  claim if basis.has_one_version() { result.is_made_from(changes, basis) }
+  claim result.first_unseen == 0
 
   Contents { changed_ids, put_ids, texts } = batch.contents(changes, basis)
   Publication {
