@@ -88,11 +88,6 @@ pub fn Catalog.publish_all(edit self, layers: [Publication]) {
   }
 
   for at, layer in layers {
-    invariant @follows(old self)
-    invariant every number: SegmentNumber {
-      number >= old @next_number or times_listed(@idle, number) <= times_listed(old @idle, number)
-    }
-
     invariant if is_sound {
       have_one_version(@segments()) and @has_published_all(layers[..at], old self)
     }

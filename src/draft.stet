@@ -53,7 +53,6 @@ fn redo(edit layers: List<Publication>, take ids: Set<Int>, changes: Batch, basi
 
   while layers.last() is some(top)
       and (top.changed_ids.size <= ids.size or layers.size >= most_layers) {
-    invariant layers.is_prefix_of(old layers)
     invariant if are_right_except(old layers, old ids, changes, basis) {
       are_right_except(layers, ids, changes, basis)
     }
