@@ -37,7 +37,7 @@ SPEC.md leaves these open. Each has the answer that the package gives today.
 - Within a batch, a put or a delete discards the earlier changes to its id. Deleting an id that isn't there does nothing.
 - A note goes on the text that its card has at the moment when the batch shows, even if that changed while `publish` was indexing or waiting.
 - A batch whose notes had to be redone may add up to 20 segments at once, and needs only the room for one.
-- A batch that only deletes, or appends to missing cards, is never throttled, since it adds no segment. One that's already pausing or waiting isn't let off when its cards are deleted.
+- A batch that only deletes, or appends to missing cards, is never throttled, since it adds no segment. One whose cards are only deleted after `publish` began may still be.
 - A pause ends early if the backlog falls to where importers run freely. Importers that wait for room don't go in any set order.
 - A *rewrite* is due for an idle segment whose deleted or revised documents are more than half of its size, measured as for copying. A merger replaces it with one that has just its live documents.
 - A rewrite starts only when no merge could, whether new or stopped. The one that copies least goes first, and a stopped one wins a tie.

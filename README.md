@@ -49,6 +49,7 @@ demo/main.stet also revises and deletes. To run it: `stet build demo/main.stet -
 | Call | What it does |
 |-|-|
 | `batch.put(id, text)`, `batch.delete(id)` | Adds, revises or deletes a document. An id is any Int. |
+| `batch.append(id, note)` | Adds a note to the end of a document. See below. |
 | `textindex.publish(Evidence, batch)` | Indexes the batch on this thread, and shows all of it at once. It fails with `Canceled`, having published nothing, if the task is canceled or passes its deadline. |
 | `Evidence.view()` | Returns all that's been published so far. |
 | `view.search(query, limit: 20, after: id)` | Returns the documents that have every word, in order of id, ignoring case and accents. `limit` and `after` are optional, for paging. |
@@ -66,6 +67,13 @@ demo/main.stet also revises and deletes. To run it: `stet build demo/main.stet -
 `Index.new` takes two optional settings:
 - **`MergePolicy`.** By default a merge takes 4 to 10 segments, the largest at most 3 times the smallest.
 - **`Throttle`.** The *backlog* is how many segments are being merged or could be. By default importers run freely up to 20, then pause for a time that grows toward 100 ms, and at 60 wait for a merge.
+
+## Notes
+`batch.append(7, " Smith 2026")` adds the note, with nothing before it, to the text that card 7 has when the batch is published. That's an ordinary revision. If there's no such card the note does nothing, and publishing the batch again appends it again.
+
+A batch's changes to one id apply in order, and count once in `batch.size()`. So notes add up, a note after a `put` goes on that text, and one after a `delete` does nothing. A later `put` or `delete` discards the earlier notes.
+
+Importers can append to one card at the same time, and no note is lost. If a card changes while its note is being indexed, `publish` does that card again, and nobody waits for it. So **a large batch of notes may not get through during a bulk revision of the same cards.**
 
 ## Ranked search
 | Write | To find the cards that have |
@@ -124,12 +132,15 @@ Reading a card by id takes about 0.5 µs. Publishing 1,000 cards holds the lock 
 - Each prefix is compared with the index's different words, which are 100,000 here. With up to five million it takes 20 ms, and with a million that are all over 12 characters, 60 ms.
 - Keeping each card's length adds 8 bytes to it, and about 3% to the time that publishing takes. Importing cards of one word takes about a tenth more time and memory.
 
+`stet build bench/notes.stet -o tmp/notes && tmp/notes` appends to 100,000 such cards in one batch, which indexes each whole card again. That takes 0.4 s, or 0.5 s while another importer revises 50 of them each millisecond. Without those pauses, it took 1 to 4 s beside revisions of one card at a time, and hadn't finished after 15 s beside batches of 50.
+
 ## How it works
 - **A text is stored once.** The index keeps the Text that you give `put`, and merges share it. So if the cards that survive a rewrite are scattered, the space between them is reused by later imports, and may not go back to the system.
 - **A word is a 64-bit key** (src/keys.stet). One that doesn't fit is kept with its spelling (long_words.stet).
 - **A segment is in parts of 65,536 documents,** each in order of id, so a page usually needs only the start of each part (search.stet).
 - **A part's word index suits its size.** A few documents get hash buckets (buckets.stet). More get a lexicon of sorted keys, with two bytes for each document that has a word, or a bitmap if the word is common (lexicon.stet).
 - **The word index has no positions or frequencies.** For a ranked search it gives the candidates, and how many cards have each word (survey.stet). Then the terms are counted in each candidate's text (tally.stet).
+- **A note is joined to its card and indexed without the lock** (draft.stet). Under the lock, `publish` only checks that the card is still where it was read (differences.stet).
 
 ## What's proved
 The numbers are those of the rules in NOTES.md. The proofs are about calls that return. Indexes and sums that the compiler couldn't prove safe are checked at run time.
@@ -138,6 +149,11 @@ The numbers are those of the rules in NOTES.md. The proofs are about calls that 
 - A view has just the last published version of each document. None is lost, and none that was deleted or revised comes back. That holds for any number of importers, merges and rewrites, in any order of their steps, however old the views that an importer looked ahead in (proved.stet). That `publish` and `merge_once` take just those steps, with the batch that you gave, is only tested.
 - A merge puts each surviving id and text in a slot of its own, and carries over just the deletions that were made meanwhile.
 - `view.get` returns the view's version of a document, and none only if it has none.
+
+**Notes (13).**
+- In any order of those steps, a card's text is what was last put, and then the notes of each later publish, once each and in order. A note never adds a card or brings one back, and a publish changes no card that its batch doesn't name.
+- A batch's changes to one id apply in order, and leave its other ids alone.
+- No claim says that a batch with notes ever gets through. That's only tested, as is rule 14.
 
 **Searches.**
 - `view.search` returns only documents that the view has, with their text, in order of id and within the limit.
@@ -169,16 +185,18 @@ The numbers are those of the rules in NOTES.md. The proofs are about calls that 
 - The backlog that importers and mergers go by is never out of date, and it counts idle segments just when a merge can start. With no merge due or under way, an importer has room and no pause, even if rewrites are due.
 - When no merge is due, fewer than `min_segments` idle segments are of similar size.
 - A change that makes a merge or a rewrite due when none was, or ends the importing, sends the mergers a wake. One that makes room or ends the pause sends the importers one. That they then go on is only tested.
-- The pause is zero up to the free backlog, never shrinks as the backlog grows, and never passes its limit. That `publish` waits for it is only tested. No importer adds a segment while the backlog is full.
+- The pause is zero up to the free backlog, never shrinks as the backlog grows, and never passes its limit. That `publish` waits for it is only tested. No batch that adds segments is let in while the backlog is full.
 
 **Brief publishing (7).**
 - No method of `Index`, which is what holds the lock, indexes a batch, copies segments, or runs a `search`, `ranked_search`, `count` or `documents`. A new method that changes the index gets that claim from the type. A new read-only one has to state it.
-- `publish` looks ahead, and doesn't repeat a lookup under the lock in a segment that it has seen. That it has seen the latest segments by then is only tested.
-- A segment is asked for at most 64 ids for each document that it has, however large the batch is.
+- `publish` looks ahead, and to delete older versions it doesn't repeat a lookup under the lock in a segment that it has seen. That it has seen the latest segments by then, and that checking its notes is brief, are only tested.
+- Each lookup of a batch's ids asks a segment for at most 64 for each document that it has, however large the batch is.
 
 ## What's only tested
 - A search finds just the documents that have its words, and lists each once. The same goes for `count` and `documents`. The index is compared with a plain map over generated orders of publishing and merging, on generated and real text, and with over 300,000 cards, and again on simulated and real threads.
 - A ranked search's matches, scores, pages and refusals are those of a plain version (tests/plain_ranking.stet), on generated queries and histories, with over 300,000 cards, and on simulated threads. After generated histories, its answers are exactly those of an index that got the same cards in one batch (11).
+- Those generated histories have notes too, so a card with notes is found and scored as if it had been put whole (14).
+- Notes on missing cards aren't throttled, and 100,000 notes get through while another thread keeps changing their cards.
 - The shortcuts for finding words, in order, agree with the plain rule in src/words.stet, and different long words are never confused.
 - Building and merging word indexes keeps each word's documents, in the form that the proofs above assume.
 - A view never changes, and a segment's memory stays while a view holds it and goes afterward (3). That rests on Stet's frozen values and reference counts.
