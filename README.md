@@ -143,60 +143,48 @@ Reading a card by id takes about 0.5 µs. Publishing 1,000 cards holds the lock 
 - **A note is joined to its card and indexed without the lock** (draft.stet). Under the lock, `publish` only checks that the card is still where it was read (differences.stet).
 
 ## What's proved
-The numbers are those of the rules in NOTES.md. The proofs are about calls that return. Indexes and sums that the compiler couldn't prove safe are checked at run time.
+The numbers are those of the rules in NOTES.md. The proofs are about calls that return, so none says that a batch ever gets through. Array positions and sums that the compiler couldn't prove safe are checked at run time, where a bad one is a panic.
 
-**One version of each document (1, 2, 10).**
-- A view has just the last published version of each document. None is lost, and none that was deleted or revised comes back. That holds for any number of importers, merges and rewrites, in any order of their steps, however old the views that an importer looked ahead in (proved.stet). That `publish` and `merge_once` take just those steps, with the batch that you gave, is only tested.
-- A merge puts each surviving id and text in a slot of its own, and carries over just the deletions that were made meanwhile.
-- `view.get` returns the view's version of a document, and none only if it has none.
+**One version of each card, with its notes (1, 2, 10, 13).** These hold for any number of importers, merges and rewrites, in any order of their steps (proved.stet). That `publish` and `merge_once` take just those steps, with the batch that you gave, is only tested.
+- A view has just the last published version of each card. None is lost, and none that was deleted or revised comes back, even if that happened during a merge.
+- A card's text is what was last put, and then the notes of each later publish, once each and in order. A note never adds a card or brings one back.
+- A batch's changes to one id apply in order, and it changes no card that it doesn't name.
+- `view.get` returns the view's version of a card, and none only if it has none.
 
-**Notes (13).**
-- In any order of those steps, a card's text is what was last put, and then the notes of each later publish, once each and in order. A note never adds a card or brings one back, and a publish changes no card that its batch doesn't name.
-- A batch's changes to one id apply in order, and leave its other ids alone.
-- No claim says that a batch with notes ever gets through. That's only tested, as is rule 14.
+**Searches (part of 12).** No proof says that a search finds the right cards, or any at all. Reading the query, passing on its `limit` and `after`, finding its matches, and measuring and scoring them are only tested, as are rules 11 and 14.
+- Both searches return only cards that the view has, with their text there, and no more than your limit.
+- A plain search's cards are in order of id.
+- A ranked page has no card twice, and only hits that rank after your `after`.
+- The step that cuts a ranked page from the scored matches takes the best that rank after `after`, in order, and counts all the matches in the total. The choice and the order assume that no score is NaN.
+- Each segment's total of words, from which scores get the average length, leaves out deleted cards and replaced versions.
+- Some inner steps of the plain search are proved singly: giving each short word its own key, looking a word up, finding the cards that have every word, and cutting a page that skips none of them. They assume a well-formed word index. Building that, and joining the steps up, are only tested.
 
-**Searches.**
-- `view.search` returns only documents that the view has, with their text, in order of id and within the limit.
-- Two different short words never share a key.
-- Hash buckets find just the documents that they were given for a word. A lexicon finds a word's row, if its words are in order.
-- An intersection has just the documents that are in all of its rows. A page starts after the id that it's given, and leaves out such a document only if that's deleted or the page is full without it. These assume that the rows list only their part's documents, once each, with lists before bitmaps.
-- That's where these proofs stop. That a search passes on its `limit` and `after`, and the right rows for its words from every part, is only tested. So no claim says that it finds anything.
-
-**Ranked searches (11, 12).**
-- A page has only cards that the view has, with their text there, and none twice. It's within the limit, and its hits all rank after the pair that you gave.
-- The step that cuts a page from the scored matches counts them all in the total, and puts the page in order. It leaves out a match that ranks after your pair only if the page is full, and has no worse one. The order, and what's left out, assume that no score is NaN.
-- A segment's total of words, which gives the average length, is the sum of the lengths that it keeps for its live cards, whatever has been deleted.
-- Reading the query, measuring those lengths, finding the matches and scoring them are only tested. So no claim says that a ranked search finds anything, or that rule 11 holds.
-
-**Merges (4, 5).**
-- No segment joins two merges. A new merge takes only idle segments, and those never become idle again. A merge that's taken over gets only the segments that were recorded for it. Keeping that record, and telling that its merger was stopped, are only tested.
-- Of all the sets of idle segments that the policy allows, and the merges that were found to be stopped, the merge that starts copies least per segment removed, counting just the documents that aren't deleted. The index starts one if it's asked and there's any.
-
-**Rewrites (4, 9).**
+**Merges and rewrites (4, 5, 9).** A merge is *due* if it could start now. Noticing that a merger was stopped, and recording which segments its merge had, are only tested.
+- No segment joins two merges or rewrites. One that's taken over from a stopped merger gets only the segments that were recorded for it.
+- The index hands out a merge or a rewrite whenever it's asked and one is due.
+- Of all the merges that are due, new or stopped, the one that starts copies least per segment removed. Deleted cards don't count as copying.
+- A rewrite starts only if no merge is due, and no other rewrite would copy less. A new one takes one segment that's more than half deleted.
 - Once no merge or rewrite is due or under way, no segment in a new view is more than half deleted. That the memory then comes back is only tested.
-- A new rewrite takes one idle segment that's more than half deleted, and that never becomes idle again.
-- A rewrite starts only if no merge could, and no other rewrite would copy less, whether new or found to be stopped. The index starts one if it's asked and only rewrites are left.
-- Starting a rewrite doesn't add to the segments that count as being merged. That it stays out of the backlog until it ends is only tested.
 
-**Importers (8).**
-- `expect_importers` adds just its count, `importer_finished` takes away one unless there's none, and nothing else lowers the count. That `merge_while_importing` waits for it to reach zero, and for all that's due, is only tested.
+**Throttling and waiting (parts of 6 and 8).** These are about what the index tells its threads. That they then pause, wait and go on as they should is only tested, in both `publish` and `merge_while_importing`.
+- The backlog is never out of date. It counts segments that await merging only if a merge is due.
+- With no merge due or under way, an importer has room and no pause, even if rewrites are due. Starting a rewrite doesn't count as starting a merge. That it stays out of the backlog until it ends is only tested.
+- The pause is zero up to the free backlog, never shrinks as the backlog grows, and never passes its limit.
+- While the backlog is full, a batch that adds a segment is kept out, and any other has room. Telling the two apart is only tested.
+- When no merge is due, fewer than `min_segments` segments are of similar size, apart from those being merged or rewritten.
+- `expect_importers` adds just its count, `importer_finished` takes away one unless there's none, and nothing else lowers the count.
+- Mergers are signaled when work falls due after there was none, and when the last importer finishes. Importers are signaled when there's room again, or no more need to pause.
 
-**Throttling (6).**
-- The backlog that importers and mergers go by is never out of date, and it counts idle segments just when a merge can start. With no merge due or under way, an importer has room and no pause, even if rewrites are due.
-- When no merge is due, fewer than `min_segments` idle segments are of similar size.
-- A change that makes a merge or a rewrite due when none was, or ends the importing, sends the mergers a wake. One that makes room or ends the pause sends the importers one. That they then go on is only tested.
-- The pause is zero up to the free backlog, never shrinks as the backlog grows, and never passes its limit. That `publish` waits for it is only tested. No batch that adds segments is let in while the backlog is full.
-
-**Brief publishing (7).**
-- No method of `Index`, which is what holds the lock, indexes a batch, copies segments, or runs a `search`, `ranked_search`, `count` or `documents`. A new method that changes the index gets that claim from the type. A new read-only one has to state it.
-- `publish` looks ahead, and to delete older versions it doesn't repeat a lookup under the lock in a segment that it has seen. That it has seen the latest segments by then, and that checking its notes is brief, are only tested.
-- Each lookup of a batch's ids asks a segment for at most 64 for each document that it has, however large the batch is.
+**Brief publishing (7).** These limit what's done under the lock, and not how long it's held.
+- The lock is never held to index a batch, copy segments, or run a `search`, `ranked_search`, `count` or `documents`. If you add a read-only method to `Index`, it has to state that claim for itself.
+- Under the lock, `publish` looks for the versions that it replaces only in segments that it didn't check beforehand. That those are few, and that checking its notes is brief, are only tested.
+- However large a batch is, finding its ids in a segment takes at most 64 lookups for each card there.
 
 ## What's only tested
 - A search finds just the documents that have its words, and lists each once. The same goes for `count` and `documents`. The index is compared with a plain map over generated orders of publishing and merging, on generated and real text, and with over 300,000 cards, and again on simulated and real threads.
 - A ranked search's matches, scores, pages and refusals are those of a plain version (tests/plain_ranking.stet), on generated queries and histories, with over 300,000 cards, and on simulated threads. After generated histories, its answers are exactly those of an index that got the same cards in one batch (11).
 - Those generated histories have notes too, so a card with notes is found and scored as if it had been put whole (14).
-- Notes on missing cards aren't throttled, and 100,000 notes get through while another thread keeps changing their cards.
+- Notes on missing cards aren't throttled, and 100,000 notes get through while another thread changes one of their cards each millisecond. Beside a bulk revision they may not, as "Notes" says above.
 - The shortcuts for finding words, in order, agree with the plain rule in src/words.stet, and different long words are never confused.
 - Building and merging word indexes keeps each word's documents, in the form that the proofs above assume.
 - A view never changes, and a segment's memory stays while a view holds it and goes afterward (3). That rests on Stet's frozen values and reference counts.
