@@ -25,3 +25,32 @@
 4. **Should the rule for words cover more pasted text?** `co2` doesn't find "CO₂", which is indexed as "co". Nor does `排放` find "碳税减少排放", or `bold` find "𝐛𝐨𝐥𝐝". Each follows NOTES.md, but the search misses the card without warning.
 
 A ranked search for a word in all of 600,000 Russian cards took 9 s. The owner has already accepted that.
+
+## 2027-01-08, at 496f1e1
+**No bug found.** I looked where the review above didn't.
+
+### What I tried
+- **Work stopped partway.** CPU limits and cancels ended 890 of 2,400 publishes, 245 mergers and 3,048 ranked searches, on real threads. The cards always matched a plain map, and memory didn't grow. Another 1,200 stopped merges were all taken over after their `cores.each` had ended.
+- **Inside an HTTP server** on three cores, with `keep_merging` in the background: 15,542 publishes, some from callers who hung up, beside 3,600 searches. Each search saw only whole batches.
+- **Crowds.** 64 importers that share one batch of notes, 64 mergers, 32 readers that never rest, and 500 importing tasks on one thread. Also the smallest and largest `Throttle` and `MergePolicy`. Nothing hung, and no card or note was lost.
+- **A large batch among small ones.** 100,000 puts took under 1 s beside up to 100 other importers, even with a slow merger.
+- **A long run.** Two million revisions of 2,000 cards, one at a time, kept about 3 MB in use.
+- **The lock.** While a million cards with scattered ids were revised, noted or deleted, even during a merge, a reader waited 50 ms at most.
+- **Words.** 50,000 cards that mix scripts, accents and unseen characters, by word and by scored prefix. Letters with every pair of combining accents. Long words that share a hash, through deletions and merges. The one miss was two Hangul jamo with an accent between them, which the same jamo without it don't find. Real text doesn't have that.
+
+### For the owner to decide
+README.md, NOTES.md or a ticket allows each of these.
+
+1. **Should punctuation around a term silently change a ranked query?** Card 1 is "A carbon tax cuts emissions.", 2 is "Taxes on carbon hurt.", and 3 is "A carbon levy."
+   - `carbon -levy` gives 2 and 1. But `carbon (-levy)` gives only 3, the card that was meant to be left out. So does an en dash or a minus sign (U+2212) in place of the `-`, or an unseen U+200E before it.
+   - `tax*,` and `tax*?` miss card 2, and so does `tax*` with a U+200E after it.
+2. **Should README.md's example page through every match?** Each page scores all the matches again, so the loop in `print_best_first` takes a time that grows with their square. Callers are likely to copy it. These cards have about 100 words.
+
+   | Matches | In pages of 10 | In one call, with no limit |
+   |-|-|-|
+   | 4,860 | 3.6 s | 9 ms |
+   | 9,737 | 12 s | 14 ms |
+   | 29,183 | 125 s | 29 ms |
+
+3. **Should batches of notes on the same cards take turns?** This bears on the first open question in NOTES.md. When each importer appended a tag to the same 100,000 cards at once, 4 importers took 1.8 s, 16 took 18 s, and 32 took 82 s on four cores. The same 32 batches took 15 s one after another. Every note arrived.
+4. **Should more marks count as apostrophes?** NOTES.md names only ʻ and ʼ. So neither `qur'an` nor `quran` finds "Qurʾān", whose mark is U+02BE.
