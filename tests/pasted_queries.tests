@@ -1,0 +1,47 @@
+// Ranked queries with the brackets, dashes and unseen characters that come with pasted text.
+import textindex { Index, QueryError, View }
+import ./six_cards { numbered, scores }
+
+locked port Evidence = Index
+
+fn three_cards() -> View {
+  with Evidence = Index.new() {
+    cards = numbered(["A carbon tax cuts emissions.", "Taxes on carbon hurt.", "A carbon levy."])
+    textindex.publish(Evidence, cards)
+    Evidence.view()
+  }
+}
+
+test "any dash before a term's first word excludes it" {
+  dash = each("-", "\u{2010}", "\u{2011}", "\u{2013}", "\u{2212}", "\u{200e}-")
+  for query in ["carbon {dash}levy", "carbon ({dash}levy)", "carbon {dash}(levy)"] {
+    expect scores(three_cards(), query) == "2 (0.133531), 1 (0.121142)"
+  }
+
+  expect three_cards().ranked_search("tax OR {dash}levy") fails QueryError.misplaced_or
+  expect three_cards().search("carbon {dash}levy").map(card => card.id) == [3]
+}
+
+test "a term with a dash and no words excludes the quote straight after it" {
+  query = each(`carbon (-"tax cuts")`, `carbon –"tax cuts"`, `carbon --"tax cuts"`)
+  expect scores(three_cards(), query) == "3 (0.148744), 2 (0.133531)"
+}
+
+test "an em dash excludes nothing, and nor does a dash by itself or after a word" {
+  query = each("carbon —levy", "carbon – levy", "carbon–levy", `carbon-"levy"`)
+  expect scores(three_cards(), query) == "3 (1.241313)"
+}
+
+test "any star after an unquoted term's last word makes it a prefix" {
+  view = three_cards()
+  for query in ["tax*", "tax*,", "tax*?", "(tax*)", "tax*\u{200e}"] {
+    expect scores(view, query) == "2 (0.470004), 1 (0.426395)"
+  }
+
+  expect scores(view, "carbon (-tax*)") == "3 (0.148744)"
+  expect scores(view, `"tax*"`) == "1 (0.889824)" and scores(view, "tax*,cuts") == "1 (1.779649)"
+}
+
+test "an unseen character doesn't hide an OR" {
+  expect scores(three_cards(), "tax OR\u{200e} levy") == "3 (1.092569), 1 (0.889824)"
+}
