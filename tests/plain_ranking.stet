@@ -1,6 +1,7 @@
 // The plain version of the ranked search, which reads every card for every term. It shares only the
 // rule for words with the package. It isn't a .tests file, so that test/large.stet can use it too.
 import textindex { QueryError, Rank, View }
+import unicode
 import ../src/words
 
 pub type Cards { words_by_id: Map<Int, List<Text>> = Map() }
@@ -104,26 +105,46 @@ fn grouped(items: [Item]) -> (List<List<Term>>, List<Term>) {
 }
 
 fn items_of(query: Str) -> List<Item> {
-  var items = List<Item>(), text = "", is_quoted = false, follows_minus = false
+  var items = List<Item>(), text = "", is_quoted = false, follows_dash = false
   for character in "{query} ".chars {
+    if unicode.is_default_ignorable(character) and words.split("a{character}b").size == 1 {
+      continue
+    }
+
     is_quote = "\"“”".char_list().has(character)
     if not is_quote and (is_quoted or not character.is_space()) {
       text.push_char(character)
       continue
     }
 
-    term = Term { words: words.split(text), is_prefix: not is_quoted and text.ends_with("*") }
-    is_excluded = if is_quoted { follows_minus } else { text.starts_with("-") }
+    term = Term { words: words.split(text), is_prefix: not is_quoted and has_late_star(text) }
+    is_excluded = if is_quoted { follows_dash } else { has_early_dash(text) }
     if not is_quoted and text == "OR" {
       items.push(:join)
     } else if not term.words.is_empty() {
       items.push(if is_excluded { :excluded(term) } else { :wanted(term) })
     }
 
-    (follows_minus, is_quoted) = (text == "-", is_quoted != is_quote)
+    follows_dash = has_early_dash(text) and term.words.is_empty()
+    is_quoted = is_quoted != is_quote
     text.clear()
   }
 
   if is_quoted { fail QueryError.unclosed_quote }
   items
+}
+
+// Whether all of the text's words come after some dash.
+fn has_early_dash(text: Str) -> Bool {
+  unicode.char_indices(text).any(((at, character)) => {
+    [0x2d, 0x2010, 0x2011, 0x2013, 0x2212].has(Int(character))
+      and words.split(text[at..]) == words.split(text)
+  })
+}
+
+// Whether all of its words come before some star.
+fn has_late_star(text: Str) -> Bool {
+  unicode.char_indices(text).any(((at, character)) => {
+    character == '*' and words.split(text[..at]) == words.split(text)
+  })
 }

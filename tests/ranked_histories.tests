@@ -23,6 +23,10 @@ const query_joints: [Str] = [
   "” ",
   " * ",
   "\u{a0}",
+  " (–",
+  "*), ",
+  " \u{200e}OR\u{ad} ",
+  " (−“",
 ]
 
 // The earlier choices are likelier.
