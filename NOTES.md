@@ -24,13 +24,14 @@ SPEC.md leaves these open. Each has the answer that the package gives today.
 12. Paging through one view gives me every matching card just once, in its current version there, and no other card.
 13. Each publish adds a note to its card just once, and changes no card that the batch doesn't name.
 14. A card with notes is found and scored exactly as if I had put its whole text.
+15. An unseen character that words ignore never changes a query's answer.
 
 ## Other rules
 - A word is a run of letters, digits and combining marks. So "isn't" is two words, and a script without spaces is only split at its punctuation.
 - Characters that can't be seen, such as a soft hyphen or an emoji's selector, are ignored, except that a zero-width space or non-joiner ends a word. Composed and decomposed text match, and ʻ and ʼ count as apostrophes. That's worth the slower indexing of other scripts.
 - A query with no words finds nothing.
 - In a ranked search, white space is Unicode's, so a no-break space separates terms. A zero-width space only ends a word, so it makes a phrase.
-- Only a `-` by itself excludes the quote that directly follows it. `a-"b c"` and `--"b c"` want the phrase. A new term begins straight after a closing quote, so `"a"-b` excludes b.
+- A quote is excluded if it directly follows an unquoted term that has a dash and no words. So `--"b c"` excludes the phrase, and `a-"b c"` wants it. A new term begins straight after a closing quote, so `"a"-b` excludes b.
 - `-OR`, `OR*` and `OR,` have the word "or". A term that's both wanted and excluded keeps its cards out.
 - Nothing ranks after a score that's NaN.
 - The ranked search's time limits are for text like English. README.md gives the slower times for other text.

@@ -84,6 +84,10 @@ Importers can append to one card at the same time, and no note is lost. If a car
 | `carbon tax OR levy` | "carbon", and either of the others. `OR` has to be in capitals, and can be chained. |
 | `carbon -levy -"tax cuts"` | "carbon", and neither of the others. A query with only exclusions finds nothing. |
 
+An unquoted term is excluded if a *dash* comes anywhere before its first word, as in `(-levy)`. A dash is `-`, another hyphen (U+2010 or U+2011), an en dash or a minus sign, but not an em dash. The term's last word is a prefix if a `*` comes anywhere after it, as in `tax*,`.
+
+**Brackets don't group terms.** They're only punctuation, so `-(tax levy)` excludes "tax" and wants "levy".
+
 A query with a quote that isn't closed fails with `QueryError.unclosed_quote`. Otherwise, one whose `OR` lacks a term on either side, or has an excluded one there, fails with `QueryError.misplaced_or`.
 
 A `Page` has the `total` number of matches, and `hits`, each with its `id`, `text` and `score`. The highest score comes first, and equal scores are in order of id. `limit` and `after` are optional. `after` is a hit's `rank()`, or any `Rank { score, id }`. **Page through one view,** since scores change as cards come and go.

@@ -32,7 +32,7 @@ pub type RankedQuery {
 type Token = wanted(List<Word>) | excluded(List<Word>) | or_operator
 
 pub fn parse(text: Str) -> RankedQuery fails QueryError {
-  all = tokens(text)
+  all = tokens(words.without_ignored(text))
   check_operators(all)
 
   var query = RankedQuery {}
@@ -93,9 +93,8 @@ fn tokens(text: Str) -> List<Token> fails QueryError {
     found.append(unquoted.filter_map(term => unquoted_token(term)))
 
     quoted = pieces.get(at + 1) else break
-    if term_token(quoted, is_excluded: unquoted.last() == "-", is_prefix: false) is some(token) {
-      found.push(token)
-    }
+    is_excluded = unquoted.last() is some(lead) and has_leading_dash(lead) and has_no_words(lead)
+    if term_token(quoted, is_excluded, is_prefix: false) is some(token) { found.push(token) }
   }
 
   found
@@ -103,8 +102,23 @@ fn tokens(text: Str) -> List<Token> fails QueryError {
 
 fn unquoted_token(text: Str) -> Token? {
   if text == "OR" { return :or_operator }
-  term_token(text, is_excluded: text.starts_with("-"), is_prefix: text.ends_with("*"))
+  term_token(text, is_excluded: has_leading_dash(text), is_prefix: has_trailing_star(text))
 }
+
+// Whether it has a dash that no word comes before.
+fn has_leading_dash(text: Str) -> Bool {
+  unicode.split_where(text, is_dash) is [before, _, ..] and has_no_words(before)
+}
+
+// Whether it has a star that no word comes after.
+fn has_trailing_star(text: Str) -> Bool {
+  text.cut_last('*') is (_, some(after)) and has_no_words(after)
+}
+
+// These are the hyphens, the en dash and the minus sign. An em dash is only punctuation.
+fn is_dash(c: Char) -> Bool { c is '-' | '\u{2010}' | '\u{2011}' | '\u{2013}' | '\u{2212}' }
+
+fn has_no_words(text: Str) -> Bool { words.split(text).is_empty() }
 
 fn term_token(text: Str, is_excluded: Bool, is_prefix: Bool) -> Token? {
   var term = words.split(text).map(spelling => Word { spelling, is_prefix: false })

@@ -17,9 +17,9 @@ test read_as {
   `"a b" “c d” ”e f“ “g h"`           => "a+b c+d e+f g+h"
   `a"b c"d""e`                        => "a b+c d e"
   `a* b-c* d** e.* f*"g"`             => "a* b+c* d* e* f* g"
-  `"a*" "b"* c*, *d e*f`              => "a b c d e+f"
+  `"a*" "b"* c*, *d e*f`              => "a b c* d e+f"
   `-a --b -c-d* -"e f" "g"-h`         => "g -a -b -c+d* -e+f -h"
-  `- a "-b" c-"d" --"e" - "f" (-g`    => "a b c d e f g"
+  `- a "-b" c-"d" --"e" - "f" (-g`    => "a b c d f -e -g"
   `"a"-"b"`                           => "a -b"
   `a b OR c OR "d e" f`               => "a b|c|d+e f"
   `"a"OR"b" c OR * - "" d`            => "a|b c|d"

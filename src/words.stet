@@ -13,9 +13,10 @@ pub fn split(text: Str) -> List<Text> {
 
 // `text_search.fold` needs composed text, and knows the case of only the commoner letters.
 fn fold(text: Str) -> Text {
-  visible = unicode.split_where(text, is_ignored).join("")
-  unicode.fold_full(text_search.fold(unicode.nfc(visible)))
+  unicode.fold_full(text_search.fold(unicode.nfc(without_ignored(text))))
 }
+
+pub fn without_ignored(text: Str) -> Text { unicode.split_where(text, is_ignored).join("") }
 
 // Of the characters that can't be seen, the zero-width space and non-joiner end a word.
 fn is_ignored(c: Char) -> Bool {
