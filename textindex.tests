@@ -40,6 +40,27 @@ test "a pasted word is found by typing it" with Evidence = Index.new() {
   expect ids_found(typed) == [1] and ids_found(pasted) == [1]
 }
 
+test "subscripts, half rings and mathematical letters are found as they'd be typed"
+    with Evidence = Index.new() {
+  texts: [Str] = [
+    "CO₂ drives warming¹²",
+    "CO2 and H₂O",
+    "The Qurʾān in Shiʿa law",
+    "𝑡ℎ𝑒 𝐁𝐨𝐥𝐝 claim of 𝟐𝟎𝟐𝟔",
+    "碳税减少排放",
+  ]
+  publish(Evidence, six_cards.numbered(texts))
+  expect ids_found("co2") == [1, 2] and ids_found("CO₂") == [1, 2] and ids_found("h2o") == [2]
+  expect ids_found("warming") == [1] and ids_found("the bold 2026") == [4]
+  for query in ["qur'an", "Qurʾān", "shi'a"] { expect ids_found(query) == [3] }
+  for query in ["co", "warming12", "quran", "排放"] { expect ids_found(query) == [] }
+
+  shown = Evidence.view()
+  expect six_cards.scores(shown, "co2") == "1 (0.957974), 2 (0.957974)"
+  expect six_cards.scores(shown, each("the-bo*", "𝕥𝕙𝕖-ℬℴ*")) == "4 (2.003002)"
+  for at, text in texts { expect shown.get(at + 1) == text }
+}
+
 test "pages of one view miss nothing, whatever happens between them" with Evidence = Index.new() {
   ids = [5, Int.max_value(), 9, 0, 7, 8, 3, 2, Int.min_value(), 1]
   for id in ids { put(id, "card") }
