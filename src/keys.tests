@@ -55,6 +55,11 @@ test "the shortcuts find the same words as the rule in typeset prose" (size: u8)
     "\u{ad}",
     "\u{200d}",
     "\u{fe0f}",
+    "₂",
+    "²",
+    "ʾ",
+    "ℎ",
+    "𝐁",
   ]
   text = List.filled_by(size, _ => sim.one_of(pieces)).join("")
   trace(text)

@@ -42,6 +42,33 @@ test "it doesn't matter whether a character is composed" {
   }
 }
 
+fn expect_alike(pasted: Char, typed: Str) {
+  for (before, after) in [("", ""), ("a", "b"), ("a", "\u{301}b"), ("ж", "\u{ad}7")] {
+    expect split("{before}{pasted}{after}") == split("{before}{typed}{after}")
+  }
+}
+
+test "a letter or a digit in a mathematical style counts as the plain one" {
+  for range in (unicode.property_ranges("Math") else panic("Unicode has it")).chunks(2) {
+    for point in range[0]..=range[1] {
+      styled = Char.of(u32(point)) else continue
+      is_own_symbol = "ϒℇℵℶℷℸ".char_list().has(styled)
+      if (unicode.is_letter(styled) or unicode.is_digit(styled)) and not is_own_symbol {
+        expect_alike(styled, unicode.nfkc("{styled}"))
+      }
+    }
+  }
+}
+
+test "a subscript digit counts as the plain one, and a superscript ends a word" {
+  for digit, subscript in "₀₁₂₃₄₅₆₇₈₉".char_list() { expect_alike(subscript, "{digit}") }
+  for superscript in "⁰¹²³⁴⁵⁶⁷⁸⁹".chars { expect_alike(superscript, " ") }
+}
+
+test "the letters that are written for an apostrophe count as one" {
+  for mark in "\u{2bb}\u{2bc}\u{2be}\u{2bf}".chars { expect_alike(mark, "'") }
+}
+
 test "each word that's indexed is found by its own spelling" {
   set_time_limit(120s)
 
