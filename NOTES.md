@@ -27,8 +27,9 @@ SPEC.md leaves these open. Each has the answer that the package gives today.
 15. An unseen character that words ignore never changes a query's answer.
 
 ## Other rules
-- A word is a run of letters, digits and combining marks. So "isn't" is two words, and a script without spaces is only split at its punctuation.
-- Characters that can't be seen, such as a soft hyphen or an emoji's selector, are ignored, except that a zero-width space or non-joiner ends a word. Composed and decomposed text match, and ʻ and ʼ count as apostrophes. That's worth the slower indexing of other scripts.
+- A word is a run of letters, digits and combining marks. So "isn't" is two words.
+- Characters that can't be seen, such as a soft hyphen or an emoji's selector, are ignored, except that a zero-width space or non-joiner ends a word. Composed and decomposed text match, and ʻ, ʼ, ʾ and ʿ count as apostrophes. That's worth the slower indexing of other scripts.
+- Subscript digits count as the plain ones, and so do letters and digits in mathematical styles, including ℎ, ℓ and ℝ. ℵ and ℹ stay as they are. A superscript digit ends a word, since it often marks a footnote.
 - A query with no words finds nothing.
 - In a ranked search, white space is Unicode's, so a no-break space separates terms. A zero-width space only ends a word, so it makes a phrase.
 - A quote is excluded if it directly follows an unquoted term that has a dash and no words. So `--"b c"` excludes the phrase, and `a-"b c"` wants it. A new term begins straight after a closing quote, so `"a"-b` excludes b.

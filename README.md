@@ -64,6 +64,8 @@ demo/main.stet also revises and deletes. To run it: `stet build demo/main.stet -
 
 **Something has to merge, or `publish` ends up waiting forever.** Give each merger its own thread. Two are better than one, since small merges then go on during a large one. If a limit on memory or CPU time stops a merger, another takes its merge over, so keep one outside such limits.
 
+Both searches find "CO₂" by `co2`, "Qurʾān" by `qur'an` and "𝐛𝐨𝐥𝐝" by `bold`. **A script without spaces is only split at its punctuation,** so `排放` doesn't find "碳税减少排放".
+
 `Index.new` takes two optional settings:
 - **`MergePolicy`.** By default a merge takes 4 to 10 segments, the largest at most 3 times the smallest.
 - **`Throttle`.** The *backlog* is how many segments are being merged or could be. By default importers run freely up to 20, then pause for a time that grows toward 100 ms, and at 60 wait for a merge.
