@@ -29,6 +29,8 @@ fn cards() -> List<(Int, Text)> {
   Evidence.view().documents().map(card => (card.id, Text(card.text)))
 }
 
+fn text_of(id: Int) -> Text? { Evidence.view().get(id) }
+
 fn ids_found(query: Str) -> List<Int> { Evidence.view().search(query).map(card => card.id) }
 
 fn fill_backlog() {
@@ -137,6 +139,27 @@ test "notes that waited for room go on the cards as they are afterward" {
   )
 
   expect cards().filter(((id, _)) => id < 100) == [(2, "Raise the tax b"), (3, " c")]
+}
+
+test "a note whose card arrives after its publish began waits for room" {
+  publish_three_cards()
+  at_start = Evidence.view()
+  put(999, "New")
+  fill_backlog()
+
+  var batch = notes([(999, " x")])
+  for id in [2, 3] { batch.delete(id) }
+  Evidence.view.answer_next(at_start)
+  _ = tasks.all(
+    () => textindex.publish(Evidence, batch),
+    () => {
+      _ = tasks.sleep(1m)
+      expect [2, 3, 999].map(id => text_of(id)) == ["Raise the tax", "", "New"]
+      expect textindex.merge_once(Evidence)
+    },
+  )
+
+  expect [2, 3, 999].map(id => text_of(id)) == [none, none, "New x"]
 }
 
 test "100,000 cards each get a note in one batch" {
