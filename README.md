@@ -176,7 +176,7 @@ The numbers are those of the rules in NOTES.md. The proofs are about calls that 
 - The backlog is never out of date. It counts segments that await merging only if a merge is due.
 - With no merge due or under way, an importer has room and no pause, even if rewrites are due. Starting a rewrite doesn't count as starting a merge. That it stays out of the backlog until it ends is only tested.
 - The pause is zero up to the free backlog, never shrinks as the backlog grows, and never passes its limit.
-- While the backlog is full, a batch that adds a segment is kept out, and any other has room. Telling the two apart is only tested.
+- While the backlog is full, no publish raises the number of segments, even if its notes were redone. That a batch which only deletes still has room is only tested.
 - When no merge is due, fewer than `min_segments` segments are of similar size, apart from those being merged or rewritten.
 - `expect_importers` adds just its count, `importer_finished` takes away one unless there's none, and nothing else lowers the count.
 - Mergers are signaled when work falls due after there was none, and when the last importer finishes. Importers are signaled when there's room again, or no more need to pause.

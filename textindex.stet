@@ -231,6 +231,12 @@ internal fn Index.commit(edit self, draft: Draft) -> Bool uses tasks {
     == ((not draft.adds_segment() or old @catalog.backlog() < @throttle.max_backlog)
       and draft.is_current(old @current))
   claim if not result { identical(self, old self) }
+
+  // No segment gets past a full backlog, whichever of the draft's layers has it.
+  claim if old @catalog.backlog() >= @throttle.max_backlog {
+    @catalog.segments().size <= (old @catalog).segments().size
+  }
+
   claim if result
       and have_one_version((old @catalog).segments())
       and (old @catalog).is_known_to_all(draft.layers) {

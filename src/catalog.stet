@@ -61,6 +61,8 @@ pub fn Catalog.publish(edit self, publication: Publication) {
     have_one_version(@segments()) and @has_published(publication, old self)
   }
 
+  claim if publication.segment is none { @segments().size <= (old self).segments().size }
+
   delete_older_versions(edit @merging, publication)
   delete_older_versions(edit @idle, publication)
   if publication.segment is some(segment) {
@@ -85,6 +87,10 @@ pub fn Catalog.publish_all(edit self, layers: [Publication]) {
 
   claim if is_sound {
     have_one_version(@segments()) and @has_published_all(layers, old self)
+  }
+
+  claim if every layer in layers { layer.segment is none } {
+    @segments().size <= (old self).segments().size
   }
 
   for at, layer in layers {
