@@ -12,6 +12,17 @@ cd user
 stet add "$package" debate/textindex
 echo '  may use tasks' >> package.stet
 sed -n '/^```stet/,/^```$/p' "$package/README.md" | grep -v '^```' > src/main.stet
+cat > src/main.tests <<'END'
+test "the example prints a page and the next, however many cards match"
+    with Evidence = Index.new() {
+  var batch = Batch.new()
+  for id in 0..each(20, 21, 300) { batch.put(id, "card {id}") }
+  textindex.publish(Evidence, batch)
+  print_best_first(Evidence.view(), "card")
+  ids = Console.print.calls.filter_map(call => (try call.args.t.cut_text(": card ").1).to_int())
+  expect ids == List.filled_by(20, id => id)
+}
+END
 stet release
 
 test "$(out/main)" = "0: A carbon tax cuts emissions.
