@@ -95,19 +95,25 @@ A query with a quote that isn't closed fails with `QueryError.unclosed_quote`. O
 A `Page` has the `total` number of matches, and `hits`, each with its `id`, `text` and `score`. The highest score comes first, and equal scores are in order of id. `limit` and `after` are optional. `after` is a hit's `rank()`, or any `Rank { score, id }`. **Page through one view,** since scores change as cards come and go.
 
 ```stet
+// Prints the best ten, and then the next ten.
 fn print_best_first(view: textindex.View, query: Str) {
-  var after: textindex.Rank? = none
-  loop {
-    page = view.ranked_search(query, limit: 10, after: after) catch refusal {
-      return Console.print("Can't search: {refusal}")
-    }
+  first = view.ranked_search(query, limit: 10) catch refusal {
+    return Console.print("Can't search: {refusal}")
+  }
 
-    after = (page.hits.last() else return).rank()
-    Console.print("{page.hits.size} of {page.total} cards")
-    for hit in page.hits { Console.print("{hit.id} ({hit.score.to_fixed(2)}): {hit.text}") }
+  print_page(first)
+  if first.total > first.hits.size and first.hits.last() is some(last) {
+    print_page(view.ranked_search(query, limit: 10, after: last.rank()))
   }
 }
+
+fn print_page(page: textindex.Page) {
+  Console.print("{page.hits.size} of {page.total} cards")
+  for hit in page.hits { Console.print("{hit.id} ({hit.score.to_fixed(2)}): {hit.text}") }
+}
 ```
+
+**Each page scores every match again,** so don't loop over pages to list them all. Call `view.ranked_search(query)` once, with no limit. For 30,000 matches that takes about 0.03 s, where pages of 10 take a minute or so.
 
 The score is BM25. It's the sum, over the different terms that a card has, of `weight × 2.2 × f / (f + 0.3 + 0.9 × L / A)`. The term occurs f times among the card's L words, and the view's N cards have A words on average. A word or a prefix that n of them have weighs `ln(1 + (N − n + 0.5) / (n + 0.5))`, and a phrase weighs the sum of its words. Deleted cards and replaced versions count toward nothing.
 
