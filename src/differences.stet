@@ -82,7 +82,7 @@ fn deleted_among(ids: [Int], before: LiveSegment, now: LiveSegment) -> List<Int>
   deleted.filter(id => is_among(ids, id))
 }
 
-fn is_among(ids: [Int], id: Int) -> Bool {
+pub fn is_among(ids: [Int], id: Int) -> Bool {
   claim if ids.is_sorted() { result == ids.has(id) }
 
   ids.get(ids.partition_point(other => other < id)) == id

@@ -1,0 +1,107 @@
+// The publishes that are taking turns. A batch with notes joins the line, so that later publishes
+// leave its cards alone until it shows. That only lets it finish: `Draft.is_current` is what keeps
+// its notes right.
+//
+// A publish's *rivals* are those ahead of it that append to a card that it changes. It waits only
+// while one of them has its turn. If it waited for one that's waiting too, it could be held up by a
+// batch whose cards it doesn't name.
+import tasks { EndWake, Notify, UnitId }
+import ./backlog { wake }
+import ./differences { is_among }
+
+// It names a place in line, and is woken when that gets its turn.
+pub type Ticket = Notify
+
+pub type Line { places: List<Place> = [] }
+  claim every at, place in @places { place.has_turn == not is_held_up(place, @places[..at]) }
+
+  // Nobody who comes later delays the first, so the line always moves.
+  claim if @places.first() is some(first) { first.has_turn }
+
+// What later publishes need to know of one that's in line. The ids ascend.
+pub data Notice { ticket: Ticket, noted_ids: Frozen<List<Int>> }
+
+type Place {
+  notice: Notice,
+  rivals: Set<Ticket>,
+  has_turn: Bool = false,
+  holder: UnitId,
+  wake_at_end: EndWake,
+}
+
+pub fn Line.new() -> Line { Line {} }
+
+pub fn Line.notices(self) -> List<Notice> { @places.map(place => place.notice) }
+
+// This may compare millions of ids, so it isn't for use under the lock. They must ascend.
+pub fn rivals_of(changed_ids: [Int], ahead: [Notice]) -> Set<Ticket> {
+  rivals = ahead.filter(notice => share_an_id(changed_ids, notice.noted_ids.value))
+  Set.of(rivals.map(notice => notice.ticket))
+}
+
+fn share_an_id(ids: [Int], others: [Int]) -> Bool {
+  claim if ids.is_sorted() and others.is_sorted() {
+    result == any id in ids { others.has(id) }
+  }
+
+  if ids.size <= others.size {
+    ids.any(id => is_among(others, id))
+  } else {
+    others.any(id => is_among(ids, id))
+  }
+}
+
+// Puts the caller last. If it's stopped before it leaves, `line_signal` is woken.
+pub fn Line.join(
+  edit self,
+  take noted_ids: Frozen<List<Int>>,
+  take rivals: Set<Ticket>,
+  line_signal: Notify,
+) -> Ticket {
+  ticket = Notify.new()
+  var place = Place {
+    notice: Notice { ticket, noted_ids },
+    rivals,
+    holder: tasks.current_unit(),
+    wake_at_end: line_signal.wake_one_at_end(),
+  }
+
+  place.has_turn = not is_held_up(place, @places)
+  @places.push(place)
+  ticket
+}
+
+pub fn Line.has_turn(self, ticket: Ticket) -> Bool {
+  @places.any(place => place.notice.ticket == ticket and place.has_turn)
+}
+
+// Removes those that a panic or a limit stopped.
+pub fn Line.drop_stopped(edit self) {
+  if not @places.any(place => place.holder.has_ended()) { return }
+  @places.retain(place => not place.holder.has_ended())
+  give_turns(edit @places)
+}
+
+pub fn Line.leave(edit self, ticket: Ticket) {
+  at = @places.find_where(place => place.notice.ticket == ticket)
+    else panic("a publish keeps its place until it ends")
+  @places.remove(at).wake_at_end.cancel()
+  give_turns(edit @places)
+
+  // A stop wakes only one waiter on each core, which may have been this one as it was canceled.
+  @drop_stopped()
+}
+
+fn give_turns(edit places: [Place]) {
+  claim every at, place in places { place.has_turn == not is_held_up(place, places[..at]) }
+
+  for at in 0..places.size {
+    has_turn = not is_held_up(places[at], places[..at])
+    if has_turn and not places[at].has_turn { wake(places[at].notice.ticket) }
+    places[at].has_turn = has_turn
+  }
+}
+
+fn is_held_up(place: Place, ahead: [Place]) -> Bool {
+  ahead.any(other => other.has_turn and place.rivals.has(other.notice.ticket))
+}
