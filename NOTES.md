@@ -2,7 +2,7 @@
 
 ## Open questions
 SPEC.md leaves these open. Each has the answer that the package gives today.
-- **May a batch with notes make other importers wait?** No, by rule 6. If they change its cards before it shows, it reads and indexes those again. So it can be delayed for as long as they change them about as fast as it can do that.
+- **How soon must a canceled batch of notes let others go?** A task only learns of a cancel or a deadline at a wait. So one that's indexing cards again finishes that first, and then shows or fails. A limit frees its turn at once.
 - **Is the index saved?** No. It lives in memory, and reaches no file.
 - **Which version wins when two importers revise one document?** The one that's published last, whichever was written first.
 - **What is "similar size"?** The largest segment of a merge is at most three times the smallest. A merge takes four to ten segments. All three numbers are options.
@@ -15,7 +15,7 @@ SPEC.md leaves these open. Each has the answer that the package gives today.
 3. My view gives the same answers for as long as I hold it. None of its segments is changed or freed.
 4. No segment joins two merges.
 5. Of the merges that could start, the one with the least copying per segment removed goes first.
-6. Segments stay few. Importers slow down gradually as the backlog grows, and are never held up when there's nothing to merge.
+6. Segments stay few. Importers slow down gradually as the backlog grows, and are never held up when there's nothing to merge. The one exception is that a publish may wait its turn, if it changes cards that another batch is appending to.
 7. Publishing is brief: the lock is never held while someone indexes text, copies segments, searches or lists the documents.
 8. `merge_while_importing` doesn't return while an expected importer hasn't finished, unless it's canceled or stopped.
 9. Once no merge or rewrite is due or under way, no segment in a new view is more than half deleted.
@@ -25,6 +25,9 @@ SPEC.md leaves these open. Each has the answer that the package gives today.
 13. Each publish adds a note to its card just once, and changes no card that the batch doesn't name.
 14. A card with notes is found and scored exactly as if I had put its whole text.
 15. An unseen character that words ignore never changes a query's answer.
+16. My notes get published, once each, however fast others change those cards. A publish that waits its turn gets through too, unless it's canceled.
+17. An importer that's throttled, canceled or stopped never leaves another waiting its turn.
+18. Views, searches, mergers, and batches that name none of its noted cards, never wait for a batch with notes.
 
 ## Other rules
 - A word is a run of letters, digits and combining marks. So "isn't" is two words.
@@ -38,6 +41,7 @@ SPEC.md leaves these open. Each has the answer that the package gives today.
 - The ranked search's time limits are for text like English. README.md gives the slower times for other text.
 - Within a batch, a put or a delete discards the earlier changes to its id. Deleting an id that isn't there does nothing.
 - A note goes on the text that its card has at the moment when the batch shows, even if that changed while `publish` was indexing or waiting.
+- Turns go in the order in which batches finish their first indexing and any pause. A batch that's waiting its turn holds up nobody, so a later one may pass it.
 - A batch whose notes had to be redone may add up to 20 segments at once, and needs only the room for one.
 - A batch that only deletes, or appends to missing cards, is never throttled, since it adds no segment. One whose cards are only deleted after `publish` began may still be.
 - A pause ends early if the backlog falls to where importers run freely. Importers that wait for room don't go in any set order.

@@ -75,7 +75,9 @@ Both searches find "CO₂" by `co2`, "Qurʾān" by `qur'an` and "𝐛𝐨𝐥�
 
 A batch's changes to one id apply in order, and count once in `batch.size()`. So notes add up, a note after a `put` goes on that text, and one after a `delete` does nothing. A later `put` or `delete` discards the earlier notes.
 
-Importers can append to one card at the same time, and no note is lost. If a card changes while its note is being indexed, `publish` does that card again, and nobody waits for it. So **a large batch of notes may not get through during a bulk revision of the same cards.**
+Importers can append to one card at the same time, and no note is lost. If a card changes while its note is being indexed, `publish` does that card again. So that it can finish, **other batches that change those cards wait their turn,** for about as long as that takes. Views, searches, mergers and all other batches go on.
+
+A batch holds up nobody while it's throttled or waiting its own turn, or once it's canceled or stopped. If it's in the middle of indexing, it only notices a cancel afterward. A wait for a turn can be canceled like any other.
 
 ## Ranked search
 | Write | To find the cards that have |

@@ -19,6 +19,7 @@ import ./src/batch
 import ./src/catalog { Catalog }
 import ./src/draft { Draft }
 import ./src/leases { Leases }
+import ./src/line { Line, Notice, Ticket }
 import ./src/live_segment { LiveSegment, have_one_version }
 import ./src/merge { Merged }
 import ./src/merge_policy
@@ -34,6 +35,7 @@ import ./src/view
 claim never uses Segment.of except [publish]
 claim never uses Publication.look_ahead except [publish]
 claim never uses Draft.catch_up except [publish]
+claim never uses line.rivals_of except [publish]
 claim never uses Merged.of except [merge_once]
 
 pub type Batch = batch.Batch
@@ -61,6 +63,7 @@ pub port type Index {
   throttle: Throttle,
   load: Backlog,
   leases: Leases = Leases.new(),
+  line: Line = Line.new(),
   importers_left: i128 = 0,  // Any Size can be added, and an overflow would end the process.
 }
   claim @importers_left >= 0
@@ -98,6 +101,11 @@ pub port type Index {
         or (old @pause() > 0s and @pause() == 0s) {
       wake(@load.room_signal) called
     }
+  }
+
+  // Those that await a turn are woken when the backlog fills, since it throttles those ahead.
+  claim every method {
+    if old @backlog() < @throttle.max_backlog <= @backlog() { wake(@load.line_signal) called }
   }
 
 pub fn Index.new(policy: MergePolicy = MergePolicy {}, throttle: Throttle = Throttle {}) -> Index
@@ -156,17 +164,29 @@ pub fn Index.is_importing(self) -> Bool {
 // Indexes the batch on this thread, and then makes all of its changes visible at once. If merging
 // has fallen behind it pauses first, and at the throttle's `max_backlog` it waits for a merge, so
 // some other thread has to be merging by then. A batch that only deletes, or appends to missing
-// documents, is never held up.
+// documents, is never throttled.
+//
+// It may also wait its turn, if an earlier batch is appending to documents that it changes.
 pub fn publish(index: port Index, changes: Batch) fails Canceled uses tasks {
   // Otherwise every id would be looked up under the lock.
   claim if succeeds { Publication.look_ahead called }
+
+  // Even if it's canceled, it leaves nobody waiting for it.
+  claim after line_up returned some(ticket) { Index.leave_line(_, ticket) called }
 
   // A view keeps its segments in memory, so only a batch that has to read one takes it this early.
   var draft = Draft.of(changes, if batch.has_notes(changes) { index.view() } else { view.empty() })
   (room, pause) = index.room_and_pause()
   if pause > 0s and draft.adds_segment() { _ = room.wait_until(pause, () => index.pause() == 0s) }
 
-  while tasks.may_wait() and room.wait_until(() => index.has_room_for(draft)) {
+  // Any other tasks on this thread run now, while nobody is waiting for this one.
+  if not tasks.may_wait() { fail Canceled {} }
+  place = line_up(index, draft)
+
+  var is_published = false
+  while not is_published
+      and wait_for_turn(index, place, draft)
+      and room.wait_until(() => index.has_room_for(draft)) {
     // The second look covers what was published or merged during the first.
     for _ in 0..2 {
       latest = index.view()
@@ -174,10 +194,33 @@ pub fn publish(index: port Index, changes: Batch) fails Canceled uses tasks {
       draft.look_ahead(latest)
     }
 
-    if index.commit(draft) { return }
+    is_published = index.commit(draft)
   }
 
-  fail Canceled {}
+  if place is some(ticket) { index.leave_line(ticket) }
+  if not is_published { fail Canceled {} }
+}
+
+// Returns none if the batch has neither notes nor rivals. It doesn't wait for one that joins after
+// it has looked, so each importer may send that one back once.
+fn line_up(index: port Index, draft: Draft) -> Ticket? {
+  rivals = line.rivals_of(draft.changed_ids(), index.notices())
+  if draft.noted_ids.is_empty() and rivals.is_empty() { return none }
+  index.join_line(Frozen.of(draft.noted_ids), rivals)
+}
+
+// Returns false if the task is canceled first.
+fn wait_for_turn(index: port Index, place: Ticket?, draft: Draft) -> Bool {
+  while tasks.may_wait() {
+    ticket = place else return true
+    may_go = tasks.cancel_on_wake(index.signal_of_line(), () => {
+      ticket.wait_until(() => index.may_go(ticket, draft.adds_segment()))
+    })
+
+    if may_go { return true }
+  }
+
+  false
 }
 
 // Does the cheapest merge that's due on this thread, or returns false if there's none. If a limit
@@ -223,6 +266,26 @@ internal fn Index.has_room_for(self, draft: Draft) -> Bool {
 
   not draft.adds_segment() or @backlog() < @throttle.max_backlog
 }
+
+internal fn Index.notices(self) -> List<Notice> {
+  claim does_no_slow_work()
+
+  @line.notices()
+}
+
+internal fn Index.join_line(edit self, noted_ids: Frozen<List<Int>>, rivals: Set<Ticket>) -> Ticket
+    uses tasks {
+  @line.join(noted_ids, rivals, @load.line_signal)
+}
+
+// A full backlog throttles those ahead, so a batch that needs no room passes them. One that does
+// need it keeps its place, or it could take the room and change their cards every time.
+internal fn Index.may_go(edit self, ticket: Ticket, needs_room: Bool) -> Bool uses tasks {
+  @line.drop_stopped()
+  @line.has_turn(ticket) or (not needs_room and @backlog() >= @throttle.max_backlog)
+}
+
+internal fn Index.leave_line(edit self, ticket: Ticket) uses tasks { @line.leave(ticket) }
 
 // Returns false, and changes nothing, if other importers have taken the room, or a document that
 // gets a note may have changed.
@@ -303,6 +366,12 @@ internal fn Index.signal_of_work(self) -> Notify {
   claim does_no_slow_work()
 
   @load.work_signal
+}
+
+internal fn Index.signal_of_line(self) -> Notify {
+  claim does_no_slow_work()
+
+  @load.line_signal
 }
 
 spec fn Index.has_nothing_to_merge(self) -> Bool {

@@ -13,7 +13,7 @@ const most_layers = 20
 // would never finish while another importer kept revising a few of its documents.
 pub type Draft {
   pub readonly layers: List<Publication>,
-  noted_ids: List<Int>,
+  pub readonly noted_ids: List<Int>,
   pub readonly basis: View,  // The notes are on the texts that this has.
 }
   claim 1 <= @layers.size <= most_layers and @noted_ids.is_sorted()
@@ -84,6 +84,9 @@ pub fn Draft.is_current(self, view: View) -> Bool {
 
   differences.moved(@noted_ids, @basis, view).is_empty()
 }
+
+// Returns all the ids that the batch names, in ascending order.
+pub fn Draft.changed_ids(self) -> [Int] { @layers[0].changed_ids }
 
 pub fn Draft.adds_segment(self) -> Bool { @layers.any(layer => layer.segment is not none) }
 

@@ -103,5 +103,6 @@ fn give_turns(edit places: [Place]) {
 }
 
 fn is_held_up(place: Place, ahead: [Place]) -> Bool {
-  ahead.any(other => other.has_turn and place.rivals.has(other.notice.ticket))
+  not place.rivals.is_empty()
+    and ahead.any(other => other.has_turn and place.rivals.has(other.notice.ticket))
 }
