@@ -175,6 +175,45 @@ fn check_notes_beside_revisions() {
   check(Evidence.view().count("card noted") == 100_000, "a large batch of notes gets through")
 }
 
+// Returns whether the notes showed.
+fn publish_notes_until(note: Str, deadline: Duration, limits: tasks.Limits) -> Bool {
+  var batch = Batch.new()
+  for id in 0..2 * contested_count { batch.append(id, " {note}") }
+  var was_canceled = false
+  tasks.limit_waits(deadline, () => {
+    tasks.isolated(limits, () => textindex.publish(Evidence, batch))
+  }) catch failure {
+    was_canceled = failure is textindex.Canceled {}
+  }
+
+  noted = Evidence.view().count("steady {note}")
+  check(noted == 0 or (noted == contested_count and not was_canceled), "all notes show, or none")
+  noted > 0
+}
+
+// Each batch gets further than the last before its deadline cancels it or its limit stops it.
+fn check_interrupted_notes() {
+  var steady = Batch.new()
+  for id in contested_count..2 * contested_count { steady.put(id, "steady") }
+  textindex.publish(Evidence, steady)
+  Evidence.expect_importers(2)
+  tasks.limit_waits(2m, () => cores.each(3, thread => {
+    if thread == 0 { return textindex.merge_while_importing(Evidence) }
+    if thread == 1 {
+      while Evidence.view().count("last") == 0 { put_contested_cards("contested") }
+    } else {
+      for step in 1..=40 {
+        _ = publish_notes_until("late{step}", 1ms * step, tasks.Limits {})
+        _ = publish_notes_until("large{step}", 2m, tasks.Limits { memory: 200_000 * step })
+      }
+
+      check(publish_notes_until("last", 2m, tasks.Limits {}), "later notes get through")
+    }
+
+    Evidence.importer_finished()
+  }))
+}
+
 fn main() {
   with Evidence = Index.new(throttle: throttle) {
     check_threads()
@@ -187,4 +226,5 @@ fn main() {
   }
 
   with Evidence = Index.new() { check_notes_beside_revisions() }
+  with Evidence = Index.new() { check_interrupted_notes() }
 }

@@ -1,6 +1,8 @@
 // Importers that change the cards that another is appending to.
 import cores
-import textindex { Batch, Index, Throttle }
+import sim
+import tasks { Limits, StopReport }
+import ../textindex { Batch, Canceled, Index, MergePolicy, Throttle }
 import ./six_cards { numbered }
 
 locked port Evidence = Index
@@ -25,6 +27,10 @@ fn batch_of(changes: [Change], text: Str) -> Batch {
 
 fn publish(changes: [Change], text: Str) { textindex.publish(Evidence, batch_of(changes, text)) }
 
+fn texts() -> List<Text?> {
+  [1, 2, 3].map(id => Evidence.view().get(id).map(text => Text(text)))
+}
+
 fn publish_three_cards() {
   textindex.publish(Evidence, numbered(["one", "two", "three"]))
 }
@@ -41,4 +47,176 @@ test "however long others keep changing its cards, each sends a batch of notes b
   }))
 
   expect Evidence.commit.calls.count(call => call.result == false) <= others.size
+}
+
+// Returns how many minutes the publish took.
+fn publish_after(delay: Duration, changes: [Change], text: Str) -> Int {
+  _ = tasks.sleep(delay)
+  start = Clock.monotonic()
+  publish(changes, text)
+  (Clock.monotonic() - start).seconds() / 60
+}
+
+// Indexing takes no simulated time, so this stands for a batch that's slow to redo card 1.
+fn hold_turn_for(time: Duration, is_stopped: Bool = false) {
+  tasks.isolated(() => {
+    ticket = Evidence.join_line(Frozen.of([1]), Set())
+    _ = tasks.sleep(time)
+    if is_stopped { panic("stopped in its turn") }
+    Evidence.leave_line(ticket)
+  }) catch StopReport(_) {}
+}
+
+fn fill_backlog() {
+  var id = 100
+  while Evidence.backlog() < Throttle {}.max_backlog {
+    var batch = Batch.new()
+    batch.put(id, "Some other card")
+    textindex.publish(Evidence, batch)
+    id += 1
+  }
+}
+
+test "only changes to its cards wait for a batch of notes, until it ends or is stopped" {
+  sim.set_max_delay(0ms)
+  sim.allow_panics(1)
+  publish_three_cards()
+  change = each(Change.put(1), Change.append(1), Change.delete(1))
+  is_stopped = each(false, true)
+  (_, waited, _) = tasks.all(
+    () => hold_turn_for(10m, is_stopped),
+    () => publish_after(1m, [change, :append(2)], " waiter"),
+    () => {
+      // These don't wait for the batch that's waiting either, though it appends to their card.
+      expect publish_after(2m, [:put(2), :put(3)], "new") == 0
+      for _ in 0..3 { expect publish_after(0s, [:append(2)], "!") == 0 }
+      expect texts() == ["one", "new!!!", "new"]
+    },
+  )
+
+  expect waited == 9 and texts()[1] == "new!!! waiter"
+}
+
+test "those that wait go in order, and one that's canceled publishes nothing" {
+  sim.set_max_delay(0ms)
+  publish_three_cards()
+  (_, _, waited) = tasks.all(
+    () => hold_turn_for(10m),
+    () => {
+      expect tasks.limit_waits(5m, () => publish_after(1m, [:append(1)], " 1")) fails Canceled {}
+    },
+    () => tasks.map([2, 3, 4], minute => publish_after(1m * minute, [:append(1)], " {minute}")),
+  )
+
+  expect waited == [8, 7, 6] and texts()[0] == "one 2 3 4"
+}
+
+test "a stop frees the others even if its wake goes to one that then gives up" {
+  sim.set_max_delay(0ms)
+  sim.allow_panics(1)
+  (_, _, waited) = tasks.all(
+    () => hold_turn_for(10m, is_stopped: true),
+    () => {
+      ticket = Evidence.join_line(Frozen.of([]), Set())
+      _ = Evidence.signal_of_line().wait()
+      Evidence.leave_line(ticket)
+    },
+    () => publish_after(1m, [:put(1)], "new"),
+  )
+
+  expect waited == 9
+}
+
+test "a throttled batch of notes doesn't hold up a deletion, and then goes before a later put" {
+  sim.set_max_delay(0ms)
+  publish_three_cards()
+  fill_backlog()
+  _ = tasks.all(
+    () => publish([:append(1), :append(2), :append(3)], " x"),
+    () => publish_after(1m, [:put(3)], "new"),
+    () => {
+      expect publish_after(2m, [:delete(1)], "") == 0 and texts() == [none, "two", "three"]
+      expect textindex.merge_once(Evidence)
+    },
+  )
+
+  expect texts() == [none, "two x", "new"]
+}
+
+test "a deletion stops waiting its turn when the backlog fills" {
+  sim.set_max_delay(0ms)
+  publish_three_cards()
+  (_, waited, _) = tasks.all(
+    () => hold_turn_for(1h),
+    () => publish_after(1m, [:delete(1)], ""),
+    () => if tasks.sleep(5m) is :woke { fill_backlog() },
+  )
+
+  expect waited == 4 and texts()[0] is none
+}
+
+test "a batch of notes that's canceled while it waits for room leaves nobody waiting" {
+  publish_three_cards()
+  fill_backlog()
+  expect tasks.limit_waits(1m, () => publish([:append(1)], " x")) fails Canceled {}
+  expect textindex.merge_once(Evidence)
+  expect publish_after(0s, [:append(1)], " y") == 0 and texts()[0] == "one y"
+}
+
+fn applied(take cards: List<Text?>, changes: [Change], text: Str) -> List<Text?> {
+  for change in changes {
+    match change {
+      :put(id) => cards[id - 1] = text
+      :append(id) => if edit cards[id - 1] is some(card) { card.add(text) }
+      :delete(id) => cards[id - 1] = none
+    }
+  }
+
+  cards
+}
+
+// The simulation may cancel or stop this at any point. The batch also deletes the card `marker`.
+fn publish_at_risk(changes: [Change], marker: Int) {
+  var batch = batch_of(changes, "{marker}")
+  batch.delete(marker)
+  tasks.isolated(() => {
+    textindex.publish(Evidence, batch) catch Canceled {} {
+      expect tasks.is_canceled() and not has_shown(marker)
+      return
+    }
+
+    expect has_shown(marker)
+  }) catch StopReport(_) {}
+}
+
+fn has_shown(marker: Int) -> Bool { Evidence.view().get(marker) is none }
+
+test "batches that race all get through, in some order, whichever are canceled or stopped" (
+  batches: [[Change; 2]; 3],
+  is_tight: Bool,
+) {
+  throttle = if is_tight { Throttle { free_backlog: 0, max_backlog: 1 } } else { Throttle {} }
+  with Evidence = Index.new(MergePolicy { min_segments: 2 }, throttle) {
+    textindex.publish(Evidence, numbered(["one", "two", "three", "", "", ""]))
+    before = texts()
+    Evidence.expect_importers(3)
+    simulate(() => cores.each(4, thread => {
+      changes = batches.get(thread) else return textindex.merge_while_importing(Evidence)
+      publish_at_risk(changes, marker: 4 + thread)
+      Evidence.importer_finished()
+    }))
+
+    orders = [[4, 5, 6], [4, 6, 5], [5, 4, 6], [5, 6, 4], [6, 4, 5], [6, 5, 4]]
+    outcomes = orders.map(order => {
+      var cards = before
+      for marker in order {
+        if has_shown(marker) { cards = applied(cards, batches[marker - 4], "{marker}") }
+      }
+
+      cards
+    })
+
+    expect outcomes.has(texts())
+    expect publish_after(0s, [:append(1), :append(2), :append(3)], " later") == 0
+  }
 }
