@@ -131,13 +131,16 @@ test "a throttled batch of notes doesn't hold up a deletion, and then goes befor
   sim.set_max_delay(0ms)
   publish_three_cards()
   fill_backlog()
-  _ = tasks.all(
-    () => publish([:append(1), :append(2), :append(3)], " x"),
-    () => publish_after(1m, [:put(3)], "new"),
-    () => {
-      expect publish_after(2m, [:delete(1)], "") == 0 and texts() == [none, "two", "three"]
-      expect textindex.merge_once(Evidence)
-    },
+  _ = simulate(
+    only: [],
+    () => tasks.all(
+      () => publish([:append(1), :append(2), :append(3)], " x"),
+      () => publish_after(1m, [:put(3)], "new"),
+      () => {
+        expect publish_after(2m, [:delete(1)], "") == 0 and texts() == [none, "two", "three"]
+        expect textindex.merge_once(Evidence)
+      },
+    ),
   )
 
   expect texts() == [none, "two x", "new"]
