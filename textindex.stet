@@ -171,9 +171,6 @@ pub fn publish(index: port Index, changes: Batch) fails Canceled uses tasks {
   // Otherwise every id would be looked up under the lock.
   claim if succeeds { Publication.look_ahead called }
 
-  // Even if it's canceled, it leaves nobody waiting for it.
-  claim after line_up returned some(ticket) { Index.leave_line(_, ticket) called }
-
   // A view keeps its segments in memory, so only a batch that has to read one takes it this early.
   var draft = Draft.of(changes, if batch.has_notes(changes) { index.view() } else { view.empty() })
   (room, pause) = index.room_and_pause()
@@ -281,6 +278,8 @@ internal fn Index.join_line(edit self, noted_ids: Frozen<List<Int>>, rivals: Set
 // A full backlog throttles those ahead, so a batch that needs no room passes them. One that does
 // need it keeps its place, or it could take the room and change their cards every time.
 internal fn Index.may_go(edit self, ticket: Ticket, needs_room: Bool) -> Bool uses tasks {
+  claim if @catalog.backlog() >= @throttle.max_backlog { result or needs_room }
+
   @line.drop_stopped()
   @line.has_turn(ticket) or (not needs_room and @backlog() >= @throttle.max_backlog)
 }

@@ -35,6 +35,14 @@ pub fn Line.notices(self) -> List<Notice> { @places.map(place => place.notice) }
 
 // This may compare millions of ids, so it isn't for use under the lock. They must ascend.
 pub fn rivals_of(changed_ids: [Int], ahead: [Notice]) -> Set<Ticket> {
+  claim if changed_ids.is_sorted() and every notice in ahead { notice.noted_ids.is_sorted() } {
+    every ticket: Ticket {
+      result.has(ticket) == any notice in ahead {
+        notice.ticket == ticket and any id in changed_ids { notice.noted_ids.has(id) }
+      }
+    }
+  }
+
   rivals = ahead.filter(notice => share_an_id(changed_ids, notice.noted_ids.value))
   Set.of(rivals.map(notice => notice.ticket))
 }
