@@ -15,7 +15,9 @@ locked port Evidence = Index
 data Put { text: Text, round: Int }
 
 fn check(holds: Bool, rule: Str) {
-  if not holds { panic("broken: {rule}") }
+  if holds { return }
+  Log.line("broken: {rule}")  // An optimized build's panic wouldn't print it.
+  panic("a rule is broken")
 }
 
 fn import_cards(corpus: Corpus, card_count: Size) -> List<Put> {
