@@ -115,7 +115,7 @@ fn print_page(page: textindex.Page) {
 }
 ```
 
-**Each page scores every match again,** so don't loop over pages to list them all. Call `view.ranked_search(query)` once, with no limit. For 30,000 matches that takes about 0.03 s, where pages of 10 take a minute or so.
+**Each page scores every match again,** so don't loop over pages to list them all. Call `view.ranked_search(query)` once, with no limit. For 30,000 matches that takes about 0.03 s, and so does each of their 3,000 pages of 10.
 
 The score is BM25. It's the sum, over the different terms that a card has, of `weight × 2.2 × f / (f + 0.3 + 0.9 × L / A)`. The term occurs f times among the card's L words, and the view's N cards have A words on average. A word or a prefix that n of them have weighs `ln(1 + (N − n + 0.5) / (n + 0.5))`, and a phrase weighs the sum of its words. Deleted cards and replaced versions count toward nothing.
 
@@ -146,7 +146,16 @@ Reading a card by id takes about 0.5 µs. Publishing 1,000 cards holds the lock 
 - Each prefix is compared with the index's different words, which are 100,000 here. With up to five million it takes 20 ms, and with a million that are all over 12 characters, 60 ms.
 - Keeping each card's length adds 8 bytes to it, and about 3% to the time that publishing takes. Importing cards of one word takes about a tenth more time and memory.
 
-`stet build bench/notes.stet -o tmp/notes && tmp/notes` appends to 100,000 such cards in one batch, which indexes each whole card again. That takes 0.4 s, or 0.5 s while another importer revises 50 of them each millisecond. Without those pauses, it took 1 to 4 s beside revisions of one card at a time, and hadn't finished after 15 s beside batches of 50.
+`stet build bench/notes.stet -o tmp/notes && tmp/notes` appends to 100,000 such cards in one batch, which indexes each whole card again. That takes 0.3 s alone, and longer beside other importers.
+
+| Cards that get a note | Meanwhile | Time |
+|-|-|-|
+| 100,000 | Another revises 50 of them each millisecond | 0.4 s |
+| 100,000 | Another revises 1,000 at a time, nonstop | 0.6 to 1.3 s |
+| 10,000 | Another revises 50 at a time, nonstop | 0.1 s |
+| 10,000 | 31 others each append to them all | 1.3 s for all 32, against 0.85 s in turn |
+
+Each of those 32 batches is indexed twice, so on one core they take a little over twice as long as in turn.
 
 ## How it works
 - **A text is stored once.** The index keeps the Text that you give `put`, and merges share it. So if the cards that survive a rewrite are scattered, the space between them is reused by later imports, and may not go back to the system.
@@ -155,6 +164,7 @@ Reading a card by id takes about 0.5 µs. Publishing 1,000 cards holds the lock 
 - **A part's word index suits its size.** A few documents get hash buckets (buckets.stet). More get a lexicon of sorted keys, with two bytes for each document that has a word, or a bitmap if the word is common (lexicon.stet).
 - **The word index has no positions or frequencies.** For a ranked search it gives the candidates, and how many cards have each word (survey.stet). Then the terms are counted in each candidate's text (tally.stet).
 - **A note is joined to its card and indexed without the lock** (draft.stet). Under the lock, `publish` only checks that the card is still where it was read (differences.stet).
+- **A batch with notes joins a line once it's indexed** (line.stet). Each later publish compares its ids with those in line, without the lock, and joins too if it has to wait.
 
 ## What's proved
 The numbers are those of the rules in NOTES.md. The proofs are about calls that return, so none says that a batch ever gets through. Array positions and sums that the compiler couldn't prove safe are checked at run time, where a bad one is a panic.
@@ -189,6 +199,10 @@ The numbers are those of the rules in NOTES.md. The proofs are about calls that 
 - `expect_importers` adds just its count, `importer_finished` takes away one unless there's none, and nothing else lowers the count.
 - Mergers are signaled when work falls due after there was none, and when the last importer finishes. Importers are signaled when there's room again, or no more need to pause.
 
+**Turns (parts of 16 to 18).** These too are about what the index tells its threads. That `publish` joins the line with its own ids, is woken in its turn and always leaves is only tested, as is noticing that one was stopped.
+- A publish lacks its turn just while one that it found ahead of it, and that isn't waiting its own turn, appends to a card that it changes. The first in line always has it.
+- While the backlog is full, a batch that needs no room isn't told to wait, and those in line are signaled when it fills.
+
 **Brief publishing (7).** These limit what's done under the lock, and not how long it's held.
 - The lock is never held to index a batch, copy segments, or run a `search`, `ranked_search`, `count` or `documents`. If you add a read-only method to `Index`, it has to state that claim for itself.
 - Under the lock, `publish` looks for the versions that it replaces only in segments that it didn't check beforehand. That those are few, and that checking its notes is brief, are only tested.
@@ -198,10 +212,12 @@ The numbers are those of the rules in NOTES.md. The proofs are about calls that 
 - A search finds just the documents that have its words, and lists each once. The same goes for `count` and `documents`. The index is compared with a plain map over generated orders of publishing and merging, on generated and real text, and with over 300,000 cards, and again on simulated and real threads.
 - A ranked search's matches, scores, pages and refusals are those of a plain version (tests/plain_ranking.stet), on generated queries and histories, with over 300,000 cards, and on simulated threads. After generated histories, its answers are exactly those of an index that got the same cards in one batch (11).
 - Those generated histories have notes too, so a card with notes is found and scored as if it had been put whole (14).
-- Notes on missing cards aren't throttled, and 100,000 notes get through while another thread changes one of their cards each millisecond. Beside a bulk revision they may not, as "Notes" says above.
+- Notes on missing cards aren't throttled. Notes get through beside nonstop revisions, 10,000 in under 2 s and 100,000 in under 5 s, and 32 batches at once take at most twice as long as in turn (16).
+- Batches that race all get through, in generated orders, whichever of the others are throttled, canceled or stopped (16 to 18).
+- Punctuation around a term doesn't hide its dash or its `*`, and an unseen character that words ignore doesn't change a query (15).
 - The shortcuts for finding words, in order, agree with the plain rule in src/words.stet, and different long words are never confused.
 - Building and merging word indexes keeps each word's documents, in the form that the proofs above assume.
 - A view never changes, and a segment's memory stays while a view holds it and goes afterward (3). That rests on Stet's frozen values and reference counts.
 - A finished merge or rewrite replaces its inputs, segments stay few during an import, pauses grow in small steps, and a merge or rewrite that a limit stopped is finished by another merger.
 - `view`, `backlog` and `pause` take about as long on a million cards as on 1,000.
-- The ranked searches in the table take under 50 ms, or 3 s for the commonest word. The other times above are only measured.
+- The ranked searches in the table take under 50 ms, or 3 s for the commonest word. Apart from the limits on notes, the other times above are only measured.
