@@ -199,8 +199,9 @@ The numbers are those of the rules in NOTES.md. The proofs are about calls that 
 - `expect_importers` adds just its count, `importer_finished` takes away one unless there's none, and nothing else lowers the count.
 - Mergers are signaled when work falls due after there was none, and when the last importer finishes. Importers are signaled when there's room again, or no more need to pause.
 
-**Turns (parts of 16 to 18).** These too are about what the index tells its threads. That `publish` joins the line with its own ids, is woken in its turn and always leaves is only tested, as is noticing that one was stopped.
-- A publish lacks its turn just while one that it found ahead of it, and that isn't waiting its own turn, appends to a card that it changes. The first in line always has it.
+**Turns (parts of 16 to 18).** A publish's *rivals* are the batches that it may wait for. That it joins the line with the right ids and rivals, goes on in its turn and always leaves is only tested, as is noticing that one was stopped.
+- Of the batches that it finds in line, its rivals are just those that append to a card that it changes.
+- It has its turn just while no rival ahead of it has one. The first in line always has its turn.
 - While the backlog is full, a batch that needs no room isn't told to wait, and those in line are signaled when it fills.
 
 **Brief publishing (7).** These limit what's done under the lock, and not how long it's held.

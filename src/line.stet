@@ -13,7 +13,11 @@ import ./differences { is_among }
 pub type Ticket = Notify
 
 pub type Line { places: List<Place> = [] }
-  claim every at, place in @places { place.has_turn == not is_held_up(place, @places[..at]) }
+  claim every at, place in @places {
+    place.has_turn == every other in @places[..at] {
+      not other.has_turn or not place.rivals.has(other.notice.ticket)
+    }
+  }
 
   // Nobody who comes later delays the first, so the line always moves.
   claim if @places.first() is some(first) { first.has_turn }
