@@ -169,13 +169,13 @@ Each of those 32 batches is indexed twice, so on one core they take a little ove
 ## What's proved
 The numbers are those of the rules in NOTES.md. The proofs are about calls that return, so none says that a batch ever gets through. Array positions and sums that the compiler couldn't prove safe are checked at run time, where a bad one is a panic.
 
-**One version of each card, with its notes (1, 2, 10, 13).** These hold for any number of importers, merges and rewrites, in any order of their steps (proved.stet). That `publish` and `merge_once` take just those steps, with the batch that you gave, is only tested.
+**One version of each card, with its notes (1, 2).** These hold for any number of importers, merges and rewrites, in any order of their steps (proved.stet). That `publish` and `merge_once` take just those steps, with the batch that you gave, is only tested.
 - A view has just the last published version of each card. None is lost, and none that was deleted or revised comes back, even if that happened during a merge.
 - A card's text is what was last put, and then the notes of each later publish, once each and in order. A note never adds a card or brings one back.
 - A batch's changes to one id apply in order, and it changes no card that it doesn't name.
 - `view.get` returns the view's version of a card, and none only if it has none.
 
-**Searches (part of 12).** No proof says that a search finds the right cards, or any at all. Reading the query, passing on its `limit` and `after`, finding its matches, and measuring and scoring them are only tested, as are rules 11 and 14.
+**Searches (part of 4).** No proof says that a search finds the right cards, or any at all. Reading the query, passing on its `limit` and `after`, finding its matches, and measuring and scoring them are only tested, as is rule 3.
 - Both searches return only cards that the view has, with their text there, and no more than your limit.
 - A plain search's cards are in order of id.
 - A ranked page has no card twice, and only hits that rank after your `after`.
@@ -183,14 +183,14 @@ The numbers are those of the rules in NOTES.md. The proofs are about calls that 
 - Each segment's total of words, from which scores get the average length, leaves out deleted cards and replaced versions.
 - Some inner steps of the plain search are proved singly: giving each short word its own key, looking a word up, finding the cards that have every word, and cutting a page that skips none of them. They assume a well-formed word index. Building that, and joining the steps up, are only tested.
 
-**Merges and rewrites (4, 5, 9).** A merge is *due* if it could start now. Noticing that a merger was stopped, and recording which segments its merge had, are only tested.
+**Merges and rewrites (6 to 8).** A merge is *due* if it could start now. Noticing that a merger was stopped, and recording which segments its merge had, are only tested.
 - No segment joins two merges or rewrites. One that's taken over from a stopped merger gets only the segments that were recorded for it.
 - The index hands out a merge or a rewrite whenever it's asked and one is due.
 - Of all the merges that are due, new or stopped, the one that starts copies least per segment removed. Deleted cards don't count as copying.
 - A rewrite starts only if no merge is due, and no other rewrite would copy less. A new one takes one segment that's more than half deleted.
 - Once no merge or rewrite is due or under way, no segment in a new view is more than half deleted. That the memory then comes back is only tested.
 
-**Throttling and waiting (parts of 6 and 8).** These are about what the index tells its threads. That they then pause, wait and go on as they should is only tested, in both `publish` and `merge_while_importing`.
+**Throttling and waiting (parts of 9 and 12).** These are about what the index tells its threads. That they then pause, wait and go on as they should is only tested, in both `publish` and `merge_while_importing`.
 - The backlog is never out of date. It counts segments that await merging only if a merge is due.
 - With no merge due or under way, an importer has room and no pause, even if rewrites are due. Starting a rewrite doesn't count as starting a merge. That it stays out of the backlog until it ends is only tested.
 - The pause is zero up to the free backlog, never shrinks as the backlog grows, and never passes its limit.
@@ -199,26 +199,26 @@ The numbers are those of the rules in NOTES.md. The proofs are about calls that 
 - `expect_importers` adds just its count, `importer_finished` takes away one unless there's none, and nothing else lowers the count.
 - Mergers are signaled when work falls due after there was none, and when the last importer finishes. Importers are signaled when there's room again, or no more need to pause.
 
-**Turns (parts of 16 to 18).** A publish's *rivals* are the batches that it may wait for. That it joins the line with the right ids and rivals, goes on in its turn and always leaves is only tested, as is noticing that one was stopped.
+**Turns (part of 10).** A publish's *rivals* are the batches that it may wait for. That it joins the line with the right ids and rivals, goes on in its turn and always leaves is only tested, as is noticing that one was stopped.
 - Of the batches that it finds in line, its rivals are just those that append to a card that it changes.
 - It has its turn just while no rival ahead of it has one. The first in line always has its turn.
 - While the backlog is full, a batch that needs no room isn't told to wait, and those in line are signaled when it fills.
 
-**Brief publishing (7).** These limit what's done under the lock, and not how long it's held.
+**Brief publishing (11).** These limit what's done under the lock, and not how long it's held.
 - The lock is never held to index a batch, copy segments, or run a `search`, `ranked_search`, `count` or `documents`. If you add a read-only method to `Index`, it has to state that claim for itself.
 - Under the lock, `publish` looks for the versions that it replaces only in segments that it didn't check beforehand. That those are few, and that checking its notes is brief, are only tested.
 - However large a batch is, finding its ids in a segment takes at most 64 lookups for each card there.
 
 ## What's only tested
 - A search finds just the documents that have its words, and lists each once. The same goes for `count` and `documents`. The index is compared with a plain map over generated orders of publishing and merging, on generated and real text, and with over 300,000 cards, and again on simulated and real threads.
-- A ranked search's matches, scores, pages and refusals are those of a plain version (tests/plain_ranking.stet), on generated queries and histories, with over 300,000 cards, and on simulated threads. After generated histories, its answers are exactly those of an index that got the same cards in one batch (11).
-- Those generated histories have notes too, so a card with notes is found and scored as if it had been put whole (14).
-- Notes on missing cards aren't throttled. Notes get through beside nonstop revisions, 10,000 in under 2 s and 100,000 in under 5 s, and 32 batches at once take at most twice as long as in turn (16).
-- Batches that race all get through, in generated orders, whichever of the others are throttled, canceled or stopped (16 to 18).
-- Punctuation around a term doesn't hide its dash or its `*`, and an unseen character that words ignore doesn't change a query (15).
+- A ranked search's matches, scores, pages and refusals are those of a plain version (tests/plain_ranking.stet), on generated queries and histories, with over 300,000 cards, and on simulated threads. After generated histories, its answers are exactly those of an index that got the same cards in one batch (3).
+- Those generated histories have notes too, so a card with notes is found and scored as if it had been put whole (3).
+- Notes on missing cards aren't throttled. Notes get through beside nonstop revisions, 10,000 in under 2 s and 100,000 in under 5 s, and 32 batches at once take at most twice as long as in turn (10).
+- Batches that race all get through, in generated orders, whichever of the others are throttled, canceled or stopped (10).
+- Punctuation around a term doesn't hide its dash or its `*`, and an unseen character that words ignore doesn't change a query (5).
 - The shortcuts for finding words, in order, agree with the plain rule in src/words.stet, and different long words are never confused.
 - Building and merging word indexes keeps each word's documents, in the form that the proofs above assume.
-- A view never changes, and a segment's memory stays while a view holds it and goes afterward (3). That rests on Stet's frozen values and reference counts.
+- A view never changes, and a segment's memory stays while a view holds it and goes afterward (1). That rests on Stet's frozen values and reference counts.
 - A finished merge or rewrite replaces its inputs, segments stay few during an import, pauses grow in small steps, and a merge or rewrite that a limit stopped is finished by another merger.
 - `view`, `backlog` and `pause` take about as long on a million cards as on 1,000.
 - The ranked searches in the table take under 50 ms, or 3 s for the commonest word. Apart from the limits on notes, the other times above are only measured.
