@@ -1,22 +1,9 @@
 import sim
+import ./tests/helpers {
+  Evidence, delete, delete_range, ids_found, numbered, put, put_range, scores,
+}
 import ./tests/model { Changes, Model, batch_of, expect_same }
 import ./tests/six_cards
-
-locked port Evidence = Index
-
-fn put(id: Int, text: Str) {
-  var changes = Batch.new()
-  changes.put(id, text)
-  publish(Evidence, changes)
-}
-
-fn delete(id: Int) {
-  var changes = Batch.new()
-  changes.delete(id)
-  publish(Evidence, changes)
-}
-
-fn ids_found(query: Str) -> List<Int> { Evidence.view().search(query).map(found => found.id) }
 
 test "a search finds the documents that have all of its words" with Evidence = Index.new() {
   put(7, "A carbon tax cuts emissions.")
@@ -49,21 +36,21 @@ test "subscripts, half rings and mathematical letters are found as they'd be typ
     "𝑡ℎ𝑒 𝐁𝐨𝐥𝐝 claim of 𝟐𝟎𝟐𝟔",
     "碳税减少排放",
   ]
-  publish(Evidence, six_cards.numbered(texts))
+  publish(Evidence, numbered(texts))
   expect ids_found("co2") == [1, 2] and ids_found("CO₂") == [1, 2] and ids_found("h2o") == [2]
   expect ids_found("warming") == [1] and ids_found("the bold 2026") == [4]
   for query in ["qur'an", "Qurʾān", "shi'a"] { expect ids_found(query) == [3] }
   for query in ["co", "warming12", "quran", "排放"] { expect ids_found(query) == [] }
 
   shown = Evidence.view()
-  expect six_cards.scores(shown, "co2") == "1 (0.957974), 2 (0.957974)"
-  expect six_cards.scores(shown, each("the-bo*", "𝕥𝕙𝕖-ℬℴ*")) == "4 (2.003002)"
+  expect scores(shown, "co2") == "1 (0.957974), 2 (0.957974)"
+  expect scores(shown, each("the-bo*", "𝕥𝕙𝕖-ℬℴ*")) == "4 (2.003002)"
   for at, text in texts { expect shown.get(at + 1) == text }
 }
 
 test "pages of one view miss nothing, whatever happens between them" with Evidence = Index.new() {
   ids = [5, Int.max_value(), 9, 0, 7, 8, 3, 2, Int.min_value(), 1]
-  for id in ids { put(id, "card") }
+  for id in ids { put(id) }
   held = Evidence.view()
   expect held.search("card", limit: 0).is_empty()
 
@@ -101,23 +88,23 @@ test "each view keeps what was published before it" (batches: List<Changes>)
 }
 
 test "segments of similar size are merged once there are four" with Evidence = Index.new() {
-  for id in 0..3 { put(id, "card") }
+  for id in 0..3 { put(id) }
   expect not merge_once(Evidence) and Evidence.backlog() == 0
-  put(3, "card")
+  put(3)
   expect Evidence.backlog() == 4 and merge_once(Evidence)
   expect Evidence.view().segment_count() == 1 and ids_found("card") == [0, 1, 2, 3]
 }
 
 test "a merge that has started is no longer due, and is still in the backlog"
     with Evidence = Index.new() {
-  for id in 0..4 { put(id, "card") }
+  for id in 0..4 { put(id) }
   expect Evidence.is_merge_due() and Evidence.start_merge() is not none
   expect not Evidence.is_merge_due() and Evidence.backlog() == 4
 }
 
 test "a merger carries the deletions that it missed before it takes the lock"
     with Evidence = Index.new() {
-  for id in 0..4 { put(id, "card") }
+  for id in 0..4 { put(id) }
   inputs = Evidence.start_merge()
   delete(0)
   Evidence.start_merge.answer_next(inputs)
@@ -128,7 +115,7 @@ test "a merger carries the deletions that it missed before it takes the lock"
 // Segments here have 1 to 242 documents, which is five steps of the size ratio.
 test "merging leaves at most three segments for each step in size" with Evidence = Index.new() {
   for id in 0..242 {
-    put(id, "card")
+    put(id)
     while merge_once(Evidence) {}
     expect Evidence.view().segment_count() <= 15
   }
@@ -137,7 +124,7 @@ test "merging leaves at most three segments for each step in size" with Evidence
 test "a merger wakes for new segments, and stops when it's canceled" with Evidence = Index.new() {
   _ = tasks.race(
     () => for round in 0..2 {
-      for id in 0..4 { expect put(4 * round + id, "card") succeeds }
+      for id in 0..4 { expect put(4 * round + id) succeeds }
       _ = tasks.sleep(1s)
       expect Evidence.view().segment_count() == round + 1
     },
@@ -156,12 +143,12 @@ test "a sleeping merger takes over from one that's stopped, and a waiting import
     with Evidence = Index.new(throttle: Throttle { free_backlog: 3, max_backlog: 4 }) {
   sim.set_max_delay(0ms)
   sim.allow_panics(1)
-  for id in 0..4 { put(id, "card") }
+  for id in 0..4 { put(id) }
   other_start = each(1m, 3m, 1h)
   start = Clock.monotonic()
   _ = tasks.all(
     () => {
-      expect tasks.limit_waits(1h, () => put(4, "card")) succeeds
+      expect tasks.limit_waits(1h, () => put(4)) succeeds
       expect Clock.monotonic() - start == 10m
     },
     () => if tasks.sleep(2m) is :woke { tasks.limit_waits(1h, () => keep_merging(Evidence)) },
@@ -199,19 +186,16 @@ test "merges start in order of cost, whether they're new or were stopped" (impor
 }
 
 test "a new merge goes before a stopped one of the same cost" with Evidence = Index.new() {
-  for id in 0..4 { put(id, "card") }
+  for id in 0..4 { put(id) }
   _ = tasks.isolated(() => Evidence.start_merge())
-  for id in 4..8 { put(id, "card") }
+  for id in 4..8 { put(id) }
   expect Evidence.start_merge() is some(inputs) and inputs.all(input => input.number >= 4)
 }
 
 // Publishes a segment of cards from `first` on, and then deletes the first few.
 fn put_and_delete(first: Int, deleted: Int, kept: Int) {
-  var cards = Batch.new(), deletions = Batch.new()
-  for id in first..first + deleted + kept { cards.put(id, "card") }
-  for id in first..first + deleted { deletions.delete(id) }
-  publish(Evidence, cards)
-  publish(Evidence, deletions)
+  put_range(first, first + deleted + kept - 1)
+  delete_range(first, first + deleted - 1)
 }
 
 test "what's deleted or revised during a rewrite doesn't come back" with Evidence = Index.new() {
@@ -232,11 +216,11 @@ test "what's deleted or revised during a rewrite doesn't come back" with Evidenc
 test "what's deleted before or during a rewrite counts toward no score"
     with Evidence = Index.new() {
   alone = with Evidence = Index.new() {
-    publish(Evidence, six_cards.numbered(six_cards.texts))
+    publish(Evidence, numbered(six_cards.texts))
     six_cards.expect_answers(Evidence.view())
   }
 
-  var cards = six_cards.numbered(six_cards.texts)
+  var cards = numbered(six_cards.texts)
   for id in 10..110 { cards.put(id, "tax tax levy") }
   publish(Evidence, cards)
   for id in 10..100 { delete(id) }
@@ -263,13 +247,13 @@ test "rewrites never hold an importer up, whether they're due, under way or stop
     expect Evidence.backlog() == 0 and Evidence.pause() == 0s
   }
 
-  expect tasks.limit_waits(1s, () => put(0, "card")) succeeds
+  expect tasks.limit_waits(1s, () => put(0)) succeeds
 }
 
 test "a segment joins no merge until its rewrite has ended" with Evidence = Index.new() {
   put_and_delete(1, deleted: 9, kept: 1)
   inputs = Evidence.start_merge()
-  for id in 11..14 { put(id, "card") }
+  for id in 11..14 { put(id) }
   expect Evidence.backlog() == 0 and not merge_once(Evidence)
 
   Evidence.start_merge.answer_next(inputs)

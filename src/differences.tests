@@ -1,7 +1,6 @@
 import textindex { Index }
+import ../tests/helpers { Evidence }
 import ../tests/model { Changes, Id, batch_of }
-
-locked port Evidence = Index
 
 with Evidence = Index.new()
 

@@ -1,13 +1,6 @@
 import tasks
 import textindex { Index, Throttle }
-
-locked port Evidence = Index
-
-fn put(id: Int) {
-  var changes = Batch.new()
-  changes.put(id, "card")
-  textindex.publish(Evidence, changes)
-}
+import ../tests/helpers { Evidence, put }
 
 test "an importer has looked in every segment before it takes the lock"
     with Evidence = Index.new() {

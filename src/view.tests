@@ -1,7 +1,6 @@
 import textindex { Index, merge_once, publish }
+import ../tests/helpers { Evidence }
 import ../tests/model { Changes, Model, batch_of, expect_same }
-
-locked port Evidence = Index
 
 test "once mergers catch up, no segment is more than half deleted" (rounds: List<List<Changes>>)
     with Evidence = Index.new() {

@@ -3,46 +3,22 @@ import cores
 import sim
 import tasks
 import textindex { Batch, Canceled, Index }
-import ./six_cards { numbered, scores }
-
-locked port Evidence = Index
+import ./helpers {
+  Evidence, delete, fill_backlog, ids_found, notes, numbered, put, scores, text_of,
+}
 
 with Evidence = Index.new()
 
-fn publish_three_cards() {
+fn publish_tax_cards() {
   textindex.publish(Evidence, numbered(["A carbon tax cuts emissions.", "Raise the tax", ""]))
-}
-
-fn put(id: Int, text: Str) {
-  var batch = Batch.new()
-  batch.put(id, text)
-  textindex.publish(Evidence, batch)
-}
-
-fn notes(pairs: [(Int, Str)]) -> Batch {
-  var batch = Batch.new()
-  for (id, note) in pairs { batch.append(id, note) }
-  batch
 }
 
 fn cards() -> List<(Int, Text)> {
   Evidence.view().documents().map(card => (card.id, Text(card.text)))
 }
 
-fn text_of(id: Int) -> Text? { Evidence.view().get(id) }
-
-fn ids_found(query: Str) -> List<Int> { Evidence.view().search(query).map(card => card.id) }
-
-fn fill_backlog() {
-  var id = 100
-  while Evidence.backlog() < textindex.Throttle {}.max_backlog {
-    put(id, "Some other card")
-    id += 1
-  }
-}
-
 test "a note is found and scored with its card, and a held view doesn't have it" {
-  publish_three_cards()
+  publish_tax_cards()
   held = Evidence.view()
   textindex.publish(Evidence, notes([(1, " Smith 2026")]))
 
@@ -55,14 +31,14 @@ test "a note is found and scored with its card, and a held view doesn't have it"
 }
 
 test "nothing comes between a text and its note, and either may be empty" {
-  publish_three_cards()
+  publish_tax_cards()
   textindex.publish(Evidence, notes([(1, ""), (2, "es"), (3, "Café")]))
   expect cards() == [(1, "A carbon tax cuts emissions."), (2, "Raise the taxes"), (3, "Café")]
   expect ["tax", "taxes", "cafe", "es"].map(query => ids_found(query)) == [[1], [2], [3], []]
 }
 
 test "a note on a missing card does nothing, then or later" {
-  publish_three_cards()
+  publish_tax_cards()
   batch = notes([(9, " #aff"), (2, " #aff")])
   expect batch.size() == 2
   textindex.publish(Evidence, batch)
@@ -72,7 +48,7 @@ test "a note on a missing card does nothing, then or later" {
 }
 
 test "a batch's changes to one id apply in order" {
-  publish_three_cards()
+  publish_tax_cards()
   var batch = notes([(1, " a"), (1, " b"), (2, " x")])
   batch.put(2, "Levy")
   batch.append(2, " y")
@@ -87,7 +63,7 @@ test "a batch's changes to one id apply in order" {
 }
 
 test "a note goes on the text that its card has at each publish" {
-  publish_three_cards()
+  publish_tax_cards()
   batch = notes([(2, " now")])
   put(2, "Cut the levy")
   textindex.publish(Evidence, batch)
@@ -107,7 +83,7 @@ test "adding to a batch doesn't change a text that it has already published" {
 
 test "a batch that only deletes, or appends to missing cards, isn't throttled" {
   sim.set_max_delay(0ms)
-  publish_three_cards()
+  publish_tax_cards()
   fill_backlog()
   var batch = notes([(9, " x")])
   batch.delete(3)
@@ -117,7 +93,7 @@ test "a batch that only deletes, or appends to missing cards, isn't throttled" {
 }
 
 test "a note on a card is throttled, and isn't added if its publish is canceled" {
-  publish_three_cards()
+  publish_tax_cards()
   fill_backlog()
   batch = notes([(2, each("", " now"))])
   expect tasks.limit_waits(1h, () => textindex.publish(Evidence, batch)) fails Canceled {}
@@ -125,15 +101,13 @@ test "a note on a card is throttled, and isn't added if its publish is canceled"
 }
 
 test "notes that waited for room go on the cards as they are afterward" {
-  publish_three_cards()
+  publish_tax_cards()
   fill_backlog()
   _ = tasks.all(
     () => textindex.publish(Evidence, notes([(1, " a"), (2, " b"), (3, " c"), (4, " d")])),
     () => {
       _ = tasks.sleep(1m)
-      var batch = Batch.new()
-      batch.delete(1)
-      textindex.publish(Evidence, batch)
+      delete(1)
       while textindex.merge_once(Evidence) {}
     },
   )
@@ -142,7 +116,7 @@ test "notes that waited for room go on the cards as they are afterward" {
 }
 
 test "a note whose card arrives after its publish began waits for room" {
-  publish_three_cards()
+  publish_tax_cards()
   at_start = Evidence.view()
   put(999, "New")
   fill_backlog()
@@ -164,7 +138,7 @@ test "a note whose card arrives after its publish began waits for room" {
 
 test "100,000 cards each get a note in one batch" {
   set_time_limit(120s)
-  publish_three_cards()
+  publish_tax_cards()
   var tags = Batch.new()
   for first in 10..100_010 by 1000 {
     var batch = Batch.new()
@@ -203,7 +177,7 @@ test "threads that append at once lose and repeat no note"
 }
 
 test "notes that race with another batch come wholly before it or after it" {
-  publish_three_cards()
+  publish_tax_cards()
   var other = Batch.new()
   other.delete(1)
   other.put(2, "Levy")

@@ -1,15 +1,9 @@
 // Ranked queries with the brackets, dashes and unseen characters that come with pasted text.
-import textindex { Index, QueryError, View }
-import ./six_cards { numbered, scores }
-
-locked port Evidence = Index
+import textindex { QueryError, View }
+import ./helpers { scores, view_of }
 
 fn three_cards() -> View {
-  with Evidence = Index.new() {
-    cards = numbered(["A carbon tax cuts emissions.", "Taxes on carbon hurt.", "A carbon levy."])
-    textindex.publish(Evidence, cards)
-    Evidence.view()
-  }
+  view_of(["A carbon tax cuts emissions.", "Taxes on carbon hurt.", "A carbon levy."])
 }
 
 test "any dash before a term's first word excludes it" {

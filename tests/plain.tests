@@ -3,8 +3,7 @@
 import random { Rng }
 import textindex { Batch, Index, View }
 import ../src/words
-
-locked port Evidence = Index
+import ./helpers { Evidence }
 
 type Card { text: Text, words: Set<Text> }
 
@@ -16,7 +15,7 @@ fn plain_search(cards: Map<Int, Card>, query: Str) -> List<Int> {
     .sorted()
 }
 
-fn put(edit batch: Batch, edit cards: Map<Int, Card>, id: Int, text: Str) {
+fn put_in_both(edit batch: Batch, edit cards: Map<Int, Card>, id: Int, text: Str) {
   batch.put(id, text)
   cards[id] = Card { text, words: Set.of(words.split(text)) }
 }
@@ -65,7 +64,7 @@ fn check_any_collection(seed: u64, scale: Int) {
     for _ in 0..scale * [3, 150, 200][rng.below(3)] {
       id = rng.below(2000 * scale) - 1000
       if rng.below(10) > 0 {
-        put(edit batch, edit cards, id, any_text(edit rng))
+        put_in_both(edit batch, edit cards, id, any_text(edit rng))
       } else {
         batch.delete(id)
         cards.swap_remove(id)
@@ -95,7 +94,7 @@ test "a page is filled even if its matches are much further on than their counts
   for quarter in 0..4 {
     var batch = Batch.new()
     for id in quarter..2000 by 4 {
-      put(
+      put_in_both(
         edit batch,
         edit cards,
         id,
@@ -117,7 +116,7 @@ test "real prose gives the plain answers" with Evidence = Index.new() {
   var cards = Map<Int, Card>()
   for id, line in lines {
     var batch = Batch.new()
-    put(edit batch, edit cards, id, line)
+    put_in_both(edit batch, edit cards, id, line)
     textindex.publish(Evidence, batch)
     while textindex.merge_once(Evidence) {}
   }

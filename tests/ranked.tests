@@ -1,15 +1,7 @@
 // The ranked search, on a few cards whose scores are known.
-import textindex { Batch, Index, QueryError, Rank, View }
-import ./six_cards { expect_answers, numbered, scores }
-
-locked port Evidence = Index
-
-fn view_of(cards: [Str]) -> View {
-  with Evidence = Index.new() {
-    textindex.publish(Evidence, numbered(cards))
-    Evidence.view()
-  }
-}
+import textindex { Batch, Index, QueryError, Rank }
+import ./helpers { Evidence, numbered, put, scores, view_of }
+import ./six_cards { expect_answers }
 
 test "words, phrases, prefixes, alternatives and exclusions get their scores" {
   _ = expect_answers(view_of(six_cards.texts))
@@ -72,11 +64,7 @@ test "deleted and replaced cards count toward nothing, except in a view from bef
 test "six batches give exactly the scores of one, before and after they're merged"
     with Evidence = Index.new() {
   alone = expect_answers(view_of(six_cards.texts))
-  for at, text in six_cards.texts {
-    var batch = Batch.new()
-    batch.put(at + 1, text)
-    textindex.publish(Evidence, batch)
-  }
+  for at, text in six_cards.texts { put(at + 1, text) }
 
   expect expect_answers(Evidence.view()) == alone
   expect textindex.merge_once(Evidence)

@@ -2,9 +2,8 @@
 // version, and with those of an index that got the same cards in one batch.
 import random { Rng }
 import textindex { Batch, Index, View }
+import ./helpers { Evidence }
 import ./plain_ranking { Cards }
-
-locked port Evidence = Index
 
 const vocabulary: [Str] = [
   "tax", "no", "Taxes", "CAFÉ", "or", "environmentally", "environment", "κλίμα", "κλ", "co2",

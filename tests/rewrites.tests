@@ -4,31 +4,16 @@ import cores
 import sim
 import tasks { Limits, StopReport }
 import textindex { Batch, Index, merge_once }
-
-locked port Evidence = Index
+import ./helpers { Evidence, delete_range, ids_found, put_range }
 
 with Evidence = Index.new()
 
-fn put(first: Int, last: Int) {
-  var batch = Batch.new()
-  for id in first..=last { batch.put(id, "card") }
-  textindex.publish(Evidence, batch)
-}
-
-fn delete(first: Int, last: Int) {
-  var batch = Batch.new()
-  for id in first..=last { batch.delete(id) }
-  textindex.publish(Evidence, batch)
-}
-
-fn ids_found(query: Str) -> List<Int> { Evidence.view().search(query).map(card => card.id) }
-
 test "a segment is rewritten once more than half of it is deleted" {
-  put(1, 10)
+  put_range(1, 10)
   held = Evidence.view()
-  delete(1, 5)
+  delete_range(1, 5)
   expect not merge_once(Evidence)
-  delete(6, 6)
+  delete_range(6, 6)
   expect Evidence.backlog() == 0
   expect merge_once(Evidence) and not merge_once(Evidence)
   expect Evidence.view().segment_count() == 1 and ids_found("card") == [7, 8, 9, 10]
@@ -42,14 +27,14 @@ test "the half is measured in bytes, and not in cards" {
   textindex.publish(Evidence, batch)
 
   (first, last, is_due) = each((1, 1, true), (2, 10, false))
-  delete(first, last)
+  delete_range(first, last)
   expect merge_once(Evidence) == is_due
 }
 
 test "a merge goes before a rewrite that would copy less" {
-  put(1, 10)
-  delete(1, 9)
-  for batch in 1..=4 { put(100 * batch, 100 * batch + 99) }
+  put_range(1, 10)
+  delete_range(1, 9)
+  for batch in 1..=4 { put_range(100 * batch, 100 * batch + 99) }
   expect Evidence.view().segment_count() == 5 and Evidence.backlog() == 4
   expect Evidence.view().count("card") == 401
   for is_due in [true, true, false] {
@@ -60,11 +45,11 @@ test "a merge goes before a rewrite that would copy less" {
 }
 
 test "a sleeping merger wakes for each rewrite that a deletion makes due" {
-  put(1, 10)
+  put_range(1, 10)
   _ = tasks.race(
     () => for last in [6, 9] {
       _ = tasks.sleep(1s)
-      expect delete(1, last) succeeds
+      expect delete_range(1, last) succeeds
       _ = tasks.sleep(1s)
       expect not merge_once(Evidence)
     },
@@ -73,13 +58,13 @@ test "a sleeping merger wakes for each rewrite that a deletion makes due" {
 }
 
 test "mergers leave no rewrite undone, while importers delete and a view is held" {
-  put(1, 40)
+  put_range(1, 40)
   held = Evidence.view()
   Evidence.expect_importers(2)
   simulate(() => cores.each(4, thread => {
     if thread >= 2 { return textindex.merge_while_importing(Evidence) }
     for count in [12, 17, 19] {
-      delete(20 * thread + 1, 20 * thread + count)
+      delete_range(20 * thread + 1, 20 * thread + count)
       expect ids_found("card").count(id => (id - 1) / 20 == thread) == 20 - count
     }
 
@@ -90,8 +75,8 @@ test "mergers leave no rewrite undone, while importers delete and a view is held
 }
 
 test "only one of several mergers takes a stopped rewrite over" {
-  put(1, 5000)
-  delete(1, 3000)
+  put_range(1, 5000)
+  delete_range(1, 3000)
   sim.allow_panics(1)
   expect tasks.isolated(Limits { memory: 20_000 }, () => merge_once(Evidence)) fails StopReport {
     reason: :memory,
@@ -101,7 +86,7 @@ test "only one of several mergers takes a stopped rewrite over" {
   expect Evidence.backlog() == 0
 
   left = each(0, 2)
-  delete(1, 5000 - left)
+  delete_range(1, 5000 - left)
   did_merge = simulate(() => cores.map([0, 1, 2], _ => merge_once(Evidence)))
   expect did_merge.count(did => did) == 1 and Evidence.view().count("card") == left
   expect Evidence.view().segment_count() == Int(left > 0)

@@ -1,5 +1,6 @@
 // Six cards, and the ranked answers that any view of just those has to give.
-import textindex { Batch, View }
+import textindex { View }
+import ./helpers { scores }
 
 pub const texts: [Str] = [
   "A carbon tax cuts emissions.",
@@ -35,19 +36,6 @@ const ordered: [(Str, Str)] = [
   ("carbon -tax*", "4"),
   ("tax - cuts", "2, 1, 6"),
 ]
-
-// The ids start at 1.
-pub fn numbered(cards: [Str]) -> Batch {
-  var batch = Batch.new()
-  for at, text in cards { batch.put(at + 1, text) }
-  batch
-}
-
-pub fn scores(view: View, query: Str) -> Text {
-  page = view.ranked_search(query)
-  expect page.total == page.hits.size and page.hits.all(hit => view.get(hit.id) == hit.text)
-  page.hits.map(hit => "{hit.id} ({hit.score.to_fixed(6)})").join(", ")
-}
 
 // Returns all the scores, unrounded.
 pub fn expect_answers(view: View) -> List<F64> {

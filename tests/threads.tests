@@ -2,9 +2,8 @@
 import cores
 import tasks
 import textindex { Batch, Index, MergePolicy, View }
+import ./helpers { Evidence, delete, put }
 import ./plain_ranking { Cards }
-
-locked port Evidence = Index
 
 const importers = 3
 const rounds = 4
@@ -105,18 +104,6 @@ test "an importer that fails without finishing stops its mergers, and is still e
   })) fails GaveUp {}
 
   expect Evidence.is_importing()
-}
-
-fn put(id: Int) {
-  var batch = Batch.new()
-  batch.put(id, "card")
-  textindex.publish(Evidence, batch)
-}
-
-fn delete(id: Int) {
-  var batch = Batch.new()
-  batch.delete(id)
-  textindex.publish(Evidence, batch)
 }
 
 test "a merge that the very last batch makes due isn't left undone" with Evidence = eager_index() {

@@ -2,17 +2,10 @@ import cores
 import sim
 import tasks
 import textindex { Batch, Canceled, Index, Throttle }
-
-locked port Evidence = Index
+import ./helpers { Evidence, delete, put }
 
 with Evidence =
   Index.new(throttle: Throttle { free_backlog: 4, max_backlog: 8, longest_pause: 16s })
-
-fn put(id: Int) {
-  var batch = Batch.new()
-  batch.put(id, "card")
-  textindex.publish(Evidence, batch)
-}
 
 fn seconds_to_put(id: Int) -> Int {
   start = Clock.monotonic()
@@ -70,10 +63,7 @@ test "an importer that runs out of time in a pause or a wait publishes nothing" 
 
 test "deleting isn't held up by a full backlog" {
   for id in 0..8 { put(id) }
-
-  var batch = Batch.new()
-  batch.delete(0)
-  tasks.limit_waits(1s, () => textindex.publish(Evidence, batch))
+  tasks.limit_waits(1s, () => delete(0))
   expect Evidence.view().get(0) is none
 }
 

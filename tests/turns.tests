@@ -3,9 +3,7 @@ import cores
 import sim
 import tasks { Limits, StopReport }
 import ../textindex { Batch, Canceled, Index, MergePolicy, Throttle }
-import ./six_cards { numbered }
-
-locked port Evidence = Index
+import ./helpers { Evidence, fill_backlog, numbered, text_of }
 
 with Evidence = Index.new()
 
@@ -27,18 +25,16 @@ fn batch_of(changes: [Change], text: Str) -> Batch {
 
 fn publish(changes: [Change], text: Str) { textindex.publish(Evidence, batch_of(changes, text)) }
 
-fn texts() -> List<Text?> {
-  [1, 2, 3].map(id => Evidence.view().get(id).map(text => Text(text)))
-}
+fn texts() -> List<Text?> { [1, 2, 3].map(id => text_of(id)) }
 
-fn publish_three_cards() {
+fn publish_one_two_three() {
   textindex.publish(Evidence, numbered(["one", "two", "three"]))
 }
 
 test "however long others keep changing its cards, each sends a batch of notes back once at most" (
   others: [List<Id>; 2],
 ) with Evidence = Index.new(throttle: Throttle { free_backlog: 100, max_backlog: 101 }) {
-  publish_three_cards()
+  publish_one_two_three()
   simulate(() => cores.each(3, thread => {
     deleted = others.get(thread) else return publish([:append(1), :append(2)], " x")
     for round in 0..12 {
@@ -67,20 +63,10 @@ fn hold_turn_for(time: Duration, is_stopped: Bool = false) {
   }) catch StopReport(_) {}
 }
 
-fn fill_backlog() {
-  var id = 100
-  while Evidence.backlog() < Throttle {}.max_backlog {
-    var batch = Batch.new()
-    batch.put(id, "Some other card")
-    textindex.publish(Evidence, batch)
-    id += 1
-  }
-}
-
 test "only changes to its cards wait for a batch of notes, until it ends or is stopped" {
   sim.set_max_delay(0ms)
   sim.allow_panics(1)
-  publish_three_cards()
+  publish_one_two_three()
   change = each(Change.put(1), Change.append(1), Change.delete(1))
   is_stopped = each(false, true)
   (_, waited, _) = tasks.all(
@@ -99,7 +85,7 @@ test "only changes to its cards wait for a batch of notes, until it ends or is s
 
 test "those that wait go in order, and one that's canceled publishes nothing" {
   sim.set_max_delay(0ms)
-  publish_three_cards()
+  publish_one_two_three()
   (_, _, waited) = tasks.all(
     () => hold_turn_for(10m),
     () => {
@@ -129,7 +115,7 @@ test "a stop frees the others even if its wake goes to one that then gives up" {
 
 test "a throttled batch of notes doesn't hold up a deletion, and then goes before a later put" {
   sim.set_max_delay(0ms)
-  publish_three_cards()
+  publish_one_two_three()
   fill_backlog()
   _ = simulate(
     only: [],
@@ -148,7 +134,7 @@ test "a throttled batch of notes doesn't hold up a deletion, and then goes befor
 
 test "a deletion stops waiting its turn when the backlog fills" {
   sim.set_max_delay(0ms)
-  publish_three_cards()
+  publish_one_two_three()
   (_, waited, _) = tasks.all(
     () => hold_turn_for(1h),
     () => publish_after(1m, [:delete(1)], ""),
@@ -159,7 +145,7 @@ test "a deletion stops waiting its turn when the backlog fills" {
 }
 
 test "a batch of notes that's canceled while it waits for room leaves nobody waiting" {
-  publish_three_cards()
+  publish_one_two_three()
   fill_backlog()
   expect tasks.limit_waits(1m, () => publish([:append(1)], " x")) fails Canceled {}
   expect textindex.merge_once(Evidence)
