@@ -10,7 +10,7 @@ pub type Words = List<Word> where it.size <= 4
 pub type Change = put(Id, Words) | delete(Id) | append(Id, Words)
 pub type Changes = List<Change> where it.size <= 5
 
-pub type Model { texts: Map<Int, Text> = Map() }
+pub type Model { pub readonly texts: Map<Int, Text> = Map() }
 
 pub fn Model.new() -> Model { Model {} }
 

@@ -3,42 +3,29 @@ import cores
 import sim
 import tasks { Limits, StopReport }
 import ../textindex { Batch, Canceled, Index, MergePolicy, Throttle }
-import ./helpers { Evidence, fill_backlog, numbered, text_of }
+import ./helpers { Evidence, deletions, fill_backlog, notes, numbered, puts, text_of }
+import ./model { Change, Model, Word, batch_of }
 
 with Evidence = Index.new()
 
-type Id = Int where 1 <= it <= 3
-type Change = put(Id) | append(Id) | delete(Id)
+type ContestedId = Int where 1 <= it <= 3
 
-fn batch_of(changes: [Change], text: Str) -> Batch {
-  var batch = Batch.new()
-  for change in changes {
-    match change {
-      :put(id) => batch.put(id, text)
-      :append(id) => batch.append(id, text)
-      :delete(id) => batch.delete(id)
-    }
-  }
-
-  batch
-}
-
-fn publish(changes: [Change], text: Str) { textindex.publish(Evidence, batch_of(changes, text)) }
+fn publish(batch: Batch) { textindex.publish(Evidence, batch) }
 
 fn texts() -> List<Text?> { [1, 2, 3].map(id => text_of(id)) }
 
-fn publish_one_two_three() {
-  textindex.publish(Evidence, numbered(["one", "two", "three"]))
-}
+fn publish_one_two_three() { publish(numbered(["one", "two", "three"])) }
 
 test "however long others keep changing its cards, each sends a batch of notes back once at most" (
-  others: [List<Id>; 2],
+  others: [List<ContestedId>; 2],
 ) with Evidence = Index.new(throttle: Throttle { free_backlog: 100, max_backlog: 101 }) {
   publish_one_two_three()
   simulate(() => cores.each(3, thread => {
-    deleted = others.get(thread) else return publish([:append(1), :append(2)], " x")
+    deleted = others.get(thread) else return publish(notes([(1, " x"), (2, " x")]))
     for round in 0..12 {
-      publish(deleted.map(id => Change.delete(id)) + [:put(1 + thread)], "v{round}")
+      var batch = deletions(deleted.map(id => Int(id)))
+      batch.put(1 + thread, "v{round}")
+      publish(batch)
     }
   }))
 
@@ -46,10 +33,10 @@ test "however long others keep changing its cards, each sends a batch of notes b
 }
 
 // Returns how many minutes the publish took.
-fn publish_after(delay: Duration, changes: [Change], text: Str) -> Int {
+fn publish_after(delay: Duration, batch: Batch) -> Int {
   _ = tasks.sleep(delay)
   start = Clock.monotonic()
-  publish(changes, text)
+  publish(batch)
   (Clock.monotonic() - start).seconds() / 60
 }
 
@@ -67,15 +54,16 @@ test "only changes to its cards wait for a batch of notes, until it ends or is s
   sim.set_max_delay(0ms)
   sim.allow_panics(1)
   publish_one_two_three()
-  change = each(Change.put(1), Change.append(1), Change.delete(1))
+  var waiter = each(puts([(1, " waiter")]), notes([(1, " waiter")]), deletions([1]))
+  waiter.append(2, " waiter")
   is_stopped = each(false, true)
   (_, waited, _) = tasks.all(
     () => hold_turn_for(10m, is_stopped),
-    () => publish_after(1m, [change, :append(2)], " waiter"),
+    () => publish_after(1m, waiter),
     () => {
       // These don't wait for the batch that's waiting either, though it appends to their card.
-      expect publish_after(2m, [:put(2), :put(3)], "new") == 0
-      for _ in 0..3 { expect publish_after(0s, [:append(2)], "!") == 0 }
+      expect publish_after(2m, puts([(2, "new"), (3, "new")])) == 0
+      for _ in 0..3 { expect publish_after(0s, notes([(2, "!")])) == 0 }
       expect texts() == ["one", "new!!!", "new"]
     },
   )
@@ -89,9 +77,9 @@ test "those that wait go in order, and one that's canceled publishes nothing" {
   (_, _, waited) = tasks.all(
     () => hold_turn_for(10m),
     () => {
-      expect tasks.limit_waits(5m, () => publish_after(1m, [:append(1)], " 1")) fails Canceled {}
+      expect tasks.limit_waits(5m, () => publish_after(1m, notes([(1, " 1")]))) fails Canceled {}
     },
-    () => tasks.map([2, 3, 4], minute => publish_after(1m * minute, [:append(1)], " {minute}")),
+    () => tasks.map([2, 3, 4], minute => publish_after(1m * minute, notes([(1, " {minute}")]))),
   )
 
   expect waited == [8, 7, 6] and texts()[0] == "one 2 3 4"
@@ -107,7 +95,7 @@ test "a stop frees the others even if its wake goes to one that then gives up" {
       _ = Evidence.signal_of_line().wait()
       Evidence.leave_line(ticket)
     },
-    () => publish_after(1m, [:put(1)], "new"),
+    () => publish_after(1m, puts([(1, "new")])),
   )
 
   expect waited == 9
@@ -120,10 +108,10 @@ test "a throttled batch of notes doesn't hold up a deletion, and then goes befor
   _ = simulate(
     only: [],
     () => tasks.all(
-      () => publish([:append(1), :append(2), :append(3)], " x"),
-      () => publish_after(1m, [:put(3)], "new"),
+      () => publish(notes([(1, " x"), (2, " x"), (3, " x")])),
+      () => publish_after(1m, puts([(3, "new")])),
       () => {
-        expect publish_after(2m, [:delete(1)], "") == 0 and texts() == [none, "two", "three"]
+        expect publish_after(2m, deletions([1])) == 0 and texts() == [none, "two", "three"]
         expect textindex.merge_once(Evidence)
       },
     ),
@@ -137,7 +125,7 @@ test "a deletion stops waiting its turn when the backlog fills" {
   publish_one_two_three()
   (_, waited, _) = tasks.all(
     () => hold_turn_for(1h),
-    () => publish_after(1m, [:delete(1)], ""),
+    () => publish_after(1m, deletions([1])),
     () => if tasks.sleep(5m) is :woke { fill_backlog() },
   )
 
@@ -147,29 +135,27 @@ test "a deletion stops waiting its turn when the backlog fills" {
 test "a batch of notes that's canceled while it waits for room leaves nobody waiting" {
   publish_one_two_three()
   fill_backlog()
-  expect tasks.limit_waits(1m, () => publish([:append(1)], " x")) fails Canceled {}
+  expect tasks.limit_waits(1m, () => publish(notes([(1, " x")]))) fails Canceled {}
   expect textindex.merge_once(Evidence)
-  expect publish_after(0s, [:append(1)], " y") == 0 and texts()[0] == "one y"
+  expect publish_after(0s, notes([(1, " y")])) == 0 and texts()[0] == "one y"
 }
 
-fn applied(take cards: List<Text?>, changes: [Change], text: Str) -> List<Text?> {
-  for change in changes {
-    match change {
-      :put(id) => cards[id - 1] = text
-      :append(id) => if edit cards[id - 1] is some(card) { card.add(text) }
-      :delete(id) => cards[id - 1] = none
-    }
+// Moves a change to one of cards 1 to 3, so that batches often meet, and gives it its importer's
+// own word, so that the texts show the order in which they were published.
+fn contested(change: Change, importer: Int) -> Change {
+  match change {
+    :put(id, _) => :put(1 + id % 3, [Word.all[importer]])
+    :append(id, _) => :append(1 + id % 3, [Word.all[importer]])
+    :delete(id) => :delete(1 + id % 3)
   }
-
-  cards
 }
 
 // The simulation may cancel or stop this at any point. The batch also deletes the card `marker`.
 fn publish_at_risk(changes: [Change], marker: Int) {
-  var batch = batch_of(changes, "{marker}")
+  var batch = batch_of(changes, version: marker)
   batch.delete(marker)
   tasks.isolated(() => {
-    textindex.publish(Evidence, batch) catch Canceled {} {
+    publish(batch) catch Canceled {} {
       expect tasks.is_canceled() and not has_shown(marker)
       return
     }
@@ -181,13 +167,14 @@ fn publish_at_risk(changes: [Change], marker: Int) {
 fn has_shown(marker: Int) -> Bool { Evidence.view().get(marker) is none }
 
 test "batches that race all get through, in some order, whichever are canceled or stopped" (
-  batches: [[Change; 2]; 3],
+  drawn: [[Change; 2]; 3],
   is_tight: Bool,
 ) {
+  batches = [0, 1, 2].map(importer => drawn[importer].map(change => contested(change, importer)))
   throttle = if is_tight { Throttle { free_backlog: 0, max_backlog: 1 } } else { Throttle {} }
   with Evidence = Index.new(MergePolicy { min_segments: 2 }, throttle) {
-    textindex.publish(Evidence, numbered(["one", "two", "three", "", "", ""]))
-    before = texts()
+    opening = List.filled_by(6, at => Change.put(1 + at, []))
+    publish(batch_of(opening, version: 0))
     Evidence.expect_importers(3)
     simulate(() => cores.each(4, thread => {
       changes = batches.get(thread) else return textindex.merge_while_importing(Evidence)
@@ -197,15 +184,16 @@ test "batches that race all get through, in some order, whichever are canceled o
 
     orders = [[4, 5, 6], [4, 6, 5], [5, 4, 6], [5, 6, 4], [6, 4, 5], [6, 5, 4]]
     outcomes = orders.map(order => {
-      var cards = before
+      var model = Model.new()
+      model.apply(opening, version: 0)
       for marker in order {
-        if has_shown(marker) { cards = applied(cards, batches[marker - 4], "{marker}") }
+        if has_shown(marker) { model.apply(batches[marker - 4], version: marker) }
       }
 
-      cards
+      [1, 2, 3].map(id => model.texts.get(id).map(text => Text(text)))
     })
 
     expect outcomes.has(texts())
-    expect publish_after(0s, [:append(1), :append(2), :append(3)], " later") == 0
+    expect publish_after(0s, notes([(1, " later"), (2, " later"), (3, " later")])) == 0
   }
 }
