@@ -4,6 +4,7 @@ import cores
 import random
 import tasks
 import textindex { Batch, Index }
+import ../tests/script_helpers { check }
 import ./corpus { Corpus }
 
 const patience = 20s
@@ -13,12 +14,6 @@ locked port Evidence = Index
 
 // The text that a card was last put with, and in which round of revisions.
 data Put { text: Text, round: Int }
-
-fn check(holds: Bool, rule: Str) {
-  if holds { return }
-  Log.line("broken: {rule}")  // An optimized build's panic wouldn't print it.
-  panic("a rule is broken")
-}
 
 fn import_cards(corpus: Corpus, card_count: Size) -> List<Put> {
   var rng = random.new(1), bookmark = corpus.any_bookmark(edit rng), batch = Batch.new()

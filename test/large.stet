@@ -6,6 +6,7 @@ import textindex { Batch, Index, View }
 import ../bench/corpus { Corpus }
 import ../src/words
 import ../tests/plain_ranking { Cards }
+import ../tests/script_helpers { check }
 
 const changes_each = 250_000
 const ids_each = 600_000
@@ -13,10 +14,6 @@ const ids_each = 600_000
 locked port Evidence = Index
 
 type Change { id: Int, text: Str? }
-
-fn check(holds: Bool, what: Str) {
-  if not holds { panic("wrong: {what}") }
-}
 
 // Each importer has its own ids, in no order, so the end doesn't depend on how they take turns.
 fn changes_of(corpus: Corpus, importer: Int) -> List<Change> {

@@ -1,21 +1,11 @@
 // Checks that the memory of deleted and revised cards comes back, though no merge falls due.
 import cores
-import runtime
-import tasks
 import textindex { Batch, Index }
+import ../tests/script_helpers { check, megabytes_in_use }
 
 const card_count = 20_000
 
 locked port Evidence = Index
-
-fn check(holds: Bool, rule: Str) {
-  if not holds { panic("broken: {rule}") }
-}
-
-fn megabytes_in_use() -> Int {
-  _ = tasks.sleep(100ms)  // The runtime only samples this now and then.
-  (runtime.read(:memory) else panic("the runtime reports its memory")) / 1_000_000
-}
 
 // Each import leaves twice as many cards behind as the last, so no four segments are similar.
 fn check_revising() {

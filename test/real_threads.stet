@@ -1,9 +1,9 @@
 // Checks the rules on real threads, and that memory goes back once the last view lets go of it.
 import cores
 import random
-import runtime
 import tasks
 import textindex { Batch, Index, Throttle, View }
+import ../tests/script_helpers { check, megabytes_in_use }
 
 const importers = 3
 const searchers = 2
@@ -16,10 +16,6 @@ const throttle = Throttle { free_backlog: 6, max_backlog: 12, longest_pause: 1ms
 const most_segments = 12 + 3 * 12
 
 locked port Evidence = Index
-
-fn check(holds: Bool, rule: Str) {
-  if not holds { panic("broken: {rule}") }
-}
 
 // Each round revises cards that everyone revises, and replaces this importer's draft with another.
 fn import_cards(importer: Int) {
@@ -86,11 +82,6 @@ fn check_threads() {
 
   check(Evidence.backlog() == 0, "the mergers catch up")
   check(Evidence.view().document_count() == contested_count + importers, "no card is lost")
-}
-
-fn megabytes_in_use() -> Int {
-  _ = tasks.sleep(100ms)  // The runtime only samples this now and then.
-  (runtime.read(:memory) else panic("the runtime reports its memory")) / 1_000_000
 }
 
 fn check_freeing() {
