@@ -1,9 +1,5 @@
-import sim
-import ./tests/helpers {
-  Evidence, delete, delete_range, ids_found, numbered, put, put_range, scores,
-}
+import ./tests/helpers { Evidence, delete, ids_found, numbered, put, scores }
 import ./tests/model { Changes, Model, batch_of, expect_same }
-import ./tests/six_cards
 
 test "a search finds the documents that have all of its words" with Evidence = Index.new() {
   put(7, "A carbon tax cuts emissions.")
@@ -130,168 +126,4 @@ test "a merger wakes for new segments, and stops when it's canceled" with Eviden
     },
     () => keep_merging(Evidence),
   )
-}
-
-fn stop_a_merge_after(delay: Duration) {
-  tasks.isolated(() => {
-    _ = Evidence.start_merge()
-    if tasks.sleep(delay) is :woke { panic("stopped in the middle of a merge") }
-  }) catch tasks.StopReport(_) {}
-}
-
-test "a sleeping merger takes over from one that's stopped, and a waiting importer goes on"
-    with Evidence = Index.new(throttle: Throttle { free_backlog: 3, max_backlog: 4 }) {
-  sim.set_max_delay(0ms)
-  sim.allow_panics(1)
-  for id in 0..4 { put(id) }
-  other_start = each(1m, 3m, 1h)
-  start = Clock.monotonic()
-  _ = tasks.all(
-    () => {
-      expect tasks.limit_waits(1h, () => put(4)) succeeds
-      expect Clock.monotonic() - start == 10m
-    },
-    () => if tasks.sleep(2m) is :woke { tasks.limit_waits(1h, () => keep_merging(Evidence)) },
-    // The wake may go to this other merger, which is canceled at that moment.
-    () => tasks.race(
-      () => stop_a_merge_after(10m),
-      () => if tasks.sleep(other_start) is :woke { keep_merging(Evidence) },
-    ),
-  )
-
-  expect ids_found("card") == [0, 1, 2, 3, 4] and Evidence.view().segment_count() == 2
-}
-
-data Import { text_size: u8, is_merger_stopped: Bool }
-
-test "merges start in order of cost, whether they're new or were stopped" (imports: List<Import>)
-    with Evidence = Index.new(
-      MergePolicy { min_segments: 2, max_segments: 3 },
-      Throttle { free_backlog: 1 << 55, max_backlog: 1 << 56 },
-    ) {
-  for id, step in imports {
-    put(id, "x".repeat(step.text_size))
-    if step.is_merger_stopped { _ = tasks.isolated(() => Evidence.start_merge()) }
-  }
-
-  var last_cost = 0.0, taken = Set<Int>()
-  while Evidence.start_merge() is some(inputs) {
-    cost = F64(inputs.sum(input => input.live_bytes)) / F64(inputs.size - 1)
-    expect cost >= last_cost
-    for input in inputs { expect taken.add(input.number) }
-    last_cost = cost
-  }
-
-  expect taken.size == Evidence.backlog()
-}
-
-test "a new merge goes before a stopped one of the same cost" with Evidence = Index.new() {
-  for id in 0..4 { put(id) }
-  _ = tasks.isolated(() => Evidence.start_merge())
-  for id in 4..8 { put(id) }
-  expect Evidence.start_merge() is some(inputs) and inputs.all(input => input.number >= 4)
-}
-
-// Publishes a segment of cards from `first` on, and then deletes the first few.
-fn put_and_delete(first: Int, deleted: Int, kept: Int) {
-  put_range(first, first + deleted + kept - 1)
-  delete_range(first, first + deleted - 1)
-}
-
-test "what's deleted or revised during a rewrite doesn't come back" with Evidence = Index.new() {
-  put_and_delete(1, deleted: 6, kept: 4)
-  inputs = Evidence.start_merge()
-
-  var changes = Batch.new()
-  changes.delete(7)
-  changes.put(8, "revised")
-  publish(Evidence, changes)
-
-  Evidence.start_merge.answer_next(inputs)
-  expect merge_once(Evidence) and not merge_once(Evidence)
-  expect ids_found("card") == [9, 10] and ids_found("revised") == [8]
-  expect Evidence.view().get(7) is none
-}
-
-test "what's deleted before or during a rewrite counts toward no score"
-    with Evidence = Index.new() {
-  alone = with Evidence = Index.new() {
-    publish(Evidence, numbered(six_cards.texts))
-    six_cards.expect_answers(Evidence.view())
-  }
-
-  var cards = numbered(six_cards.texts)
-  for id in 10..110 { cards.put(id, "tax tax levy") }
-  publish(Evidence, cards)
-  for id in 10..100 { delete(id) }
-  inputs = Evidence.start_merge()
-  for id in 100..110 { delete(id) }
-  expect six_cards.expect_answers(Evidence.view()) == alone
-
-  Evidence.start_merge.answer_next(inputs)
-  expect merge_once(Evidence) and six_cards.expect_answers(Evidence.view()) == alone
-
-  // The deletions that were carried over make another rewrite due.
-  expect merge_once(Evidence) and six_cards.expect_answers(Evidence.view()) == alone
-}
-
-test "rewrites never hold an importer up, whether they're due, under way or stopped"
-    with Evidence = Index.new(throttle: Throttle { free_backlog: 0, max_backlog: 1 }) {
-  for kept in [3, 2, 1] {
-    put_and_delete(100 * kept, deleted: 6, kept: kept)
-    if kept == 3 { expect Evidence.start_merge() is not none }
-    if kept == 2 {
-      expect tasks.isolated(() => Evidence.start_merge()) is not none
-    }
-
-    expect Evidence.backlog() == 0 and Evidence.pause() == 0s
-  }
-
-  expect tasks.limit_waits(1s, () => put(0)) succeeds
-}
-
-test "a segment joins no merge until its rewrite has ended" with Evidence = Index.new() {
-  put_and_delete(1, deleted: 9, kept: 1)
-  inputs = Evidence.start_merge()
-  for id in 11..14 { put(id) }
-  expect Evidence.backlog() == 0 and not merge_once(Evidence)
-
-  Evidence.start_merge.answer_next(inputs)
-  expect merge_once(Evidence) and Evidence.backlog() == 4
-}
-
-type CardCount = Int where 1 <= it <= 20
-data Revision { deleted: CardCount, kept: CardCount, is_merger_stopped: Bool }
-
-test "rewrites start after all merges, in order of cost, whether they're new or were stopped" (
-  revisions: List<Revision>,
-) with Evidence = Index.new(throttle: Throttle { free_backlog: 1 << 55, max_backlog: 1 << 56 }) {
-  for at, step in revisions {
-    put_and_delete(100 * at, step.deleted, step.kept)
-    if step.is_merger_stopped { _ = tasks.isolated(() => Evidence.start_merge()) }
-  }
-
-  var merged = List<Int>(), rewritten = List<Int>()
-  while Evidence.start_merge() is some(inputs) {
-    if inputs is [input] {
-      rewritten.push(input.number)
-    } else {
-      expect rewritten.is_empty()
-      merged.append(inputs.map(input => input.number))
-    }
-  }
-
-  // No merge has finished, so each segment's number is its position in `revisions`.
-  expect rewritten.map(at => revisions[at].kept).is_sorted() and Evidence.backlog() == merged.size
-  for at, step in revisions {
-    expect rewritten.count(number => number == at)
-      == Int(step.deleted > step.kept and not merged.has(at))
-  }
-}
-
-test "a stopped rewrite goes before a new one of the same cost" with Evidence = Index.new() {
-  put_and_delete(1, deleted: 6, kept: 4)
-  _ = tasks.isolated(() => Evidence.start_merge())
-  put_and_delete(11, deleted: 6, kept: 4)
-  expect Evidence.start_merge() is some([input]) and input.number == 0
 }

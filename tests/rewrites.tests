@@ -3,8 +3,9 @@
 import cores
 import sim
 import tasks { Limits, StopReport }
-import textindex { Batch, Index, merge_once }
-import ./helpers { Evidence, delete_range, ids_found, put_range }
+import ../textindex { Batch, Index, Throttle, merge_once }
+import ./helpers { Evidence, delete, delete_range, ids_found, numbered, put, put_range, view_of }
+import ./six_cards
 
 with Evidence = Index.new()
 
@@ -90,4 +91,104 @@ test "only one of several mergers takes a stopped rewrite over" {
   did_merge = simulate(() => cores.map([0, 1, 2], _ => merge_once(Evidence)))
   expect did_merge.count(did => did) == 1 and Evidence.view().count("card") == left
   expect Evidence.view().segment_count() == Int(left > 0)
+}
+
+// Publishes a segment of cards from `first` on, and then deletes the first few.
+fn put_and_delete(first: Int, deleted: Int, kept: Int) {
+  put_range(first, first + deleted + kept - 1)
+  delete_range(first, first + deleted - 1)
+}
+
+test "what's deleted or revised during a rewrite doesn't come back" {
+  put_and_delete(1, deleted: 6, kept: 4)
+  inputs = Evidence.start_merge()
+
+  var changes = Batch.new()
+  changes.delete(7)
+  changes.put(8, "revised")
+  textindex.publish(Evidence, changes)
+
+  Evidence.start_merge.answer_next(inputs)
+  expect merge_once(Evidence) and not merge_once(Evidence)
+  expect ids_found("card") == [9, 10] and ids_found("revised") == [8]
+  expect Evidence.view().get(7) is none
+}
+
+test "what's deleted before or during a rewrite counts toward no score" {
+  alone = six_cards.expect_answers(view_of(six_cards.texts))
+
+  var cards = numbered(six_cards.texts)
+  for id in 10..110 { cards.put(id, "tax tax levy") }
+  textindex.publish(Evidence, cards)
+  for id in 10..100 { delete(id) }
+  inputs = Evidence.start_merge()
+  for id in 100..110 { delete(id) }
+  expect six_cards.expect_answers(Evidence.view()) == alone
+
+  Evidence.start_merge.answer_next(inputs)
+  expect merge_once(Evidence) and six_cards.expect_answers(Evidence.view()) == alone
+
+  // The deletions that were carried over make another rewrite due.
+  expect merge_once(Evidence) and six_cards.expect_answers(Evidence.view()) == alone
+}
+
+test "rewrites never hold an importer up, whether they're due, under way or stopped"
+    with Evidence = Index.new(throttle: Throttle { free_backlog: 0, max_backlog: 1 }) {
+  for kept in [3, 2, 1] {
+    put_and_delete(100 * kept, deleted: 6, kept: kept)
+    if kept == 3 { expect Evidence.start_merge() is not none }
+    if kept == 2 {
+      expect tasks.isolated(() => Evidence.start_merge()) is not none
+    }
+
+    expect Evidence.backlog() == 0 and Evidence.pause() == 0s
+  }
+
+  expect tasks.limit_waits(1s, () => put(0)) succeeds
+}
+
+test "a segment joins no merge until its rewrite has ended" {
+  put_and_delete(1, deleted: 9, kept: 1)
+  inputs = Evidence.start_merge()
+  for id in 11..14 { put(id) }
+  expect Evidence.backlog() == 0 and not merge_once(Evidence)
+
+  Evidence.start_merge.answer_next(inputs)
+  expect merge_once(Evidence) and Evidence.backlog() == 4
+}
+
+type CardCount = Int where 1 <= it <= 20
+data Revision { deleted: CardCount, kept: CardCount, is_merger_stopped: Bool }
+
+test "rewrites start after all merges, in order of cost, whether they're new or were stopped" (
+  revisions: List<Revision>,
+) with Evidence = Index.new(throttle: Throttle { free_backlog: 1 << 55, max_backlog: 1 << 56 }) {
+  for at, step in revisions {
+    put_and_delete(100 * at, step.deleted, step.kept)
+    if step.is_merger_stopped { _ = tasks.isolated(() => Evidence.start_merge()) }
+  }
+
+  var merged = List<Int>(), rewritten = List<Int>()
+  while Evidence.start_merge() is some(inputs) {
+    if inputs is [input] {
+      rewritten.push(input.number)
+    } else {
+      expect rewritten.is_empty()
+      merged.append(inputs.map(input => input.number))
+    }
+  }
+
+  // No merge has finished, so each segment's number is its position in `revisions`.
+  expect rewritten.map(at => revisions[at].kept).is_sorted() and Evidence.backlog() == merged.size
+  for at, step in revisions {
+    expect rewritten.count(number => number == at)
+      == Int(step.deleted > step.kept and not merged.has(at))
+  }
+}
+
+test "a stopped rewrite goes before a new one of the same cost" {
+  put_and_delete(1, deleted: 6, kept: 4)
+  _ = tasks.isolated(() => Evidence.start_merge())
+  put_and_delete(11, deleted: 6, kept: 4)
+  expect Evidence.start_merge() is some([input]) and input.number == 0
 }

@@ -2,8 +2,8 @@
 import cores
 import sim
 import tasks { Limits, StopReport }
-import textindex { Batch, Index }
-import ./helpers { Evidence, delete_range }
+import ../textindex { Batch, Index, MergePolicy, Throttle }
+import ./helpers { Evidence, delete_range, ids_found, put }
 
 with Evidence = Index.new()
 
@@ -80,4 +80,66 @@ test "only one of several mergers takes a stopped merge over" {
   stop_a_merge()
   did_merge = simulate(() => cores.map([0, 1, 2], _ => textindex.merge_once(Evidence)))
   expect did_merge.count(did => did) == 1 and Evidence.view().count("card") == 400
+}
+
+fn stop_a_merge_after(delay: Duration) {
+  tasks.isolated(() => {
+    _ = Evidence.start_merge()
+    if tasks.sleep(delay) is :woke { panic("stopped in the middle of a merge") }
+  }) catch StopReport(_) {}
+}
+
+test "a sleeping merger takes over from one that's stopped, and a waiting importer goes on"
+    with Evidence = Index.new(throttle: Throttle { free_backlog: 3, max_backlog: 4 }) {
+  sim.set_max_delay(0ms)
+  sim.allow_panics(1)
+  for id in 0..4 { put(id) }
+  other_start = each(1m, 3m, 1h)
+  start = Clock.monotonic()
+  _ = tasks.all(
+    () => {
+      expect tasks.limit_waits(1h, () => put(4)) succeeds
+      expect Clock.monotonic() - start == 10m
+    },
+    () => if tasks.sleep(2m) is :woke {
+      tasks.limit_waits(1h, () => textindex.keep_merging(Evidence))
+    },
+    // The wake may go to this other merger, which is canceled at that moment.
+    () => tasks.race(
+      () => stop_a_merge_after(10m),
+      () => if tasks.sleep(other_start) is :woke { textindex.keep_merging(Evidence) },
+    ),
+  )
+
+  expect ids_found("card") == [0, 1, 2, 3, 4] and Evidence.view().segment_count() == 2
+}
+
+data Import { text_size: u8, is_merger_stopped: Bool }
+
+test "merges start in order of cost, whether they're new or were stopped" (imports: List<Import>)
+    with Evidence = Index.new(
+      MergePolicy { min_segments: 2, max_segments: 3 },
+      Throttle { free_backlog: 1 << 55, max_backlog: 1 << 56 },
+    ) {
+  for id, step in imports {
+    put(id, "x".repeat(step.text_size))
+    if step.is_merger_stopped { _ = tasks.isolated(() => Evidence.start_merge()) }
+  }
+
+  var last_cost = 0.0, taken = Set<Int>()
+  while Evidence.start_merge() is some(inputs) {
+    cost = F64(inputs.sum(input => input.live_bytes)) / F64(inputs.size - 1)
+    expect cost >= last_cost
+    for input in inputs { expect taken.add(input.number) }
+    last_cost = cost
+  }
+
+  expect taken.size == Evidence.backlog()
+}
+
+test "a new merge goes before a stopped one of the same cost" {
+  for id in 0..4 { put(id) }
+  _ = tasks.isolated(() => Evidence.start_merge())
+  for id in 4..8 { put(id) }
+  expect Evidence.start_merge() is some(inputs) and inputs.all(input => input.number >= 4)
 }
