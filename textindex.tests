@@ -1,4 +1,6 @@
-import ./tests/helpers { Evidence, delete, ids_found, numbered, put, scores }
+import ./tests/helpers {
+  Evidence, delete, deletions, ids_found, notes, numbered, put, puts, scores,
+}
 import ./tests/model { Changes, Model, batch_of, expect_same }
 
 test "a search finds the documents that have all of its words" with Evidence = Index.new() {
@@ -44,6 +46,13 @@ test "subscripts, half rings and mathematical letters are found as they'd be typ
   for at, text in texts { expect shown.get(at + 1) == text }
 }
 
+test "a styled letter counts as the plain one, and a trademark sign or an aleph doesn't"
+    with Evidence = Index.new() {
+  publish(Evidence, numbered(["5 ℓ of ℝ", "Acme™ wins", "\u{2135}"]))
+  expect ids_found("l r") == [1] and ids_found("acme") == [2] and ids_found("\u{2135}") == [3]
+  expect ids_found("acmetm") == [] and ids_found("\u{5d0}") == []
+}
+
 test "pages of one view miss nothing, whatever happens between them" with Evidence = Index.new() {
   ids = [5, Int.max_value(), 9, 0, 7, 8, 3, 2, Int.min_value(), 1]
   for id in ids { put(id) }
@@ -69,6 +78,18 @@ test "a segment goes once all of its documents are revised or deleted" with Evid
   expect Evidence.view().segment_count() == 1 and ids_found("draft") == [1]
   delete(1)
   expect Evidence.view().segment_count() == 0 and ids_found("draft") == []
+}
+
+test "a publish whose deadline has passed fails, though it has nothing to wait for"
+    with Evidence = Index.new() {
+  put(1)
+  changes = each(puts([(2, "card")]), deletions([1]), notes([(1, " x")]))
+  tasks.limit_waits(1s, () => {
+    _ = tasks.sleep(2s)
+    expect publish(Evidence, changes) fails Canceled {}
+  })
+
+  expect Evidence.view().documents() == [Document { id: 1, text: "card" }]
 }
 
 test "each view keeps what was published before it" (batches: List<Changes>)

@@ -37,6 +37,16 @@ test "nothing comes between a text and its note, and either may be empty" {
   expect ["tax", "taxes", "cafe", "es"].map(query => ids_found(query)) == [[1], [2], [3], []]
 }
 
+test "a note may finish its card's last word with a subscript or an accent, or after a soft hyphen" {
+  textindex.publish(Evidence, numbered(["Cut CO", "The cafe", "emis\u{ad}"]))
+  textindex.publish(Evidence, notes([(1, "₂"), (2, "\u{301} levy"), (3, "sions")]))
+  view = Evidence.view()
+  expect scores(view, "co2") == "1 (0.980829)"
+  expect scores(view, `"cafe levy"`) == "2 (1.628547)"
+  expect scores(view, "emissions") == "3 (1.233042)"
+  for query in ["co", "emis"] { expect scores(view, query) == "" and ids_found(query) == [] }
+}
+
 test "a note on a missing card does nothing, then or later" {
   publish_tax_cards()
   batch = notes([(9, " #aff"), (2, " #aff")])

@@ -39,3 +39,18 @@ test "any star after an unquoted term's last word makes it a prefix" {
 test "an unseen character doesn't hide an OR" {
   expect scores(three_cards(), "tax OR\u{200e} levy") == "3 (1.092569), 1 (0.889824)"
 }
+
+test "brackets don't group terms, and AND and NOT are only words" {
+  view = three_cards()
+  expect scores(view, "-(tax levy)") == "3 (1.092569)"
+  expect scores(view, "(carbon tax) OR levy") == "3 (1.241313), 1 (1.010966)"
+  expect scores(view, "carbon AND tax") == "" and scores(view, "carbon NOT levy") == ""
+}
+
+test "a term that's both wanted and excluded keeps its cards out of a ranked search" {
+  view = three_cards()
+  expect scores(view, "tax -tax") == ""
+  expect scores(view, "tax OR levy -tax") == "3 (1.092569)"
+  expect scores(view, "tax* -tax") == "2 (0.470004)"
+  expect view.search("tax -tax").map(card => card.id) == [1]
+}

@@ -4,7 +4,9 @@ import cores
 import sim
 import tasks { Limits, StopReport }
 import ../textindex { Batch, Index, Throttle, merge_once }
-import ./helpers { Evidence, delete, delete_range, ids_found, numbered, put, put_range, view_of }
+import ./helpers {
+  Evidence, delete, delete_range, ids_found, ids_in, notes, numbered, put, put_range, view_of,
+}
 import ./six_cards
 
 with Evidence = Index.new()
@@ -19,6 +21,18 @@ test "a segment is rewritten once more than half of it is deleted" {
   expect merge_once(Evidence) and not merge_once(Evidence)
   expect Evidence.view().segment_count() == 1 and ids_found("card") == [7, 8, 9, 10]
   expect held.search("card").map(card => card.id) == [1, 2, 3, 4, 5, 6, 7, 8, 9, 10]
+}
+
+test "a card that gets a note counts as deleted from its old segment" {
+  put_range(1, 10)
+  textindex.publish(Evidence, notes(ids_in(1, 5).map(id => (id, " x"))))
+  expect not merge_once(Evidence)
+  textindex.publish(Evidence, notes([(6, " x")]))
+  expect Evidence.backlog() == 0
+  expect merge_once(Evidence) and not merge_once(Evidence)
+
+  view = Evidence.view()
+  expect view.segment_count() == 3 and view.count("card") == 10 and view.count("x") == 6
 }
 
 test "the half is measured in bytes, and not in cards" {

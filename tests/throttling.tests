@@ -67,6 +67,19 @@ test "deleting isn't held up by a full backlog" {
   expect Evidence.view().get(0) is none
 }
 
+test "a batch that comes to nothing isn't held up by a full backlog" with Evidence = Index.new() {
+  sim.set_max_delay(0ms)
+  for id in 1..=60 { put(id) }
+
+  var undone = Batch.new()
+  undone.put(99, "card")
+  undone.delete(99)
+  start = Clock.monotonic()
+  for batch in [Batch.new(), undone] { textindex.publish(Evidence, batch) }
+  expect Clock.monotonic() == start and Evidence.backlog() == 60
+  expect Evidence.view().segment_count() == 60 and Evidence.view().get(99) is none
+}
+
 test "only one of several importers gets the last room" {
   for id in 0..7 { put(id) }
   simulate(() => cores.each(3, importer => {
