@@ -13,8 +13,8 @@
 
 pub module
 
-import tasks { Notify }
-import ./src/backlog { Backlog, wake }
+import tasks
+import ./src/backlog { Backlog }
 import ./src/batch
 import ./src/catalog { Catalog }
 import ./src/draft { Draft }
@@ -28,6 +28,7 @@ import ./src/publication { Publication }
 import ./src/ranked_query
 import ./src/ranking
 import ./src/segment { Segment }
+import ./src/signals { Signals, wake }
 import ./src/throttle
 import ./src/view
 
@@ -61,7 +62,8 @@ pub port type Index {
   catalog: Catalog,
   current: View,
   throttle: Throttle,
-  load: Backlog,
+  signals: Signals,
+  load: Backlog = Backlog.new(),
   leases: Leases = Leases.new(),
   line: Line = Line.new(),
   importers_left: i128 = 0,  // Any Size can be added, and an overflow would end the process.
@@ -91,7 +93,7 @@ pub port type Index {
   claim every method {
     if (@load.has_merge_due and not old @load.has_merge_due)
         or (old @is_importing() and not @is_importing()) {
-      wake(@load.work_signal) called
+      wake(@signals.work) called
     }
   }
 
@@ -99,19 +101,19 @@ pub port type Index {
   claim every method {
     if old @backlog() >= @throttle.max_backlog > @backlog()
         or (old @pause() > 0s and @pause() == 0s) {
-      wake(@load.room_signal) called
+      wake(@signals.room) called
     }
   }
 
   // Those that await a turn are woken when the backlog fills, since it throttles those ahead.
   claim every method {
-    if old @backlog() < @throttle.max_backlog <= @backlog() { wake(@load.line_signal) called }
+    if old @backlog() < @throttle.max_backlog <= @backlog() { wake(@signals.line) called }
   }
 
 pub fn Index.new(policy: MergePolicy = MergePolicy {}, throttle: Throttle = Throttle {}) -> Index
     uses tasks {
   catalog = Catalog.new(policy)
-  Index { current: catalog.view(), catalog, throttle, load: Backlog.new() }
+  Index { current: catalog.view(), catalog, throttle, signals: Signals.new() }
 }
 
 // Returns everything that has been published so far. It only raises a reference count.
@@ -152,7 +154,7 @@ pub fn Index.importer_finished(edit self) uses tasks {
 
   if not @is_importing() { return }
   @importers_left -= 1
-  wake(@load.work_signal)
+  wake(@signals.work)
 }
 
 pub fn Index.is_importing(self) -> Bool {
@@ -173,17 +175,14 @@ pub fn publish(index: port Index, changes: Batch) fails Canceled uses tasks {
 
   // A view keeps its segments in memory, so only a batch that has to read one takes it this early.
   var draft = Draft.of(changes, if batch.has_notes(changes) { index.view() } else { view.empty() })
-  (room, pause) = index.room_and_pause()
-  if pause > 0s and draft.adds_segment() { _ = room.wait_until(pause, () => index.pause() == 0s) }
+  if draft.adds_segment() { pause_for_mergers(index) }
 
   // Any other tasks on this thread run now, while nobody is waiting for this one.
   if not tasks.may_wait() { fail Canceled {} }
   place = line_up(index, draft)
 
   var is_published = false
-  while not is_published
-      and wait_for_turn(index, place, draft)
-      and room.wait_until(() => index.has_room_for(draft)) {
+  while not is_published and wait_for_turn(index, place, draft) and wait_for_room(index, draft) {
     // The second look covers what was published or merged during the first.
     for _ in 0..2 {
       latest = index.view()
@@ -198,6 +197,14 @@ pub fn publish(index: port Index, changes: Batch) fails Canceled uses tasks {
   if not is_published { fail Canceled {} }
 }
 
+// The pause ends early if the mergers catch up.
+fn pause_for_mergers(index: port Index) {
+  pause = index.pause()
+  if pause > 0s {
+    _ = index.signals().room.wait_until(pause, () => index.pause() == 0s)
+  }
+}
+
 // Returns none if the batch has neither notes nor rivals. It doesn't wait for one that joins after
 // it has looked, so each importer may send that one back once.
 fn line_up(index: port Index, draft: Draft) -> Ticket? {
@@ -210,7 +217,7 @@ fn line_up(index: port Index, draft: Draft) -> Ticket? {
 fn wait_for_turn(index: port Index, place: Ticket?, draft: Draft) -> Bool {
   while tasks.may_wait() {
     ticket = place else return true
-    may_go = tasks.cancel_on_wake(index.signal_of_line(), () => {
+    may_go = tasks.cancel_on_wake(index.signals().line, () => {
       ticket.wait_until(() => index.may_go(ticket, draft.adds_segment()))
     })
 
@@ -218,6 +225,12 @@ fn wait_for_turn(index: port Index, place: Ticket?, draft: Draft) -> Bool {
   }
 
   false
+}
+
+// Returns false if the task is canceled first. The first test spares most batches a trip to the
+// lock for the signal.
+fn wait_for_room(index: port Index, draft: Draft) -> Bool {
+  index.has_room_for(draft) or index.signals().room.wait_until(() => index.has_room_for(draft))
 }
 
 // Does the cheapest merge that's due on this thread, or returns false if there's none. If a limit
@@ -247,7 +260,7 @@ pub fn merge_while_importing(index: port Index) uses tasks {
 }
 
 fn merge_until(index: port Index, is_done: nonblocking fn() -> Bool) {
-  work = index.signal_of_work()
+  work = index.signals().work
   while tasks.may_wait() {
     if merge_once(index) { continue }
     if is_done() or not work.wait_until(() => index.is_merge_due() or is_done()) { break }
@@ -261,7 +274,7 @@ internal fn Index.has_room_for(self, draft: Draft) -> Bool {
   claim does_no_slow_work()
   claim if @has_nothing_to_merge() { result }
 
-  not draft.adds_segment() or @backlog() < @throttle.max_backlog
+  not draft.adds_segment() or not @load.is_full(@throttle)
 }
 
 internal fn Index.notices(self) -> List<Notice> {
@@ -272,7 +285,7 @@ internal fn Index.notices(self) -> List<Notice> {
 
 internal fn Index.join_line(edit self, noted_ids: Frozen<List<Int>>, rivals: Set<Ticket>) -> Ticket
     uses tasks {
-  @line.join(noted_ids, rivals, @load.line_signal)
+  @line.join(noted_ids, rivals, @signals.line)
 }
 
 // A full backlog throttles those ahead, so a batch that needs no room passes them. One that does
@@ -281,7 +294,7 @@ internal fn Index.may_go(edit self, ticket: Ticket, needs_room: Bool) -> Bool us
   claim if @catalog.backlog() >= @throttle.max_backlog { result or needs_room }
 
   @line.drop_stopped()
-  @line.has_turn(ticket) or (not needs_room and @backlog() >= @throttle.max_backlog)
+  @line.has_turn(ticket) or (not needs_room and @load.is_full(@throttle))
 }
 
 internal fn Index.leave_line(edit self, ticket: Ticket) uses tasks { @line.leave(ticket) }
@@ -308,7 +321,7 @@ internal fn Index.commit(edit self, draft: Draft) -> Bool uses tasks {
   if not @has_room_for(draft) or not draft.is_current(@current) { return false }
   @catalog.publish_all(draft.layers)
   @current = @catalog.view()
-  @load.recount(@catalog, @throttle)
+  @load.recount(@catalog, @throttle, @signals)
   true
 }
 
@@ -332,8 +345,8 @@ internal fn Index.start_merge(edit self) -> List<LiveSegment>? uses tasks {
   }
 
   inputs = try @catalog.next_merge(@leases.abandoned(@catalog.merging))
-  @leases.grant(inputs, @load.work_signal)
-  @load.recount(@catalog, @throttle)
+  @leases.grant(inputs, @signals.work)
+  @load.recount(@catalog, @throttle, @signals)
   inputs
 }
 
@@ -352,25 +365,13 @@ internal fn Index.finish_merge(edit self, edit merged: Merged) uses tasks {
   @catalog.finish_merge(edit merged)
   @leases.release(merged.inputs)
   @current = @catalog.view()
-  @load.recount(@catalog, @throttle)
+  @load.recount(@catalog, @throttle, @signals)
 }
 
-internal fn Index.room_and_pause(self) -> (Notify, Duration) {
+internal fn Index.signals(self) -> Signals {
   claim does_no_slow_work()
 
-  (@load.room_signal, @pause())
-}
-
-internal fn Index.signal_of_work(self) -> Notify {
-  claim does_no_slow_work()
-
-  @load.work_signal
-}
-
-internal fn Index.signal_of_line(self) -> Notify {
-  claim does_no_slow_work()
-
-  @load.line_signal
+  @signals
 }
 
 spec fn Index.has_nothing_to_merge(self) -> Bool {

@@ -6,8 +6,8 @@
 // while one of them has its turn. If it waited for one that's waiting too, it could be held up by a
 // batch whose cards it doesn't name.
 import tasks { EndWake, Notify, UnitId }
-import ./backlog { wake }
 import ./differences { is_among }
+import ./signals { wake }
 
 // It names a place in line, and is woken when that gets its turn.
 pub type Ticket = Notify

@@ -92,7 +92,7 @@ test "a stop frees the others even if its wake goes to one that then gives up" {
     () => hold_turn_for(10m, is_stopped: true),
     () => {
       ticket = Evidence.join_line(Frozen.of([]), Set())
-      _ = Evidence.signal_of_line().wait()
+      _ = Evidence.signals().line.wait()
       Evidence.leave_line(ticket)
     },
     () => publish_after(1m, puts([(1, "new")])),
