@@ -173,28 +173,21 @@ pub fn publish(index: port Index, changes: Batch) fails Canceled uses tasks {
   // Otherwise every id would be looked up under the lock.
   claim if succeeds { Publication.look_ahead called }
 
-  // A view keeps its segments in memory, so only a batch that has to read one takes it this early.
-  var draft = Draft.of(changes, if batch.has_notes(changes) { index.view() } else { view.empty() })
+  var draft = first_draft(index, changes)
   if draft.adds_segment() { pause_for_mergers(index) }
 
   // Any other tasks on this thread run now, while nobody is waiting for this one.
   if not tasks.may_wait() { fail Canceled {} }
-  place = line_up(index, draft)
 
-  var is_published = false
-  while not is_published and wait_for_turn(index, place, draft) and wait_for_room(index, draft) {
-    // The second look covers what was published or merged during the first.
-    for _ in 0..2 {
-      latest = index.view()
-      draft.catch_up(changes, latest)
-      draft.look_ahead(latest)
-    }
-
-    is_published = index.commit(draft)
-  }
-
-  if place is some(ticket) { index.leave_line(ticket) }
+  ticket = line_up(index, draft)
+  is_published = commit_in_turn(index, ticket, changes, edit draft)
+  if ticket is some(held) { index.leave_line(held) }
   if not is_published { fail Canceled {} }
+}
+
+// A view keeps its segments in memory, so only a batch that has to read one takes it this early.
+fn first_draft(index: port Index, changes: Batch) -> Draft {
+  Draft.of(changes, if batch.has_notes(changes) { index.view() } else { view.empty() })
 }
 
 // The pause ends early if the mergers catch up.
@@ -213,12 +206,28 @@ fn line_up(index: port Index, draft: Draft) -> Ticket? {
   index.join_line(Frozen.of(draft.noted_ids), rivals)
 }
 
-// Returns false if the task is canceled first.
-fn wait_for_turn(index: port Index, place: Ticket?, draft: Draft) -> Bool {
+// Returns false if the task is canceled first. Until the commit takes the lock, others may use up
+// the room or move a document that gets a note, and then it tries again.
+fn commit_in_turn(index: port Index, ticket: Ticket?, changes: Batch, edit draft: Draft) -> Bool {
+  while wait_for_turn(index, ticket, draft) and wait_for_room(index, draft) {
+    bring_up_to_date(index, changes, edit draft)
+    if index.commit(draft) { return true }
+  }
+
+  false
+}
+
+// Returns false if the task is canceled first. A batch with no ticket has no turn to wait for.
+//
+// There are two signals to wait on: the ticket, which is woken when it gets its turn, and the
+// line's own, which is woken when the backlog fills or someone in line is stopped. A wait takes
+// only one, so the line's signal cancels the wait on the ticket instead. The loop then looks again,
+// unless `may_wait` says that the task itself was canceled.
+fn wait_for_turn(index: port Index, ticket: Ticket?, draft: Draft) -> Bool {
   while tasks.may_wait() {
-    ticket = place else return true
+    held = ticket else return true
     may_go = tasks.cancel_on_wake(index.signals().line, () => {
-      ticket.wait_until(() => index.may_go(ticket, draft.adds_segment()))
+      held.wait_until(() => index.may_go(held, draft.adds_segment()))
     })
 
     if may_go { return true }
@@ -231,6 +240,17 @@ fn wait_for_turn(index: port Index, place: Ticket?, draft: Draft) -> Bool {
 // lock for the signal.
 fn wait_for_room(index: port Index, draft: Draft) -> Bool {
   index.has_room_for(draft) or index.signals().room.wait_until(() => index.has_room_for(draft))
+}
+
+// Redoes the notes whose documents have changed, and finds the versions that the batch replaces, so
+// that the commit has little to do under the lock.
+fn bring_up_to_date(index: port Index, changes: Batch, edit draft: Draft) {
+  // The second look covers what was published or merged during the first.
+  for _ in 0..2 {
+    latest = index.view()
+    draft.catch_up(changes, latest)
+    draft.look_ahead(latest)
+  }
 }
 
 // Does the cheapest merge that's due on this thread, or returns false if there's none. If a limit
