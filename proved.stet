@@ -118,7 +118,7 @@ pub fn Threads.start_rewrite(edit self) {
 
 // Any choice of inputs will do, so this covers a merge or a rewrite, whether new or taken over.
 pub fn Threads.copy_segments(edit self, numbers: [SegmentNumber]) {
-  inputs = @catalog.merging.filter(live => numbers.has(live.number))
+  inputs = @catalog.busy.filter(live => numbers.has(live.number))
   prove have_one_version(inputs)
   proof catalog.has_its_own_segments(@catalog)
   @mergers.push(Merged.of(inputs))
@@ -126,11 +126,11 @@ pub fn Threads.copy_segments(edit self, numbers: [SegmentNumber]) {
 
 pub fn Threads.carry_deletions(edit self, merger: Size) {
   proof catalog.has_its_own_segments(@catalog)
-  @mergers[merger].carry_deletions(@catalog.merging)
+  @mergers[merger].carry_deletions(@catalog.busy)
 }
 
-pub fn Threads.finish_merge(edit self, merger: Size) {
+pub fn Threads.finish_job(edit self, merger: Size) {
   var merged = @mergers.remove(merger)
-  @catalog.finish_merge(edit merged)
+  @catalog.finish_job(edit merged)
   proof catalog.what_threads_hold_stays_fit(old @catalog, @catalog)
 }

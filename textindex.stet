@@ -73,13 +73,13 @@ pub port type Index {
   // What's kept of the catalog's answers is never out of date.
   claim @catalog.is_shown_by(@current)
   claim @load.size == @catalog.backlog()
-  claim @load.has_merge_due == (@catalog.count_mergeable() > 0 or @catalog.has_rewrite_due())
+  claim @load.has_job_due == (@catalog.count_mergeable() > 0 or @catalog.has_rewrite_due())
 
   // Once the mergers have caught up, no segment in a new view is more than half deleted.
-  claim if @catalog.merging.is_empty() and not @load.has_merge_due { @current.is_compact() }
+  claim if @catalog.busy.is_empty() and not @load.has_job_due { @current.is_compact() }
 
   // Only these two change the segments, and proved.stet covers their steps in any order.
-  claim every method except [commit, finish_merge] {
+  claim every method except [commit, finish_job] {
     is_permutation(@catalog.segments(), (old @catalog).segments())
   }
 
@@ -89,9 +89,9 @@ pub port type Index {
   // An importer is expected until it says that it has finished.
   claim every method except [importer_finished] { @importers_left >= old @importers_left }
 
-  // Mergers are woken when a merge falls due, and when the importers finish.
+  // Mergers are woken when a job falls due, and when the importers finish.
   claim every method {
-    if (@load.has_merge_due and not old @load.has_merge_due)
+    if (@load.has_job_due and not old @load.has_job_due)
         or (old @is_importing() and not @is_importing()) {
       wake(@signals.work) called
     }
@@ -261,12 +261,12 @@ fn bring_up_to_date(index: port Index, changes: Batch, edit draft: Draft) {
 pub fn merge_once(index: port Index) -> Bool {
   claim if result { Merged.of called and Merged.carry_deletions called }
 
-  inputs = index.start_merge() else return false
+  inputs = index.start_job() else return false
   var merged = Merged.of(inputs)
 
   // A long merge misses many deletions. This leaves only the last few to be carried under the lock.
-  merged.carry_deletions(index.segments_being_merged())
-  index.finish_merge(edit merged)
+  merged.carry_deletions(index.busy_segments())
+  index.finish_job(edit merged)
   true
 }
 
@@ -283,11 +283,11 @@ fn merge_until(index: port Index, is_done: nonblocking fn() -> Bool) {
   work = index.signals().work
   while tasks.may_wait() {
     if merge_once(index) { continue }
-    if is_done() or not work.wait_until(() => index.is_merge_due() or is_done()) { break }
+    if is_done() or not work.wait_until(() => index.is_job_due() or is_done()) { break }
   }
 
-  // An abandoned merge wakes only one merger on each core, which may have been this one.
-  if index.is_merge_due() { wake(work) }
+  // An abandoned job wakes only one merger on each core, which may have been this one.
+  if index.is_job_due() { wake(work) }
 }
 
 internal fn Index.has_room_for(self, draft: Draft) -> Bool {
@@ -345,44 +345,44 @@ internal fn Index.commit(edit self, draft: Draft) -> Bool uses tasks {
   true
 }
 
-internal fn Index.is_merge_due(self) -> Bool uses tasks {
+internal fn Index.is_job_due(self) -> Bool uses tasks {
   claim does_no_slow_work()
 
-  @load.has_merge_due or @leases.has_abandoned()
+  @load.has_job_due or @leases.has_abandoned()
 }
 
 // Both are read in one step, so that neither a last publish nor a new import can slip in between.
 internal fn Index.is_import_over(self) -> Bool uses tasks {
   claim does_no_slow_work()
 
-  not @is_importing() and not @is_merge_due()
+  not @is_importing() and not @is_job_due()
 }
 
-internal fn Index.start_merge(edit self) -> List<LiveSegment>? uses tasks {
-  // A merger that's told of a merge gets one, so it neither spins nor sleeps through its work.
+internal fn Index.start_job(edit self) -> List<LiveSegment>? uses tasks {
+  // A merger that's told of a job gets one, so it neither spins nor sleeps through its work.
   claim any Leases.abandoned returned stopped {
-    (old @catalog).is_next_merge(result, stopped, @catalog)
+    (old @catalog).is_next_job(result, stopped, @catalog)
   }
 
-  inputs = try @catalog.next_merge(@leases.abandoned(@catalog.merging))
+  inputs = try @catalog.start_job(@leases.abandoned(@catalog.busy))
   @leases.grant(inputs, @signals.work)
   @load.recount(@catalog, @throttle, @signals)
   inputs
 }
 
-internal fn Index.segments_being_merged(self) -> List<LiveSegment> {
+internal fn Index.busy_segments(self) -> List<LiveSegment> {
   claim does_no_slow_work()
 
-  @catalog.merging
+  @catalog.busy
 }
 
 // `merged` still holds the inputs, so they aren't freed under the lock.
-internal fn Index.finish_merge(edit self, edit merged: Merged) uses tasks {
+internal fn Index.finish_job(edit self, edit merged: Merged) uses tasks {
   claim if have_one_version((old @catalog).segments()) and (old @catalog).can_finish(old merged) {
     have_one_version(@catalog.segments()) and @catalog.has_the_documents_of(old @catalog)
   }
 
-  @catalog.finish_merge(edit merged)
+  @catalog.finish_job(edit merged)
   @leases.release(merged.inputs)
   @current = @catalog.view()
   @load.recount(@catalog, @throttle, @signals)

@@ -115,18 +115,18 @@ test "segments of similar size are merged once there are four" with Evidence = I
 test "a merge that has started is no longer due, and is still in the backlog"
     with Evidence = Index.new() {
   for id in 0..4 { put(id) }
-  expect Evidence.is_merge_due() and Evidence.start_merge() is not none
-  expect not Evidence.is_merge_due() and Evidence.backlog() == 4
+  expect Evidence.is_job_due() and Evidence.start_job() is not none
+  expect not Evidence.is_job_due() and Evidence.backlog() == 4
 }
 
 test "a merger carries the deletions that it missed before it takes the lock"
     with Evidence = Index.new() {
   for id in 0..4 { put(id) }
-  inputs = Evidence.start_merge()
+  inputs = Evidence.start_job()
   delete(0)
-  Evidence.start_merge.answer_next(inputs)
+  Evidence.start_job.answer_next(inputs)
   expect merge_once(Evidence)
-  expect Evidence.finish_merge.calls[0].args.merged.output.live_count == 3
+  expect Evidence.finish_job.calls[0].args.merged.output.live_count == 3
 }
 
 // Segments here have 1 to 242 documents, which is five steps of the size ratio.

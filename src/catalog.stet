@@ -9,19 +9,19 @@ import ./view { View }
 
 part proofs/catalog
 
-// A merge moves its inputs from `idle` to `merging`, where they're still searched and deleted from.
-// They never move back, so no segment joins two merges. A *rewrite* is a merge of just one segment,
-// which frees its deleted documents.
+// A merger's *job* is a merge of several segments, or a *rewrite* of just one, which frees its
+// deleted documents. A job moves its inputs from `idle` to `busy`, where they're still searched and
+// deleted from. They never move back, so no segment joins two jobs.
 pub type Catalog {
   policy: MergePolicy,
   idle: List<LiveSegment> = [],
-  pub readonly merging: List<LiveSegment> = [],
-  rewriting: List<SegmentNumber> = [],  // Those of `merging` that are only being rewritten.
+  pub readonly busy: List<LiveSegment> = [],
+  rewriting: List<SegmentNumber> = [],  // Those of `busy` that are only being rewritten.
   next_number: SegmentNumber = 0,
 }
   // No segment is listed twice, and the numbers that haven't been given out aren't in use.
   claim every number: SegmentNumber {
-    times_listed(@idle, number) + times_listed(@merging, number) <= Int(0 <= number < @next_number)
+    times_listed(@idle, number) + times_listed(@busy, number) <= Int(0 <= number < @next_number)
   }
 
   claim @next_number >= 0 and @idle.is_sorted_by(live => live.live_bytes)
@@ -43,13 +43,13 @@ pub type Catalog {
 
 pub fn Catalog.new(policy: MergePolicy) -> Catalog { Catalog { policy } }
 
-pub spec fn Catalog.segments(self) -> [LiveSegment] { @idle + @merging }
+pub spec fn Catalog.segments(self) -> [LiveSegment] { @idle + @busy }
 
 pub spec fn Catalog.is_shown_by(self, view: View) -> Bool {
   is_permutation(view.live_segments(), @segments())
 }
 
-pub fn Catalog.view(self) -> View { View.of(Frozen.of(@idle + @merging)) }
+pub fn Catalog.view(self) -> View { View.of(Frozen.of(@idle + @busy)) }
 
 // Deletes the older versions and adds the new ones in one step, so no view has both or neither.
 pub fn Catalog.publish(edit self, publication: Publication) {
@@ -63,7 +63,7 @@ pub fn Catalog.publish(edit self, publication: Publication) {
 
   claim if publication.segment is none { @segments().size <= (old self).segments().size }
 
-  delete_older_versions(edit @merging, publication)
+  delete_older_versions(edit @busy, publication)
   delete_older_versions(edit @idle, publication)
   if publication.segment is some(segment) {
     added = LiveSegment.new(@next_number, segment)
@@ -72,13 +72,13 @@ pub fn Catalog.publish(edit self, publication: Publication) {
     @next_number += 1
   }
 
-  proof joined_segments(old @idle, old @merging)
+  proof joined_segments(old @idle, old @busy)
   prove if is_sound {
-    every id: Int { versions(@idle, id) + versions(@merging, id) <= 1 }
+    every id: Int { versions(@idle, id) + versions(@busy, id) <= 1 }
   }
 
   drop_empty_and_sort(edit @idle)
-  proof joined_segments(@idle, @merging)
+  proof joined_segments(@idle, @busy)
 }
 
 // Publishes a draft's layers in order. A later one revises or deletes what an earlier one added.
@@ -106,8 +106,8 @@ pub fn Catalog.publish_all(edit self, layers: [Publication]) {
 // Returns the inputs of the cheapest merge, which is either a new one or one of those that were
 // stopped. A new one wins a tie, since a stopped one may be stopped again. A rewrite removes no
 // segment, so it comes after them all.
-pub fn Catalog.next_merge(edit self, stopped: [List<LiveSegment>]) -> List<LiveSegment>? {
-  claim (old self).is_next_merge(result, stopped, self)
+pub fn Catalog.start_job(edit self, stopped: [List<LiveSegment>]) -> List<LiveSegment>? {
+  claim (old self).is_next_job(result, stopped, self)
   claim is_permutation(@segments(), (old self).segments())
 
   if cheaper_stopped(@policy.cheapest(sizes(@idle)), stopped) is some(at) {
@@ -121,7 +121,7 @@ pub fn Catalog.next_merge(edit self, stopped: [List<LiveSegment>]) -> List<LiveS
 // and nothing slows the importers if those pile up.
 fn Catalog.next_rewrite(edit self, stopped: [List<LiveSegment>]) -> List<LiveSegment>? {
   claim if old @count_mergeable() == 0 and every other in stopped { other.size == 1 } {
-    (old self).is_next_merge(result, stopped, self)
+    (old self).is_next_job(result, stopped, self)
   }
 
   claim is_permutation(@segments(), (old self).segments())
@@ -183,7 +183,7 @@ pub fn Catalog.start_merge(edit self) -> List<LiveSegment>? {
 
   claim (result is not none) == (old @count_mergeable() > 0)
   claim is_permutation(@segments(), (old self).segments())
-  claim identical(@merging[..], old @merging + (result else []))
+  claim identical(@busy[..], old @busy + (result else []))
 
   claim if result is some(inputs) {
     every number: SegmentNumber {
@@ -198,7 +198,7 @@ pub fn Catalog.start_merge(edit self) -> List<LiveSegment>? {
   }
 
   @idle.remove_range(group.start, group.start + group.count)
-  @merging.extend(inputs)
+  @busy.extend(inputs)
   inputs
 }
 
@@ -216,18 +216,18 @@ pub fn Catalog.start_rewrite(edit self) -> List<LiveSegment>? {
 
   at = try @cheapest_rewrite()
   prove times_listed(@idle, @idle[at].number) > 0
-  prove every live in @merging {
-    times_listed(@merging, live.number) > 0 and live.number != @idle[at].number
+  prove every live in @busy {
+    times_listed(@busy, live.number) > 0 and live.number != @idle[at].number
   }
 
   input = @idle.remove(at)
   @rewriting.push(input.number)
-  prove every live in @merging {
+  prove every live in @busy {
     @rewriting.has(live.number) == (old @rewriting).has(live.number)
   }
 
-  prove @merging.count(live => not @rewriting.has(live.number)) == old @count_being_merged()
-  @merging.push(input)
+  prove @busy.count(live => not @rewriting.has(live.number)) == old @count_being_merged()
+  @busy.push(input)
   [input]
 }
 
@@ -236,14 +236,14 @@ fn Catalog.cheapest_rewrite(self) -> Size? { @idle.find_where(live => live.is_mo
 
 pub fn Catalog.has_rewrite_due(self) -> Bool { @cheapest_rewrite() is not none }
 
-// Replaces a merge's inputs with its result.
-pub fn Catalog.finish_merge(edit self, edit merged: Merged) {
+// Replaces a job's inputs with its result.
+pub fn Catalog.finish_job(edit self, edit merged: Merged) {
   spec is_sound = have_one_version((old self).segments()) and (old self).can_finish(old merged)
 
   // The result has the deletions of its inputs as they stand now, and not as the merger last saw
   // them.
   claim every input in merged.inputs {
-    any now in old @merging { identical(input, now) }
+    any now in old @busy { identical(input, now) }
   }
 
   claim every live in @idle {
@@ -259,13 +259,13 @@ pub fn Catalog.finish_merge(edit self, edit merged: Merged) {
     times_listed(@idle, live.number) > 0 and live.number < @next_number
   }
 
-  merged.carry_deletions(@merging)
-  remove_inputs(edit @merging, merged)
+  merged.carry_deletions(@busy)
+  remove_inputs(edit @busy, merged)
   @rewriting.retain(number => not merged.inputs.any(input => input.number == number))
   @idle.push(merged.output.with_number(@next_number))
   @next_number += 1
   prove if is_sound {
-    every id: Int { versions(@idle, id) + versions(@merging, id) <= 1 }
+    every id: Int { versions(@idle, id) + versions(@busy, id) <= 1 }
   }
 
   drop_empty_and_sort(edit @idle)
@@ -276,9 +276,9 @@ pub fn Catalog.backlog(self) -> Size { @count_being_merged() + @count_mergeable(
 
 pub fn Catalog.count_being_merged(self) -> Size {
   // The claims that importers run freely go by this count, so it's zero if nothing is under way.
-  claim result <= @merging.size
+  claim result <= @busy.size
 
-  @merging.count(live => not @rewriting.has(live.number))
+  @busy.count(live => not @rewriting.has(live.number))
 }
 
 pub fn Catalog.count_mergeable(self) -> Size { @policy.count_mergeable(sizes(@idle)) }
@@ -377,7 +377,7 @@ spec fn is_cheapest(inputs: [LiveSegment], new: Group?, stopped: [List<LiveSegme
 }
 
 // Whether it's the cheapest merge, and was either stopped or has just been set aside in `later`.
-pub spec fn Catalog.is_next_merge(
+pub spec fn Catalog.is_next_job(
   self,
   chosen: List<LiveSegment>?,
   stopped: [List<LiveSegment>],
@@ -405,7 +405,7 @@ spec fn Catalog.goes_first(self, inputs: [LiveSegment], stopped: [List<LiveSegme
 
 // Whether a new merge or rewrite of these has started, and was due.
 spec fn Catalog.has_set_aside(self, inputs: [LiveSegment], earlier: Catalog) -> Bool {
-  identical(@merging[..], earlier.merging + inputs)
+  identical(@busy[..], earlier.busy + inputs)
     and if inputs.size == 1 {
       inputs[0].segment.bytes > 2 * inputs[0].live_bytes
         and @count_being_merged() == earlier.count_being_merged()
@@ -489,7 +489,7 @@ pub spec fn Catalog.once_showed(self, view: View) -> Bool {
 }
 
 pub proof fn has_its_own_segments(catalog: Catalog) {
-  claim catalog.once_had(catalog.merging) and catalog.once_had(catalog.segments())
+  claim catalog.once_had(catalog.busy) and catalog.once_had(catalog.segments())
   claim every live in catalog.segments() { live.number >= 0 }
   claim every view: View { catalog.once_showed(view) or not catalog.is_shown_by(view) }
 

@@ -10,7 +10,7 @@ type Step =
   | start_merge
   | start_rewrite
   | carry_deletions(u8)
-  | finish_merge(u8)
+  | finish_job(u8)
 
 type Pending { changes: Changes, version: Int, draft: Draft }
 
@@ -44,11 +44,11 @@ fn World.take_step(edit self, step: Step, version: Int) {
     }
     :start_rewrite => if @catalog.start_rewrite() is some(inputs) { @copy_segments(inputs) }
     :carry_deletions(pick) => if not @merges.is_empty() {
-      @merges[Int(pick) % @merges.size].carry_deletions(@catalog.merging)
+      @merges[Int(pick) % @merges.size].carry_deletions(@catalog.busy)
     }
-    :finish_merge(pick) => if not @merges.is_empty() {
+    :finish_job(pick) => if not @merges.is_empty() {
       var merged = @merges.remove(Int(pick) % @merges.size)
-      @catalog.finish_merge(edit merged)
+      @catalog.finish_job(edit merged)
     }
   }
 }
@@ -90,7 +90,7 @@ fn pairs(count: Size) -> List<Step> {
 }
 
 test "in any order of steps, every view agrees with a plain map" (steps: List<Step>) {
-  _ = play(pairs(6) + [:start_merge] + steps + [:finish_merge(0), :finish_merge(0)])
+  _ = play(pairs(6) + [:start_merge] + steps + [:finish_job(0), :finish_job(0)])
 }
 
 test "notes follow their cards, in any order of steps" (rounds: List<Step>) {
@@ -103,29 +103,29 @@ test "rewrites change no answer, in any order of steps" (steps: List<Step>) {
   // In each pair, the card with the odd id is the longer.
   deletions: Changes = [:delete(1), :delete(3), :delete(5), :delete(7)]
   opening = pairs(6) + [:publish(deletions), :start_rewrite, :start_rewrite]
-  expect play(opening + steps + [:finish_merge(0), :finish_merge(0)]).ever_merged.size >= 2
+  expect play(opening + steps + [:finish_job(0), :finish_job(0)]).ever_merged.size >= 2
 }
 
 test "what's deleted or revised during a merge doesn't come back" {
-  world = play(pairs(2) + [:start_merge, :publish([:delete(0), :put(2, [])]), :finish_merge(0)])
+  world = play(pairs(2) + [:start_merge, :publish([:delete(0), :put(2, [])]), :finish_job(0)])
   expect world.catalog.view().count("tax") == 0 and world.catalog.view().segment_count() == 2
 }
 
 test "a deletion that comes after the merger's last look is carried too" {
   deletions: List<Step> = [:publish([:delete(0)]), :carry_deletions(0), :publish([:delete(2)])]
-  world = play(pairs(2) + [:start_merge] + deletions + [:finish_merge(0)])
+  world = play(pairs(2) + [:start_merge] + deletions + [:finish_job(0)])
   expect world.catalog.view().count("tax") == 0
 }
 
 test "a merge whose documents are all deleted meanwhile leaves nothing" {
   everything: Changes = [:delete(0), :delete(1), :delete(2), :delete(3)]
-  world = play(pairs(2) + [:start_merge, :publish(everything), :finish_merge(0)])
+  world = play(pairs(2) + [:start_merge, :publish(everything), :finish_job(0)])
   expect world.catalog.view().segment_count() == 0
 }
 
 test "an importer finds an older version that a merge moved after it looked" {
   revision: List<Step> = [:prepare([:put(0, [])]), :look_ahead(0)]
-  world = play(pairs(2) + revision + [:start_merge, :finish_merge(0), :commit(0)])
+  world = play(pairs(2) + revision + [:start_merge, :finish_job(0), :commit(0)])
   expect world.catalog.view().count("tax") == 1
 }
 

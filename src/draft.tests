@@ -53,7 +53,7 @@ test "nothing is indexed again for a merge, or for a change to another card" {
   expect ready.is_current(segments.view())
 
   var merged = Merged.of(segments.start_merge() else panic("a merge is due"))
-  segments.finish_merge(edit merged)
+  segments.finish_job(edit merged)
   ready.catch_up(notes, segments.view())
   expect ready.is_current(segments.view()) and sizes(ready) == [card_count]
 }

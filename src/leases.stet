@@ -1,5 +1,5 @@
-// Who is doing each merge. A panic or a limit can stop a merger at any point, and its segments
-// would stay in the backlog for good if no other took its merge over.
+// Who is doing each job. A panic or a limit can stop a merger at any point, and its segments would
+// stay busy for good if no other took its job over.
 import tasks { EndWake, Notify, UnitId }
 import ./live_segment { LiveSegment, SegmentNumber }
 
@@ -25,25 +25,25 @@ pub fn Leases.grant(edit self, inputs: [LiveSegment], work_signal: Notify) {
 
 pub fn Leases.release(edit self, inputs: [LiveSegment]) {
   at = @held.find_where(lease => lease.inputs[0] == inputs[0].number)
-    else panic("a merge has a lease until it ends")
+    else panic("a job has a lease until it ends")
   @held.remove(at).wake_at_end.cancel()
 }
 
 pub fn Leases.has_abandoned(self) -> Bool { @held.any(lease => lease.holder.has_ended()) }
 
-// Returns the inputs, as they are now, of each merge whose holder was stopped.
-pub fn Leases.abandoned(self, merging: [LiveSegment]) -> List<List<LiveSegment>> {
-  // Each has the segments of one merge and no others.
+// Returns the inputs, as they are now, of each job whose holder was stopped.
+pub fn Leases.abandoned(self, busy: [LiveSegment]) -> List<List<LiveSegment>> {
+  // Each has the segments of one job and no others.
   claim every inputs in result {
     any lease in @held {
-      identical(inputs, merging.filter(live => lease.inputs.has(live.number)))
+      identical(inputs, busy.filter(live => lease.inputs.has(live.number)))
     }
   }
 
   var found = List<List<LiveSegment>>()
   for lease in @held {
     if lease.holder.has_ended() {
-      found.push(merging.filter(live => lease.inputs.has(live.number)))
+      found.push(busy.filter(live => lease.inputs.has(live.number)))
     }
   }
 

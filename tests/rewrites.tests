@@ -115,14 +115,14 @@ fn put_and_delete(first: Int, deleted: Int, kept: Int) {
 
 test "what's deleted or revised during a rewrite doesn't come back" {
   put_and_delete(1, deleted: 6, kept: 4)
-  inputs = Evidence.start_merge()
+  inputs = Evidence.start_job()
 
   var changes = Batch.new()
   changes.delete(7)
   changes.put(8, "revised")
   textindex.publish(Evidence, changes)
 
-  Evidence.start_merge.answer_next(inputs)
+  Evidence.start_job.answer_next(inputs)
   expect merge_once(Evidence) and not merge_once(Evidence)
   expect ids_found("card") == [9, 10] and ids_found("revised") == [8]
   expect Evidence.view().get(7) is none
@@ -135,11 +135,11 @@ test "what's deleted before or during a rewrite counts toward no score" {
   for id in 10..110 { cards.put(id, "tax tax levy") }
   textindex.publish(Evidence, cards)
   for id in 10..100 { delete(id) }
-  inputs = Evidence.start_merge()
+  inputs = Evidence.start_job()
   for id in 100..110 { delete(id) }
   expect six_cards.expect_answers(Evidence.view()) == alone
 
-  Evidence.start_merge.answer_next(inputs)
+  Evidence.start_job.answer_next(inputs)
   expect merge_once(Evidence) and six_cards.expect_answers(Evidence.view()) == alone
 
   // The deletions that were carried over make another rewrite due.
@@ -150,9 +150,9 @@ test "rewrites never hold an importer up, whether they're due, under way or stop
     with Evidence = Index.new(throttle: Throttle { free_backlog: 0, max_backlog: 1 }) {
   for kept in [3, 2, 1] {
     put_and_delete(100 * kept, deleted: 6, kept: kept)
-    if kept == 3 { expect Evidence.start_merge() is not none }
+    if kept == 3 { expect Evidence.start_job() is not none }
     if kept == 2 {
-      expect tasks.isolated(() => Evidence.start_merge()) is not none
+      expect tasks.isolated(() => Evidence.start_job()) is not none
     }
 
     expect Evidence.backlog() == 0 and Evidence.pause() == 0s
@@ -163,11 +163,11 @@ test "rewrites never hold an importer up, whether they're due, under way or stop
 
 test "a segment joins no merge until its rewrite has ended" {
   put_and_delete(1, deleted: 9, kept: 1)
-  inputs = Evidence.start_merge()
+  inputs = Evidence.start_job()
   for id in 11..14 { put(id) }
   expect Evidence.backlog() == 0 and not merge_once(Evidence)
 
-  Evidence.start_merge.answer_next(inputs)
+  Evidence.start_job.answer_next(inputs)
   expect merge_once(Evidence) and Evidence.backlog() == 4
 }
 
@@ -179,11 +179,11 @@ test "rewrites start after all merges, in order of cost, whether they're new or 
 ) with Evidence = Index.new(throttle: Throttle { free_backlog: 1 << 55, max_backlog: 1 << 56 }) {
   for at, step in revisions {
     put_and_delete(100 * at, step.deleted, step.kept)
-    if step.is_merger_stopped { _ = tasks.isolated(() => Evidence.start_merge()) }
+    if step.is_merger_stopped { _ = tasks.isolated(() => Evidence.start_job()) }
   }
 
   var merged = List<Int>(), rewritten = List<Int>()
-  while Evidence.start_merge() is some(inputs) {
+  while Evidence.start_job() is some(inputs) {
     if inputs is [input] {
       rewritten.push(input.number)
     } else {
@@ -202,7 +202,7 @@ test "rewrites start after all merges, in order of cost, whether they're new or 
 
 test "a stopped rewrite goes before a new one of the same cost" {
   put_and_delete(1, deleted: 6, kept: 4)
-  _ = tasks.isolated(() => Evidence.start_merge())
+  _ = tasks.isolated(() => Evidence.start_job())
   put_and_delete(11, deleted: 6, kept: 4)
-  expect Evidence.start_merge() is some([input]) and input.number == 0
+  expect Evidence.start_job() is some([input]) and input.number == 0
 }

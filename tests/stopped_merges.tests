@@ -84,7 +84,7 @@ test "only one of several mergers takes a stopped merge over" {
 
 fn stop_a_merge_after(delay: Duration) {
   tasks.isolated(() => {
-    _ = Evidence.start_merge()
+    _ = Evidence.start_job()
     if tasks.sleep(delay) is :woke { panic("stopped in the middle of a merge") }
   }) catch StopReport(_) {}
 }
@@ -123,11 +123,11 @@ test "merges start in order of cost, whether they're new or were stopped" (impor
     ) {
   for id, step in imports {
     put(id, "x".repeat(step.text_size))
-    if step.is_merger_stopped { _ = tasks.isolated(() => Evidence.start_merge()) }
+    if step.is_merger_stopped { _ = tasks.isolated(() => Evidence.start_job()) }
   }
 
   var last_cost = 0.0, taken = Set<Int>()
-  while Evidence.start_merge() is some(inputs) {
+  while Evidence.start_job() is some(inputs) {
     cost = F64(inputs.sum(input => input.live_bytes)) / F64(inputs.size - 1)
     expect cost >= last_cost
     for input in inputs { expect taken.add(input.number) }
@@ -139,7 +139,7 @@ test "merges start in order of cost, whether they're new or were stopped" (impor
 
 test "a new merge goes before a stopped one of the same cost" {
   for id in 0..4 { put(id) }
-  _ = tasks.isolated(() => Evidence.start_merge())
+  _ = tasks.isolated(() => Evidence.start_job())
   for id in 4..8 { put(id) }
-  expect Evidence.start_merge() is some(inputs) and inputs.all(input => input.number >= 4)
+  expect Evidence.start_job() is some(inputs) and inputs.all(input => input.number >= 4)
 }
