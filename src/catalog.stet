@@ -1,6 +1,7 @@
 // The current set of segments. Each method is one step under the index's lock, so none of them
 // reads a document's text or builds a segment.
 import ./draft { Draft }
+import ./job
 import ./live_segment { LiveSegment, SegmentNumber, have_one_version, hold, versions }
 import ./merge { Merged }
 import ./merge_policy { Group, MergePolicy, costs_at_most }
@@ -9,14 +10,13 @@ import ./view { View }
 
 part proofs/catalog
 
-// A merger's *job* is a merge of several segments, or a *rewrite* of just one, which frees its
-// deleted documents. A job moves its inputs from `idle` to `busy`, where they're still searched and
-// deleted from. They never move back, so no segment joins two jobs.
+// A job moves its inputs from `idle` to `busy`, where they're still searched and deleted from. They
+// never move back, so no segment joins two jobs.
 pub type Catalog {
   policy: MergePolicy,
   idle: List<LiveSegment> = [],
   pub readonly busy: List<LiveSegment> = [],
-  rewriting: List<SegmentNumber> = [],  // Those of `busy` that are only being rewritten.
+  being_merged: List<SegmentNumber> = [],  // Those of `busy` that count in the backlog.
   next_number: SegmentNumber = 0,
 }
   // No segment is listed twice, and the numbers that haven't been given out aren't in use.
@@ -26,8 +26,10 @@ pub type Catalog {
 
   claim @next_number >= 0 and @idle.is_sorted_by(live => live.live_bytes)
 
-  // A segment that's still idle will count in the backlog when it's merged.
-  claim every number in @rewriting { number < @next_number and times_listed(@idle, number) == 0 }
+  // A segment counts as being merged only while it's busy, and only once.
+  claim every number: SegmentNumber {
+    @being_merged.count_of(number) <= times_listed(@busy, number)
+  }
 
   // Only a new segment can become idle.
   claim every method {
@@ -120,7 +122,7 @@ pub fn Catalog.start_job(edit self, stopped: [List<LiveSegment>]) -> List<LiveSe
 // Here a stopped one wins a tie, since a segment that's set aside for a rewrite can't be merged,
 // and nothing slows the importers if those pile up.
 fn Catalog.next_rewrite(edit self, stopped: [List<LiveSegment>]) -> List<LiveSegment>? {
-  claim if old @count_mergeable() == 0 and every other in stopped { other.size == 1 } {
+  claim if old @count_mergeable() == 0 and every other in stopped { is_a_rewrite(other) } {
     (old self).is_next_job(result, stopped, self)
   }
 
@@ -163,7 +165,7 @@ fn cheaper_stopped(new: Group?, stopped: [List<LiveSegment>]) -> Size? {
       none => best == new
     }
 
-    if inputs.size == 1 { continue }
+    if job.is_rewrite(inputs.size) { continue }
     rival = Group { start: 0, count: inputs.size, bytes: inputs.sum(live => live.live_bytes) }
     if best is some(group) and not rival.is_cheaper_than(group) { continue }
     (best, chosen) = (rival, at)
@@ -192,14 +194,7 @@ pub fn Catalog.start_merge(edit self) -> List<LiveSegment>? {
   }
 
   group = try @policy.cheapest(sizes(@idle))
-  inputs = copy @idle[group.start..group.start + group.count]
-  prove every input in inputs {
-    times_listed(@idle, input.number) > 0 and not @rewriting.has(input.number)
-  }
-
-  @idle.remove_range(group.start, group.start + group.count)
-  @busy.extend(inputs)
-  inputs
+  @set_aside(group.start, group.count)
 }
 
 // Like `start_merge`, for the cheapest new rewrite.
@@ -214,21 +209,18 @@ pub fn Catalog.start_rewrite(edit self) -> List<LiveSegment>? {
 
   claim is_permutation(@segments(), (old self).segments())
 
-  at = try @cheapest_rewrite()
-  prove times_listed(@idle, @idle[at].number) > 0
-  prove every live in @busy {
-    times_listed(@busy, live.number) > 0 and live.number != @idle[at].number
-  }
+  @set_aside(try @cheapest_rewrite(), 1)
+}
 
-  input = @idle.remove(at)
-  @rewriting.push(input.number)
-  prove every live in @busy {
-    @rewriting.has(live.number) == (old @rewriting).has(live.number)
-  }
+// Makes some neighbors in `idle` the inputs of a new job, and returns them.
+fn Catalog.set_aside(edit self, start: Size, count: Size) -> List<LiveSegment> {
+  inputs = copy @idle[start..start + count]
+  @idle.remove_range(start, start + count)
+  @busy.extend(inputs)
 
-  prove @busy.count(live => not @rewriting.has(live.number)) == old @count_being_merged()
-  @busy.push(input)
-  [input]
+  // A rewrite removes no segment, so importers have no reason to wait for it.
+  if not job.is_rewrite(count) { @being_merged.append(inputs.map(input => input.number)) }
+  inputs
 }
 
 // Returns a position in `idle`, which is in order of how much there is to copy.
@@ -261,7 +253,7 @@ pub fn Catalog.finish_job(edit self, edit merged: Merged) {
 
   merged.carry_deletions(@busy)
   remove_inputs(edit @busy, merged)
-  @rewriting.retain(number => not merged.inputs.any(input => input.number == number))
+  @being_merged.retain(number => not merged.inputs.any(input => input.number == number))
   @idle.push(merged.output.with_number(@next_number))
   @next_number += 1
   prove if is_sound {
@@ -278,7 +270,8 @@ pub fn Catalog.count_being_merged(self) -> Size {
   // The claims that importers run freely go by this count, so it's zero if nothing is under way.
   claim result <= @busy.size
 
-  @busy.count(live => not @rewriting.has(live.number))
+  proof no_more_numbers_than_segments(@being_merged, @busy)
+  @being_merged.size
 }
 
 pub fn Catalog.count_mergeable(self) -> Size { @policy.count_mergeable(sizes(@idle)) }
@@ -364,6 +357,9 @@ fn drop_empty_and_sort(edit segments: List<LiveSegment>) {
   segments.sort_by(live => live.live_bytes)
 }
 
+// The claims don't use `job.is_rewrite`, so that a slip there would break them.
+spec fn is_a_rewrite(inputs: [LiveSegment]) -> Bool { inputs.size == 1 }
+
 spec fn bytes_of(inputs: [LiveSegment]) -> Int { inputs.sum(live => live.live_bytes) }
 
 // Whether neither the new merge nor a stopped one copies less for each segment that it removes.
@@ -372,7 +368,8 @@ spec fn is_cheapest(inputs: [LiveSegment], new: Group?, stopped: [List<LiveSegme
     bytes_of(inputs) * (group.count - 1) <= group.bytes * (inputs.size - 1)
   })
     and every other in stopped {
-      other.size == 1 or bytes_of(inputs) * (other.size - 1) <= bytes_of(other) * (inputs.size - 1)
+      is_a_rewrite(other)
+        or bytes_of(inputs) * (other.size - 1) <= bytes_of(other) * (inputs.size - 1)
     }
 }
 
@@ -393,20 +390,20 @@ pub spec fn Catalog.is_next_job(
 
 // A rewrite goes first only if no merge could start, and no other rewrite would copy less.
 spec fn Catalog.goes_first(self, inputs: [LiveSegment], stopped: [List<LiveSegment>]) -> Bool {
-  if inputs.size != 1 {
+  if not is_a_rewrite(inputs) {
     return is_cheapest(inputs, @policy.cheapest(sizes(@idle)), stopped)
   }
 
   bytes = inputs[0].live_bytes
   @count_mergeable() == 0
-    and (every other in stopped { other.size == 1 and bytes <= other[0].live_bytes })
+    and (every other in stopped { is_a_rewrite(other) and bytes <= other[0].live_bytes })
     and every live in @idle { bytes <= live.live_bytes or not live.is_mostly_deleted() }
 }
 
 // Whether a new merge or rewrite of these has started, and was due.
 spec fn Catalog.has_set_aside(self, inputs: [LiveSegment], earlier: Catalog) -> Bool {
   identical(@busy[..], earlier.busy + inputs)
-    and if inputs.size == 1 {
+    and if is_a_rewrite(inputs) {
       inputs[0].segment.bytes > 2 * inputs[0].live_bytes
         and @count_being_merged() == earlier.count_being_merged()
     } else {

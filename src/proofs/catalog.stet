@@ -33,3 +33,21 @@ proof fn numbers_differ(segments: [LiveSegment]) {
       and times_listed(segments[later..], live.number) >= 1
   }
 }
+
+proof fn no_more_numbers_than_segments(numbers: [SegmentNumber], segments: [LiveSegment]) {
+  require every number: SegmentNumber {
+    numbers.count_of(number) <= times_listed(segments, number) <= 1
+  }
+
+  claim numbers.size <= segments.size
+
+  listed = segments.map(live => live.number)
+  prove every number in numbers { times_listed(segments, number) > 0 and listed.has(number) }
+  prove every later in 0..numbers.size {
+    every earlier in 0..later { numbers[earlier] != numbers[later] }
+  } by {
+    if numbers[earlier] == numbers[later] { count_of_repeated(numbers, earlier, later) }
+  }
+
+  pigeonhole(numbers, number => number, listed)
+}
