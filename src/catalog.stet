@@ -1,10 +1,10 @@
 // The current set of segments. Each method is one step under the index's lock, so none of them
 // reads a document's text or builds a segment.
 import ./draft { Draft }
-import ./job
+import ./job { Choice, Cost }
 import ./live_segment { LiveSegment, SegmentNumber, have_one_version, hold, versions }
 import ./merge { Merged }
-import ./merge_policy { Group, MergePolicy, costs_at_most }
+import ./merge_policy { Group, MergePolicy }
 import ./publication { Publication, foresees }
 import ./view { View }
 
@@ -105,73 +105,50 @@ pub fn Catalog.publish_all(edit self, layers: [Publication]) {
   }
 }
 
-// Returns the inputs of the cheapest merge, which is either a new one or one of those that were
-// stopped. A new one wins a tie, since a stopped one may be stopped again. A rewrite removes no
-// segment, so it comes after them all.
+// Returns the inputs of the job that goes next, which is either new or one of those that were
+// stopped.
 pub fn Catalog.start_job(edit self, stopped: [List<LiveSegment>]) -> List<LiveSegment>? {
   claim (old self).is_next_job(result, stopped, self)
   claim is_permutation(@segments(), (old self).segments())
 
-  if cheaper_stopped(@policy.cheapest(sizes(@idle)), stopped) is some(at) {
-    stopped[at]
-  } else {
-    @start_merge() else @next_rewrite(stopped)
+  match try @choose_job(stopped) {
+    :new_merge => @start_merge()
+    :stopped(at) => stopped[at]
+    :new_rewrite => @start_rewrite()
   }
 }
 
-// Here a stopped one wins a tie, since a segment that's set aside for a rewrite can't be merged,
-// and nothing slows the importers if those pile up.
-fn Catalog.next_rewrite(edit self, stopped: [List<LiveSegment>]) -> List<LiveSegment>? {
-  claim if old @count_mergeable() == 0 and every other in stopped { is_a_rewrite(other) } {
-    (old self).is_next_job(result, stopped, self)
+fn Catalog.choose_job(self, stopped: [List<LiveSegment>]) -> Choice? {
+  claim if result is some(:new_merge) {
+    @policy.cheapest(sizes(@idle)) is some(group)
+      and @goes_first(@idle[group.start..group.start + group.count], stopped)
   }
 
-  claim is_permutation(@segments(), (old self).segments())
-
-  inputs = stopped.min_by(other => other[0].live_bytes) else return @start_rewrite()
-  if @cheapest_rewrite() is some(at) and @idle[at].live_bytes < inputs[0].live_bytes {
-    @start_rewrite()
-  } else {
-    inputs
+  claim if result is some(:stopped(at)) { at < stopped.size and @goes_first(stopped[at], stopped) }
+  claim if result is some(:new_rewrite) {
+    @cheapest_rewrite() is some(at) and @goes_first(@idle[at..at + 1], stopped)
   }
+
+  claim if result is none {
+    stopped.is_empty() and @count_mergeable() == 0 and not @has_rewrite_due()
+  }
+
+  cheapest_merge = @policy.cheapest(sizes(@idle))
+  prove if cheapest_merge is some(group) {
+    bytes_of(@idle[group.start..group.start + group.count]) == group.bytes
+  }
+
+  new_merge = cheapest_merge.map(group => group.cost())
+  new_rewrite = @cheapest_rewrite().map(at => Cost { count: 1, bytes: @idle[at].live_bytes })
+  job.choose(new_merge, costs_of(stopped), new_rewrite)
 }
 
-// Returns the position of the cheapest stopped merge, if it's cheaper than the new one. It skips
-// rewrites.
-fn cheaper_stopped(new: Group?, stopped: [List<LiveSegment>]) -> Size? {
-  claim match result {
-    some(at) =>
-      at < stopped.size and stopped[at].size >= 2 and is_cheapest(stopped[at], new, stopped)
-    none => every inputs in stopped {
-      inputs.size == 1 or costs_at_most(new, bytes_of(inputs), inputs.size)
-    }
+fn costs_of(jobs: [List<LiveSegment>]) -> List<Cost> {
+  claim result.size == jobs.size and every at, inputs in jobs {
+    result[at].count == inputs.size and result[at].bytes == bytes_of(inputs)
   }
 
-  claim every inputs in stopped { inputs.size >= 1 }
-
-  var best = new, chosen: Size? = none
-  for at, inputs in stopped {
-    invariant every earlier in stopped[..at] {
-      earlier.size == 1
-        or (earlier.size >= 2 and costs_at_most(best, bytes_of(earlier), earlier.size))
-    }
-
-    invariant if new is some(group) { costs_at_most(best, group.bytes, group.count) }
-    invariant match chosen {
-      some(position) => position < at
-        and best is some(group)
-        and group.count == stopped[position].size
-        and group.bytes == bytes_of(stopped[position])
-      none => best == new
-    }
-
-    if job.is_rewrite(inputs.size) { continue }
-    rival = Group { start: 0, count: inputs.size, bytes: inputs.sum(live => live.live_bytes) }
-    if best is some(group) and not rival.is_cheaper_than(group) { continue }
-    (best, chosen) = (rival, at)
-  }
-
-  chosen
+  jobs.map(inputs => Cost { count: inputs.size, bytes: inputs.sum(live => live.live_bytes) })
 }
 
 // Sets aside the inputs of the cheapest new merge and returns them, or none if no merge is due.
@@ -224,7 +201,15 @@ fn Catalog.set_aside(edit self, start: Size, count: Size) -> List<LiveSegment> {
 }
 
 // Returns a position in `idle`, which is in order of how much there is to copy.
-fn Catalog.cheapest_rewrite(self) -> Size? { @idle.find_where(live => live.is_mostly_deleted()) }
+fn Catalog.cheapest_rewrite(self) -> Size? {
+  claim every live in @idle {
+    if live.is_mostly_deleted() {
+      result is some(at) and @idle[at].live_bytes <= live.live_bytes
+    }
+  }
+
+  @idle.find_where(live => live.is_mostly_deleted())
+}
 
 pub fn Catalog.has_rewrite_due(self) -> Bool { @cheapest_rewrite() is not none }
 
@@ -373,7 +358,7 @@ spec fn is_cheapest(inputs: [LiveSegment], new: Group?, stopped: [List<LiveSegme
     }
 }
 
-// Whether it's the cheapest merge, and was either stopped or has just been set aside in `later`.
+// Whether it's the cheapest job, and was either stopped or has just been set aside in `later`.
 pub spec fn Catalog.is_next_job(
   self,
   chosen: List<LiveSegment>?,

@@ -1,4 +1,5 @@
 // Decides which segments to merge, from their sizes alone.
+import ./job { Cost }
 
 // A merge takes from `min_segments` to `max_segments` segments, of which the largest is at most
 // `max_size_ratio` times the smallest. Fewer segments in a merge, or a higher ratio, means fewer to
@@ -89,13 +90,10 @@ fn cheaper(best: Group?, rival: Group) -> Group {
   }
 
   group = best else return rival
-  if rival.is_cheaper_than(group) { rival } else { group }
+  if rival.cost().is_below(group.cost()) { rival } else { group }
 }
 
-// Merging n segments leaves one, and so removes n - 1.
-internal fn Group.is_cheaper_than(self, other: Group) -> Bool {
-  i128(@bytes) * i128(other.count - 1) < i128(other.bytes) * i128(@count - 1)
-}
+internal fn Group.cost(self) -> Cost { Cost { count: @count, bytes: @bytes } }
 
 // Whether segments of these sizes, in ascending order, may be merged.
 spec fn MergePolicy.allows(self, sizes: [Size]) -> Bool {
