@@ -7,11 +7,11 @@ import ./mentions { Mentions }
 
 part proofs/buckets
 
-pub const most_documents = 192
+pub const capacity = 192  // In documents.
 const most_mentions = 1 << 15
 
 // A bit for each document.
-pub type Found = [u64; most_documents / 64]
+pub type Found = [u64; capacity / 64]
 
 pub type Buckets {
   pub readonly size: Size,
@@ -24,7 +24,7 @@ pub type Buckets {
 type Shift = Int where 48 <= it < 64
 
 pub fn suit(size: Size, mentions: Mentions) -> Bool {
-  size <= most_documents and mentions.keys.size <= most_mentions
+  size <= capacity and mentions.keys.size <= most_mentions
 }
 
 // It's a counting sort.
@@ -111,7 +111,7 @@ pub inline fn Buckets.has(self, key: Key) -> Bool {
 pub fn Buckets.find(self, key: Key) -> Found {
   claim every place: Place { bitmaps.holds(result, place) == @mentions.has(key, place) }
 
-  var found: Found = [0; most_documents / 64]
+  var found: Found = [0; capacity / 64]
   bucket = Int(key >> @shift)
   for at in @bounds[bucket]..@bounds[bucket + 1] {
     invariant every seen: Place {

@@ -1,6 +1,6 @@
 import ./bitmaps
 
-type Documents = List<List<u8>> where it.size <= most_documents
+type Documents = List<List<u8>> where it.size <= capacity
 
 test "a word is found in just the documents that have it" (documents: Documents) {
   var all = Mentions {}
@@ -23,5 +23,5 @@ test "a word is found in just the documents that have it" (documents: Documents)
 test "one bucket may hold the most mentions" {
   key = u64.max_value()
   all = Mentions { keys: List.filled(most_mentions, key), places: List.filled(most_mentions, 191) }
-  expect Buckets.of(most_documents, all).find(key) == [0, 0, 1 << 63]
+  expect Buckets.of(capacity, all).find(key) == [0, 0, 1 << 63]
 }

@@ -2,7 +2,7 @@
 import masks
 import ./keyed { Keyed }
 import ./keys
-import ./lexicon { most_documents }
+import ./lexicon { documents_per_part }
 import ./postings { Slot, no_slot }
 
 part proofs/ids
@@ -40,17 +40,17 @@ pub fn arrange(take ids: List<Int>) -> (Ids, List<Slot>) {
 
   spec given = ids
   var slots = List.filled(ids.size, no_slot), spare = List<Keyed>()
-  for base in 0..ids.size by most_documents {
+  for base in 0..ids.size by documents_per_part {
     spec done = min(base, ids.size)
 
-    invariant base % most_documents == 0 and parts_ascend(ids, done)
+    invariant base % documents_per_part == 0 and parts_ascend(ids, done)
     invariant every at in done..ids.size { ids[at] == given[at] }
     invariant every at in 0..done { slots[at] < done and ids[slots[at]] == given[at] }
     invariant every at in 0..done {
       every other in 0..at { slots[other] != slots[at] }
     }
 
-    end = min(base + most_documents, ids.size)
+    end = min(base + documents_per_part, ids.size)
     arrange_part(edit ids[base..end], edit slots[base..end], base, edit spare)
   }
 
@@ -100,7 +100,7 @@ inline fn sorted_with_positions(ids: [Int], edit spare: List<Keyed>) -> List<Key
 
 pub simd fn Ids.of(take by_slot: List<Int>) -> Ids {
   require every slot in 1..by_slot.size {
-    by_slot[slot - 1] <= by_slot[slot] or slot % most_documents == 0
+    by_slot[slot - 1] <= by_slot[slot] or slot % documents_per_part == 0
   }
 
   claim result.by_slot == by_slot
@@ -146,7 +146,7 @@ inline fn bucket_and_tag(id: Int, bucket_count: Size) -> (Int, u16) {
 }
 
 // `base` is the part's first slot.
-pub fn Ids.of_part(self, base: Int) -> [Int] { @by_slot[base..].first_items(most_documents) }
+pub fn Ids.of_part(self, base: Int) -> [Int] { @by_slot[base..].first_items(documents_per_part) }
 
 // Starts loading what `slot_of` will read first.
 pub inline fn Ids.prefetch(self, id: Int) {
@@ -182,8 +182,8 @@ fn Ids.search(self, id: Int, start: Int, matches: u16) -> Slot? {
   }
 
   if @tags[start + bucket_size - 1] == 0 { return none }
-  for base in 0..@by_slot.size by most_documents {
-    invariant base % most_documents == 0
+  for base in 0..@by_slot.size by documents_per_part {
+    invariant base % documents_per_part == 0
       and every slot, other in @by_slot { slot >= base or other != id }
 
     ids = @of_part(base)
@@ -239,7 +239,9 @@ spec fn Ids.is_answer(self, id: Int, answer: Slot?) -> Bool {
 // Whether the ids before `end` ascend within each part.
 pub spec fn parts_ascend(ids: [Int], end: Int) -> Bool {
   end <= ids.size and every later in 0..end {
-    every earlier in later / most_documents * most_documents..later { ids[earlier] <= ids[later] }
+    every earlier in later / documents_per_part * documents_per_part..later {
+      ids[earlier] <= ids[later]
+    }
   }
 }
 

@@ -2,7 +2,7 @@ import ./keys
 
 fn expect_holds(ids: [Int], absent: [Int]) {
   (table, slots) = arrange(ids)
-  expect table.by_slot == ids.chunks(most_documents).map(share => share.sorted()).flatten()
+  expect table.by_slot == ids.chunks(documents_per_part).map(share => share.sorted()).flatten()
   for at, id in ids {
     expect table.by_slot[slots[at]] == id and table.slot_of(id) == slots[at]
   }
@@ -37,6 +37,6 @@ test "ids that all have one bucket and one tag are still told apart" {
 test "ids that fill more than one part are in order in each" {
   set_time_limit(120s)
 
-  ids = List.filled_by(most_documents + 9, n => 2 * (n * 7 % 100_003 - 50_000))
+  ids = List.filled_by(documents_per_part + 9, n => 2 * (n * 7 % 100_003 - 50_000))
   expect_holds(ids, ids[..5000].map(id => id + 1))
 }

@@ -2,7 +2,7 @@
 // `sort` gives, and there's at least one.
 import masks
 import ./bitmaps
-import ./lexicon { Place, Row, most_documents }
+import ./lexicon { Place, Row, documents_per_part }
 
 // Up to this many documents are each looked for in a list, a vector at a time. With more, it's
 // quicker to mark them in a bitmap and read the list once.
@@ -21,7 +21,7 @@ pub fn Finder.new() -> Finder { Finder {} }
 // Puts the lists before the bitmaps, and the rarest of each first.
 pub inline fn sort(edit rows: [Row]) {
   claim is_permutation(rows, old rows)
-  claim if every row in rows { 0 <= row.count <= most_documents } {
+  claim if every row in rows { 0 <= row.count <= documents_per_part } {
     every row in rows { row.list.is_empty() or not rows[0].list.is_empty() }
   }
 
@@ -30,7 +30,7 @@ pub inline fn sort(edit rows: [Row]) {
 
 // Finds the documents whose places are in `start..end`, of the part's `size`.
 pub simd fn Finder.find(edit self, rows: [Row], start: Int, end: Int, size: Int) {
-  require 0 <= start < end <= size <= most_documents
+  require 0 <= start < end <= size <= documents_per_part
 
   claim if are_ready(rows, size) { are_matches(@places, rows, start, end) }
 
@@ -54,8 +54,8 @@ pub simd fn Finder.find(edit self, rows: [Row], start: Int, end: Int, size: Int)
       retain(edit @places, place => list_has(row.list, place))
     } else {
       select(row.list, start, end, size, edit @others)
-      @marks.grow_to(most_documents / 64, 0)
-      retain_shared(edit @others, @places, edit @marks[..most_documents / 64])
+      @marks.grow_to(documents_per_part / 64, 0)
+      retain_shared(edit @others, @places, edit @marks[..documents_per_part / 64])
       swap(edit @places, edit @others)
     }
   }
@@ -129,7 +129,7 @@ inline fn retain_shared(edit places: List<Place>, others: [Place], edit marks: [
 
 // Sets `out` to the places in `start..end`.
 inline fn select(list: [Place], start: Int, end: Int, size: Int, edit out: List<Place>) {
-  require 0 <= start < end <= size <= most_documents
+  require 0 <= start < end <= size <= documents_per_part
 
   claim if every place in list { place < size } {
     every place: Place {

@@ -8,7 +8,7 @@ import ./lexicon { Lexicon, Place, extent }
 import ./mentions { Mentions }
 
 const place_bits = 12
-pub const most_documents = 1 << place_bits
+pub const most_at_once = 1 << place_bits  // The most documents that `invert` takes.
 
 // A cell and a place have to fit in 32 bits.
 const most_cell_bits = 19
@@ -28,7 +28,7 @@ type Table {
 }
 
 pub fn invert(size: Size, mentions: Mentions) -> Lexicon {
-  require size <= most_documents
+  require size <= most_at_once
 
   var table = Table.new(mentions.keys.size)
   if table.fill(mentions) { table.into_lexicon(size) } else { invert_by_sorting(size, mentions) }
@@ -101,7 +101,7 @@ simd fn Table.into_lexicon(take self, size: Size) -> Lexicon {
   var places = List.filled(total, Place(0))
   for posting in @postings {
     cell = posting >> place_bits
-    places[next_free[cell]] = Place(posting % most_documents)
+    places[next_free[cell]] = Place(posting % most_at_once)
     next_free[cell] += 1
   }
 

@@ -21,5 +21,5 @@ test "words that all want the first or the last cells are still indexed" {
 }
 
 test "a word may be in every text of the largest group" {
-  expect inverted(List.filled(most_documents, Text("a b a"))).places.size == 2 * most_documents
+  expect inverted(List.filled(most_at_once, Text("a b a"))).places.size == 2 * most_at_once
 }

@@ -5,7 +5,8 @@ import ./keys { Key }
 // A document's position among those of its lexicon.
 pub type Place = u16
 
-pub const most_documents = 1 << 16
+// A segment's word index is in parts of this many documents, so that a place fits in two bytes.
+pub const documents_per_part = 1 << 16
 
 // The words are in order of key. Most have a list in `places`, and the lists are in the same order.
 // A common word may have a bitmap instead. A list's own order is whatever a merge left it in, since

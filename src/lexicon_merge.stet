@@ -5,7 +5,7 @@ import ./bitmaps
 import ./keyed { Guide, Keyed }
 import ./keys { Key }
 import ./lexicon {
-  Lexicon, Place, bitmap_flag, extent, is_bitmap, most_documents, size_of, start_of,
+  Lexicon, Place, bitmap_flag, documents_per_part, extent, is_bitmap, size_of, start_of,
 }
 import ./renumbering { Renumbering }
 
@@ -212,8 +212,8 @@ simd fn Range.append_to(edit self, edit merged: Lexicon, sources: [Source]) {
     if stop == @word_count { return }
 
     Keyed { key, value: end } = @words[stop]
-    @marks.grow_to(most_documents + 1, 0)
-    edit marks = @marks[..most_documents + 1]
+    @marks.grow_to(documents_per_part + 1, 0)
+    edit marks = @marks[..documents_per_part + 1]
     for place in @joined[start..end] { marks[place] = 1 }
     while @bitmaps.get(next_bitmap) is some(bitmap) and bitmap.key == key {
       source = sources[bitmap.source]

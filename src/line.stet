@@ -9,23 +9,24 @@ import tasks { EndWake, Notify, UnitId }
 import ./differences { is_among }
 import ./signals { wake }
 
-// It names a place in line, and is woken when that gets its turn.
+// It names a waiter, and is woken when that gets its turn.
 pub type Ticket = Notify
 
-pub type Line { places: List<Place> = [] }
-  claim every at, place in @places {
-    place.has_turn == every other in @places[..at] {
-      not other.has_turn or not place.rivals.has(other.notice.ticket)
+pub type Line { waiters: List<Waiter> = [] }
+  claim every at, waiter in @waiters {
+    waiter.has_turn == every other in @waiters[..at] {
+      not other.has_turn or not waiter.rivals.has(other.notice.ticket)
     }
   }
 
   // Nobody who comes later delays the first, so the line always moves.
-  claim if @places.first() is some(first) { first.has_turn }
+  claim if @waiters.first() is some(first) { first.has_turn }
 
 // What later publishes need to know of one that's in line. The ids ascend.
 pub data Notice { ticket: Ticket, noted_ids: Frozen<List<Int>> }
 
-type Place {
+// A publish that's in line, whether or not it has its turn.
+type Waiter {
   notice: Notice,
   rivals: Set<Ticket>,
   has_turn: Bool = false,
@@ -35,7 +36,7 @@ type Place {
 
 pub fn Line.new() -> Line { Line {} }
 
-pub fn Line.notices(self) -> List<Notice> { @places.map(place => place.notice) }
+pub fn Line.notices(self) -> List<Notice> { @waiters.map(waiter => waiter.notice) }
 
 // This may compare millions of ids, so it isn't for use under the lock. They must ascend.
 pub fn rivals_of(changed_ids: [Int], ahead: [Notice]) -> Set<Ticket> {
@@ -71,50 +72,50 @@ pub fn Line.join(
   line_signal: Notify,
 ) -> Ticket {
   ticket = Notify.new()
-  var place = Place {
+  var waiter = Waiter {
     notice: Notice { ticket, noted_ids },
     rivals,
     holder: tasks.current_unit(),
     wake_at_end: line_signal.wake_one_at_end(),
   }
 
-  place.has_turn = not is_held_up(place, @places)
-  @places.push(place)
+  waiter.has_turn = not is_held_up(waiter, @waiters)
+  @waiters.push(waiter)
   ticket
 }
 
 pub fn Line.has_turn(self, ticket: Ticket) -> Bool {
-  @places.any(place => place.notice.ticket == ticket and place.has_turn)
+  @waiters.any(waiter => waiter.notice.ticket == ticket and waiter.has_turn)
 }
 
 // Removes those that a panic or a limit stopped.
 pub fn Line.drop_stopped(edit self) {
-  if not @places.any(place => place.holder.has_ended()) { return }
-  @places.retain(place => not place.holder.has_ended())
-  give_turns(edit @places)
+  if not @waiters.any(waiter => waiter.holder.has_ended()) { return }
+  @waiters.retain(waiter => not waiter.holder.has_ended())
+  give_turns(edit @waiters)
 }
 
 pub fn Line.leave(edit self, ticket: Ticket) {
-  at = @places.find_where(place => place.notice.ticket == ticket)
-    else panic("a publish keeps its place until it ends")
-  @places.remove(at).wake_at_end.cancel()
-  give_turns(edit @places)
+  at = @waiters.find_where(waiter => waiter.notice.ticket == ticket)
+    else panic("a publish stays in line until it ends")
+  @waiters.remove(at).wake_at_end.cancel()
+  give_turns(edit @waiters)
 
   // A stop wakes only one waiter on each core, which may have been this one as it was canceled.
   @drop_stopped()
 }
 
-fn give_turns(edit places: [Place]) {
-  claim every at, place in places { place.has_turn == not is_held_up(place, places[..at]) }
+fn give_turns(edit waiters: [Waiter]) {
+  claim every at, waiter in waiters { waiter.has_turn == not is_held_up(waiter, waiters[..at]) }
 
-  for at in 0..places.size {
-    has_turn = not is_held_up(places[at], places[..at])
-    if has_turn and not places[at].has_turn { wake(places[at].notice.ticket) }
-    places[at].has_turn = has_turn
+  for at in 0..waiters.size {
+    has_turn = not is_held_up(waiters[at], waiters[..at])
+    if has_turn and not waiters[at].has_turn { wake(waiters[at].notice.ticket) }
+    waiters[at].has_turn = has_turn
   }
 }
 
-fn is_held_up(place: Place, ahead: [Place]) -> Bool {
-  not place.rivals.is_empty()
-    and ahead.any(other => other.has_turn and place.rivals.has(other.notice.ticket))
+fn is_held_up(waiter: Waiter, ahead: [Waiter]) -> Bool {
+  not waiter.rivals.is_empty()
+    and ahead.any(other => other.has_turn and waiter.rivals.has(other.notice.ticket))
 }

@@ -20,7 +20,7 @@ pub fn documents_with(word: Word, source: Part, size: Size) -> List<u64> {
 }
 
 fn add_word(edit found: [u64], source: Part, word: [u8]) {
-  match query.term(word) {
+  match query.search_word(word) {
     :long(hash, _) => if source.long.find(word, hash) is some(row) { add_row(edit found, row) }
     :short(key) => match source.short {
       :few(short) => bitmaps.unite(edit found, short.find(key)[..found.size])

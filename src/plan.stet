@@ -2,11 +2,11 @@
 import ./bitmaps
 import ./buckets { Buckets, Found }
 import ./intersection
-import ./lexicon { Lexicon, Row, most_documents }
+import ./lexicon { Lexicon, Row, documents_per_part }
 import ./live_segment { LiveSegment }
 import ./long_words { LongWords }
 import ./postings { Part }
-import ./query { Term }
+import ./query { SearchWord }
 
 // The parts that may have a match.
 pub type Plan { pub readonly scopes: List<Scope> = [], rows: List<Row> = [] }
@@ -18,7 +18,7 @@ pub type Scope {
   pub readonly ids: [Int],
   evidence: Evidence,
 }
-  claim @ids.size <= most_documents
+  claim @ids.size <= documents_per_part
   claim every place, id in @ids {
     every earlier in 0..place { @ids[earlier] <= id }
   }
@@ -26,32 +26,32 @@ pub type Scope {
 // A lexicon gives a range of the plan's rows, and buckets give the matches themselves.
 type Evidence = rows(Int, Int) | found(Found)
 
-pub simd fn Plan.new(segments: [LiveSegment], terms: [Term]) -> Plan {
+pub simd fn Plan.new(segments: [LiveSegment], words: [SearchWord]) -> Plan {
   from segments
   claim every scope in result.scopes { scope.is_part_of(segments) }
 
   var plan = Plan {}, part_count = 0
-  if terms.is_empty() { return plan }
+  if words.is_empty() { return plan }
 
   // Nearly every lookup misses the cache, so they're all begun before any is waited for.
   for live in segments {
     for each_part in live.segment.postings.parts {
-      for term in terms { prefetch(each_part, term) }
+      for word in words { prefetch(each_part, word) }
       part_count += 1
     }
   }
 
   plan.scopes.reserve_exact(part_count)
-  plan.rows.reserve(part_count * min(terms.size, 8))
+  plan.rows.reserve(part_count * min(words.size, 8))
   for segment, live in segments {
     for number, each_part in live.segment.postings.parts {
       looked_up = match each_part.short {
-        :many(short) => add_rows(edit plan.rows, short, each_part.long, terms)
-        :few(short) => find_in_buckets(short, each_part.long, terms)
+        :many(short) => add_rows(edit plan.rows, short, each_part.long, words)
+        :few(short) => find_in_buckets(short, each_part.long, words)
       }
 
       evidence = looked_up else continue
-      base = number * most_documents
+      base = number * documents_per_part
       plan.scopes.push(Scope { segment, base, ids: live.segment.ids.of_part(base), evidence })
     }
   }
@@ -70,8 +70,8 @@ pub inline fn Plan.with_rows<R: Owned>(self, scope: Scope, use: fn([Row]) -> R) 
   }
 }
 
-inline fn prefetch(source: Part, term: Term) {
-  match term {
+inline fn prefetch(source: Part, word: SearchWord) {
+  match word {
     :long(hash, _) => source.long.lexicon.prefetch(hash)
     :short(key) => match source.short {
       :many(short) => short.prefetch(key)
@@ -84,15 +84,15 @@ inline fn add_rows(
   edit rows: List<Row>,
   short: Lexicon,
   long: LongWords,
-  terms: [Term],
+  words: [SearchWord],
 ) -> Evidence? {
   from short, long
 
   start = rows.size
-  for term in terms {
-    row = match term {
+  for word in words {
+    row = match word {
       :short(key) => short.find(key)
-      :long(hash, word) => long.find(word, hash)
+      :long(hash, spelling) => long.find(spelling, hash)
     }
 
     rows.push(row else {
@@ -109,16 +109,16 @@ inline fn add_rows(
   :rows(start, rows.size)
 }
 
-fn find_in_buckets(short: Buckets, long: LongWords, terms: [Term]) -> Evidence? {
+fn find_in_buckets(short: Buckets, long: LongWords, words: [SearchWord]) -> Evidence? {
   // Most queries have a word that isn't here, and that's quicker to learn than who has the others.
-  if terms.any(term => term is :short(key) and not short.has(key)) { return none }
+  if words.any(word => word is :short(key) and not short.has(key)) { return none }
 
-  var shared = [u64.max_value(); buckets.most_documents / 64]
-  for term in terms {
-    var found: Found = [0; buckets.most_documents / 64]
-    match term {
+  var shared = [u64.max_value(); buckets.capacity / 64]
+  for word in words {
+    var found: Found = [0; buckets.capacity / 64]
+    match word {
       :short(key) => found = short.find(key)
-      :long(hash, word) => bitmaps.add_all(edit found, (try long.find(word, hash)).list)
+      :long(hash, spelling) => bitmaps.add_all(edit found, (try long.find(spelling, hash)).list)
     }
 
     for at in 0..found.size { shared[at] &= found[at] }

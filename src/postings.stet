@@ -2,7 +2,7 @@
 // for each.
 import ./buckets { Buckets }
 import ./inversion
-import ./lexicon { Lexicon, Place, most_documents }
+import ./lexicon { Lexicon, Place, documents_per_part }
 import ./lexicon_merge { Source }
 import ./long_words { LongWords }
 import ./mentions { Mentions }
@@ -54,7 +54,7 @@ fn next_group_size(texts: [Str]) -> Size {
   var bytes = 0
   for at, text in texts {
     bytes += text.size
-    if at == inversion.most_documents or (at > 0 and bytes > most_bytes) { return at }
+    if at == inversion.most_at_once or (at > 0 and bytes > most_bytes) { return at }
   }
 
   texts.size
@@ -67,12 +67,12 @@ pub fn Postings.merge(inputs: [read Postings], new_slots: [List<Slot>]) -> Posti
   for at, input in inputs {
     for number, source in input.parts {
       // The documents may finish one part of the result and begin the next.
-      slots = new_slots[at].chunk_up_to(number, most_documents)
+      slots = new_slots[at].chunk_up_to(number, documents_per_part)
       for target in parts_reached(slots) {
         renumbering = Renumbering.new(slots.size, place => {
           slot = slots[place]
-          if (slot != no_slot) & (slot / most_documents == target) {
-            Place(slot % most_documents)
+          if (slot != no_slot) & (slot / documents_per_part == target) {
+            Place(slot % documents_per_part)
           } else {
             none
           }
@@ -109,8 +109,11 @@ simd fn parts_reached(slots: [Slot]) -> List<Int> {
     (lowest, past_highest) = (min(lowest, slot), max(past_highest, slot +% 1))
   }
 
-  first = Int(lowest) / most_documents
-  List.filled_by(max(Int(past_highest).ceil_div(most_documents) - first, 0), step => first + step)
+  first = Int(lowest) / documents_per_part
+  List.filled_by(
+    max(Int(past_highest).ceil_div(documents_per_part) - first, 0),
+    step => first + step,
+  )
 }
 
 type Piece { source: read Part, renumbering: Renumbering }
@@ -133,7 +136,7 @@ fn merge_buckets(pieces: [Piece]) -> ShortWords? {
     count += source.mentions.keys.size
   }
 
-  if size > inversion.most_documents or count > most_bytes / 6 { return none }
+  if size > inversion.most_at_once or count > most_bytes / 6 { return none }
   var all = Mentions.with_room(count)
   for piece in pieces {
     if piece.source.short is :few(source) { all.add(source.mentions, piece.renumbering) }

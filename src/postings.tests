@@ -25,14 +25,14 @@ fn Postings.matching(self, wanted: [Text]) -> List<Slot> {
   var slots = List<Slot>()
   for number, each_part in @parts {
     short = each_part.short.lexicon()
-    lists = query.terms(wanted.join(" ")).map(term => match term {
+    lists = query.search_words(wanted.join(" ")).map(sought => match sought {
       :short(key) => short.find(key).map(row => places_in(row)) else []
       :long(hash, word) => each_part.long.find(word, hash).map(row => places_in(row)) else []
     })
 
     others = lists.map(list => Set.of(list))
     for place in (lists.first() else continue) {
-      if others.all(set => set.has(place)) { slots.push(Slot(number * most_documents + place)) }
+      if others.all(set => set.has(place)) { slots.push(Slot(number * documents_per_part + place)) }
     }
   }
 
@@ -136,7 +136,7 @@ test "a merge may cut one part in two, or end just at a part's end" {
   set_time_limit(120s)
 
   // Every seventh document is left out, and the second input has two parts itself.
-  kept = each(most_documents, most_documents + 1000)
+  kept = each(documents_per_part, documents_per_part + 1000)
   texts = List.filled_by(7, n => "all mod{n} longwordofmod{n}")
   sizes = [2100, kept * 7 / 6 - 2100]
   inputs = sizes.map(size => Postings.of(List.filled_by(size, n => texts[n % 7][..])))
@@ -148,7 +148,8 @@ test "a merge may cut one part in two, or end just at a part's end" {
   expect result.matching(["all"]) == List.filled_by(kept, n => Slot(n))
   expect result.matching(["mod2", "longwordofmod2"])
     == List.filled_by((kept - 2).ceil_div(6), n => Slot(6 * n + 2))
-  expect result.matching(["mod6"]).is_empty() and result.parts.size == kept.ceil_div(most_documents)
+  expect result.matching(["mod6"]).is_empty()
+    and result.parts.size == kept.ceil_div(documents_per_part)
 }
 
 test "words keep their documents as they become common and then rare" {
@@ -201,7 +202,7 @@ test "a common word may be left with two documents, one or none" {
 test "texts are indexed in groups, and one that's too large goes alone" {
   large = " ".repeat(most_bytes + 1)
   expect next_group_size([large, "a"]) == 1 and next_group_size(["a", "b", large]) == 2
-  expect next_group_size(List.filled(5000, "a"[..])) == inversion.most_documents
+  expect next_group_size(List.filled(5000, "a"[..])) == inversion.most_at_once
 }
 
 test "more small indexes than one table takes are merged too" {

@@ -1,6 +1,6 @@
 // Where a merge puts the documents of one lexicon.
 import masks
-import ./lexicon { Place, most_documents }
+import ./lexicon { Place, documents_per_part }
 
 pub type Renumbering {
   pub readonly kept_count: Int,
@@ -9,9 +9,9 @@ pub type Renumbering {
 }
 
 // A new place, or `left_out`.
-type Move = u32 where it <= most_documents
+type Move = u32 where it <= documents_per_part
 
-const left_out: Move = most_documents
+const left_out: Move = documents_per_part
 
 pub inline fn Renumbering.new(size: Size, new_place: fn(Int) -> Place?) -> Renumbering {
   var moves = List.filled(size.round_up(64), left_out)
@@ -64,7 +64,7 @@ pub fn Renumbering.filter(self, places: [Place], edit out: [Place], edit kept_be
 
 // Sets the mark at each document's new place. The last mark is for those that are left out.
 pub simd fn Renumbering.mark(self, bitmap: [u64], edit marks: [u8]) {
-  require marks.size == most_documents + 1
+  require marks.size == documents_per_part + 1
 
   for at, bits in bitmap {
     if bits == 0 { continue }

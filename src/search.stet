@@ -1,33 +1,38 @@
 // Answers a query from the parts of some segments.
 import ./intersection { Finder, are_ready, is_in_all, retain }
 import ./keyed { Keyed }
-import ./lexicon { Place, Row, most_documents }
+import ./lexicon { Place, Row, documents_per_part }
 import ./live_segment { LiveSegment, hold }
 import ./plan { Plan, Scope }
-import ./query { Term }
+import ./query { SearchWord }
 import ./segment { Document }
 
 part proofs/search
 
-pub fn count(segments: [LiveSegment], terms: [Term]) -> Int {
-  plan = Plan.new(segments, terms)
+pub fn count(segments: [LiveSegment], words: [SearchWord]) -> Int {
+  plan = Plan.new(segments, words)
   var finder = Finder.new()
   plan.scopes.sum(scope => {
     deleted = segments[scope.segment].deleted.key()
-    own = deleted[min(scope.base / 64, deleted.size)..].first_items(most_documents / 64)
+    own = deleted[min(scope.base / 64, deleted.size)..].first_items(documents_per_part / 64)
     plan.with_rows(scope, rows => finder.count(rows, own, scope.ids.size))
   })
 }
 
 // Returns the `limit` matches with the lowest ids, of those that are above `after`.
-pub fn page(segments: [LiveSegment], terms: [Term], limit: Size, after: Int?) -> List<Document> {
+pub fn page(
+  segments: [LiveSegment],
+  words: [SearchWord],
+  limit: Size,
+  after: Int?,
+) -> List<Document> {
   from segments
   claim is_page(result, segments, limit)
 
   if limit == 0 {
     []
   } else {
-    page_by_plan(segments, Plan.new(segments, terms), limit, after)
+    page_by_plan(segments, Plan.new(segments, words), limit, after)
   }
 }
 
@@ -60,7 +65,7 @@ fn page_by_plan(segments: [LiveSegment], plan: Plan, limit: Size, after: Int?) -
 
   // Once the page is full, a part needs only its ids below the page's last. So the part that has
   // the most low ids goes first.
-  var best = 0, best_id = Int.max_value(), hits = Hits { limit }
+  var best = 0, best_id = Int.max_value(), shortlist = Shortlist { limit }
   for at, scope in plan.scopes {
     invariant 0 <= best < max(plan.scopes.size, 1)
 
@@ -69,43 +74,44 @@ fn page_by_plan(segments: [LiveSegment], plan: Plan, limit: Size, after: Int?) -
 
   for turn in 0..starts.size {
     invariant if fits {
-      every hit in hits.found { is_in_view(hit, segments) }
+      every entry in shortlist.found { is_in_view(entry, segments) }
     }
 
     invariant if plan.is_ready() {
-      every hit in hits.found { is_after(keyed.number_of(hit.key), after) }
+      every entry in shortlist.found { is_after(keyed.number_of(entry.key), after) }
     }
 
     invariant every done, searched in plan.scopes {
       if fits and plan.is_ready() and swapped(done, best) < turn {
-        covers_part(hits, plan, segments[searched.segment], searched, starts[done])
+        covers_part(shortlist, plan, segments[searched.segment], searched, starts[done])
       }
     }
 
     at = swapped(turn, best)
     scope = plan.scopes[at]
-    hits.add_scope(plan, segments[scope.segment], scope, starts[at])
+    shortlist.add_scope(plan, segments[scope.segment], scope, starts[at])
   }
 
-  hits.trim()
+  shortlist.trim()
   prove every scope in plan.scopes {
     every place, id in scope.ids {
       if fits
           and plan.is_ready()
           and is_wanted(plan, segments[scope.segment], scope, place)
           and is_after(id, after) {
-        hits.covers(id)
+        shortlist.covers(id)
       }
     }
   }
 
   prove every id: Int {
-    if count_up_to(hits.found, id) >= limit {
-      hits.found.size == limit and every hit in hits.found { keyed.number_of(hit.key) <= id }
+    if count_up_to(shortlist.found, id) >= limit {
+      shortlist.found.size == limit
+        and every entry in shortlist.found { keyed.number_of(entry.key) <= id }
     }
   }
 
-  documents_of(hits.found, segments)
+  documents_of(shortlist.found, segments)
 }
 
 // Swaps the first turn with that of the best part.
@@ -121,15 +127,15 @@ inline fn documents_of(found: [Keyed], segments: [LiveSegment]) -> List<Document
       and (hold(segments, document.id, document.text) or not is_in_view(found[at], segments))
   }
 
-  found.map(hit => Document {
-    id: keyed.number_of(hit.key),
-    text: segments[hit.value >> 32].segment.text(hit.value & 0xffff_ffff),
+  found.map(entry => Document {
+    id: keyed.number_of(entry.key),
+    text: segments[entry.value >> 32].segment.text(entry.value & 0xffff_ffff),
   })
 }
 
-// Collects the matches with the lowest ids. Each has its id as the key, and its segment and its
-// slot as the value.
-type Hits {
+// Collects the matches with the lowest ids. Each entry has its id as the key, and its segment and
+// its slot as the value.
+type Shortlist {
   limit: Size,
   found: List<Keyed> = [],
   highest_wanted: Int? = none,
@@ -137,7 +143,7 @@ type Hits {
 }
   claim if @highest_wanted is some(id) { count_up_to(@found, id) >= @limit }
 
-inline fn Hits.add_scope(edit self, plan: Plan, live: LiveSegment, scope: Scope, start: Int) {
+inline fn Shortlist.add_scope(edit self, plan: Plan, live: LiveSegment, scope: Scope, start: Int) {
   require start >= 0
 
   claim @adds_to(old self, live, scope, if plan.is_ready_for(scope) { start } else { 0 })
@@ -147,7 +153,7 @@ inline fn Hits.add_scope(edit self, plan: Plan, live: LiveSegment, scope: Scope,
 }
 
 // `start` is the first place that's wanted.
-simd fn Hits.add_part(edit self, live: LiveSegment, scope: Scope, rows: [Row], start: Int) {
+simd fn Shortlist.add_part(edit self, live: LiveSegment, scope: Scope, rows: [Row], start: Int) {
   spec is_ready = are_ready(rows, scope.ids.size)
 
   require start >= 0
@@ -168,7 +174,7 @@ simd fn Hits.add_part(edit self, live: LiveSegment, scope: Scope, rows: [Row], s
   spec var taken = List<Place>()
   while next < end and wanted > 0 {
     invariant next >= start and taken.size >= @limit - wanted
-    invariant @found == old @found + taken.map(place => hit_at(scope, place))
+    invariant @found == old @found + taken.map(place => entry_at(scope, place))
     invariant every place in taken {
       place < size
         and not live.deleted.has(scope.base + place)
@@ -199,12 +205,12 @@ simd fn Hits.add_part(edit self, live: LiveSegment, scope: Scope, rows: [Row], s
     }
 
     drop_highest(edit places, wanted, next, stop)
-    append_hits(edit @found, scope, places)
+    append_entries(edit @found, scope, places)
     spec taken = taken + places
     (next, wanted) = (stop, max(wanted - places.size, 0))
   }
 
-  proof hits_add_up(old @found, scope, taken)
+  proof entries_add_up(old @found, scope, taken)
   prove every place: Place {
     if is_ready
         and start <= place < size
@@ -217,11 +223,11 @@ simd fn Hits.add_part(edit self, live: LiveSegment, scope: Scope, rows: [Row], s
   if @found.size >= @limit + (if @highest_wanted is none { 0 } else { @limit }) { @trim() }
 }
 
-inline fn append_hits(edit found: List<Keyed>, scope: Scope, places: [Place]) {
-  claim found == old found + places.map(place => hit_at(scope, place))
+inline fn append_entries(edit found: List<Keyed>, scope: Scope, places: [Place]) {
+  claim found == old found + places.map(place => entry_at(scope, place))
   claim every place in places {
     place < scope.ids.size
-      and hit_at(scope, place).value == (scope.segment << 32) + scope.base + place
+      and entry_at(scope, place).value == (scope.segment << 32) + scope.base + place
   }
 
   for place in places {
@@ -271,9 +277,9 @@ inline fn drop_highest(edit places: List<Place>, wanted: Int, start: Int, end: I
   if count < places.size { retain(edit places, place => place < high) }
 }
 
-fn Hits.trim(edit self) {
+fn Shortlist.trim(edit self) {
   claim @limit == old @limit and @found.size <= @limit and keyed.is_in_order(@found, 0, @found.size)
-  claim every hit in @found { (old @found).has(hit) }
+  claim every entry in @found { (old @found).has(entry) }
   claim every id: Int {
     if (old self).covers(id) { @covers(id) }
   }

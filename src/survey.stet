@@ -1,7 +1,7 @@
 // What the word index can tell about a ranked query, without reading any text.
 import bitset { BitSet }
 import ./bitmaps
-import ./lexicon { Place, most_documents }
+import ./lexicon { Place, documents_per_part }
 import ./live_segment { LiveSegment }
 import ./lookup
 import ./ranked_query { RankedQuery, WordNumber }
@@ -20,7 +20,7 @@ pub fn Survey.of(segments: [LiveSegment], query: RankedQuery) -> Survey {
     var slots = BitSet.new()
     for number in 0..live.segment.postings.parts.size {
       (places, counts) = survey_part(live, number, query)
-      for place in places { slots.add(number * most_documents + place) }
+      for place in places { slots.add(number * documents_per_part + place) }
       for word, count in counts { document_counts[word] += count }
     }
 
@@ -32,9 +32,9 @@ pub fn Survey.of(segments: [LiveSegment], query: RankedQuery) -> Survey {
 
 // Returns one part's candidates, and its share of the document counts.
 fn survey_part(live: LiveSegment, number: Int, query: RankedQuery) -> (List<Place>, List<Int>) {
-  size = live.segment.ids.of_part(number * most_documents).size
+  size = live.segment.ids.of_part(number * documents_per_part).size
   all_deleted = live.deleted.key()
-  deleted = all_deleted[min(number * most_documents / 64, all_deleted.size)..]
+  deleted = all_deleted[min(number * documents_per_part / 64, all_deleted.size)..]
 
   var counts = List.filled(query.words.size, 0), places = List<Place>()
   candidates = combine(query, size, word => {

@@ -1,6 +1,6 @@
 // What a search reads: the whole index as it stood at one moment.
 import ./live_segment { LiveSegment, have_one_version, hold }
-import ./query { terms }
+import ./query { search_words }
 import ./ranked_query { QueryError }
 import ./ranked_search
 import ./ranking { Page, Rank }
@@ -27,11 +27,11 @@ pub fn View.search(self, query: Str, limit: Size? = none, after: Int? = none) ->
   claim result.is_sorted_by(document => document.id)
   claim if limit is some(most) { result.size <= most }
 
-  search.page(@segments, terms(query), limit else @document_count(), after)
+  search.page(@segments, search_words(query), limit else @document_count(), after)
 }
 
 // Returns how many documents `search` would find, without fetching them.
-pub fn View.count(self, query: Str) -> Int { search.count(@segments, terms(query)) }
+pub fn View.count(self, query: Str) -> Int { search.count(@segments, search_words(query)) }
 
 // Returns the best matches first, by BM25, with equal scores in order of id. The query may have
 // "phrases", prefixes*, OR and -exclusions, as README.md describes. To get a page at a time, pass a
