@@ -3,6 +3,7 @@
 //
 // The ids must ascend.
 import ./live_segment { LiveSegment, deleted_since }
+import ./sorted_ids { is_among }
 import ./view { View }
 
 // Returns the ids whose documents were added, deleted or given another text.
@@ -80,12 +81,6 @@ fn deleted_among(ids: [Int], before: LiveSegment, now: LiveSegment) -> List<Int>
   }
 
   deleted.filter(id => is_among(ids, id))
-}
-
-pub fn is_among(ids: [Int], id: Int) -> Bool {
-  claim if ids.is_sorted() { result == ids.has(id) }
-
-  ids.get(ids.partition_point(other => other < id)) == id
 }
 
 // Whether they could be views of one index, taken in this order.

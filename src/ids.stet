@@ -4,6 +4,7 @@ import ./keyed { Keyed }
 import ./keys
 import ./lexicon { documents_per_part }
 import ./postings { Slot, no_slot }
+import ./sorted_ids { is_among }
 
 part proofs/ids
 
@@ -226,7 +227,7 @@ fn Ids.slots_among(self, ids: [Int]) -> List<Slot> {
       }
     }
 
-    if ids.get(ids.partition_point(other => other < id)) == id { slots.push(Slot(slot)) }
+    if is_among(ids, id) { slots.push(Slot(slot)) }
   }
 
   slots

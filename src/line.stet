@@ -6,8 +6,8 @@
 // while one of them has its turn. If it waited for one that's waiting too, it could be held up by a
 // batch whose cards it doesn't name.
 import tasks { EndWake, Notify, UnitId }
-import ./differences { is_among }
 import ./signals { wake }
+import ./sorted_ids { share_an_id }
 
 // It names a waiter, and is woken when that gets its turn.
 pub type Ticket = Notify
@@ -50,18 +50,6 @@ pub fn rivals_of(changed_ids: [Int], ahead: [Notice]) -> Set<Ticket> {
 
   rivals = ahead.filter(notice => share_an_id(changed_ids, notice.noted_ids.value))
   Set.of(rivals.map(notice => notice.ticket))
-}
-
-fn share_an_id(ids: [Int], others: [Int]) -> Bool {
-  claim if ids.is_sorted() and others.is_sorted() {
-    result == any id in ids { others.has(id) }
-  }
-
-  if ids.size <= others.size {
-    ids.any(id => is_among(others, id))
-  } else {
-    others.any(id => is_among(ids, id))
-  }
 }
 
 // Puts the caller last. If it's stopped before it leaves, `line_signal` is woken.

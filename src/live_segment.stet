@@ -1,5 +1,6 @@
 // A segment together with its deletions as they stood at one moment.
 import bitset { BitSet }
+import ./lexicon { documents_per_part }
 import ./postings { Slot }
 import ./segment { Document, Segment, bytes_per_document }
 
@@ -64,6 +65,13 @@ pub fn LiveSegment.delete(edit self, slots: [Slot]) {
   }
 
   @deleted = Frozen.of(deleted)
+}
+
+// Returns a bitmap of one part's deleted places. It may end early, if the later ones are all live.
+// `base` is the part's first slot.
+pub inline fn LiveSegment.deleted_in_part(self, base: Size) -> [u64] {
+  bits = @deleted.key()
+  bits[min(base / 64, bits.size)..].first_items(documents_per_part / 64)
 }
 
 // Returns the slots that were deleted between two copies of a segment.

@@ -32,3 +32,12 @@ test "a document that's deleted twice is only subtracted once" {
   expect live.live_count == 1 and live.live_bytes == "carbon tax".size + bytes_per_document
   expect live.live_words == 2 and sample().live_words == 4
 }
+
+test "a part's bitmap has its own deletions, and no other part's" {
+  ids = List.filled_by(2 * documents_per_part + 1, id => id)
+  var live = LiveSegment.new(1, Frozen.of(Segment.of(ids, ids.map(_ => Frozen.of("")))))
+  live.delete([Slot(1), Slot(documents_per_part + 66)])
+  expect live.deleted_in_part(0).filter(bits => bits != 0) == [2]
+  expect live.deleted_in_part(documents_per_part) == [0, 4]
+  expect live.deleted_in_part(2 * documents_per_part).is_empty()
+}

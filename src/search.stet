@@ -1,7 +1,8 @@
 // Answers a query from the parts of some segments.
+import ./address
 import ./intersection { Finder, are_ready, is_in_all, retain }
 import ./keyed { Keyed }
-import ./lexicon { Place, Row, documents_per_part }
+import ./lexicon { Place, Row }
 import ./live_segment { LiveSegment, hold }
 import ./plan { Plan, Scope }
 import ./query { SearchWord }
@@ -9,13 +10,17 @@ import ./segment { Document }
 
 part proofs/search
 
+// To guess which part has the most low ids, a page compares the id that's this far into each. The
+// first id could be a stray, while one that's a few hundred in shows how densely they lie. The
+// exact number doesn't matter, since a wrong guess only costs time.
+const sample_depth = 256
+
 pub fn count(segments: [LiveSegment], words: [SearchWord]) -> Int {
   plan = Plan.new(segments, words)
   var finder = Finder.new()
   plan.scopes.sum(scope => {
-    deleted = segments[scope.segment].deleted.key()
-    own = deleted[min(scope.base / 64, deleted.size)..].first_items(documents_per_part / 64)
-    plan.with_rows(scope, rows => finder.count(rows, own, scope.ids.size))
+    deleted = segments[scope.segment].deleted_in_part(scope.base)
+    plan.with_rows(scope, rows => finder.count(rows, deleted, scope.ids.size))
   })
 }
 
@@ -69,7 +74,9 @@ fn page_by_plan(segments: [LiveSegment], plan: Plan, limit: Size, after: Int?) -
   for at, scope in plan.scopes {
     invariant 0 <= best < max(plan.scopes.size, 1)
 
-    if scope.ids.get(starts[at] + 256) is some(id) and id < best_id { (best, best_id) = (at, id) }
+    if scope.ids.get(starts[at] + sample_depth) is some(id) and id < best_id {
+      (best, best_id) = (at, id)
+    }
   }
 
   for turn in 0..starts.size {
@@ -129,12 +136,12 @@ inline fn documents_of(found: [Keyed], segments: [LiveSegment]) -> List<Document
 
   found.map(entry => Document {
     id: keyed.number_of(entry.key),
-    text: segments[entry.value >> 32].segment.text(entry.value & 0xffff_ffff),
+    text: segments[address.segment_of(entry.value)].segment.text(address.slot_of(entry.value)),
   })
 }
 
-// Collects the matches with the lowest ids. Each entry has its id as the key, and its segment and
-// its slot as the value.
+// Collects the matches with the lowest ids. Each entry has its id as the key, and its Address
+// as the value.
 type Shortlist {
   limit: Size,
   found: List<Keyed> = [],
@@ -231,7 +238,7 @@ inline fn append_entries(edit found: List<Keyed>, scope: Scope, places: [Place])
   }
 
   for place in places {
-    value = (scope.segment << 32) + scope.base + place
+    value = address.pack(scope.segment, scope.base + place)
     found.push(Keyed { key: keyed.key_of(scope.ids[place]), value })
   }
 }

@@ -1,4 +1,5 @@
 // A segment is some documents and their word index. It never changes once it's built.
+import ./address { Address }
 import ./ids { Ids }
 import ./postings { Postings, Slot, no_slot }
 
@@ -6,6 +7,9 @@ part proofs/segment
 
 // What a document counts for beside its text, to cover its id and its place.
 pub const bytes_per_document = 28
+
+// A merge reads this many texts' sizes before it shares them, which is few enough to stay in cache.
+const texts_per_pass = 256
 
 // The text is borrowed from wherever the document is kept.
 pub data Document { id: Int, text: Str }
@@ -58,23 +62,23 @@ pub fn Segment.merge(inputs: [read Segment], new_slots: [List<Slot>], take ids: 
   // Raising a count waits for memory, while these reads overlap and bring the counts near.
   var texts = List<Frozen<Text>>(), bytes = 0
   texts.reserve_exact(origins.size)
-  for start in 0..origins.size by 256 {
+  for start in 0..origins.size by texts_per_pass {
     invariant texts.size == min(start, origins.size) and are_from(texts, inputs, origins)
     invariant bytes
       == origins[..texts.size].sum(origin => text_from(inputs, origin).size + bytes_per_document)
 
-    end = min(start + 256, origins.size)
+    end = min(start + texts_per_pass, origins.size)
     for at in start..end {
       invariant bytes
         == origins[..at].sum(origin => text_from(inputs, origin).size + bytes_per_document)
 
-      bytes += inputs[origins[at] >> 32].bytes_of(origins[at] & 0xffff_ffff)
+      bytes += inputs[address.segment_of(origins[at])].bytes_of(address.slot_of(origins[at]))
     }
 
     for at in start..end {
       invariant texts.size == at and are_from(texts, inputs, origins)
 
-      texts.push(inputs[origins[at] >> 32].texts[origins[at] & 0xffff_ffff])
+      texts.push(inputs[address.segment_of(origins[at])].texts[address.slot_of(origins[at])])
     }
   }
 
@@ -92,8 +96,8 @@ fn total_length(postings: Postings, document_count: Size) -> Size {
   total
 }
 
-// Returns where each new slot's document comes from, as its input above its old slot.
-inline fn origins_of(new_slots: [List<Slot>], size: Size) -> List<Int> {
+// Returns where each new slot's document is among the inputs.
+inline fn origins_of(new_slots: [List<Slot>], size: Size) -> List<Address> {
   claim result.size == size
   claim if are_apart(new_slots) {
     every at, slots in new_slots { points_back(result, slots, at) }
@@ -102,7 +106,7 @@ inline fn origins_of(new_slots: [List<Slot>], size: Size) -> List<Int> {
   var origins = List.filled(size, 0)
   for at, slots in new_slots {
     for slot, new_slot in slots {
-      if new_slot != no_slot { origins[new_slot] = (at << 32) + slot }
+      if new_slot != no_slot { origins[new_slot] = address.pack(at, slot) }
     }
   }
 

@@ -32,9 +32,8 @@ pub fn Survey.of(segments: [LiveSegment], query: RankedQuery) -> Survey {
 
 // Returns one part's candidates, and its share of the document counts.
 fn survey_part(live: LiveSegment, number: Int, query: RankedQuery) -> (List<Place>, List<Int>) {
-  size = live.segment.ids.of_part(number * documents_per_part).size
-  all_deleted = live.deleted.key()
-  deleted = all_deleted[min(number * documents_per_part / 64, all_deleted.size)..]
+  base = number * documents_per_part
+  (size, deleted) = (live.segment.ids.of_part(base).size, live.deleted_in_part(base))
 
   var counts = List.filled(query.words.size, 0), places = List<Place>()
   candidates = combine(query, size, word => {
