@@ -1,5 +1,5 @@
 #!/bin/sh
-# Releases the README's example as a program of its own. A user's release has to prove any
+# Follows the README's first program, and then releases it. A user's release has to prove any
 # `proved require` in the package again, and can fail where the package's own proofs pass.
 set -e
 package=$PWD
@@ -7,11 +7,16 @@ work=$(mktemp -d)
 trap 'rm -rf "$work"' EXIT
 cd "$work"
 
-stet new user tool empty
-cd user
-stet add "$package" debate/textindex
-echo '  may use tasks' >> package.stet
-sed -n '/^```stet/,/^```$/p' "$package/README.md" | grep -v '^```' > src/main.stet
+# Prints the README's fenced block in this language.
+shown() {
+  sed -n "/^\`\`\`$1\$/,/^\`\`\`\$/p" "$package/README.md" | grep -v '^```'
+}
+
+eval "$(shown sh | sed 's|PATH/TO/THIS/FOLDER|"$package"|')"
+shown stet > src/main.stet
+expected=$(shown text)
+test "$(stet run)" = "$expected"
+
 cat > src/main.tests <<'END'
 test "the example prints a page and the next, however many cards match"
     with Evidence = Index.new() {
@@ -24,9 +29,4 @@ test "the example prints a page and the next, however many cards match"
 }
 END
 stet release
-
-test "$(out/main)" = "0: A carbon tax cuts emissions.
-1: The tax hurts cafés, and carbon leaks.
-2 of 2 cards
-0 (1.14): A carbon tax cuts emissions.
-1 (0.82): The tax hurts cafés, and carbon leaks."
+test "$(out/main)" = "$expected"
