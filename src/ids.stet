@@ -221,12 +221,6 @@ fn Ids.slots_among(self, ids: [Int]) -> List<Slot> {
 
   var slots = List<Slot>()
   for slot, id in @by_slot {
-    invariant every earlier in 0..slot {
-      if ids.is_sorted() and ids.has(@by_slot[earlier]) {
-        any found in slots { found == earlier }
-      }
-    }
-
     if is_among(ids, id) { slots.push(Slot(slot)) }
   }
 

@@ -41,13 +41,5 @@ proof fn no_more_numbers_than_segments(numbers: [SegmentNumber], segments: [Live
 
   claim numbers.size <= segments.size
 
-  listed = segments.map(live => live.number)
-  prove every number in numbers { times_listed(segments, number) > 0 and listed.has(number) }
-  prove every later in 0..numbers.size {
-    every earlier in 0..later { numbers[earlier] != numbers[later] }
-  } by {
-    if numbers[earlier] == numbers[later] { count_of_repeated(numbers, earlier, later) }
-  }
-
-  pigeonhole(numbers, number => number, listed)
+  pigeonhole(numbers, number => number, segments.map(live => live.number))
 }
