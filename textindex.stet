@@ -256,7 +256,7 @@ fn bring_up_to_date(index: port Index, changes: Batch, edit draft: Draft) {
 // Does the cheapest merge that's due on this thread, or returns false if there's none. If a limit
 // on memory or CPU time stops it, a later call does that merge, when it's the cheapest.
 //
-// Here and below, a *rewrite* counts as a merge. It replaces one segment that's more than half
+// In the public calls, a *rewrite* counts as a merge. It replaces one segment that's more than half
 // deleted, and starts only if no other merge could.
 pub fn merge_once(index: port Index) -> Bool {
   claim if result { Merged.of called and Merged.carry_deletions called }
